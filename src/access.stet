@@ -1,54 +1,87 @@
-// Who is calling, and which rows they may reach. A statement takes each table from one of these
-// functions, and the library adds the owner's condition, so a handler can't forget it.
+// Who is calling, and which rows they may reach. A statement can only take a table from one of
+// these functions, and each asks for a caller of the right kind.
 
+import error
 import json { Json }
 import keys
-import sql { Row }
+import sql { Everyone, Row, Rows, Writable }
 import server/auth
-import server/http { MaybeStaff, SignedIn, Staff }
-import server/row_ids { Id }
+import server/db { Tx }
+import server/http { SignedIn }
+import server/row_ids
 import server/tables
+import server/verbs
 
 // ## Callers
-// A handler's first parameter is a SignedIn, a Staff or a MaybeStaff. For another check, such as a
-// third role or a customer's own key, give a type a line for `verbs.Caller`
-// (`stet doc ROUTES.own`).
 
-// In order of rank, since the library knows a role by its number.
-pub type Role = member | staff
+// No role includes another, so that nobody can both propose an amendment and approve it.
+pub type Role = admin | coordinator | inspector | board | institute
 pub Role is Json
 pub Role is Row
 
-// The first migration adds this account, which is staff.
-const admin_id: Str = "1"
+// The first migration adds this account. Its token is the setting ADMIN_TOKEN.
+pub const admin_id = 1
 
-data TokenOwner is Row { id: Int, role: Role }
+data TokenOwner is Row { id: Int }
 
-// The admin's token is a setting. Every other is stored, as its hash.
+// Every token but the admin's is stored, as its hash. Roles aren't ranked, so `admit` reads them.
 pub fn sign_in(request: http.SignInRequest, admin_token: keys.Key) -> auth.SignIn<Text> {
   proof = auth.verify_key("ADMIN_TOKEN", request.bearer(), admin_token) catch e {
     return auth.key_unavailable(e)
   }
 
   if proof is not none {
-    return auth.by_proof_lookup(proof, _ => :found(copy admin_id, Int(Role.staff)))
+    return auth.by_proof_lookup(proof, _ => :found("{admin_id}", 0))
   }
 
   auth.by_hash(request.bearer(), hash => {
     owner = Accounts.whole().find_by_token<TokenOwner>("token_hash", hash) else return :unknown
-    :found("{owner.id}", Int(owner.role))
+    :found("{owner.id}", 0)
   })
 }
 
+// An account has an `institute_id` exactly when its role is :institute.
+pub data Person is Row { id: Int, role: Role, institute_id: Int? }
+
+fn admit_one_of(allowed: [Role], by: SignedIn<Text>, edit tx: Tx) -> Person {
+  id = by.id.to_int() else panic("sign_in returns an account's id")
+  person = tx.find<Person>(Accounts.rows(), id) else panic("accounts are never deleted")
+  if not allowed.has(person.role) { fail error.forbidden("Your role may not do that.") }
+  person
+}
+
+fn refused_roles(allowed: [Role]) -> List<Str> {
+  Role.all.filter(role => not allowed.has(role)).map(role => role.name)
+}
+
+// Manages the accounts.
+pub check Admin { person: Person }
+
+pub Admin is verbs.Caller<Text> {
+  checks = refused_roles([:admin])
+  fn admit(take by: SignedIn<Text>, _given: (), edit tx: Tx) -> Admin {
+    Admin { person: admit_one_of([:admin], by, edit tx) }
+  }
+}
+
+// The resource coordinator, who enters what the collaboration has agreed.
+pub check Coordinator { pub readonly person: Person }
+
+pub Coordinator is verbs.Caller<Text> {
+  checks = refused_roles([:coordinator])
+  fn admit(take by: SignedIn<Text>, _given: (), edit tx: Tx) -> Coordinator {
+    Coordinator { person: admit_one_of([:coordinator], by, edit tx) }
+  }
+}
+
 // ## Tables
-// Each has a line that says whose its rows are. Here that's one member's or nobody's. For an
-// organization's, see `stet doc POSTGRES.tables`, and for several parties', `POSTGRES.several`.
 
 pub type Accounts {}
+Accounts is tables.Shared { name = "account" }
 
-Accounts is tables.OfMember {
-  name = "account"
-  member_column = "id"
+pub Accounts is row_ids.Table {
+  Key = Int
+  fn column() -> row_ids.Column { Accounts.whole().ids_in("id") }
 }
 
 pub type Agencies {}
@@ -59,8 +92,25 @@ pub Agencies is row_ids.Table {
   fn column() -> row_ids.Column { Agencies.whole().ids_in("id") }
 }
 
-pub fn accounts_for_staff(staff: Staff<Text>) -> sql.Writable<Accounts, sql.Everyone> {
-  Accounts.whole().for_staff(staff)
+pub type Institutes {}
+Institutes is tables.Shared { name = "institute" }
+
+pub Institutes is row_ids.Table {
+  Key = Int
+  fn column() -> row_ids.Column { Institutes.whole().ids_in("id") }
 }
 
-pub fn agencies_to_add(_: Staff<Text>) -> sql.Writable<Agencies, sql.Everyone> { Agencies.rows() }
+// ## Who may read
+// The collaboration builds one detector, so everyone in it sees all of the work.
+
+pub fn agencies() -> Rows<Agencies> { Agencies.rows().read_only() }
+
+pub fn institutes() -> Rows<Institutes> { Institutes.rows().read_only() }
+
+// ## Who may write
+
+pub fn accounts_for(_: Admin) -> Writable<Accounts, Everyone> { Accounts.rows() }
+
+pub fn agencies_for(_: Coordinator) -> Writable<Agencies, Everyone> { Agencies.rows() }
+
+pub fn institutes_for(_: Coordinator) -> Writable<Institutes, Everyone> { Institutes.rows() }

@@ -33,5 +33,21 @@ pub Migrations is db.Schema {
           cash_pledge numeric(14, 2) not null check (cash_pledge >= 0))
         """,
     ),
+    db.step(
+      "create_institute",
+      """
+        create table institute (
+          id bigserial primary key,
+          name text not null unique,
+          agency_id bigint references agency,
+          constraint only_laboratory_has_no_agency check ((agency_id is null) = (id = 0)));
+        create index institute_by_agency on institute (agency_id);
+        insert into institute (id, name) values (0, 'Host laboratory');
+        update account set role = 'admin' where id = 1;
+        alter table account
+          add institute_id bigint references institute,
+          add check ((role = 'institute') = (institute_id is not null))
+        """,
+    ),
   ]
 }
