@@ -1,0 +1,82 @@
+// The rules of credit. They count the units of one stage of one component, and use no database.
+import maps
+
+// One institute's part in a stage.
+pub data Share {
+  promised: Size = 0,  // units that it's to do in kind, including those that it has done
+  in_cash: Size = 0,  // units that its agency pays for instead
+  good: Size = 0,  // units that were accepted from it, and haven't been rejected at a later stage
+  credited: Size = 0,  // units that it has earned the stage's value for
+}
+
+pub fn Share.unfinished(self) -> Int { @promised - @credited }
+
+// Credit is the most good units that the institute has had at once, up to its promise. So a spare
+// earns nothing, and nor does a unit that only replaces a rejected one.
+fn Share.settle(edit self) { @credited = max(@credited, min(@promised, @good)) }
+
+fn Share.is_settled(self) -> Bool { min(@promised, @good) <= @credited <= @promised }
+
+// `shares` is by institute id.
+pub type Work { pub readonly agreed: Size, pub readonly shares: Map<Int, Share> }
+  // Each agreed unit is one institute's to do or to pay for.
+  claim maps.sum(@shares, share => share.promised) + maps.sum(@shares, share => share.in_cash)
+    == @agreed
+  // Nobody is credited beyond their promise, or denied credit for a good unit within it.
+  claim every _, share in @shares { share.is_settled() }
+  // Nobody loses credit.
+  claim every method {
+    every id: Int { @share_of(id).credited >= (old self).share_of(id).credited }
+  }
+
+// Returns none if the shares break the rules above.
+pub fn Work.of(agreed: Size, take shares: Map<Int, Share>) -> Work? {
+  claim if result is some(work) { work.agreed == agreed and work.shares == old shares }
+
+  total = maps.sum(shares, share => share.promised) + maps.sum(shares, share => share.in_cash)
+  if total != agreed or not shares.all((_, share) => share.is_settled()) { return none }
+  Work { agreed, shares }
+}
+
+pub fn Work.share_of(self, institute: Int) -> Share { @shares.get(institute) else Share {} }
+
+// The laboratory has accepted these units from the institute.
+pub fn Work.accept(edit self, institute: Int, units: Size) {
+  spec before = (old self).share_of(institute)
+  claim @agreed == old @agreed
+  claim @share_of(institute).good == before.good + units
+  claim @share_of(institute).credited
+    == max(before.credited, min(before.promised, before.good + units))
+  claim @share_of(institute).promised == before.promised
+  claim @share_of(institute).in_cash == before.in_cash
+  claim every other: Int {
+    other == institute or @share_of(other) == (old self).share_of(other)
+  }
+
+  var share = @share_of(institute)
+  share.good += units
+  share.settle()
+  @shares[institute] = share
+}
+
+// Units that passed this stage have been rejected at a later one.
+pub fn Work.write_off(edit self, institute: Int, units: Size) {
+  require units <= @share_of(institute).good
+  spec before = (old self).share_of(institute)
+  claim @agreed == old @agreed
+  claim @share_of(institute) == Share { ..before, good: before.good - units }
+  claim every other: Int {
+    other == institute or @share_of(other) == (old self).share_of(other)
+  }
+
+  var share = @share_of(institute)
+  share.good -= units
+  @shares[institute] = share
+}
+
+// However a stage is shared, no more units are credited or paid for than were agreed.
+pub proof fn no_unit_counts_twice(work: Work) {
+  claim maps.sum(work.shares, share => share.credited)
+      + maps.sum(work.shares, share => share.in_cash)
+    <= work.agreed
+}

@@ -1,0 +1,28 @@
+// Institute 1 has promised all ten units.
+fn ten_units() -> Work {
+  Work.of(10, Map.of_pairs([(1, Share { promised: 10 })])) else panic("the shares add up")
+}
+
+test "spares earn nothing" {
+  var work = ten_units()
+  work.accept(1, 12)
+  work.accept(2, 3)
+  expect work.share_of(1).credited == 10 and work.share_of(2).credited == 0
+}
+
+test "a rejected unit keeps its credit, and its replacement doesn't earn that again" {
+  var work = ten_units()
+  work.accept(1, 5)
+  work.write_off(1, 3)
+  expect work.share_of(1).credited == 5
+  work.accept(1, 3)
+  expect work.share_of(1).credited == 5
+  work.accept(1, 1)
+  expect work.share_of(1).credited == 6
+}
+
+test "shares that break a rule aren't loaded" {
+  expect Work.of(10, Map.of_pairs([(1, Share { promised: 9 })])) is none
+  expect Work.of(10, Map.of_pairs([(1, Share { promised: 10, credited: 11 })])) is none
+  expect Work.of(10, Map.of_pairs([(1, Share { promised: 10, good: 1 })])) is none
+}
