@@ -7,4 +7,6 @@ limits src/main.stet
 
   // One file says which rows a statement can reach. Plain SQL can reach any (stet doc POSTGRES).
   only src/access may use server/tables
+  only src/ledger may use src/access.work_for_ledger, src/access.shares_for_ledger
+  only src/components may use src/ledger.open
   nobody may use db.unchecked

@@ -100,12 +100,42 @@ pub Institutes is row_ids.Table {
   fn column() -> row_ids.Column { Institutes.whole().ids_in("id") }
 }
 
+pub type Assemblies {}
+Assemblies is tables.Shared { name = "assembly" }
+
+pub Assemblies is row_ids.Table {
+  Key = Int
+  fn column() -> row_ids.Column { Assemblies.whole().ids_in("id") }
+}
+
+pub type Components {}
+Components is tables.Shared { name = "component" }
+
+pub Components is row_ids.Table {
+  Key = Int
+  fn column() -> row_ids.Column { Components.whole().ids_in("id") }
+}
+
+pub type Works {}
+Works is tables.Shared { name = "work" }
+
+pub type Shares {}
+Shares is tables.Shared { name = "share" }
+
 // ## Who may read
 // The collaboration builds one detector, so everyone in it sees all of the work.
 
 pub fn agencies() -> Rows<Agencies> { Agencies.rows().read_only() }
 
 pub fn institutes() -> Rows<Institutes> { Institutes.rows().read_only() }
+
+pub fn assemblies() -> Rows<Assemblies> { Assemblies.rows().read_only() }
+
+pub fn components() -> Rows<Components> { Components.rows().read_only() }
+
+pub fn work() -> Rows<Works> { Works.rows().read_only() }
+
+pub fn shares() -> Rows<Shares> { Shares.rows().read_only() }
 
 // ## Who may write
 
@@ -114,3 +144,12 @@ pub fn accounts_for(_: Admin) -> Writable<Accounts, Everyone> { Accounts.rows() 
 pub fn agencies_for(_: Coordinator) -> Writable<Agencies, Everyone> { Agencies.rows() }
 
 pub fn institutes_for(_: Coordinator) -> Writable<Institutes, Everyone> { Institutes.rows() }
+
+pub fn assemblies_for(_: Coordinator) -> Writable<Assemblies, Everyone> { Assemblies.rows() }
+
+pub fn components_for(_: Coordinator) -> Writable<Components, Everyone> { Components.rows() }
+
+// package.stet lets only ledger.stet call these.
+pub fn work_for_ledger() -> Writable<Works, Everyone> { Works.rows() }
+
+pub fn shares_for_ledger() -> Writable<Shares, Everyone> { Shares.rows() }

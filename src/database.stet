@@ -1,5 +1,6 @@
 // The tables. `stet test` checks every statement in the program against them.
 import server/db
+import server/db_rules
 import server/idempotency_sql
 
 pub type Migrations {}
@@ -49,5 +50,53 @@ pub Migrations is db.Schema {
           add check ((role = 'institute') = (institute_id is not null))
         """,
     ),
+    db.step(
+      "create_component",
+      """
+        create table assembly (id bigserial primary key, name text not null unique);
+        create table component (
+          id bigserial primary key,
+          assembly_id bigint not null references assembly,
+          name text not null,
+          unit_value numeric(14, 2) not null,
+          quantity bigint not null check (quantity > 0),
+          due_on date not null,
+          unique (assembly_id, name));
+        create table work (
+          component_id bigint not null references component,
+          stage text not null check (stage in ('delivery', 'testing', 'installation')),
+          unit_value numeric(14, 2) not null check (unit_value >= 0),
+          agreed bigint not null,
+          primary key (component_id, stage));
+        create table share (
+          component_id bigint not null,
+          stage text not null,
+          institute_id bigint not null references institute,
+          promised bigint not null check (promised >= 0),
+          in_cash bigint not null check (in_cash >= 0),
+          good bigint not null check (good >= 0),
+          credited bigint not null,
+          primary key (component_id, stage, institute_id),
+          foreign key (component_id, stage) references work,
+          constraint credit_is_settled check (credited between least(promised, good) and promised),
+          constraint laboratory_owes_nothing check (institute_id <> 0 or promised + in_cash = 0));
+        create index share_by_institute on share (institute_id)
+        """,
+    ),
+    db_rules.always(
+      "stages_add_up",
+      "component",
+      "unit_value = (select sum(work.unit_value) from work where work.component_id = component.id)",
+    ),
+    db_rules.always(
+      "shares_add_up",
+      "work",
+      """
+        agreed = (select sum(promised + in_cash) from share
+          where share.component_id = work.component_id and share.stage = work.stage)
+        """,
+    ),
+    db_rules.on_update("value_is_final", "work", "new.unit_value = old.unit_value"),
+    db_rules.on_update("credit_never_falls", "share", "new.credited >= old.credited"),
   ]
 }

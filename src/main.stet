@@ -11,11 +11,13 @@ import server/http
 import ./access
 import ./accounts
 import ./collaboration
+import ./components
 import ./database
 
 fn add_routes(edit router: http.Router<Text>) {
   accounts.add_routes(edit router)
   collaboration.add_routes(edit router)
+  components.add_routes(edit router)
   router.health("/healthz", () => true)
 }
 

@@ -60,3 +60,26 @@ pub fn set_up_team() -> Team {
     bonn: sign_up("bonn", "institute", bonn),
   }
 }
+
+pub const all_by_pisa: Str =
+  `[{"institute_id":1,"units":{"delivery":10,"testing":10,"installation":10}}]`
+
+pub const shared_by_both: Str = `
+  [{"institute_id":1,"units":{"delivery":10,"testing":4}},
+  {"institute_id":2,"units":{"testing":6,"installation":10}}]
+  `
+
+// Ten units, each of which earns 30 on delivery, 50 when it's tested and 20 when it's installed.
+pub fn modules_body(pledges: Str) -> Text {
+  template = `
+    {"assembly_id":1,"name":"Module","unit_value":100,"quantity":10,"due_on":"2027-03-10",
+    "percentages":{"delivery":30,"testing":50,"installation":20},"pledges":PLEDGES}
+    `
+  template.replace("PLEDGES", pledges)
+}
+
+// Adds assembly 1, and component 1 in it.
+pub fn add_modules(team: Team, pledges: Str = all_by_pisa) -> Int {
+  _ = created(team.coordinator.post("/assemblies", `{"name":"Tracker"}`))
+  created(team.coordinator.post("/components", modules_body(pledges)))
+}

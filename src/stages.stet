@@ -8,6 +8,26 @@ pub type Stage = delivery | testing | installation
 pub Stage is Json
 pub Stage is Row
 
+pub const max_units = 100_000_000
+
+pub type Units = Int where 0 <= it <= max_units
+pub type Quantity = Int where 1 <= it <= max_units
+
+// A number of units for each stage.
+pub data StageUnits is Json, Row {
+  delivery: Units = 0,
+  testing: Units = 0,
+  installation: Units = 0,
+}
+
+pub fn StageUnits.at(self, stage: Stage) -> Units {
+  match stage {
+    :delivery => @delivery
+    :testing => @testing
+    :installation => @installation
+  }
+}
+
 type Percent = Int where 0 <= it <= 100
 
 // How much of a unit's value each stage earns.

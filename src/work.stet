@@ -1,8 +1,9 @@
 // The rules of credit. They count the units of one stage of one component, and use no database.
 import maps
+import sql { Row }
 
 // One institute's part in a stage.
-pub data Share {
+pub data Share is Row {
   promised: Size = 0,  // units that it's to do in kind, including those that it has done
   in_cash: Size = 0,  // units that its agency pays for instead
   good: Size = 0,  // units that were accepted from it, and haven't been rejected at a later stage

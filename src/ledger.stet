@@ -1,0 +1,57 @@
+// Keeps each stage's Work in the database. No other module may write those tables.
+import sql { Row }
+import server/db { Tx }
+import ./access
+import ./money { Amount }
+import ./stages { Stage }
+import ./work { Share, Work }
+
+// `unit_value` is what one unit earns at this stage.
+pub type Entry {
+  pub readonly component_id: Int,
+  pub readonly stage: Stage,
+  pub readonly unit_value: Amount,
+  pub readonly work: Work,
+}
+
+data WorkRow is Row { unit_value: Amount, agreed: Size }
+
+data ShareRow is Row { institute_id: Int, share: Share }
+
+pub fn open(edit tx: Tx, component_id: Int, stage: Stage, unit_value: Amount, work: Work) {
+  tx.execute("""
+    insert into {access.work_for_ledger()} (component_id, stage, unit_value, agreed)
+    values ({component_id}, {stage}, {unit_value}, {work.agreed})
+    """)
+  for institute_id, share in work.shares {
+    save_share(edit tx, component_id, stage, institute_id, share)
+  }
+}
+
+// The component has to exist.
+pub fn load(edit tx: Tx, component_id: Int, stage: Stage) -> Entry {
+  row = tx.one<WorkRow>("""
+    select unit_value, agreed from {access.work()}
+    where component_id = {component_id} and stage = {stage}
+    """)
+    else panic("a component has every stage")
+  shares = tx.all<ShareRow>("""
+    select institute_id, promised, in_cash, good, credited from {access.shares()}
+    where component_id = {component_id} and stage = {stage} order by institute_id
+    """)
+  loaded = Work.of(row.agreed, Map.of(shares, each => (each.institute_id, each.share)))
+    else panic("the database refuses shares that break Work's rules")
+  Entry { component_id, stage, unit_value: row.unit_value, work: loaded }
+}
+
+fn save_share(edit tx: Tx, component_id: Int, stage: Stage, institute_id: Int, share: Share) {
+  tx.execute("""
+    insert into {access.shares_for_ledger()}
+      (component_id, stage, institute_id, promised, in_cash, good, credited)
+    values ({component_id}, {stage}, {institute_id},
+      {share.promised}, {share.in_cash}, {share.good}, {share.credited})
+    on conflict (component_id, stage, institute_id) do update set
+      promised = excluded.promised, in_cash = excluded.in_cash,
+      good = excluded.good, credited = excluded.credited
+    """)
+}
