@@ -74,6 +74,20 @@ pub Coordinator is verbs.Caller<Text> {
   }
 }
 
+// Someone from an institute, or the coordinator on its behalf.
+pub check Contributor { pub readonly person: Person }
+
+pub Contributor is verbs.Caller<Text> {
+  checks = refused_roles([:coordinator, :institute])
+  fn admit(take by: SignedIn<Text>, _given: (), edit tx: Tx) -> Contributor {
+    Contributor { person: admit_one_of([:coordinator, :institute], by, edit tx) }
+  }
+}
+
+pub fn Contributor.acts_for(self, institute_id: Int) -> Bool {
+  @person.role == :coordinator or @person.institute_id == institute_id
+}
+
 // ## Tables
 
 pub type Accounts {}
@@ -122,6 +136,14 @@ Works is tables.Shared { name = "work" }
 pub type Shares {}
 Shares is tables.Shared { name = "share" }
 
+pub type Batches {}
+Batches is tables.Shared { name = "batch" }
+
+pub Batches is row_ids.Table {
+  Key = Int
+  fn column() -> row_ids.Column { Batches.whole().ids_in("id") }
+}
+
 // ## Who may read
 // The collaboration builds one detector, so everyone in it sees all of the work.
 
@@ -136,6 +158,8 @@ pub fn components() -> Rows<Components> { Components.rows().read_only() }
 pub fn work() -> Rows<Works> { Works.rows().read_only() }
 
 pub fn shares() -> Rows<Shares> { Shares.rows().read_only() }
+
+pub fn batches() -> Rows<Batches> { Batches.rows().read_only() }
 
 // ## Who may write
 
@@ -153,3 +177,5 @@ pub fn components_for(_: Coordinator) -> Writable<Components, Everyone> { Compon
 pub fn work_for_ledger() -> Writable<Works, Everyone> { Works.rows() }
 
 pub fn shares_for_ledger() -> Writable<Shares, Everyone> { Shares.rows() }
+
+pub fn batches_for(_: Contributor) -> Writable<Batches, Everyone> { Batches.rows() }

@@ -98,5 +98,27 @@ pub Migrations is db.Schema {
     ),
     db_rules.on_update("value_is_final", "work", "new.unit_value = old.unit_value"),
     db_rules.on_update("credit_never_falls", "share", "new.credited >= old.credited"),
+    db.step(
+      "create_batch",
+      """
+        create table batch (
+          id bigserial primary key,
+          component_id bigint not null references component,
+          institute_id bigint not null references institute,
+          reference text not null,
+          units bigint not null check (units > 0),
+          in_transit bigint not null check (in_transit >= 0),
+          awaiting_test bigint not null default 0 check (awaiting_test >= 0),
+          awaiting_installation bigint not null default 0 check (awaiting_installation >= 0),
+          installed bigint not null default 0 check (installed >= 0),
+          rejected bigint not null default 0 check (rejected >= 0),
+          recorded_at timestamptz not null default now(),
+          unique (component_id, institute_id, reference),
+          constraint every_unit_is_somewhere
+            check (units = in_transit + awaiting_test + awaiting_installation + installed + rejected));
+        create index batch_by_component on batch (component_id, id);
+        create index batch_by_institute on batch (institute_id, id)
+        """,
+    ),
   ]
 }

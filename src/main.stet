@@ -10,6 +10,7 @@ import server/db { Db, Tx }
 import server/http
 import ./access
 import ./accounts
+import ./batches
 import ./collaboration
 import ./components
 import ./database
@@ -18,6 +19,7 @@ fn add_routes(edit router: http.Router<Text>) {
   accounts.add_routes(edit router)
   collaboration.add_routes(edit router)
   components.add_routes(edit router)
+  batches.add_routes(edit router)
   router.health("/healthz", () => true)
 }
 

@@ -83,3 +83,8 @@ pub fn add_modules(team: Team, pledges: Str = all_by_pisa) -> Int {
   _ = created(team.coordinator.post("/assemblies", `{"name":"Tracker"}`))
   created(team.coordinator.post("/components", modules_body(pledges)))
 }
+
+pub fn send_batch(sender: TestClient, institute_id: Int, reference: Str, units: Int) -> Reply {
+  body = json.object().put("component_id", 1).put("institute_id", institute_id)
+  sender.post("/batches", body.put("reference", reference).put("units", units).finish())
+}
