@@ -74,6 +74,16 @@ pub Coordinator is verbs.Caller<Text> {
   }
 }
 
+// Someone at the laboratory, who accepts or rejects units.
+pub check Inspector { pub readonly person: Person }
+
+pub Inspector is verbs.Caller<Text> {
+  checks = refused_roles([:inspector])
+  fn admit(take by: SignedIn<Text>, _given: (), edit tx: Tx) -> Inspector {
+    Inspector { person: admit_one_of([:inspector], by, edit tx) }
+  }
+}
+
 // Someone from an institute, or the coordinator on its behalf.
 pub check Contributor { pub readonly person: Person }
 
@@ -144,6 +154,14 @@ pub Batches is row_ids.Table {
   fn column() -> row_ids.Column { Batches.whole().ids_in("id") }
 }
 
+pub type Acceptances {}
+Acceptances is tables.Shared { name = "acceptance" }
+
+pub Acceptances is row_ids.Table {
+  Key = Int
+  fn column() -> row_ids.Column { Acceptances.whole().ids_in("id") }
+}
+
 // ## Who may read
 // The collaboration builds one detector, so everyone in it sees all of the work.
 
@@ -160,6 +178,8 @@ pub fn work() -> Rows<Works> { Works.rows().read_only() }
 pub fn shares() -> Rows<Shares> { Shares.rows().read_only() }
 
 pub fn batches() -> Rows<Batches> { Batches.rows().read_only() }
+
+pub fn acceptances() -> Rows<Acceptances> { Acceptances.rows().read_only() }
 
 // ## Who may write
 
@@ -179,3 +199,7 @@ pub fn work_for_ledger() -> Writable<Works, Everyone> { Works.rows() }
 pub fn shares_for_ledger() -> Writable<Shares, Everyone> { Shares.rows() }
 
 pub fn batches_for(_: Contributor) -> Writable<Batches, Everyone> { Batches.rows() }
+
+pub fn batches_to_inspect(_: Inspector) -> Writable<Batches, Everyone> { Batches.rows() }
+
+pub fn acceptances_for(_: Inspector) -> Writable<Acceptances, Everyone> { Acceptances.rows() }

@@ -120,5 +120,23 @@ pub Migrations is db.Schema {
         create index batch_by_institute on batch (institute_id, id)
         """,
     ),
+    db.step(
+      "create_acceptance",
+      """
+        create table acceptance (
+          id bigserial primary key,
+          batch_id bigint not null references batch,
+          stage text not null,
+          institute_id bigint not null references institute,
+          reference text not null,
+          passed bigint not null check (passed >= 0),
+          rejected bigint not null check (rejected >= 0),
+          inspector_id bigint not null references account,
+          recorded_at timestamptz not null default now(),
+          unique (batch_id, stage, reference))
+        """,
+    ),
+    db_rules.on_update("acceptance_is_final", "acceptance", "false"),
+    db_rules.on_delete("acceptance_is_kept", "acceptance", "false"),
   ]
 }

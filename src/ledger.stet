@@ -44,6 +44,28 @@ pub fn load(edit tx: Tx, component_id: Int, stage: Stage) -> Entry {
   Entry { component_id, stage, unit_value: row.unit_value, work: loaded }
 }
 
+pub fn accept(edit tx: Tx, component_id: Int, stage: Stage, institute_id: Int, units: Size) {
+  entry = load(edit tx, component_id, stage)
+  var after = copy entry.work
+  after.accept(institute_id, units)
+  save(edit tx, entry, after)
+}
+
+pub fn write_off(edit tx: Tx, component_id: Int, stage: Stage, institute_id: Int, units: Size) {
+  entry = load(edit tx, component_id, stage)
+  var after = copy entry.work
+  after.write_off(institute_id, units)
+  save(edit tx, entry, after)
+}
+
+fn save(edit tx: Tx, entry: Entry, after: Work) {
+  for institute_id, share in after.shares {
+    if share != entry.work.share_of(institute_id) {
+      save_share(edit tx, entry.component_id, entry.stage, institute_id, share)
+    }
+  }
+}
+
 fn save_share(edit tx: Tx, component_id: Int, stage: Stage, institute_id: Int, share: Share) {
   tx.execute("""
     insert into {access.shares_for_ledger()}

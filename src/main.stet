@@ -8,6 +8,7 @@ import system
 import server/config
 import server/db { Db, Tx }
 import server/http
+import ./acceptances
 import ./access
 import ./accounts
 import ./batches
@@ -20,6 +21,7 @@ fn add_routes(edit router: http.Router<Text>) {
   collaboration.add_routes(edit router)
   components.add_routes(edit router)
   batches.add_routes(edit router)
+  acceptances.add_routes(edit router)
   router.health("/healthz", () => true)
 }
 

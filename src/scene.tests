@@ -88,3 +88,41 @@ pub fn send_batch(sender: TestClient, institute_id: Int, reference: Str, units: 
   body = json.object().put("component_id", 1).put("institute_id", institute_id)
   sender.post("/batches", body.put("reference", reference).put("units", units).finish())
 }
+
+pub fn ship(team: Team, institute_id: Int, reference: Str, units: Int) -> Int {
+  created(send_batch(team.coordinator, institute_id, reference, units))
+}
+
+// The report is named after its numbers, so the same verdict on the same batch is a repeat.
+pub fn judge(
+  team: Team,
+  batch: Int,
+  stage: Str,
+  institute_id: Int,
+  passed: Int,
+  rejected: Int = 0,
+) -> Reply {
+  body = json.object()
+    .put("stage", stage)
+    .put("institute_id", institute_id)
+    .put("reference", "{institute_id}/{passed}/{rejected}")
+    .put("passed", passed)
+    .put("rejected", rejected)
+  team.inspector.post("/batches/{batch}/acceptances", body.finish())
+}
+
+// The units of component 1 that the institute has been credited for at each stage.
+pub fn credited(team: Team, institute_id: Int) -> List<Int> {
+  shown = json.parse(team.board.get("/components/1").body)
+  var units = List<Int>()
+  for stage in shown.at("stages").items() {
+    var found = 0
+    for share in stage.at("shares").items() {
+      if share.at("institute_id").int() == institute_id { found = share.at("credited").int() }
+    }
+
+    units.push(found)
+  }
+
+  units
+}

@@ -1,0 +1,118 @@
+// The laboratory's verdicts on batches, which are what earns credit.
+import error
+import json { Json }
+import sql { Row }
+import server/db { Page, Tx }
+import server/http { Created, SignedIn }
+import server/row_ids { Id }
+import server/verbs { Verbs }
+import ./access { Acceptances, Inspector }
+import ./batches { Batch }
+import ./collaboration { laboratory_id }
+import ./fields { Name, Paging }
+import ./ledger
+import ./stages { Stage, Units }
+import ./stock { Lot }
+
+pub fn add_routes(edit router: http.Router<Text>) {
+  router.query("GET /batches/:batch_id/acceptances", list_acceptances)
+  router.change("POST /batches/:batch_id/acceptances", inspect)
+}
+
+// `institute_id` is who did the stage's work, and `reference` names the laboratory's report.
+data Acceptance is Json, Row {
+  id: Id<Acceptances>,
+  batch_id: Int,
+  stage: Stage,
+  institute_id: Int,
+  reference: Text,
+  passed: Units,
+  rejected: Units,
+  inspector_id: Int,
+  recorded_at: Moment,
+}
+
+fn list_acceptances(
+  _: SignedIn<Text>,
+  edit tx: Tx,
+  batch_id: Int,
+  paging: Paging,
+) -> Page<Acceptance> {
+  _ = error.found(tx.find<Batch>(access.batches(), batch_id))
+  tx.page<Acceptance>(access.acceptances().where("batch_id = {batch_id}"), "id", paging.page())
+}
+
+// `institute_id` has no default, because a verdict is final and the shipper may have handed the
+// stage to someone else.
+data Verdict is Json {
+  stage: Stage,
+  institute_id: Int,
+  reference: Name,
+  passed: Units = 0,
+  rejected: Units = 0,
+} where passed + rejected > 0, "must pass or reject at least one unit"
+
+fn inspect(
+  inspector: Inspector,
+  edit tx: Tx,
+  batch_id: Int,
+  verdict: Verdict,
+) -> Created<Acceptance> {
+  batch_rows = access.batches_to_inspect(inspector)
+  batch = error.found(tx.find_for_update<Batch>(batch_rows, batch_id))
+  check_worker(edit tx, batch, verdict)
+
+  acceptance = tx.execute_one<Acceptance>("""
+    insert into {access.acceptances_for(inspector)}
+      (batch_id, stage, institute_id, reference, passed, rejected, inspector_id)
+    values ({batch_id}, {verdict.stage}, {verdict.institute_id}, {verdict.reference},
+      {verdict.passed}, {verdict.rejected}, {inspector.person.id})
+    on conflict (batch_id, stage, reference) do nothing returning *
+    """)
+    else fail error.conflict("That report is already recorded.", code: "reference_taken")
+
+  after = batch.stock.inspected(verdict.stage, verdict.passed, verdict.rejected)
+    else fail error.conflict(
+      "Only {batch.stock.awaiting(verdict.stage)} of the batch's units await {verdict.stage}.",
+      code: "too_few_units",
+    )
+  tx.save(batch_rows, batch, Batch { ..batch, stock: after })
+
+  ledger.accept(edit tx, batch.component_id, verdict.stage, verdict.institute_id, verdict.passed)
+  if verdict.rejected > 0 { write_off(edit tx, batch, verdict) }
+  Created(acceptance)
+}
+
+// A batch's units can only pass a stage once, so naming the wrong institute would cost the right
+// one its credit.
+fn check_worker(edit tx: Tx, batch: Batch, verdict: Verdict) {
+  if verdict.stage == :delivery {
+    if verdict.institute_id == batch.institute_id { return }
+    fail error.conflict("A delivery is the work of the batch's shipper.", code: "not_the_shipper")
+  }
+
+  if verdict.institute_id == laboratory_id { return }
+  entry = ledger.load(edit tx, batch.component_id, verdict.stage)
+  if entry.work.share_of(verdict.institute_id).promised == 0 {
+    fail error.conflict("That institute has no pledge for {verdict.stage}.", code: "no_pledge")
+  }
+}
+
+// Rejected units stop counting as good at the stages that they had passed. `batch` is as it was
+// before the verdict.
+fn write_off(edit tx: Tx, batch: Batch, verdict: Verdict) {
+  if verdict.stage != :delivery {
+    ledger.write_off(edit tx, batch.component_id, :delivery, batch.institute_id, verdict.rejected)
+  }
+
+  if verdict.stage == :installation {
+    tested = tx.all<Lot>("""
+      select institute_id, passed as units from {access.acceptances()}
+      where batch_id = {batch.id} and stage = {Stage.testing} order by id
+      """)
+    from = tested.sum(lot => lot.units) - batch.stock.awaiting_installation + verdict.passed
+    for lot in stock.lots_between(tested, from, from + verdict.rejected) {
+      ledger.write_off(edit tx, batch.component_id, :testing, lot.institute_id, lot.units)
+    }
+  }
+}
