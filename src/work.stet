@@ -25,6 +25,8 @@ pub type Work { pub readonly agreed: Size, pub readonly shares: Map<Int, Share> 
     == @agreed
   // Nobody is credited beyond their promise, or denied credit for a good unit within it.
   claim every _, share in @shares { share.is_settled() }
+  // Only approved spares change the total.
+  claim every method except [add_spares] { @agreed == old @agreed }
   // Nobody loses credit.
   claim every method {
     every id: Int { @share_of(id).credited >= (old self).share_of(id).credited }
@@ -44,7 +46,6 @@ pub fn Work.share_of(self, institute: Int) -> Share { @shares.get(institute) els
 // The laboratory has accepted these units from the institute.
 pub fn Work.accept(edit self, institute: Int, units: Size) {
   spec before = (old self).share_of(institute)
-  claim @agreed == old @agreed
   claim @share_of(institute).good == before.good + units
   claim @share_of(institute).credited
     == max(before.credited, min(before.promised, before.good + units))
@@ -64,7 +65,6 @@ pub fn Work.accept(edit self, institute: Int, units: Size) {
 pub fn Work.write_off(edit self, institute: Int, units: Size) {
   require units <= @share_of(institute).good
   spec before = (old self).share_of(institute)
-  claim @agreed == old @agreed
   claim @share_of(institute) == Share { ..before, good: before.good - units }
   claim every other: Int {
     other == institute or @share_of(other) == (old self).share_of(other)
@@ -73,6 +73,78 @@ pub fn Work.write_off(edit self, institute: Int, units: Size) {
   var share = @share_of(institute)
   share.good -= units
   @shares[institute] = share
+}
+
+// Moves unfinished units to another institute, whose spares then count toward them. Returns false
+// if `from` doesn't have that many.
+pub fn Work.transfer(edit self, from: Int, to: Int, units: Size) -> Bool {
+  require from != to
+  spec giver = (old self).share_of(from)
+  spec taker = (old self).share_of(to)
+  claim result == (units <= giver.promised - giver.credited)
+  claim result or identical(self, old self)
+  claim if result {
+    @share_of(from) == Share { ..giver, promised: giver.promised - units }
+  }
+
+  claim if result { has_taken_on(taker, @share_of(to), units) }
+  claim every other: Int {
+    other == from or other == to or @share_of(other) == (old self).share_of(other)
+  }
+
+  var giving = @share_of(from), taking = @share_of(to)
+  if units > giving.unfinished() { return false }
+  giving.promised -= units
+  taking.promised += units
+  taking.settle()
+  @shares[from] = giving
+  @shares[to] = taking
+  true
+}
+
+// The institute's agency pays for these unfinished units instead. Returns false if it doesn't have
+// that many.
+pub fn Work.replace_with_cash(edit self, institute: Int, units: Size) -> Bool {
+  spec before = (old self).share_of(institute)
+  claim result == (units <= before.promised - before.credited)
+  claim result or identical(self, old self)
+  claim if result {
+    @share_of(institute)
+      == Share { ..before, promised: before.promised - units, in_cash: before.in_cash + units }
+  }
+
+  claim every other: Int {
+    other == institute or @share_of(other) == (old self).share_of(other)
+  }
+
+  var share = @share_of(institute)
+  if units > share.unfinished() { return false }
+  share.promised -= units
+  share.in_cash += units
+  @shares[institute] = share
+  true
+}
+
+// Raises the agreed quantity and the institute's promise. Spares that it already has then count.
+pub fn Work.add_spares(edit self, institute: Int, units: Size) {
+  claim @agreed == old @agreed + units
+  claim has_taken_on((old self).share_of(institute), @share_of(institute), units)
+  claim every other: Int {
+    other == institute or @share_of(other) == (old self).share_of(other)
+  }
+
+  var share = @share_of(institute)
+  share.promised += units
+  share.settle()
+  @shares[institute] = share
+  @agreed += units
+}
+
+spec fn has_taken_on(before: Share, after: Share, units: Int) -> Bool {
+  after.promised == before.promised + units
+    and after.credited == max(before.credited, min(after.promised, before.good))
+    and after.good == before.good
+    and after.in_cash == before.in_cash
 }
 
 // However a stage is shared, no more units are credited or paid for than were agreed.

@@ -26,3 +26,21 @@ test "shares that break a rule aren't loaded" {
   expect Work.of(10, Map.of_pairs([(1, Share { promised: 10, credited: 11 })])) is none
   expect Work.of(10, Map.of_pairs([(1, Share { promised: 10, good: 1 })])) is none
 }
+
+test "only unfinished units can be moved or paid for" {
+  var work = ten_units()
+  work.accept(1, 4)
+  expect not work.transfer(1, 2, 7) and not work.replace_with_cash(1, 7)
+  expect work.transfer(1, 2, 5) and work.replace_with_cash(1, 1)
+  work.accept(1, 6)
+  expect work.share_of(1) == Share { promised: 4, in_cash: 1, good: 10, credited: 4 }
+  expect work.share_of(2) == Share { promised: 5 } and work.agreed == 10
+}
+
+test "approved spares are credited, but not those that were rejected" {
+  var work = ten_units()
+  work.accept(1, 13)
+  work.write_off(1, 2)
+  work.add_spares(1, 3)
+  expect work.share_of(1).credited == 11 and work.agreed == 13
+}
