@@ -10,4 +10,5 @@ limits src/main.stet
   only src/ledger may use src/access.work_for_ledger, src/access.shares_for_ledger
   only src/components may use src/ledger.open
   only src/acceptances may use src/ledger.accept, src/ledger.write_off
+  only src/amendments may use src/ledger.amend
   nobody may use db.unchecked

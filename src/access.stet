@@ -84,6 +84,16 @@ pub Inspector is verbs.Caller<Text> {
   }
 }
 
+// A member of the resource board, who decides on amendments.
+pub check Board { pub readonly person: Person }
+
+pub Board is verbs.Caller<Text> {
+  checks = refused_roles([:board])
+  fn admit(take by: SignedIn<Text>, _given: (), edit tx: Tx) -> Board {
+    Board { person: admit_one_of([:board], by, edit tx) }
+  }
+}
+
 // Someone from an institute, or the coordinator on its behalf.
 pub check Contributor { pub readonly person: Person }
 
@@ -162,6 +172,14 @@ pub Acceptances is row_ids.Table {
   fn column() -> row_ids.Column { Acceptances.whole().ids_in("id") }
 }
 
+pub type Amendments {}
+Amendments is tables.Shared { name = "amendment" }
+
+pub Amendments is row_ids.Table {
+  Key = Int
+  fn column() -> row_ids.Column { Amendments.whole().ids_in("id") }
+}
+
 // ## Who may read
 // The collaboration builds one detector, so everyone in it sees all of the work.
 
@@ -180,6 +198,8 @@ pub fn shares() -> Rows<Shares> { Shares.rows().read_only() }
 pub fn batches() -> Rows<Batches> { Batches.rows().read_only() }
 
 pub fn acceptances() -> Rows<Acceptances> { Acceptances.rows().read_only() }
+
+pub fn amendments() -> Rows<Amendments> { Amendments.rows().read_only() }
 
 // ## Who may write
 
@@ -203,3 +223,7 @@ pub fn batches_for(_: Contributor) -> Writable<Batches, Everyone> { Batches.rows
 pub fn batches_to_inspect(_: Inspector) -> Writable<Batches, Everyone> { Batches.rows() }
 
 pub fn acceptances_for(_: Inspector) -> Writable<Acceptances, Everyone> { Acceptances.rows() }
+
+pub fn amendments_for(_: Contributor) -> Writable<Amendments, Everyone> { Amendments.rows() }
+
+pub fn amendments_to_decide(_: Board) -> Writable<Amendments, Everyone> { Amendments.rows() }

@@ -138,5 +138,41 @@ pub Migrations is db.Schema {
     ),
     db_rules.on_update("acceptance_is_final", "acceptance", "false"),
     db_rules.on_delete("acceptance_is_kept", "acceptance", "false"),
+    db.step(
+      "create_amendment",
+      """
+        create table amendment (
+          id bigserial primary key,
+          component_id bigint not null references component,
+          kind text not null,
+          institute_id bigint not null references institute,
+          to_institute_id bigint references institute,
+          delivery bigint not null,
+          testing bigint not null,
+          installation bigint not null,
+          value numeric(14, 2) not null,
+          reason text not null,
+          status text not null default 'proposed',
+          proposed_by bigint not null references account,
+          proposed_at timestamptz not null default now(),
+          closed_by bigint references account,
+          closed_at timestamptz,
+          check ((kind = 'transfer') = (to_institute_id is not null)),
+          check ((status = 'proposed') = (closed_by is null)));
+        create index amendment_by_component on amendment (component_id, id)
+        """,
+    ),
+    db_rules.on_update("decision_is_final", "amendment", "old.status = 'proposed'"),
+    db_rules.always(
+      "spares_are_approved",
+      "work",
+      """
+        agreed = (select quantity from component where component.id = work.component_id) + (
+          select coalesce(sum(case work.stage
+            when 'delivery' then delivery when 'testing' then testing else installation end), 0)
+          from amendment
+          where amendment.component_id = work.component_id and kind = 'spares' and status = 'approved')
+        """,
+    ),
   ]
 }

@@ -1,4 +1,5 @@
 // Keeps each stage's Work in the database. No other module may write those tables.
+import error
 import sql { Row }
 import server/db { Tx }
 import ./access
@@ -58,7 +59,46 @@ pub fn write_off(edit tx: Tx, component_id: Int, stage: Stage, institute_id: Int
   save(edit tx, entry, after)
 }
 
+// What an amendment does. Each number is an institute's id.
+pub type Change = transfer(from: Int, to: Int) | cash(Int) | spares(Int)
+
+// Returns the work as the change would leave it, and saves nothing.
+pub fn Entry.amended(self, change: Change, units: Size) -> Work {
+  var after = copy @work
+  is_possible = match change {
+    :transfer(from, to) => after.transfer(from, to, units)
+    :cash(institute_id) => after.replace_with_cash(institute_id, units)
+    :spares(institute_id) => {
+      after.add_spares(institute_id, units)
+      true
+    }
+  }
+
+  if not is_possible {
+    fail error.conflict(
+      "The institute has fewer than {units} unfinished units at {@stage}.",
+      code: "not_unfinished",
+    )
+  }
+
+  after
+}
+
+pub fn amend(edit tx: Tx, component_id: Int, stage: Stage, change: Change, units: Size) -> Work {
+  entry = load(edit tx, component_id, stage)
+  after = entry.amended(change, units)
+  save(edit tx, entry, after)
+  after
+}
+
 fn save(edit tx: Tx, entry: Entry, after: Work) {
+  if after.agreed != entry.work.agreed {
+    tx.must_change("""
+      update {access.work_for_ledger()} set agreed = {after.agreed}
+      where component_id = {entry.component_id} and stage = {entry.stage}
+      """)
+  }
+
   for institute_id, share in after.shares {
     if share != entry.work.share_of(institute_id) {
       save_share(edit tx, entry.component_id, entry.stage, institute_id, share)

@@ -11,6 +11,7 @@ import server/http
 import ./acceptances
 import ./access
 import ./accounts
+import ./amendments
 import ./batches
 import ./collaboration
 import ./components
@@ -22,6 +23,7 @@ fn add_routes(edit router: http.Router<Text>) {
   components.add_routes(edit router)
   batches.add_routes(edit router)
   acceptances.add_routes(edit router)
+  amendments.add_routes(edit router)
   router.health("/healthz", () => true)
 }
 

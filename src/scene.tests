@@ -126,3 +126,21 @@ pub fn credited(team: Team, institute_id: Int) -> List<Int> {
 
   units
 }
+
+// The body of an amendment to component 1. `units` has a number for each stage.
+pub fn proposal(kind: Str, institute_id: Int, units: [Int], to: Int? = none) -> Text {
+  by_stage =
+    json.object().put("delivery", units[0]).put("testing", units[1]).put("installation", units[2])
+  json.object()
+    .put("component_id", 1)
+    .put("kind", kind)
+    .put("institute_id", institute_id)
+    .put("to_institute_id", to)
+    .object("units", by_stage)
+    .put("reason", "The clean room is closed.")
+    .finish()
+}
+
+pub fn decide(team: Team, amendment: Int, decision: Str) -> Reply {
+  team.board.post("/amendments/{amendment}/{decision}", "")
+}

@@ -1,0 +1,176 @@
+// Changes to who owes what. An amendment has no effect until the board approves it.
+import error
+import json { Json }
+import sql { Row }
+import server/db { Page, Tx }
+import server/http { Created, SignedIn }
+import server/row
+import server/row_ids { Id }
+import server/verbs { Verbs }
+import ./access { Amendments, Board, Contributor }
+import ./collaboration
+import ./components { Component }
+import ./fields { Paging }
+import ./ledger { Change }
+import ./money { Money }
+import ./stages { Stage, StageUnits, max_units }
+
+pub fn add_routes(edit router: http.Router<Text>) {
+  router.query("GET /amendments", list_amendments)
+  router.query("GET /amendments/:id", show_amendment)
+  router.change("POST /amendments", propose)
+  router.change("POST /amendments/:id/approve", approve)
+  router.change("POST /amendments/:id/reject", reject)
+  router.change("POST /amendments/:id/withdraw", withdraw)
+}
+
+type Kind = transfer | cash | spares
+Kind is Json
+Kind is Row
+
+type Status = proposed | approved | rejected | withdrawn
+Status is Json
+Status is Row
+
+type Reason = Text where 1 <= it.char_count() <= 2000
+
+// `institute_id` is the one that gives up the units, or for spares, the one that supplies them.
+data Proposal is Json {
+  component_id: Int,
+  kind: Kind,
+  institute_id: Int,
+  to_institute_id: Int? = none,
+  units: StageUnits,
+  reason: Reason,
+}
+
+// `value` is what the units are worth at their stages.
+data Amendment is Json, Row {
+  id: Id<Amendments>,
+  component_id: Int,
+  kind: Kind,
+  institute_id: Int,
+  to_institute_id: Int?,
+  units: StageUnits,
+  value: Money,
+  reason: Text,
+  status: Status,
+  proposed_by: Int,
+  proposed_at: Moment,
+  closed_by: Int?,
+  closed_at: Moment?,
+}
+
+data Filter is http.Query { component_id: Int? = none, status: Status? = none }
+
+fn list_amendments(
+  _: SignedIn<Text>,
+  edit tx: Tx,
+  filter: Filter,
+  paging: Paging,
+) -> Page<Amendment> {
+  var rows = access.amendments()
+  if filter.component_id is some(id) { rows = rows.where("component_id = {id}") }
+  if filter.status is some(status) { rows = rows.where("status = {status}") }
+  tx.page<Amendment>(rows, "id", paging.page())
+}
+
+fn show_amendment(_: SignedIn<Text>, edit tx: Tx, id: Int) -> Amendment {
+  error.found(tx.find<Amendment>(access.amendments(), id))
+}
+
+fn propose(proposer: Contributor, edit tx: Tx, new: Proposal) -> Created<Amendment> {
+  change = change_of(new.kind, new.institute_id, new.to_institute_id)
+  is_party = proposer.acts_for(new.institute_id)
+    or (new.to_institute_id is some(to) and proposer.acts_for(to))
+  if not is_party {
+    fail error.forbidden("Your institute has no part in that amendment.")
+  }
+
+  error.check(new.units != StageUnits {}, "An amendment needs at least one unit.")
+  component = components.named_in_body(edit tx, new.component_id)
+  collaboration.check_member(edit tx, new.institute_id)
+  if new.to_institute_id is some(to) { collaboration.check_member(edit tx, to) }
+
+  // Trying it out keeps an impossible amendment from reaching the board.
+  var value: Money = 0
+  for stage in Stage.all {
+    entry = ledger.load(edit tx, new.component_id, stage)
+    after = entry.amended(change, new.units.at(stage))
+    check_size(component, after.agreed)
+    value += entry.unit_value * new.units.at(stage)
+  }
+
+  Created(row.required(tx.execute_one<Amendment>("""
+    insert into {access.amendments_for(proposer)} (component_id, kind, institute_id,
+      to_institute_id, delivery, testing, installation, value, reason, proposed_by)
+    values ({new.component_id}, {new.kind}, {new.institute_id}, {new.to_institute_id},
+      {new.units.delivery}, {new.units.testing}, {new.units.installation}, {value}, {new.reason},
+      {proposer.person.id})
+    returning *
+    """)))
+}
+
+fn change_of(kind: Kind, institute: Int, receiver: Int?) -> Change {
+  match (kind, receiver) {
+    (:transfer, some(to)) if to != institute => :transfer(institute, to)
+    (:cash, none) => :cash(institute)
+    (:spares, none) => :spares(institute)
+    else => fail error.bad_request(
+      "A transfer needs another institute as its to_institute_id, and no other kind may have one."
+    )
+  }
+}
+
+// Spares can't take a component past the limits that it had when it was added.
+fn check_size(component: Component, agreed: Size) {
+  if agreed > max_units or not money.is_affordable(component.unit_value, agreed) {
+    fail error.conflict("That many spares would make the component too large.", code: "too_large")
+  }
+}
+
+// The work may have gone on since the proposal, so this applies all of it or fails.
+fn approve(member: Board, edit tx: Tx, id: Int) -> Amendment {
+  amendment = close(edit tx, access.amendments_to_decide(member), id, :approved, member.person.id)
+  component = tx.find<Component>(access.components(), amendment.component_id)
+    else panic("an amendment refers to its component")
+  change = change_of(amendment.kind, amendment.institute_id, amendment.to_institute_id)
+  for stage in Stage.all {
+    after = ledger.amend(edit tx, amendment.component_id, stage, change, amendment.units.at(stage))
+    check_size(component, after.agreed)
+  }
+
+  amendment
+}
+
+fn reject(member: Board, edit tx: Tx, id: Int) -> Amendment {
+  close(edit tx, access.amendments_to_decide(member), id, :rejected, member.person.id)
+}
+
+fn withdraw(proposer: Contributor, edit tx: Tx, id: Int) -> Amendment {
+  rows = access.amendments_for(proposer)
+  amendment = error.found(tx.find<Amendment>(rows, id))
+  if amendment.proposed_by != proposer.person.id and proposer.person.role != :coordinator {
+    fail error.forbidden("Only its proposer or the coordinator may withdraw an amendment.")
+  }
+
+  close(edit tx, rows, id, :withdrawn, proposer.person.id)
+}
+
+fn close(
+  edit tx: Tx,
+  rows: sql.Writable<Amendments, sql.Everyone>,
+  id: Int,
+  status: Status,
+  account_id: Int,
+) -> Amendment {
+  amendment = error.found(tx.find_for_update<Amendment>(rows, id))
+  if amendment.status != :proposed {
+    fail error.conflict("That amendment is already {amendment.status}.", code: "already_closed")
+  }
+
+  row.required(tx.execute_one<Amendment>("""
+    update {rows} set status = {status}, closed_by = {account_id}, closed_at = now()
+    where id = {id} returning *
+    """))
+}

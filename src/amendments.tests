@@ -1,0 +1,122 @@
+import keys
+import tasks
+import server/scenarios
+import ./scene {
+  add_modules, bonn, created, credited, decide, judge, pisa, proposal, set_up_team, ship,
+  with_server,
+}
+
+with scenarios
+with Keys, keys.KeyChecks = scene.test_keys()
+
+test "an institute takes over another's tests, and each keeps the credit for its own work" {
+  with_server(() => {
+    team = set_up_team()
+    _ = add_modules(team)
+    batch = ship(team, pisa, "P1", 10)
+    _ = judge(team, batch, "delivery", pisa, 10)
+    _ = judge(team, batch, "testing", pisa, 4)
+
+    too_many = team.bonn.post("/amendments", proposal("transfer", pisa, [0, 7, 0], to: bonn))
+    expect too_many.text_at("code") == "not_unfinished"
+    id = created(team.bonn.post("/amendments", proposal("transfer", pisa, [0, 6, 10], to: bonn)))
+    expect judge(team, batch, "testing", bonn, 6).text_at("code") == "no_pledge"
+    expect decide(team, id, "approve").json_at("value") == "500.00"
+    expect decide(team, id, "approve").text_at("code") == "already_closed"
+
+    _ = judge(team, batch, "testing", bonn, 6)
+    _ = judge(team, batch, "installation", bonn, 10)
+    expect credited(team, pisa) == [10, 4, 0] and credited(team, bonn) == [0, 6, 10]
+  })
+}
+
+test "spares earn credit only once the board approves them" {
+  with_server(() => {
+    team = set_up_team()
+    _ = add_modules(team)
+    batch = ship(team, pisa, "P1", 13)
+    for stage in ["delivery", "testing"] { _ = judge(team, batch, stage, pisa, 13) }
+    ids = [1, 2, 3].map(_ => created(team.pisa.post("/amendments", proposal("spares", pisa, [
+      2, 2, 0,
+    ]))))
+
+    expect decide(team, ids[0], "reject").text_at("status") == "rejected"
+    expect team.bonn.post("/amendments/{ids[1]}/withdraw", "").status() == 403
+    expect team.pisa.post("/amendments/{ids[1]}/withdraw", "").text_at("status") == "withdrawn"
+    for id in ids[..2] { expect decide(team, id, "approve").status() == 409 }
+    for client in [team.pisa, team.coordinator, team.inspector, scene.admin()] {
+      expect client.post("/amendments/{ids[2]}/approve", "").status() == 403
+    }
+
+    expect credited(team, pisa) == [10, 10, 0]
+    expect team.board.get("/amendments?status=proposed").int_at("items.size") == 1
+
+    expect decide(team, ids[2], "approve").status() == 200
+    expect credited(team, pisa) == [12, 12, 0]
+  })
+}
+
+test "an amendment that the work has overtaken changes nothing" {
+  with_server(() => {
+    team = set_up_team()
+    _ = add_modules(team)
+    id = created(team.pisa.post("/amendments", proposal("cash", pisa, [1, 10, 10])))
+    batch = ship(team, pisa, "P1", 1)
+    for stage in ["delivery", "testing"] { _ = judge(team, batch, stage, pisa, 1) }
+    before = team.board.get("/components/1").body
+    expect decide(team, id, "approve").text_at("code") == "not_unfinished"
+    expect team.board.get("/components/1").body == before
+    expect team.board.get("/amendments/{id}").text_at("status") == "proposed"
+  })
+}
+
+test "a proposal has to make sense, and come from one of its parties" {
+  with_server(() => {
+    team = set_up_team()
+    _ = add_modules(team)
+    for body in [
+      proposal("transfer", pisa, [1, 1, 1]),
+      proposal("transfer", pisa, [1, 1, 1], to: pisa),
+      proposal("transfer", pisa, [1, 1, 1], to: 0),
+      proposal("cash", pisa, [1, 1, 1], to: bonn),
+      proposal("cash", pisa, [0, 0, 0]),
+      proposal("cash", pisa, [-1, 1, 1]),
+      proposal("spares", 9, [1, 1, 1]),
+    ] {
+      expect team.coordinator.post("/amendments", body).status() == 400
+    }
+
+    expect team.bonn.post("/amendments", proposal("cash", pisa, [1, 1, 1])).status() == 403
+    expect team.board.post("/amendments", proposal("cash", pisa, [1, 1, 1])).status() == 403
+  })
+}
+
+test "spares can't take a component past the limit on units, even in two amendments" {
+  with_server(() => {
+    team = set_up_team()
+    _ = add_modules(team)
+    most = proposal("spares", pisa, [max_units - 10, 0, 0])
+    ids = [1, 2].map(_ => created(team.pisa.post("/amendments", most)))
+    expect decide(team, ids[0], "approve").status() == 200
+    expect decide(team, ids[1], "approve").text_at("code") == "too_large"
+    expect team.pisa.post("/amendments", most).text_at("code") == "too_large"
+  })
+}
+
+test "of two approvals and an acceptance that want the same units at once, only one gets them" {
+  with_server(() => {
+    team = set_up_team()
+    _ = add_modules(team)
+    batch = ship(team, pisa, "P1", 10)
+    _ = created(team.pisa.post("/amendments", proposal("transfer", pisa, [10, 0, 0], to: bonn)))
+    _ = created(team.pisa.post("/amendments", proposal("cash", pisa, [10, 0, 0])))
+    statuses = tasks.map_index(4, i => match i {
+      0 => judge(team, batch, "delivery", pisa, 10).status()
+      1 | 2 => decide(team, 1, "approve").status()
+      else => decide(team, 2, "approve").status()
+    })
+
+    expect statuses[0] == 201 and statuses[1..].all(status => status is 200 | 409)
+    expect statuses.count(status => status == 200) * 10 + credited(team, pisa)[0] == 10
+  })
+}
