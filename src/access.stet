@@ -108,6 +108,18 @@ pub fn Contributor.acts_for(self, institute_id: Int) -> Bool {
   @person.role == :coordinator or @person.institute_id == institute_id
 }
 
+// Someone who may see what an agency owes.
+pub check Stakeholder { person: Person }
+
+pub Stakeholder is verbs.Caller<Text> {
+  checks = refused_roles([:coordinator, :board, :institute])
+  fn admit(take by: SignedIn<Text>, _given: (), edit tx: Tx) -> Stakeholder {
+    Stakeholder { person: admit_one_of([:coordinator, :board, :institute], by, edit tx) }
+  }
+}
+
+pub fn Stakeholder.sees_every_agency(self) -> Bool { @person.role is :coordinator | :board }
+
 // ## Tables
 
 pub type Accounts {}
@@ -180,6 +192,14 @@ pub Amendments is row_ids.Table {
   fn column() -> row_ids.Column { Amendments.whole().ids_in("id") }
 }
 
+pub type Payments {}
+Payments is tables.Shared { name = "payment" }
+
+pub Payments is row_ids.Table {
+  Key = Int
+  fn column() -> row_ids.Column { Payments.whole().ids_in("id") }
+}
+
 // ## Who may read
 // The collaboration builds one detector, so everyone in it sees all of the work.
 
@@ -200,6 +220,21 @@ pub fn batches() -> Rows<Batches> { Batches.rows().read_only() }
 pub fn acceptances() -> Rows<Acceptances> { Acceptances.rows().read_only() }
 
 pub fn amendments() -> Rows<Amendments> { Amendments.rows().read_only() }
+
+// An agency's cash is shown only to the board, the coordinator and its own institutes.
+pub fn agencies_open_to(reader: Stakeholder) -> Rows<Agencies> {
+  if reader.sees_every_agency() { return agencies() }
+  agencies().where("""
+    id in (select institute.agency_id from {institutes()}
+      where institute.id = {reader.person.institute_id})
+    """)
+}
+
+pub fn payments_open_to(reader: Stakeholder) -> Rows<Payments> {
+  Payments.rows()
+    .read_only()
+    .where("agency_id in (select agency.id from {agencies_open_to(reader)})")
+}
 
 // ## Who may write
 
@@ -227,3 +262,5 @@ pub fn acceptances_for(_: Inspector) -> Writable<Acceptances, Everyone> { Accept
 pub fn amendments_for(_: Contributor) -> Writable<Amendments, Everyone> { Amendments.rows() }
 
 pub fn amendments_to_decide(_: Board) -> Writable<Amendments, Everyone> { Amendments.rows() }
+
+pub fn payments_for(_: Coordinator) -> Writable<Payments, Everyone> { Payments.rows() }

@@ -174,5 +174,18 @@ pub Migrations is db.Schema {
           where amendment.component_id = work.component_id and kind = 'spares' and status = 'approved')
         """,
     ),
+    db.step(
+      "create_payment",
+      """
+        create table payment (
+          id bigserial primary key,
+          agency_id bigint not null references agency,
+          reference text not null,
+          amount numeric(14, 2) not null check (amount > 0),
+          paid_on date not null,
+          recorded_by bigint not null references account,
+          unique (agency_id, reference))
+        """,
+    ),
   ]
 }

@@ -12,6 +12,7 @@ import ./acceptances
 import ./access
 import ./accounts
 import ./amendments
+import ./balances
 import ./batches
 import ./collaboration
 import ./components
@@ -24,6 +25,7 @@ fn add_routes(edit router: http.Router<Text>) {
   batches.add_routes(edit router)
   acceptances.add_routes(edit router)
   amendments.add_routes(edit router)
+  balances.add_routes(edit router)
   router.health("/healthz", () => true)
 }
 

@@ -1,0 +1,159 @@
+// What each funding agency still owes, and the cash that it pays.
+import error
+import format
+import json { Json }
+import sql { Row }
+import time { Date }
+import server/db { Page, Tx }
+import server/http { Created }
+import server/row
+import server/row_ids { Id }
+import server/verbs { Verbs }
+import ./access { Coordinator, Payments, Stakeholder }
+import ./fields { Name, Paging }
+import ./money { Amount, Money }
+
+pub fn add_routes(edit router: http.Router<Text>) {
+  router.query("GET /balances", list_balances)
+  router.query("GET /balances/total", show_total)
+  router.query("GET /agencies/:agency_id/payments", list_payments)
+  router.change("POST /agencies/:agency_id/payments", add_payment)
+}
+
+// `promised` and `credited` are in kind, and `in_cash` is the work that cash has replaced.
+data Sums is Row {
+  promised: Money,
+  credited: Money,
+  cash_pledge: Money,
+  in_cash: Money,
+  paid: Money,
+}
+
+data AgencySums is Row { id: Int, name: Text, sums: Sums }
+
+data InKind { promised: Money, credited: Money, owed: Money }
+data Cash { pledged: Money, replacing_work: Money, paid: Money, owed: Money }
+data Balance is Json { committed: Money, owed: Money, in_kind: InKind, cash: Cash }
+
+fn Sums.balance(self) -> Balance {
+  claim result.committed == @promised + @in_cash + @cash_pledge
+  claim result.owed == result.committed - @credited - @paid
+  claim result.owed == result.in_kind.owed + result.cash.owed
+  claim result.in_kind.owed == @promised - @credited
+
+  in_kind = InKind { promised: @promised, credited: @credited, owed: @promised - @credited }
+  cash_due = @cash_pledge + @in_cash
+  cash = Cash {
+    pledged: @cash_pledge,
+    replacing_work: @in_cash,
+    paid: @paid,
+    owed: cash_due - @paid,
+  }
+
+  Balance { committed: @promised + cash_due, owed: in_kind.owed + cash.owed, in_kind, cash }
+}
+
+fn sums_by_agency(
+  agencies: sql.Rows<access.Agencies>,
+  payments: sql.Rows<Payments>,
+) -> sql.Rows<AgencySums> {
+  """
+    select agency.id, agency.name, agency.cash_pledge,
+      coalesce(worth.promised, 0) as promised,
+      coalesce(worth.credited, 0) as credited,
+      coalesce(worth.in_cash, 0) as in_cash,
+      coalesce((select sum(amount) from {payments} where payment.agency_id = agency.id), 0) as paid
+    from {agencies} cross join lateral (
+      select sum(share.promised * work.unit_value) as promised,
+        sum(share.credited * work.unit_value) as credited,
+        sum(share.in_cash * work.unit_value) as in_cash
+      from {access.institutes()}
+      join {access.shares()} on share.institute_id = institute.id
+      join {access.work()} on work.component_id = share.component_id and work.stage = share.stage
+      where institute.agency_id = agency.id
+    ) worth
+    """
+}
+
+fn visible_sums(reader: Stakeholder) -> sql.Rows<AgencySums> {
+  sums_by_agency(access.agencies_open_to(reader), access.payments_open_to(reader))
+}
+
+data AgencyBalance is Json { agency_id: Int, name: Text, balance: format.Flat<Balance> }
+
+fn list_balances(reader: Stakeholder, edit tx: Tx, paging: Paging) -> Page<AgencyBalance> {
+  page = tx.page<AgencySums>(visible_sums(reader), "id", paging.page())
+  items = page.items.map(agency => {
+    AgencyBalance {
+      agency_id: agency.id,
+      name: agency.name,
+      balance: format.Flat(agency.sums.balance()),
+    }
+  })
+
+  Page { items, next: page.next }
+}
+
+// Its `committed` is the project's total.
+fn show_total(reader: Stakeholder, edit tx: Tx) -> Balance {
+  if not reader.sees_every_agency() { fail error.forbidden("Your role may not do that.") }
+
+  sums = row.required(tx.one<Sums>("""
+    select coalesce(sum(promised), 0) as promised, coalesce(sum(credited), 0) as credited,
+      coalesce(sum(cash_pledge), 0) as cash_pledge, coalesce(sum(in_cash), 0) as in_cash,
+      coalesce(sum(paid), 0) as paid
+    from {visible_sums(reader)} as sums
+    """))
+  sums.balance()
+}
+
+type Paid = Amount where it > 0
+
+// `reference` is the bank's or the invoice's.
+data NewPayment is Json { reference: Name, amount: Paid, paid_on: Date }
+
+data Payment is Json, Row {
+  id: Id<Payments>,
+  agency_id: Int,
+  reference: Text,
+  amount: Paid,
+  paid_on: Date,
+  recorded_by: Int,
+}
+
+fn list_payments(
+  reader: Stakeholder,
+  edit tx: Tx,
+  agency_id: Int,
+  paging: Paging,
+) -> Page<Payment> {
+  _ = error.found(
+    tx.one<Int>("select id from {access.agencies_open_to(reader)} where id = {agency_id}")
+  )
+  rows = access.payments_open_to(reader).where("agency_id = {agency_id}")
+  tx.page<Payment>(rows, "id", paging.page())
+}
+
+fn add_payment(
+  coordinator: Coordinator,
+  edit tx: Tx,
+  agency_id: Int,
+  new: NewPayment,
+) -> Created<Payment> {
+  payments = access.payments_for(coordinator)
+  all_sums = sums_by_agency(access.agencies(), payments.read_only())
+  owed = error.found(tx.find<AgencySums>(all_sums, agency_id)).sums.balance().cash.owed
+
+  // This comes first, so that a repeat is told that it's one, and not that it overpays.
+  payment = tx.execute_one<Payment>("""
+    insert into {payments} (agency_id, reference, amount, paid_on, recorded_by)
+    values ({agency_id}, {new.reference}, {new.amount}, {new.paid_on}, {coordinator.person.id})
+    on conflict (agency_id, reference) do nothing returning *
+    """)
+    else fail error.conflict("That payment is already recorded.", code: "reference_taken")
+  if new.amount > owed {
+    fail error.conflict("That's more than the agency owes in cash.", code: "overpaid")
+  }
+
+  Created(payment)
+}

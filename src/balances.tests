@@ -1,0 +1,86 @@
+import json
+import keys
+import tasks
+import server/scenarios { Reply }
+import ./scene {
+  Team, add_modules, bonn, created, decide, judge, pisa, proposal, set_up_team, ship, with_server,
+}
+
+with scenarios
+with Keys, keys.KeyChecks = scene.test_keys()
+
+fn pay(team: Team, reference: Str, amount: Money) -> Reply {
+  body =
+    json.object().put("reference", reference).put("amount", amount).put("paid_on", "2027-03-01")
+  team.coordinator.post("/agencies/1/payments", body.finish())
+}
+
+// What each of the two agencies owes, and then the project's total.
+fn owed_and_total(team: Team) -> List<Text> {
+  balances = team.board.get("/balances")
+  total = team.board.get("/balances/total").json_at("committed")
+  [balances.json_at("items.0.owed"), balances.json_at("items.1.owed"), total]
+}
+
+test "what's owed follows credit, amendments and payments, and only spares change the total" {
+  with_server(() => {
+    team = set_up_team()
+    _ = add_modules(team)
+    expect owed_and_total(team) == ["1500.00", "0.00", "1500.00"]
+
+    _ = judge(team, ship(team, pisa, "P1", 4), "delivery", pisa, 4)
+    expect owed_and_total(team) == ["1380.00", "0.00", "1500.00"]
+
+    for body in [
+      proposal("transfer", pisa, [4, 4, 4], to: bonn),
+      proposal("cash", pisa, [2, 2, 2]),
+    ] {
+      _ = decide(team, created(team.pisa.post("/amendments", body)), "approve")
+      expect owed_and_total(team) == ["980.00", "400.00", "1500.00"]
+    }
+
+    _ = judge(team, ship(team, 0, "L1", 2), "delivery", 0, 2)
+    expect pay(team, "1", 650.5).status() == 201
+    expect owed_and_total(team) == ["329.50", "400.00", "1500.00"]
+    balances = team.board.get("/balances")
+    expect balances.json_at("items.0.in_kind")
+      == `{"promised":400.00,"credited":120.00,"owed":280.00}`
+    expect balances.json_at("items.0.cash")
+      == `{"pledged":500.00,"replacing_work":200.00,"paid":650.50,"owed":49.50}`
+
+    _ = decide(
+      team,
+      created(team.bonn.post("/amendments", proposal("spares", bonn, [1, 1, 0]))),
+      "approve",
+    )
+    expect owed_and_total(team) == ["329.50", "480.00", "1580.00"]
+    expect team.board.get("/balances/total").json_at("owed") == "809.50"
+  })
+}
+
+test "a payment counts once, and payments that arrive at once can't overpay" {
+  with_server(() => {
+    team = set_up_team()
+    _ = add_modules(team)
+    expect tasks.map_index(3, i => pay(team, "{i}", 300).status()).sorted() == [201, 409, 409]
+    expect pay(team, "last", 200.01).text_at("code") == "overpaid"
+    expect pay(team, "last", 0).status() == 400
+    expect pay(team, "last", 200).status() == 201
+    expect pay(team, "last", 200).text_at("code") == "reference_taken"
+    expect team.board.get("/balances").json_at("items.0.cash.owed") == "0.00"
+  })
+}
+
+test "an institute sees only its own agency's money" {
+  with_server(() => {
+    team = set_up_team()
+    _ = pay(team, "1", 100)
+    balances = team.bonn.get("/balances")
+    expect balances.int_at("items.size") == 1 and balances.text_at("items.0.name") == "BMBF"
+    expect team.bonn.get("/balances/total").status() == 403
+    expect team.bonn.get("/agencies/1/payments").status() == 404
+    expect team.bonn.get("/agencies/2/payments").int_at("items.size") == 0
+    expect team.pisa.get("/agencies/1/payments").int_at("items.size") == 1
+    expect team.inspector.get("/balances").status() == 403
+  })
+}
