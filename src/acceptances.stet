@@ -13,6 +13,7 @@ import ./fields { Name, Paging }
 import ./ledger
 import ./stages { Stage, Units }
 import ./stock { Lot }
+import ./work { Work }
 
 pub fn add_routes(edit router: http.Router<Text>) {
   router.query("GET /batches/:batch_id/acceptances", list_acceptances)
@@ -60,7 +61,8 @@ fn inspect(
 ) -> Created<Acceptance> {
   batch_rows = access.batches_to_inspect(inspector)
   batch = error.found(tx.find_for_update<Batch>(batch_rows, batch_id))
-  check_worker(edit tx, batch, verdict)
+  entry = ledger.load(edit tx, batch.component_id, verdict.stage)
+  check_worker(entry.work, batch, verdict)
 
   acceptance = tx.execute_one<Acceptance>("""
     insert into {access.acceptances_for(inspector)}
@@ -78,22 +80,20 @@ fn inspect(
     )
   tx.save(batch_rows, batch, Batch { ..batch, stock: after })
 
-  ledger.accept(edit tx, batch.component_id, verdict.stage, verdict.institute_id, verdict.passed)
+  ledger.accept(edit tx, entry, verdict.institute_id, verdict.passed, acceptance.id.value)
   if verdict.rejected > 0 { write_off(edit tx, batch, verdict) }
   Created(acceptance)
 }
 
 // A batch's units can only pass a stage once, so naming the wrong institute would cost the right
 // one its credit.
-fn check_worker(edit tx: Tx, batch: Batch, verdict: Verdict) {
+fn check_worker(work: Work, batch: Batch, verdict: Verdict) {
   if verdict.stage == :delivery {
     if verdict.institute_id == batch.institute_id { return }
     fail error.conflict("A delivery is the work of the batch's shipper.", code: "not_the_shipper")
   }
 
-  if verdict.institute_id == laboratory_id { return }
-  entry = ledger.load(edit tx, batch.component_id, verdict.stage)
-  if entry.work.share_of(verdict.institute_id).promised == 0 {
+  if verdict.institute_id != laboratory_id and work.share_of(verdict.institute_id).promised == 0 {
     fail error.conflict("That institute has no pledge for {verdict.stage}.", code: "no_pledge")
   }
 }
@@ -102,7 +102,8 @@ fn check_worker(edit tx: Tx, batch: Batch, verdict: Verdict) {
 // before the verdict.
 fn write_off(edit tx: Tx, batch: Batch, verdict: Verdict) {
   if verdict.stage != :delivery {
-    ledger.write_off(edit tx, batch.component_id, :delivery, batch.institute_id, verdict.rejected)
+    delivery = ledger.load(edit tx, batch.component_id, :delivery)
+    ledger.write_off(edit tx, delivery, batch.institute_id, verdict.rejected)
   }
 
   if verdict.stage == :installation {
@@ -112,7 +113,8 @@ fn write_off(edit tx: Tx, batch: Batch, verdict: Verdict) {
       """)
     from = tested.sum(lot => lot.units) - batch.stock.awaiting_installation + verdict.passed
     for lot in stock.lots_between(tested, from, from + verdict.rejected) {
-      ledger.write_off(edit tx, batch.component_id, :testing, lot.institute_id, lot.units)
+      testing = ledger.load(edit tx, batch.component_id, :testing)
+      ledger.write_off(edit tx, testing, lot.institute_id, lot.units)
     }
   }
 }

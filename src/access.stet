@@ -200,6 +200,9 @@ pub Payments is row_ids.Table {
   fn column() -> row_ids.Column { Payments.whole().ids_in("id") }
 }
 
+pub type Credits {}
+Credits is tables.Shared { name = "credit" }
+
 // ## Who may read
 // The collaboration builds one detector, so everyone in it sees all of the work.
 
@@ -220,6 +223,8 @@ pub fn batches() -> Rows<Batches> { Batches.rows().read_only() }
 pub fn acceptances() -> Rows<Acceptances> { Acceptances.rows().read_only() }
 
 pub fn amendments() -> Rows<Amendments> { Amendments.rows().read_only() }
+
+pub fn credits() -> Rows<Credits> { Credits.rows().read_only() }
 
 // An agency's cash is shown only to the board, the coordinator and its own institutes.
 pub fn agencies_open_to(reader: Stakeholder) -> Rows<Agencies> {
@@ -252,6 +257,8 @@ pub fn components_for(_: Coordinator) -> Writable<Components, Everyone> { Compon
 pub fn work_for_ledger() -> Writable<Works, Everyone> { Works.rows() }
 
 pub fn shares_for_ledger() -> Writable<Shares, Everyone> { Shares.rows() }
+
+pub fn credits_for_ledger() -> Writable<Credits, Everyone> { Credits.rows() }
 
 pub fn batches_for(_: Contributor) -> Writable<Batches, Everyone> { Batches.rows() }
 

@@ -136,7 +136,8 @@ fn approve(member: Board, edit tx: Tx, id: Int) -> Amendment {
     else panic("an amendment refers to its component")
   change = change_of(amendment.kind, amendment.institute_id, amendment.to_institute_id)
   for stage in Stage.all {
-    after = ledger.amend(edit tx, amendment.component_id, stage, change, amendment.units.at(stage))
+    entry = ledger.load(edit tx, amendment.component_id, stage)
+    after = ledger.amend(edit tx, entry, change, amendment.units.at(stage), id)
     check_size(component, after.agreed)
   }
 

@@ -187,5 +187,35 @@ pub Migrations is db.Schema {
           unique (agency_id, reference))
         """,
     ),
+    db.step(
+      "create_credit",
+      """
+        create table credit (
+          id bigserial primary key,
+          component_id bigint not null,
+          stage text not null,
+          institute_id bigint not null,
+          units bigint not null check (units > 0),
+          amount numeric(14, 2) not null,
+          acceptance_id bigint unique references acceptance,
+          amendment_id bigint references amendment,
+          granted_at timestamptz not null default now(),
+          foreign key (component_id, stage, institute_id) references share,
+          constraint has_one_cause check ((acceptance_id is null) <> (amendment_id is null)));
+        create index credit_by_share on credit (component_id, stage, institute_id);
+        create index credit_by_institute on credit (institute_id, id)
+        """,
+    ),
+    db_rules.always(
+      "credit_is_on_the_statement",
+      "share",
+      """
+        credited = (select coalesce(sum(units), 0) from credit
+          where credit.component_id = share.component_id and credit.stage = share.stage
+            and credit.institute_id = share.institute_id)
+        """,
+    ),
+    db_rules.on_update("credit_is_final", "credit", "false"),
+    db_rules.on_delete("credit_is_kept", "credit", "false"),
   ]
 }

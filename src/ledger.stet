@@ -1,4 +1,5 @@
-// Keeps each stage's Work in the database. No other module may write those tables.
+// Keeps each stage's Work in the database, with a statement of the credit that it has granted. No
+// other module may write those tables.
 import error
 import sql { Row }
 import server/db { Tx }
@@ -7,7 +8,8 @@ import ./money { Amount }
 import ./stages { Stage }
 import ./work { Share, Work }
 
-// `unit_value` is what one unit earns at this stage.
+// One stage of a component, as it was loaded. It's stale after a change, so load it again for the
+// next. `unit_value` is what one unit earns at this stage.
 pub type Entry {
   pub readonly component_id: Int,
   pub readonly stage: Stage,
@@ -45,15 +47,14 @@ pub fn load(edit tx: Tx, component_id: Int, stage: Stage) -> Entry {
   Entry { component_id, stage, unit_value: row.unit_value, work: loaded }
 }
 
-pub fn accept(edit tx: Tx, component_id: Int, stage: Stage, institute_id: Int, units: Size) {
-  entry = load(edit tx, component_id, stage)
+pub fn accept(edit tx: Tx, entry: Entry, institute_id: Int, units: Size, acceptance_id: Int) {
   var after = copy entry.work
   after.accept(institute_id, units)
   save(edit tx, entry, after)
+  record_credit(edit tx, entry, after, acceptance_id: acceptance_id)
 }
 
-pub fn write_off(edit tx: Tx, component_id: Int, stage: Stage, institute_id: Int, units: Size) {
-  entry = load(edit tx, component_id, stage)
+pub fn write_off(edit tx: Tx, entry: Entry, institute_id: Int, units: Size) {
   var after = copy entry.work
   after.write_off(institute_id, units)
   save(edit tx, entry, after)
@@ -84,11 +85,30 @@ pub fn Entry.amended(self, change: Change, units: Size) -> Work {
   after
 }
 
-pub fn amend(edit tx: Tx, component_id: Int, stage: Stage, change: Change, units: Size) -> Work {
-  entry = load(edit tx, component_id, stage)
+pub fn amend(edit tx: Tx, entry: Entry, change: Change, units: Size, amendment_id: Int) -> Work {
   after = entry.amended(change, units)
   save(edit tx, entry, after)
+  record_credit(edit tx, entry, after, amendment_id: amendment_id)
   after
+}
+
+fn record_credit(
+  edit tx: Tx,
+  entry: Entry,
+  after: Work,
+  acceptance_id: Int? = none,
+  amendment_id: Int? = none,
+) {
+  for institute_id, share in after.shares {
+    units = share.credited - entry.work.share_of(institute_id).credited
+    if units == 0 { continue }
+    tx.execute("""
+      insert into {access.credits_for_ledger()}
+        (component_id, stage, institute_id, units, amount, acceptance_id, amendment_id)
+      values ({entry.component_id}, {entry.stage}, {institute_id}, {units},
+        {entry.unit_value * units}, {acceptance_id}, {amendment_id})
+      """)
+  }
 }
 
 fn save(edit tx: Tx, entry: Entry, after: Work) {

@@ -16,6 +16,7 @@ import ./balances
 import ./batches
 import ./collaboration
 import ./components
+import ./credits
 import ./database
 
 fn add_routes(edit router: http.Router<Text>) {
@@ -26,6 +27,7 @@ fn add_routes(edit router: http.Router<Text>) {
   acceptances.add_routes(edit router)
   amendments.add_routes(edit router)
   balances.add_routes(edit router)
+  credits.add_routes(edit router)
   router.health("/healthz", () => true)
 }
 
