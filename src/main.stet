@@ -18,6 +18,7 @@ import ./collaboration
 import ./components
 import ./credits
 import ./database
+import ./hold_ups
 
 fn add_routes(edit router: http.Router<Text>) {
   accounts.add_routes(edit router)
@@ -28,6 +29,7 @@ fn add_routes(edit router: http.Router<Text>) {
   amendments.add_routes(edit router)
   balances.add_routes(edit router)
   credits.add_routes(edit router)
+  hold_ups.add_routes(edit router)
   router.health("/healthz", () => true)
 }
 

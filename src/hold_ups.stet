@@ -1,0 +1,112 @@
+// What an assembly is still waiting for, and from whom.
+import error
+import format
+import json { Json }
+import maps
+import sql { Row }
+import time
+import server/db { Page, Tx }
+import server/http { SignedIn }
+import server/row
+import server/verbs { Verbs }
+import ./access
+import ./collaboration { laboratory_id }
+import ./components { Assembly, Component }
+import ./fields { Paging }
+import ./ledger
+import ./stages { Stage }
+import ./stock { Stock }
+import ./work { Work }
+
+pub fn add_routes(edit router: http.Router<Text>) {
+  router.query("GET /assemblies/:id/hold-ups", list_hold_ups)
+}
+
+// `unfinished` units have still to earn the stage's value. `replacements` have earned it, and were
+// rejected later.
+data Awaited { institute_id: Int, unfinished: Int, replacements: Int }
+
+// More may be awaited than is missing, if there are spares.
+data Shortfall { stage: Stage, missing: Int, awaited_from: List<Awaited> }
+
+data HoldUp is Json {
+  component: format.Flat<Component>,
+  is_overdue: Bool,
+  stock: Stock,
+  shortfalls: List<Shortfall>,
+}
+
+// Lists the components that have too few units past this stage.
+data Filter is http.Query { stage: Stage = :installation }
+
+fn list_hold_ups(
+  _: SignedIn<Text>,
+  edit tx: Tx,
+  id: Int,
+  filter: Filter,
+  paging: Paging,
+) -> Page<HoldUp> {
+  _ = error.found(tx.find<Assembly>(access.assemblies(), id))
+  short = access.components().where("""
+    assembly_id = {id} and quantity > (
+      select coalesce(sum({units_past(filter.stage)}), 0) from {access.batches()}
+      where batch.component_id = component.id)
+    """)
+  page = tx.page<Component>(short, "due_on, id", paging.page())
+  today = time.date(Clock.now())
+  Page { items: page.items.map(component => hold_up(edit tx, component, today)), next: page.next }
+}
+
+// The same as Stock.past, for a row of the table `batch`.
+fn units_past(stage: Stage) -> sql.Fragment<Stock> {
+  match stage {
+    :delivery => "batch.awaiting_test + batch.awaiting_installation + batch.installed"
+    :testing => "batch.awaiting_installation + batch.installed"
+    :installation => "batch.installed"
+  }
+}
+
+fn hold_up(edit tx: Tx, component: Component, today: time.Date) -> HoldUp {
+  all_batches = row.required(tx.one<Stock>("""
+    select coalesce(sum(in_transit), 0)::bigint as in_transit,
+      coalesce(sum(awaiting_test), 0)::bigint as awaiting_test,
+      coalesce(sum(awaiting_installation), 0)::bigint as awaiting_installation,
+      coalesce(sum(installed), 0)::bigint as installed,
+      coalesce(sum(rejected), 0)::bigint as rejected
+    from {access.batches()} where component_id = {component.id}
+    """))
+
+  var shortfalls = List<Shortfall>()
+  for stage in Stage.all {
+    missing = component.quantity - all_batches.past(stage)
+    if missing <= 0 { continue }
+    entry = ledger.load(edit tx, component.id.value, stage)
+    shortfalls.push(Shortfall { stage, missing, awaited_from: awaited_from(entry.work) })
+  }
+
+  HoldUp {
+    component: format.Flat(component),
+    is_overdue: component.due_on < today and all_batches.past(:delivery) < component.quantity,
+    stock: all_batches,
+    shortfalls,
+  }
+}
+
+fn awaited_from(stage_work: Work) -> List<Awaited> {
+  var awaited = List<Awaited>()
+
+  // The laboratory has to provide whatever cash has replaced.
+  bought = Int(maps.sum(stage_work.shares, share => share.in_cash))
+  unfinished = bought - stage_work.share_of(laboratory_id).good
+  if unfinished > 0 {
+    awaited.push(Awaited { institute_id: laboratory_id, unfinished, replacements: 0 })
+  }
+
+  for institute_id, share in stage_work.shares {
+    if share.good >= share.promised { continue }
+    replacements = share.credited - share.good
+    awaited.push(Awaited { institute_id, unfinished: share.unfinished(), replacements })
+  }
+
+  awaited
+}
