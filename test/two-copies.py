@@ -1,0 +1,128 @@
+#!/usr/bin/env python3
+"""Races two copies of the built server on one database, and then tries the largest inputs."""
+import json
+import os
+import subprocess
+import time
+import urllib.error
+import urllib.request
+from concurrent.futures import ThreadPoolExecutor
+from decimal import Decimal
+
+ADMIN = "the-admin-token-for-this-script"
+PORTS = [int(os.environ["PORT"]), int(os.environ["PORT"]) + 1]
+STAGES = ["delivery", "testing", "installation"]
+
+
+def call(token, path, body=None, copy=0):
+    request = urllib.request.Request(
+        f"http://127.0.0.1:{PORTS[copy % 2]}{path}",
+        data=None if body is None else json.dumps(body).encode(),
+        headers={"authorization": f"Bearer {token}", "content-type": "application/json"},
+    )
+    try:
+        reply = urllib.request.urlopen(request, timeout=60)
+    except urllib.error.HTTPError as refusal:
+        reply = refusal
+    with reply:
+        return reply.status, json.load(reply, parse_float=Decimal)
+
+
+def ok(token, path, body=None, copy=0):
+    status, reply = call(token, path, body, copy)
+    assert status in (200, 201), (path, status, reply)
+    return reply
+
+
+def all_pages(path):
+    page = ok(board, path)
+    yield from page["items"]
+    while page.get("next"):
+        page = ok(board, f"{path}?after={page['next']}")
+        yield from page["items"]
+
+
+def wait_until_up(port):
+    for _ in range(300):
+        try:
+            return urllib.request.urlopen(f"http://127.0.0.1:{port}/healthz").close()
+        except OSError:
+            time.sleep(0.1)
+    raise SystemExit("the server didn't start")
+
+
+def sign_up(role):
+    account = ok(ADMIN, "/accounts", {"name": role, "role": role})
+    return ok(ADMIN, f"/accounts/{account['id']}/token", {})["token"]
+
+
+def add_component(name, unit_value, pledges):
+    return ok(coordinator, "/components", {
+        "assembly_id": 1, "name": name, "unit_value": unit_value, "due_on": "9999-12-31",
+        "quantity": sum(pledges.values()),
+        "percentages": {"delivery": 33, "testing": 33, "installation": 34},
+        "pledges": [{"institute_id": institute, "units": dict.fromkeys(STAGES, units)}
+                    for institute, units in pledges.items()],
+    })["id"]
+
+
+def ship(component, reference, units):
+    shipment = {"component_id": component, "institute_id": 1, "reference": reference, "units": units}
+    return ok(coordinator, "/batches", shipment)["id"]
+
+
+def accept(batch, stage, units, copy=0):
+    verdict = {"stage": stage, "institute_id": 1, "reference": "report", "passed": units}
+    return call(inspector, f"/batches/{batch}/acceptances", verdict, copy)[0]
+
+
+def race():
+    """Each of 40 reports goes to both copies at once, for 120 units where 100 were promised."""
+    component = add_component("Module", 100, {1: 100})
+    batches = [ship(component, str(number), 3) for number in range(40)]
+    with ThreadPoolExecutor(8) as pool:
+        for stage in STAGES:
+            statuses = list(pool.map(lambda n: accept(batches[n // 2], stage, 3, n), range(80)))
+            assert sorted(statuses) == [201] * 40 + [409] * 40, statuses
+    total = ok(board, "/balances/total")
+    assert (total["committed"], total["owed"]) == (10_000, 0), total
+    assert sum(credit["amount"] for credit in all_pages("/credits")) == 10_000
+
+
+def largest_inputs():
+    before = ok(board, "/balances/total")["committed"]
+    for name, unit_value, units in [("Straw", 1000, 10**8), ("Magnet", 10**11, 1)]:
+        batch = ship(add_component(name, unit_value, {1: units}), "all", 10**8)
+        assert [accept(batch, stage, 10**8) for stage in STAGES] == [201] * 3
+    total = ok(board, "/balances/total")
+    assert (total["committed"] - before, total["owed"]) == (2 * 10**11, 0), total
+
+    # About as many pledges as fit in a request, and a full page of widely shared components.
+    for number in range(2, 701):
+        ok(coordinator, "/institutes", {"name": str(number), "agency_id": 1})
+    add_component("Cable", 1, dict.fromkeys(range(1, 701), 1))
+    for number in range(99):
+        add_component(f"Board {number}", 1, dict.fromkeys(range(1, 31), 1))
+    hold_ups = ok(board, "/assemblies/1/hold-ups?stage=delivery")["items"]
+    assert len(hold_ups) == 100 and len(hold_ups[0]["shortfalls"][0]["awaited_from"]) == 700
+    assert ok(board, "/balances")["items"][0]["owed"] == 700 + 99 * 30
+
+
+servers = [
+    subprocess.Popen([os.environ["PROGRAM"]], stderr=open(f"{port}.log", "w"),
+                     env={**os.environ, "PORT": str(port), "ADMIN_TOKEN": ADMIN})
+    for port in PORTS
+]
+try:
+    for port in PORTS:
+        wait_until_up(port)
+    coordinator, inspector, board = map(sign_up, ["coordinator", "inspector", "board"])
+    ok(coordinator, "/agencies", {"name": "INFN"})
+    ok(coordinator, "/institutes", {"name": "Pisa", "agency_id": 1})
+    ok(coordinator, "/assemblies", {"name": "Tracker"})
+    race()
+    largest_inputs()
+finally:
+    for server in servers:
+        server.terminate()
+        server.wait()
