@@ -19,3 +19,31 @@
 5. Credit comes only from units that the laboratory accepted, stage by stage, in order.
 6. No shipment, acceptance, amendment or payment counts twice, even if it's sent twice or at once.
 7. An agency owes exactly what it committed to, less its institutes' credit and the cash it has paid.
+
+## Other rules
+- An institute's credit at a stage is the most good units that it has had there at once, up to its
+  promise. A good unit has passed that stage, and hasn't been rejected since.
+- Units that are shipped but not yet accepted are unfinished, so an amendment can move them.
+- If an institute has good units beyond its promise, an amendment that raises the promise credits
+  them at once. That holds for a transfer as well as for spares.
+- Approved spares earn only the stages that their amendment lists, so they needn't be installed.
+  They don't raise what the assembly needs.
+- Work that cash has replaced earns no credit, whoever does it, and can't be turned back into work.
+- An amendment is checked when it's proposed and again when it's approved. If the work has overtaken
+  it, none of it applies, and it stays proposed.
+- An institute may only propose an amendment that it's a party to, and only record its own
+  shipments. It may ship a component if it has a pledge for any of its stages.
+- A delivery is the shipper's work. A test or an installation has to name the laboratory, or an
+  institute with a pledge for that stage.
+- A unit that never arrives is rejected at delivery. A repaired one is shipped again in a new batch.
+- Units have no serial numbers. If several institutes tested a batch, its units are taken to be
+  installed in the order that they were tested, and in each report those that pass come first.
+- A rejected unit's replacement is shown as awaited from whoever was credited for it, even if its
+  later stages have moved. Anyone's good unit fills the gap.
+- Hold-ups are listed by due date. One is overdue from the day after that, in UTC, while deliveries
+  are missing.
+- A shipment's reference is unique for its institute and component, a report's for its batch and
+  stage, and a payment's for its agency.
+- A payment can't exceed what the agency owes in cash.
+- There's one currency, with two decimal places. No amount, and no component with its spares, is
+  worth more than 100,000,000,000. No batch or stage has more than 100,000,000 units.
