@@ -24,7 +24,9 @@ pub type Work { pub readonly agreed: Size, pub readonly shares: Map<Int, Share> 
   claim maps.sum(@shares, share => share.promised) + maps.sum(@shares, share => share.in_cash)
     == @agreed
   // Nobody is credited beyond their promise, or denied credit for a good unit within it.
-  claim every _, share in @shares { share.is_settled() }
+  claim every _, share in @shares {
+    share.credited <= share.promised and share.credited >= min(share.good, share.promised)
+  }
   // Only approved spares change the total.
   claim every method except [add_spares] { @agreed == old @agreed }
   // Nobody loses credit.
