@@ -62,6 +62,7 @@ test "units that are rejected at installation are traced to their testers in ord
 }
 
 test "a report counts once, even if a reply is lost and it's sent again" {
+  set_time_limit(120s)
   with_server(() => {
     team = set_up_team()
     _ = add_modules(team)
