@@ -10,6 +10,8 @@
   decisions and payments are final.
 - **Who approves an amendment?** Here any one member of the resource board does, on its behalf. The
   consent of the institute that takes work over isn't recorded.
+- **When are two proposals the same amendment?** Here it's when their terms and their reason are
+  exactly the same, whoever sends them. One that's reworded is new, and the board has to spot it.
 
 ## Rules that must always hold
 1. A component earns its agreed value only once, however many institutes share its stages.
@@ -44,6 +46,8 @@
   are missing.
 - A shipment's reference is unique for its institute and component, a report's for its batch and
   stage, and a payment's for its agency.
+- A proposal is refused if it repeats an amendment that's proposed or approved. It may be made again
+  once that one is rejected or withdrawn. If an earlier build stored both, only one can be approved.
 - A payment can't exceed what the agency owes in cash.
 - There's one currency, with two decimal places. No amount, and no component with its spares, is
   worth more than 100,000,000,000. No batch or stage has more than 100,000,000 units.

@@ -51,10 +51,14 @@ fn set_up_agency(name: Str) -> Customer {
 
   amendment = scene.proposal("cash", institute, [1, 1, 1])
     .replace(`"component_id":1`, `"component_id":` + "{component}")
-  ids = [1, 2, 3, 4].map(_ => created(member.post("/amendments", amendment)))
+
+  // The test can't repeat a proposal to get one that it may reject, so some are left open for it.
+  ids = ["A", "B", "C", "D"].map(room => {
+    created(member.post("/amendments", amendment.replace("room", "room {room}")))
+  })
+
   _ = created(member.post("/amendments", amendment.replace("cash", "spares")))
   _ = board.post("/amendments/{ids[0]}/approve", "")
-  _ = board.post("/amendments/{ids[1]}/reject", "")
   _ = member.post("/amendments/{ids[2]}/withdraw", "")
 
   payment =

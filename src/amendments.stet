@@ -92,6 +92,9 @@ fn propose(proposer: Contributor, edit tx: Tx, new: Proposal) -> Created<Amendme
   collaboration.check_member(edit tx, new.institute_id)
   if new.to_institute_id is some(to) { collaboration.check_member(edit tx, to) }
 
+  // This comes first, so that a repeat is told that it's one, and not that its units have gone.
+  check_is_no_repeat(edit tx, new)
+
   // Trying it out keeps an impossible amendment from reaching the board.
   var value: Money = 0
   for stage in Stage.all {
@@ -109,6 +112,25 @@ fn propose(proposer: Contributor, edit tx: Tx, new: Proposal) -> Created<Amendme
       {proposer.person.id})
     returning *
     """)))
+}
+
+// An amendment has no reference, so it's known by its terms and its reason, whoever sends it.
+fn check_is_no_repeat(edit tx: Tx, new: Proposal) {
+  earlier = tx.one<Int>("""
+    select id from {access.amendments()}
+    where component_id = {new.component_id} and kind = {new.kind}
+      and institute_id = {new.institute_id}
+      and to_institute_id is not distinct from {new.to_institute_id}
+      and delivery = {new.units.delivery} and testing = {new.units.testing}
+      and installation = {new.units.installation} and reason = {new.reason}
+      and status in ('proposed', 'approved')
+    order by id limit 1
+    """)
+    else return
+  fail error.conflict(
+    "That repeats amendment {earlier}. If you mean to make a second one, give another reason.",
+    code: "already_proposed",
+  )
 }
 
 fn change_of(kind: Kind, institute: Int, receiver: Int?) -> Change {

@@ -36,9 +36,9 @@ test "spares earn credit only once the board approves them" {
     _ = add_modules(team)
     batch = ship(team, pisa, "P1", 13)
     for stage in ["delivery", "testing"] { _ = judge(team, batch, stage, pisa, 13) }
-    ids = [1, 2, 3].map(_ => created(team.pisa.post("/amendments", proposal("spares", pisa, [
-      2, 2, 0,
-    ]))))
+    ids = ["A", "B", "C"].map(reason => {
+      created(team.pisa.post("/amendments", proposal("spares", pisa, [2, 2, 0], reason: reason)))
+    })
 
     expect decide(team, ids[0], "reject").text_at("status") == "rejected"
     expect team.bonn.post("/amendments/{ids[1]}/withdraw", "").status() == 403
@@ -95,11 +95,14 @@ test "spares can't take a component past the limit on units, even in two amendme
   with_server(() => {
     team = set_up_team()
     _ = add_modules(team)
-    most = proposal("spares", pisa, [max_units - 10, 0, 0])
-    ids = [1, 2].map(_ => created(team.pisa.post("/amendments", most)))
+    most = ["A", "B", "C"].map(reason => {
+      proposal("spares", pisa, [max_units - 10, 0, 0], reason: reason)
+    })
+
+    ids = most[..2].map(body => created(team.pisa.post("/amendments", body)))
     expect decide(team, ids[0], "approve").status() == 200
     expect decide(team, ids[1], "approve").text_at("code") == "too_large"
-    expect team.pisa.post("/amendments", most).text_at("code") == "too_large"
+    expect team.pisa.post("/amendments", most[2]).text_at("code") == "too_large"
   })
 }
 
@@ -118,5 +121,81 @@ test "of two approvals and an acceptance that want the same units at once, only 
 
     expect statuses[0] == 201 and statuses[1..].all(status => status is 200 | 409)
     expect statuses.count(status => status == 200) * 10 + credited(team, pisa)[0] == 10
+  })
+}
+
+test "a proposal that's sent again is refused, unless the first was rejected or withdrawn" {
+  with_server(() => {
+    team = set_up_team()
+    _ = add_modules(team)
+    body = proposal("spares", pisa, [2, 2, 0])
+    first = created(team.pisa.post("/amendments", body))
+    expect team.pisa.post("/amendments", body).text_at("code") == "already_proposed"
+    expect team.coordinator.post("/amendments", body).text_at("code") == "already_proposed"
+
+    expect decide(team, first, "reject").status() == 200
+    second = created(team.pisa.post("/amendments", body))
+    expect team.pisa.post("/amendments/{second}/withdraw", "").status() == 200
+    third = created(team.pisa.post("/amendments", body))
+    expect decide(team, third, "approve").status() == 200
+    late = team.pisa.post("/amendments", body)
+    expect late.text_at("code") == "already_proposed" and late.contains("amendment {third}.")
+    expect team.board.get("/balances/total").json_at("committed") == "1660.00"
+  })
+}
+
+test "a proposal that differs in any one way is a new amendment" {
+  with_server(() => {
+    team = set_up_team()
+    _ = add_modules(team, scene.shared_by_both)
+    _ = created(team.coordinator.post("/institutes", `{"name":"Bari","agency_id":1}`))
+    cables = scene.modules_body(scene.shared_by_both).replace("Module", "Cable")
+    _ = created(team.coordinator.post("/components", cables))
+    for body in [
+      proposal("spares", pisa, [0, 1, 0]),
+      proposal("spares", pisa, [0, 1, 0]).replace(`"component_id":1`, `"component_id":2`),
+      proposal("spares", pisa, [0, 1, 0], reason: "Another one broke."),
+      proposal("spares", bonn, [0, 1, 0]),
+      proposal("spares", pisa, [1, 1, 0]),
+      proposal("spares", pisa, [0, 2, 0]),
+      proposal("spares", pisa, [0, 1, 1]),
+      proposal("cash", pisa, [0, 1, 0]),
+      proposal("transfer", pisa, [0, 1, 0], to: bonn),
+      proposal("transfer", pisa, [0, 1, 0], to: 3),
+    ] {
+      id = created(team.coordinator.post("/amendments", body))
+      expect decide(team, id, "approve").status() == 200
+      expect team.coordinator.post("/amendments", body).text_at("code") == "already_proposed"
+    }
+  })
+}
+
+test "a proposal that several people send at once becomes one amendment" {
+  with_server(() => {
+    team = set_up_team()
+    _ = add_modules(team)
+    body = proposal("transfer", pisa, [2, 2, 0], to: bonn)
+    statuses = tasks.map([team.pisa, team.pisa, team.bonn, team.coordinator], sender => {
+      sender.post("/amendments", body).status()
+    })
+
+    expect statuses.sorted() == [201, 409, 409, 409]
+    expect team.board.get("/amendments").int_at("items.size") == 1
+  })
+}
+
+test "of the repeats that an earlier build stored, the board can approve only one" {
+  with_server(() => {
+    team = set_up_team()
+    _ = add_modules(team)
+    _ = created(team.pisa.post("/amendments", proposal("spares", pisa, [2, 2, 0])))
+    scene.send_sql("""
+      insert into amendment (component_id, kind, institute_id, delivery, testing, installation,
+        value, reason, proposed_by)
+      select component_id, kind, institute_id, delivery, testing, installation,
+        value, reason, proposed_by from amendment
+      """)
+    expect tasks.map([1, 2], id => decide(team, id, "approve").status()).sorted() == [200, 409]
+    expect team.board.get("/balances/total").json_at("committed") == "1660.00"
   })
 }

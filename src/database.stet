@@ -217,5 +217,21 @@ pub Migrations is db.Schema {
     ),
     db_rules.on_update("credit_is_final", "credit", "false"),
     db_rules.on_delete("credit_is_kept", "credit", "false"),
+    // Earlier builds stored repeated proposals, so a unique index might fail to build. This rule
+    // leaves those rows alone, and still lets only one of them be approved.
+    db_rules.on_update(
+      "amendment_counts_once",
+      "amendment",
+      """
+        new.status <> 'approved' or not exists (select 1 from amendment twin
+          where twin.component_id = new.component_id and twin.id <> new.id
+            and twin.status = 'approved' and twin.kind = new.kind
+            and twin.institute_id = new.institute_id
+            and twin.to_institute_id is not distinct from new.to_institute_id
+            and twin.delivery = new.delivery and twin.testing = new.testing
+            and twin.installation = new.installation and twin.reason = new.reason)
+        """,
+      message: "That repeats an amendment that's already approved.",
+    ),
   ]
 }

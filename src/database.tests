@@ -1,8 +1,6 @@
 import keys
 import sql
-import server/db { Db }
 import server/scenarios
-import server/test_db
 import ./scene {
   add_modules, created, decide, judge, pisa, proposal, set_up_team, ship, with_server,
 }
@@ -11,10 +9,7 @@ with scenarios
 with Keys, keys.KeyChecks = scene.test_keys()
 
 fn is_refused(statement: Sql) -> Bool {
-  with db.Pool = db.new_pool(), Db = test_db.of_scene() {
-    db.transaction(tx => tx.execute(db.unchecked(statement))) catch _ { return true }
-  }
-
+  scene.send_sql(statement) catch _ { return true }
   false
 }
 

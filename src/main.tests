@@ -102,7 +102,8 @@ fn take_step(team: Team, edit model: Model, number: Int, action: Action) {
     :amend(kind, member, few) => {
       units = few.map(count => Int(count))
       to: Int? = if kind == :transfer { 3 - member } else { none }
-      reply = team.coordinator.post("/amendments", scene.proposal(kind.name, member, units, to))
+      body = scene.proposal(kind.name, member, units, to, reason: "{number}")
+      reply = team.coordinator.post("/amendments", body)
       if model.amend(kind, member, units) {
         expect scene.decide(team, created(reply), "approve").status() == 200
       } else {

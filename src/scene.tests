@@ -1,7 +1,8 @@
 // Helpers for the tests that run the real server beside an empty database.
 import json
 import keys { FakeKeys }
-import server/db { Schema }
+import sql
+import server/db { Db, Schema }
 import server/scenarios { Reply, TestClient, as_user }
 import server/test_db
 import ./database
@@ -15,6 +16,13 @@ pub fn test_keys() -> FakeKeys {
 }
 
 pub fn with_server(scene: fn()) { test_db.run(main.main, database.Migrations.steps, scene) }
+
+// Writes to the scene's database as another program would, in one transaction.
+pub fn send_sql(statement: Sql) {
+  with db.Pool = db.new_pool(), Db = test_db.of_scene() {
+    db.transaction(tx => tx.execute(db.unchecked(statement)))
+  }
+}
 
 fn with_token(name: Str, token: Str) -> TestClient {
   as_user(name).with_header("authorization", "Bearer {token}")
@@ -128,7 +136,13 @@ pub fn credited(team: Team, institute_id: Int) -> List<Int> {
 }
 
 // The body of an amendment to component 1. `units` has a number for each stage.
-pub fn proposal(kind: Str, institute_id: Int, units: [Int], to: Int? = none) -> Text {
+pub fn proposal(
+  kind: Str,
+  institute_id: Int,
+  units: [Int],
+  to: Int? = none,
+  reason: Str = "The clean room is closed.",
+) -> Text {
   by_stage =
     json.object().put("delivery", units[0]).put("testing", units[1]).put("installation", units[2])
   json.object()
@@ -137,7 +151,7 @@ pub fn proposal(kind: Str, institute_id: Int, units: [Int], to: Int? = none) -> 
     .put("institute_id", institute_id)
     .put("to_institute_id", to)
     .object("units", by_stage)
-    .put("reason", "The clean room is closed.")
+    .put("reason", reason)
     .finish()
 }
 
