@@ -233,5 +233,45 @@ pub Migrations is db.Schema {
         """,
       message: "That repeats an amendment that's already approved.",
     ),
+    db.step(
+      "check_acceptance",
+      """
+        alter table acceptance
+          add constraint acceptance_has_a_stage check (stage in ('delivery', 'testing', 'installation'))
+        """,
+    ),
+    db_rules.on_update(
+      "shipment_is_final",
+      "batch",
+      """
+        (new.id, new.component_id, new.institute_id, new.reference, new.units)
+          = (old.id, old.component_id, old.institute_id, old.reference, old.units)
+        """,
+    ),
+    db_rules.on_delete("shipment_is_kept", "batch", "false"),
+    // None of a batch's counts can be negative, so this also keeps the stages in order. `rejected`
+    // follows from the other four.
+    db_rules.always(
+      "stock_follows_acceptances",
+      "batch",
+      """
+        (select batch.in_transit
+            = batch.units - coalesce(sum(case stage when 'delivery' then passed + rejected end), 0)
+          and batch.awaiting_test = coalesce(sum(case stage
+            when 'delivery' then passed when 'testing' then -passed - rejected end), 0)
+          and batch.awaiting_installation = coalesce(sum(case stage
+            when 'testing' then passed when 'installation' then -passed - rejected end), 0)
+          and batch.installed = coalesce(sum(case stage when 'installation' then passed end), 0)
+        from acceptance where acceptance.batch_id = batch.id)
+        """,
+    ),
+    db_rules.on_insert(
+      "delivery_is_the_shippers",
+      "acceptance",
+      """
+        new.stage <> 'delivery'
+          or new.institute_id = (select institute_id from batch where batch.id = new.batch_id)
+        """,
+    ),
   ]
 }
