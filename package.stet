@@ -8,6 +8,7 @@ limits src/main.stet
   // One file says which rows a statement can reach. Plain SQL can reach any (stet doc POSTGRES).
   only src/access may use server/tables
   only src/ledger may use src/access.work_for_ledger, src/access.shares_for_ledger, src/access.credits_for_ledger
+  only src/ledger may use src/access.movements_for_ledger
   only src/components may use src/ledger.open
   only src/acceptances may use src/ledger.accept, src/ledger.write_off
   only src/amendments may use src/ledger.amend

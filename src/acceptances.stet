@@ -81,7 +81,7 @@ fn inspect(
   tx.save(batch_rows, batch, Batch { ..batch, stock: after })
 
   ledger.accept(edit tx, entry, verdict.institute_id, verdict.passed, acceptance.id.value)
-  if verdict.rejected > 0 { write_off(edit tx, batch, verdict) }
+  if verdict.rejected > 0 { write_off(edit tx, batch, verdict, acceptance.id.value) }
   Created(acceptance)
 }
 
@@ -100,10 +100,10 @@ fn check_worker(work: Work, batch: Batch, verdict: Verdict) {
 
 // Rejected units stop counting as good at the stages that they had passed. `batch` is as it was
 // before the verdict.
-fn write_off(edit tx: Tx, batch: Batch, verdict: Verdict) {
+fn write_off(edit tx: Tx, batch: Batch, verdict: Verdict, acceptance_id: Int) {
   if verdict.stage != :delivery {
     delivery = ledger.load(edit tx, batch.component_id, :delivery)
-    ledger.write_off(edit tx, delivery, batch.institute_id, verdict.rejected)
+    ledger.write_off(edit tx, delivery, batch.institute_id, verdict.rejected, acceptance_id)
   }
 
   if verdict.stage == :installation {
@@ -112,9 +112,14 @@ fn write_off(edit tx: Tx, batch: Batch, verdict: Verdict) {
       where batch_id = {batch.id} and stage = {Stage.testing} order by id
       """)
     from = tested.sum(lot => lot.units) - batch.stock.awaiting_installation + verdict.passed
+    var lost = Map<Int, Size>()
     for lot in stock.lots_between(tested, from, from + verdict.rejected) {
+      lost.get_or_insert(lot.institute_id, 0) += lot.units
+    }
+
+    for tester, units in lost {
       testing = ledger.load(edit tx, batch.component_id, :testing)
-      ledger.write_off(edit tx, testing, lot.institute_id, lot.units)
+      ledger.write_off(edit tx, testing, tester, units, acceptance_id)
     }
   }
 }

@@ -1,7 +1,7 @@
 import keys
 import tasks
 import server/scenarios
-import ./scene { add_modules, bonn, credited, judge, pisa, set_up_team, ship, with_server }
+import ./scene { add_modules, bonn, created, credited, judge, pisa, set_up_team, ship, with_server }
 
 with scenarios
 with Keys, keys.KeyChecks = scene.test_keys()
@@ -86,5 +86,22 @@ test "inspectors who work at once can't accept a unit twice, or credit more than
     expect statuses.sorted() == [201, 201, 409, 409]
     expect credited(team, pisa) == [10, 0, 0]
     expect team.board.get("/components/1").int_at("stages.0.shares.0.good") == 12
+  })
+}
+
+test "a tester loses its units from each of its reports that a rejection reaches" {
+  with_server(() => {
+    team = set_up_team()
+    _ = add_modules(team, scene.shared_by_both)
+    batch = ship(team, pisa, "P1", 10)
+    _ = created(judge(team, batch, "delivery", pisa, 10))
+    for (tester, units) in [(pisa, 2), (bonn, 1), (pisa, 3)] {
+      _ = created(judge(team, batch, "testing", tester, units))
+    }
+
+    _ = created(judge(team, batch, "installation", bonn, 1, rejected: 4))
+    shown = team.board.get("/components/1")
+    expect shown.int_at("stages.1.shares.0.good") == 2
+    expect shown.int_at("stages.1.shares.1.good") == 0
   })
 }

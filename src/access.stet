@@ -203,6 +203,9 @@ pub Payments is row_ids.Table {
 pub type Credits {}
 Credits is tables.Shared { name = "credit" }
 
+pub type Movements {}
+Movements is tables.Shared { name = "movement" }
+
 // ## Who may read
 // The collaboration builds one detector, so everyone in it sees all of the work.
 
@@ -259,6 +262,8 @@ pub fn work_for_ledger() -> Writable<Works, Everyone> { Works.rows() }
 pub fn shares_for_ledger() -> Writable<Shares, Everyone> { Shares.rows() }
 
 pub fn credits_for_ledger() -> Writable<Credits, Everyone> { Credits.rows() }
+
+pub fn movements_for_ledger() -> Writable<Movements, Everyone> { Movements.rows() }
 
 pub fn batches_for(_: Contributor) -> Writable<Batches, Everyone> { Batches.rows() }
 

@@ -265,12 +265,89 @@ pub Migrations is db.Schema {
         from acceptance where acceptance.batch_id = batch.id)
         """,
     ),
+    // A movement is what one acceptance did to one share's good units: it adds those that passed,
+    // and takes those that it rejected from whoever did their earlier stages. With these rows, a
+    // commit only has to add up the shares that it changed.
+    db.step(
+      "create_movement",
+      """
+        create table movement (
+          acceptance_id bigint not null references acceptance,
+          batch_id bigint not null,
+          component_id bigint not null,
+          stage text not null,
+          institute_id bigint not null,
+          units bigint not null check (units <> 0),
+          primary key (acceptance_id, stage, institute_id),
+          foreign key (component_id, stage, institute_id) references share);
+        create index movement_by_share on movement (component_id, stage, institute_id) include (units);
+        with numbered as (
+          select acceptance.*, batch.component_id, batch.institute_id as shipper_id,
+            sum(passed) over in_order as last_passed,
+            sum(passed + acceptance.rejected) over in_order as last_judged
+          from acceptance join batch on batch.id = batch_id
+          window in_order as (partition by batch_id, stage order by acceptance.id))
+        insert into movement (acceptance_id, batch_id, component_id, stage, institute_id, units)
+        select id, batch_id, component_id, stage, institute_id, passed from numbered where passed > 0
+        union all
+        select id, batch_id, component_id, 'delivery', shipper_id, -rejected from numbered
+        where rejected > 0 and stage <> 'delivery'
+        union all
+        select lost.id, lost.batch_id, lost.component_id, 'testing', lot.institute_id,
+          -sum(least(lot.last_passed, lost.last_judged)
+            - greatest(lot.last_passed - lot.passed, lost.last_judged - lost.rejected))
+        from numbered lost join numbered lot on lot.batch_id = lost.batch_id
+        where lost.stage = 'installation' and lost.rejected > 0
+          and lot.stage = 'testing' and lot.passed > 0
+          and lot.last_passed > lost.last_judged - lost.rejected
+          and lot.last_passed - lot.passed < lost.last_judged
+        group by lost.id, lost.batch_id, lost.component_id, lot.institute_id
+        """,
+    )
+      .block_rollback(),  // An older build records no movements, so its acceptances are refused.
+    db_rules.on_update("movement_is_final", "movement", "false"),
+    db_rules.on_delete("movement_is_kept", "movement", "false"),
+    db_rules.always(
+      "good_follows_movements",
+      "share",
+      """
+        good = (select coalesce(sum(units), 0) from movement
+          where movement.component_id = share.component_id and movement.stage = share.stage
+            and movement.institute_id = share.institute_id)
+        """,
+    ),
+    // Units are installed in the order that they were tested. So a tester loses the units where its
+    // own positions in that order overlap those of the rejected ones. Each table is tied to
+    // `new.batch_id`, or all writers would take turns.
     db_rules.on_insert(
-      "delivery_is_the_shippers",
+      "movement_matches_acceptance",
+      "movement",
+      """
+        exists (select 1 from acceptance cause, batch
+          where cause.id = new.acceptance_id and cause.batch_id = new.batch_id
+            and batch.id = new.batch_id and batch.component_id = new.component_id
+            and (new.stage <> 'delivery' or new.institute_id = batch.institute_id)
+            and case
+              when new.stage = cause.stage
+                then new.institute_id = cause.institute_id and new.units = cause.passed
+              when new.stage = 'delivery' then new.units = -cause.rejected
+              when new.stage = 'testing' and cause.stage = 'installation' then new.units = (
+                select -sum(greatest(0, least(lot.last_unit, judged.last_unit)
+                  - greatest(lot.last_unit - lot.passed, judged.last_unit - cause.rejected)))
+                from (select institute_id, passed, sum(passed) over (order by id) as last_unit
+                    from acceptance where batch_id = new.batch_id and stage = 'testing') lot,
+                  (select sum(passed + rejected) as last_unit from acceptance
+                    where batch_id = new.batch_id and stage = 'installation' and id <= cause.id) judged
+                where lot.institute_id = new.institute_id)
+            end)
+        """,
+    ),
+    db_rules.on_insert(
+      "acceptance_has_its_movements",
       "acceptance",
       """
-        new.stage <> 'delivery'
-          or new.institute_id = (select institute_id from batch where batch.id = new.batch_id)
+        new.passed + new.rejected * case new.stage when 'delivery' then 0 when 'testing' then 1 else 2 end
+          = (select coalesce(sum(abs(units)), 0) from movement where movement.acceptance_id = new.id)
         """,
     ),
   ]

@@ -3,6 +3,8 @@
 import keys
 import sql
 import server/scenarios
+import server/test_db
+import ./main
 import ./scene {
   Team, add_modules, bonn, created, decide, judge, pisa, proposal, set_up_team, ship, with_server,
 }
@@ -31,7 +33,9 @@ test "the database refuses a write that breaks a rule, whoever sends it" {
       "reject",
     )
 
-    expect refusal("update share set good = 11 where stage = 'delivery'") is none
+    expect refusal("update component set name = 'Stave'") is none
+    expect refusal("update share set good = 11 where stage = 'delivery'")
+      == "good_follows_movements"
     expect refusal("update share set credited = 11 where stage = 'delivery'") == "credit_is_settled"
     expect refusal("update share set credited = 9, good = 9 where stage = 'delivery'")
       == "credit_never_falls"
@@ -88,14 +92,137 @@ test "a batch's stock is what its shipment and its acceptances say" {
     for statement in unreported { expect refusal(statement) == "stock_follows_acceptances" }
 
     expect refusal(report(empty, "polishing", pisa, 1)) == "acceptance_has_a_stage"
-    expect refusal("""
-      with reported as ({report(empty, "delivery", bonn, 0, rejected: 1)})
-      update batch set in_transit = 0, rejected = 1 where id = {empty}
-      """)
-      == "delivery_is_the_shippers"
     expect refusal("update batch set units = 2, in_transit = 2 where id = 2") == "shipment_is_final"
     expect refusal("update batch set institute_id = 2") == "shipment_is_final"
     expect refusal("update batch set reference = 'P9' where id = 2") == "shipment_is_final"
     expect refusal("delete from batch where id = 2") == "shipment_is_kept"
+  })
+}
+
+// Installs one unit of batch 1 and rejects three, with these movements, each of which is a stage,
+// an institute and its units. The batch and the shares are made to agree with them.
+fn installation_with(movements: [(Str, Int, Int)]) -> Sql {
+  """
+    with reported as ({report(1, "installation", bonn, 1, rejected: 3)}),
+      counted as (
+        update batch set awaiting_installation = awaiting_installation - 4,
+          installed = installed + 1, rejected = rejected + 3
+        where id = 1),
+      moved as (
+        insert into movement (acceptance_id, batch_id, component_id, stage, institute_id, units)
+        select 99, 1, 1, * from unnest({movements.map(each => each.0)}::text[],
+          {movements.map(each => each.1)}::int8[], {movements.map(each => each.2)}::int8[])
+        returning *)
+    update share set good = good + moved.units from moved
+    where share.stage = moved.stage and share.institute_id = moved.institute_id
+    """
+}
+
+test "a share's good units move only as an acceptance says" {
+  with_server(() => {
+    team = set_up_team()
+    _ = add_modules(team, scene.shared_by_both)
+    batch = ship(team, pisa, "P1", 10)
+    _ = created(judge(team, batch, "delivery", pisa, 10))
+    _ = created(judge(team, batch, "testing", pisa, 3))
+    _ = created(judge(team, batch, "testing", bonn, 6))
+    _ = created(judge(team, batch, "installation", bonn, 1))
+
+    // After this batch, Bonn has a share in every stage, and no credit left to earn.
+    spares = ship(team, bonn, "B1", 10)
+    for stage in ["delivery", "testing", "installation"] {
+      _ = created(judge(team, spares, stage, bonn, 10))
+    }
+
+    right: List<(Str, Int, Int)> = [
+      ("installation", bonn, 1),
+      ("delivery", pisa, -3),
+      ("testing", pisa, -1),
+      ("testing", bonn, -2),
+    ]
+    for at, movement in right {
+      var wrong = copy right
+      wrong[at] = (movement.0, movement.1, movement.2 * 2)
+      expect refusal(installation_with(wrong)) == "movement_matches_acceptance"
+      wrong.remove(at)
+      expect refusal(installation_with(wrong)) == "acceptance_has_its_movements"
+    }
+
+    misplaced: List<List<(Str, Int, Int)>> = [
+      [right[0], ("delivery", bonn, -3), right[2], right[3]],
+      [right[0], right[1], ("testing", pisa, -2), ("testing", bonn, -1)],
+      [right[0], right[1], ("testing", bonn, -3)],
+    ]
+    for wrong in misplaced {
+      expect refusal(installation_with(wrong)) == "movement_matches_acceptance"
+    }
+
+    expect refusal(installation_with(right)) is none
+    expect refusal("update movement set units = units") == "movement_is_final"
+    expect refusal("delete from movement where acceptance_id = 99") == "movement_is_kept"
+
+    // Pisa's delivery, put down to Bonn.
+    other = ship(team, pisa, "P2", 1)
+    expect refusal("""
+      with reported as (
+          insert into acceptance
+            (id, batch_id, stage, institute_id, reference, passed, rejected, inspector_id)
+          values (100, {other}, 'delivery', 2, 'by hand', 1, 0, 3)),
+        counted as (update batch set in_transit = 0, awaiting_test = 1 where id = {other}),
+        moved as (insert into movement values (100, {other}, 1, 'delivery', 2, 1))
+      update share set good = good + 1 where stage = 'delivery' and institute_id = 2
+      """)
+      == "movement_matches_acceptance"
+  })
+}
+
+// How many steps the first release had.
+const first_release = 22
+
+// Pisa delivered ten units and tested two, then Bonn four, then Pisa three. The first of those was
+// installed, and the next six rejected. The stages are worth nothing, to keep the rows short.
+const first_release_rows: Sql = """
+  do $$ begin
+  insert into agency (name, cash_pledge) values ('INFN', 0);
+  insert into institute (name, agency_id) values ('Pisa', 1), ('Bonn', 1);
+  insert into assembly (name) values ('Tracker');
+  insert into component (assembly_id, name, unit_value, quantity, due_on)
+    values (1, 'Module', 0, 10, '2028-01-01');
+  insert into work values (1, 'delivery', 0, 10), (1, 'testing', 0, 10), (1, 'installation', 0, 10);
+  insert into batch (component_id, institute_id, reference, units, in_transit, awaiting_installation,
+    installed, rejected) values (1, 1, 'P1', 11, 0, 2, 1, 8);
+  insert into acceptance (batch_id, stage, institute_id, reference, passed, rejected, inspector_id)
+    values (1, 'delivery', 1, '1', 10, 1, 1), (1, 'testing', 1, '2', 2, 0, 1),
+      (1, 'testing', 2, '3', 4, 1, 1), (1, 'testing', 1, '4', 3, 0, 1),
+      (1, 'installation', 2, '5', 1, 2, 1), (1, 'installation', 2, '6', 0, 4, 1);
+  insert into share (component_id, stage, institute_id, promised, in_cash, good, credited)
+    values (1, 'delivery', 1, 10, 0, 3, 10), (1, 'testing', 1, 5, 0, 3, 5),
+      (1, 'testing', 2, 5, 0, 0, 4), (1, 'installation', 2, 10, 0, 1, 1);
+  insert into credit (component_id, stage, institute_id, units, amount, acceptance_id)
+    values (1, 'delivery', 1, 10, 0, 1), (1, 'testing', 1, 2, 0, 2), (1, 'testing', 2, 4, 0, 3),
+      (1, 'testing', 1, 3, 0, 4), (1, 'installation', 2, 1, 0, 5);
+  end $$
+  """
+
+fn column(query: Sql) -> List<Text> { test_db.rows(query).map(row => row[0] else "null") }
+
+test "the first release's rows are brought up to date, and work goes on from them" {
+  test_db.run(main.main, Migrations.steps[..first_release], inserts: [first_release_rows], () => {
+    expect column("""
+      select concat_ws(' ', acceptance_id, stage, institute_id, units) from movement
+      where units < 0 order by acceptance_id, stage, institute_id
+      """)
+      == [
+        "3 delivery 1 -1",
+        "5 delivery 1 -2",
+        "5 testing 1 -1",
+        "5 testing 2 -1",
+        "6 delivery 1 -4",
+        "6 testing 1 -1",
+        "6 testing 2 -3",
+      ]
+
+    verdict = `{"stage":"installation","institute_id":2,"reference":"7","passed":1,"rejected":1}`
+    _ = created(scene.sign_up("inspector", "inspector").post("/batches/1/acceptances", verdict))
   })
 }

@@ -1,5 +1,5 @@
-// Keeps each stage's Work in the database, with a statement of the credit that it has granted. No
-// other module may write those tables.
+// Keeps each stage's Work in the database, with a statement of the credit that it has granted and
+// of each movement in its good units. No other module may write those tables.
 import error
 import sql { Row }
 import server/db { Tx }
@@ -51,13 +51,15 @@ pub fn accept(edit tx: Tx, entry: Entry, institute_id: Int, units: Size, accepta
   var after = copy entry.work
   after.accept(institute_id, units)
   save(edit tx, entry, after)
+  record_movement(edit tx, entry, institute_id, units, acceptance_id)
   record_credit(edit tx, entry, after, acceptance_id: acceptance_id)
 }
 
-pub fn write_off(edit tx: Tx, entry: Entry, institute_id: Int, units: Size) {
+pub fn write_off(edit tx: Tx, entry: Entry, institute_id: Int, units: Size, acceptance_id: Int) {
   var after = copy entry.work
   after.write_off(institute_id, units)
   save(edit tx, entry, after)
+  record_movement(edit tx, entry, institute_id, -units, acceptance_id)
 }
 
 // What an amendment does. Each number is an institute's id.
@@ -90,6 +92,16 @@ pub fn amend(edit tx: Tx, entry: Entry, change: Change, units: Size, amendment_i
   save(edit tx, entry, after)
   record_credit(edit tx, entry, after, amendment_id: amendment_id)
   after
+}
+
+fn record_movement(edit tx: Tx, entry: Entry, institute_id: Int, units: Int, acceptance_id: Int) {
+  if units == 0 { return }
+  tx.execute("""
+    insert into {access.movements_for_ledger()}
+      (acceptance_id, batch_id, component_id, stage, institute_id, units)
+    values ({acceptance_id}, (select batch_id from {access.acceptances()} where id = {acceptance_id}),
+      {entry.component_id}, {entry.stage}, {institute_id}, {units})
+    """)
 }
 
 fn record_credit(
