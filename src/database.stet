@@ -350,5 +350,86 @@ pub Migrations is db.Schema {
           = (select coalesce(sum(abs(units)), 0) from movement where movement.acceptance_id = new.id)
         """,
     ),
+    // `pledged` is what the institute promised when the component was added.
+    db.step(
+      "add_share_pledged",
+      """
+        alter table share add pledged bigint not null default 0 check (pledged >= 0);
+        update share set pledged = promised - (
+          select coalesce(sum(
+            case share.stage
+              when 'delivery' then delivery when 'testing' then testing else installation end
+            * case when kind = 'spares' or to_institute_id = share.institute_id then 1 else -1 end), 0)
+          from amendment
+          where amendment.component_id = share.component_id and status = 'approved'
+            and share.institute_id in (amendment.institute_id, to_institute_id))
+        """,
+    )
+      .block_rollback(),  // An older build records no pledges, so its components are refused.
+    db_rules.on_update(
+      "pledge_is_final",
+      "share",
+      """
+        (new.component_id, new.stage, new.institute_id, new.pledged)
+          = (old.component_id, old.stage, old.institute_id, old.pledged)
+        """,
+    ),
+    db_rules.on_delete("share_is_kept", "share", "false"),
+    db_rules.always(
+      "pledges_add_up",
+      "work",
+      """
+        (select quantity from component where component.id = work.component_id)
+          = (select sum(pledged) from share
+            where share.component_id = work.component_id and share.stage = work.stage)
+        """,
+    ),
+    db_rules.always(
+      "promise_follows_amendments",
+      "share",
+      """
+        (select share.in_cash = coalesce(sum(case moved.kind when 'cash' then moved.units end), 0)
+          and share.promised = share.pledged + coalesce(sum(moved.sign * moved.units), 0)
+        from (
+          select kind,
+            case when kind = 'spares' or to_institute_id = share.institute_id then 1 else -1 end as sign,
+            case share.stage
+              when 'delivery' then delivery when 'testing' then testing else installation end as units
+          from amendment
+          where amendment.component_id = share.component_id and status = 'approved'
+            and share.institute_id in (amendment.institute_id, amendment.to_institute_id)) moved)
+        """,
+    ),
+    db.step(
+      "check_amendment",
+      """
+        alter table amendment
+          add constraint amendment_makes_sense check (
+            kind in ('transfer', 'cash', 'spares')
+            and status in ('proposed', 'approved', 'rejected', 'withdrawn')
+            and to_institute_id <> institute_id and least(delivery, testing, installation) >= 0)
+        """,
+    ),
+    db_rules.on_insert("amendment_starts_proposed", "amendment", "new.status = 'proposed'"),
+    db_rules.on_update(
+      "terms_are_final",
+      "amendment",
+      """
+        (new.id, new.component_id, new.kind, new.institute_id, new.to_institute_id, new.delivery,
+          new.testing, new.installation, new.value, new.reason, new.proposed_by)
+        is not distinct from
+        (old.id, old.component_id, old.kind, old.institute_id, old.to_institute_id, old.delivery,
+          old.testing, old.installation, old.value, old.reason, old.proposed_by)
+        """,
+    ),
+    db_rules.on_delete("amendment_is_kept", "amendment", "false"),
+    db_rules.on_update(
+      "only_the_board_decides",
+      "amendment",
+      """
+        new.status not in ('approved', 'rejected')
+          or (select role from account where account.id = new.closed_by) = 'board'
+        """,
+    ),
   ]
 }

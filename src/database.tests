@@ -176,11 +176,72 @@ test "a share's good units move only as an acceptance says" {
   })
 }
 
+test "a promise or a sum in cash moves only by an amendment that the board approved" {
+  with_server(() => {
+    team = set_up_team()
+    _ = add_modules(team, scene.shared_by_both)
+    _ = created(team.pisa.post("/amendments", proposal("transfer", pisa, [0, 1, 0], to: bonn)))
+    _ = created(team.pisa.post("/amendments", proposal("cash", pisa, [1, 0, 0])))
+    _ = created(team.pisa.post("/amendments", proposal("cash", pisa, [2, 0, 0])))
+    expect decide(team, 3, "reject").status() == 200
+
+    move_one: Sql = """
+      update share set promised = promised + case institute_id when 1 then -1 else 1 end
+      where stage = 'testing'
+      """
+    unapproved: List<Sql> = [
+      move_one,
+      "update share set promised = 9, in_cash = 1 where stage = 'delivery'",
+      "update share set promised = 8, in_cash = 2 where stage = 'delivery'",
+      // An approval that isn't carried out, and one that's carried out as another kind.
+      "update amendment set status = 'approved', closed_by = 4 where id = 1",
+      """
+        with closed as (update amendment set status = 'approved', closed_by = 4 where id = 2),
+          taken as (insert into share values (1, 'delivery', 2, 1, 0, 0, 0))
+        update share set promised = 9 where stage = 'delivery'
+        """,
+    ]
+    for statement in unapproved { expect refusal(statement) == "promise_follows_amendments" }
+
+    expect refusal("""
+      update share set promised = 5, pledged = 5 where stage = 'testing'
+      """)
+      == "pledge_is_final"
+    expect refusal("""
+      with gone as (delete from share where stage = 'delivery')
+      insert into share values (1, 'delivery', 2, 10, 0, 0, 0, 10)
+      """)
+      == "share_is_kept"
+    expect refusal("insert into share values (1, 'delivery', 2, 0, 0, 0, 0, 1)") == "pledges_add_up"
+
+    expect refusal("update amendment set testing = 2 where id = 1") == "terms_are_final"
+    expect refusal("update amendment set status = 'agreed', closed_by = 4 where id = 1")
+      == "amendment_makes_sense"
+    expect refusal("delete from amendment where id = 3") == "amendment_is_kept"
+    expect refusal("""
+      with closed as (
+        insert into amendment (component_id, kind, institute_id, to_institute_id, delivery,
+          testing, installation, value, reason, status, proposed_by, closed_by)
+        values (1, 'transfer', 1, 2, 0, 1, 0, 50, 'by hand', 'approved', 2, 4))
+      {move_one}
+      """)
+      == "amendment_starts_proposed"
+
+    // Account 2 is the coordinator, and account 4 is on the board.
+    refusals = [2, 4].map(account => refusal("""
+      with closed as (update amendment set status = 'approved', closed_by = {account} where id = 1)
+      {move_one}
+      """))
+    expect refusals[0] == "only_the_board_decides" and refusals[1] is none
+  })
+}
+
 // How many steps the first release had.
 const first_release = 22
 
-// Pisa delivered ten units and tested two, then Bonn four, then Pisa three. The first of those was
-// installed, and the next six rejected. The stages are worth nothing, to keep the rows short.
+// Pisa pledged everything, and amendments changed that. It delivered ten units and tested two, then
+// Bonn tested four, and then Pisa three. The first of those was installed, and the next six were
+// rejected. The stages are worth nothing, to keep the rows short.
 const first_release_rows: Sql = """
   do $$ begin
   insert into agency (name, cash_pledge) values ('INFN', 0);
@@ -188,7 +249,14 @@ const first_release_rows: Sql = """
   insert into assembly (name) values ('Tracker');
   insert into component (assembly_id, name, unit_value, quantity, due_on)
     values (1, 'Module', 0, 10, '2028-01-01');
-  insert into work values (1, 'delivery', 0, 10), (1, 'testing', 0, 10), (1, 'installation', 0, 10);
+  insert into work values (1, 'delivery', 0, 12), (1, 'testing', 0, 10), (1, 'installation', 0, 10);
+  insert into amendment (component_id, kind, institute_id, to_institute_id, delivery, testing,
+    installation, value, reason, status, proposed_by, closed_by)
+    values (1, 'transfer', 1, 2, 0, 5, 10, 0, 'A', 'approved', 1, 1),
+      (1, 'spares', 1, null, 1, 0, 0, 0, 'B', 'approved', 1, 1),
+      (1, 'spares', 1, null, 1, 0, 0, 0, 'B', 'approved', 1, 1),
+      (1, 'cash', 2, null, 0, 0, 3, 0, 'C', 'approved', 1, 1),
+      (1, 'cash', 2, null, 0, 0, 1, 0, 'D', 'rejected', 1, 1);
   insert into batch (component_id, institute_id, reference, units, in_transit, awaiting_installation,
     installed, rejected) values (1, 1, 'P1', 11, 0, 2, 1, 8);
   insert into acceptance (batch_id, stage, institute_id, reference, passed, rejected, inspector_id)
@@ -196,8 +264,9 @@ const first_release_rows: Sql = """
       (1, 'testing', 2, '3', 4, 1, 1), (1, 'testing', 1, '4', 3, 0, 1),
       (1, 'installation', 2, '5', 1, 2, 1), (1, 'installation', 2, '6', 0, 4, 1);
   insert into share (component_id, stage, institute_id, promised, in_cash, good, credited)
-    values (1, 'delivery', 1, 10, 0, 3, 10), (1, 'testing', 1, 5, 0, 3, 5),
-      (1, 'testing', 2, 5, 0, 0, 4), (1, 'installation', 2, 10, 0, 1, 1);
+    values (1, 'delivery', 1, 12, 0, 3, 10), (1, 'testing', 1, 5, 0, 3, 5),
+      (1, 'testing', 2, 5, 0, 0, 4), (1, 'installation', 1, 0, 0, 0, 0),
+      (1, 'installation', 2, 7, 3, 1, 1);
   insert into credit (component_id, stage, institute_id, units, amount, acceptance_id)
     values (1, 'delivery', 1, 10, 0, 1), (1, 'testing', 1, 2, 0, 2), (1, 'testing', 2, 4, 0, 3),
       (1, 'testing', 1, 3, 0, 4), (1, 'installation', 2, 1, 0, 5);
@@ -221,6 +290,11 @@ test "the first release's rows are brought up to date, and work goes on from the
         "6 testing 1 -1",
         "6 testing 2 -3",
       ]
+
+    expect column("""
+      select concat_ws(' ', stage, institute_id, pledged) from share where pledged > 0 order by stage
+      """)
+      == ["delivery 1 10", "installation 1 10", "testing 1 10"]
 
     verdict = `{"stage":"installation","institute_id":2,"reference":"7","passed":1,"rejected":1}`
     _ = created(scene.sign_up("inspector", "inspector").post("/batches/1/acceptances", verdict))

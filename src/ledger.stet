@@ -21,13 +21,18 @@ data WorkRow is Row { unit_value: Amount, agreed: Size }
 
 data ShareRow is Row { institute_id: Int, share: Share }
 
+// Saves a new component's stage, in which there are only promises so far.
 pub fn open(edit tx: Tx, component_id: Int, stage: Stage, unit_value: Amount, work: Work) {
   tx.execute("""
     insert into {access.work_for_ledger()} (component_id, stage, unit_value, agreed)
     values ({component_id}, {stage}, {unit_value}, {work.agreed})
     """)
   for institute_id, share in work.shares {
-    save_share(edit tx, component_id, stage, institute_id, share)
+    tx.execute("""
+      insert into {access.shares_for_ledger()}
+        (component_id, stage, institute_id, pledged, promised, in_cash, good, credited)
+      values ({component_id}, {stage}, {institute_id}, {share.promised}, {share.promised}, 0, 0, 0)
+      """)
   }
 }
 
