@@ -278,7 +278,7 @@ pub Migrations is db.Schema {
           stage text not null,
           institute_id bigint not null,
           units bigint not null check (units <> 0),
-          primary key (acceptance_id, stage, institute_id),
+          primary key (acceptance_id, component_id, stage, institute_id),
           foreign key (component_id, stage, institute_id) references share);
         create index movement_by_share on movement (component_id, stage, institute_id) include (units);
         with numbered as (
@@ -431,5 +431,63 @@ pub Migrations is db.Schema {
           or (select role from account where account.id = new.closed_by) = 'board'
         """,
     ),
+    db_rules.on_insert(
+      "credit_starts_as_earned",
+      "share",
+      "new.credited = least(new.promised, new.good)",
+    ),
+    db_rules.on_update(
+      "credit_rises_as_earned",
+      "share",
+      "new.credited <= greatest(old.credited, least(new.promised, new.good))",
+    ),
+    db_rules.always(
+      "credit_has_its_stages_value",
+      "credit",
+      """
+        amount = units * (select unit_value from work
+          where work.component_id = credit.component_id and work.stage = credit.stage)
+        """,
+    ),
+    db.step(
+      "check_credit",
+      """
+        alter table credit add constraint credit_names_its_acceptance
+          foreign key (acceptance_id, component_id, stage, institute_id) references movement
+        """,
+    ),
+    db_rules.on_insert(
+      "credit_names_its_amendment",
+      "credit",
+      """
+        new.amendment_id is null or exists (select 1 from amendment
+          where amendment.id = new.amendment_id and status = 'approved' and kind <> 'cash'
+            and amendment.component_id = new.component_id
+            and coalesce(to_institute_id, amendment.institute_id) = new.institute_id)
+        """,
+    ),
+    db_rules.on_update("payment_is_final", "payment", "false"),
+    db_rules.on_delete("payment_is_kept", "payment", "false"),
+    // What an agency has to pay never falls, so only a new payment could take it past that.
+    db_rules.on_insert(
+      "payment_is_owed",
+      "payment",
+      """
+        (select sum(amount) from payment where payment.agency_id = new.agency_id)
+          <= (select cash_pledge from agency where agency.id = new.agency_id) + (
+            select coalesce(sum(share.in_cash * work.unit_value), 0) from institute
+            join share on share.institute_id = institute.id
+            join work on work.component_id = share.component_id and work.stage = share.stage
+            where institute.agency_id = new.agency_id)
+        """,
+    ),
+    db_rules.on_update("cash_pledge_is_final", "agency", "new.cash_pledge = old.cash_pledge"),
+    db_rules.on_delete("agency_is_kept", "agency", "false"),
+    db_rules.on_update(
+      "funder_is_final",
+      "institute",
+      "new.agency_id is not distinct from old.agency_id",
+    ),
+    db_rules.on_update("quantity_is_final", "component", "new.quantity = old.quantity"),
   ]
 }

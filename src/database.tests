@@ -5,6 +5,7 @@ import sql
 import server/scenarios
 import server/test_db
 import ./main
+import ./money { Money }
 import ./scene {
   Team, add_modules, bonn, created, decide, judge, pisa, proposal, set_up_team, ship, with_server,
 }
@@ -233,6 +234,91 @@ test "a promise or a sum in cash moves only by an amendment that the board appro
       {move_one}
       """))
     expect refusals[0] == "only_the_board_decides" and refusals[1] is none
+  })
+}
+
+// Accepts the one unit of batch 1 for Pisa, and grants credit for it, with the cause that's given.
+fn delivery_with_credit(units: Int, amount: Int, acceptance: Int?, amendment: Int? = none) -> Sql {
+  """
+    with reported as ({report(1, "delivery", pisa, 1)}),
+      counted as (update batch set in_transit = 0, awaiting_test = 1 where id = 1),
+      moved as (insert into movement values (99, 1, 1, 'delivery', 1, 1)),
+      granted as (
+        insert into credit (component_id, stage, institute_id, units, amount, acceptance_id, amendment_id)
+        values (1, 'delivery', 1, {units}, {amount}::int8, {acceptance}, {amendment}))
+    update share set good = good + 1, credited = credited + {units}
+    where stage = 'delivery' and institute_id = 1
+    """
+}
+
+test "a credit is for the units that were earned, at their stage's value, and names its cause" {
+  with_server(() => {
+    team = set_up_team()
+    _ = add_modules(team)
+    _ = ship(team, pisa, "P1", 1)
+    by_laboratory = created(judge(team, ship(team, 0, "L1", 1), "delivery", 0, 1))
+    open = created(team.pisa.post("/amendments", proposal("spares", pisa, [1, 0, 0])))
+    approved = [
+      proposal("cash", pisa, [1, 0, 0]),
+      proposal("transfer", pisa, [1, 0, 0], to: bonn),
+    ].map(
+      body => decide(team, created(team.pisa.post("/amendments", body)), "approve").int_at("id")
+    )
+
+    expect refusal(delivery_with_credit(1, 31, 99)) == "credit_has_its_stages_value"
+    expect refusal(delivery_with_credit(1, 29, 99)) == "credit_has_its_stages_value"
+    expect refusal(delivery_with_credit(1, 50, 99)) == "credit_has_its_stages_value"
+    expect refusal(delivery_with_credit(2, 60, 99)) == "credit_rises_as_earned"
+    expect refusal(delivery_with_credit(1, 30, by_laboratory)) == "credit_names_its_acceptance"
+    for id in approved + [open] {
+      expect refusal(delivery_with_credit(1, 30, none, id)) == "credit_names_its_amendment"
+    }
+
+    // Bonn gets a share of the tests by an amendment, and credit for them without any work.
+    tests = created(team.pisa.post("/amendments", proposal("transfer", pisa, [0, 1, 0], to: bonn)))
+    expect refusal("""
+      with closed as (update amendment set status = 'approved', closed_by = 4 where id = {tests}),
+        taken as (insert into share values (1, 'testing', 2, 1, 0, 0, 1)),
+        granted as (insert into credit (component_id, stage, institute_id, units, amount, amendment_id)
+          values (1, 'testing', 2, 1, 50, {tests}))
+      update share set promised = 9 where stage = 'testing'
+      """)
+      == "credit_starts_as_earned"
+
+    expect refusal(delivery_with_credit(1, 30, 99)) is none
+  })
+}
+
+fn payment(agency_id: Int, amount: Money) -> Sql {
+  """
+    insert into payment (agency_id, reference, amount, paid_on, recorded_by)
+    values ({agency_id}, {amount.text()}, {amount}, '2027-03-01', 2)
+    """
+}
+
+test "what an agency committed to and has paid is final, and it can't overpay" {
+  with_server(() => {
+    team = set_up_team()
+    _ = add_modules(team)
+    _ = created(team.coordinator.post("/agencies", `{"name":"CNRS","cash_pledge":1}`))
+    cash = created(team.pisa.post("/amendments", proposal("cash", pisa, [1, 0, 0])))
+    expect decide(team, cash, "approve").status() == 200
+
+    expect refusal(payment(1, 500)) is none
+    expect refusal(payment(1, 30.01)) == "payment_is_owed"
+    expect refusal(payment(2, 0.01)) == "payment_is_owed"
+    expect refusal(payment(1, 30)) is none
+    expect refusal("update payment set amount = 1") == "payment_is_final"
+    expect refusal("delete from payment") == "payment_is_kept"
+    expect refusal("update agency set cash_pledge = 0") == "cash_pledge_is_final"
+    expect refusal("delete from agency where id = 3") == "agency_is_kept"
+    expect refusal("update institute set agency_id = 2 where id = 1") == "funder_is_final"
+    expect refusal("""
+      with raised as (update work set agreed = 11),
+        added as (insert into share select 1, stage, 2, 1, 0, 0, 0, 1 from work)
+      update component set quantity = 11
+      """)
+      == "quantity_is_final"
   })
 }
 
