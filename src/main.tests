@@ -1,177 +1,358 @@
-// Runs generated histories on the server and on a model, which follows each unit by itself.
+// Runs generated histories on the server and on the model, and compares all that they show.
+import arrays
 import json
 import keys
-import server/scenarios
+import server/scenarios { Reply }
+import ./model {
+  Component, Decision, Kind, Model, Payment, Proposal, Report, Request, Shipment, Sums,
+}
 import ./scene { Team, created, set_up_team, with_server }
 
 with scenarios
 with Keys, keys.KeyChecks = scene.test_keys()
 
+// ## Histories
+
 type Few = Int where 0 <= it <= 4
+type Pick = u8  // Chooses among whatever there is by then.
 type StageNumber = Int where 0 <= it <= 2
-type Member = Int where 1 <= it <= 2
-type Party = Int where 0 <= it <= 2  // 0 is the laboratory.
-type BatchNumber = Int where 1 <= it <= 3
-type Kind = transfer | cash | spares
+type ComponentNumber = Int where 0 <= it <= 1
+type Agency = Int where 1 <= it <= 2
+type Member = Int where 1 <= it <= 3
+type Party = Int where 0 <= it <= 3
 
+// Most requests that are made up blindly are refused, so `work` and `amend` look at the model
+// first.
 type Action =
-  | inspect(BatchNumber, StageNumber, Party, passed: Few, rejected: Few)
-  | amend(Kind, Member, [Few; 3])
+  | ship(ComponentNumber, Party, Few)
+  | inspect(batch: Pick, StageNumber, Party, passed: Few, rejected: Few)
+  | work(job: Pick, passed: Few, rejected: Few)
+  | propose(ComponentNumber, Kind, Member, to: Member, [Few; 3])
+  | amend(ComponentNumber, Kind, Member, to: Member, [Few; 3])
+  | decide(amendment: Pick, Decision)
+  | pay(Agency, cents: Few)
+  | pay_nearly_all(Agency, Few)
+  | send_again(Pick)
 
-type Actions = List<Action> where it.size <= 16
+type Actions = List<Action> where it.size <= 24
+
+// `number` is unique, and serves as a reference or a reason.
+fn requests_for(action: Action, number: Int, model: Model, sent: [Request]) -> List<Request> {
+  match action {
+    :ship(component, party, units) => [
+      :ship(Shipment { component, party, reference: number, units }),
+    ]
+    :inspect(pick, stage, party, passed, rejected) => {
+      batch = pick % model.batches.size
+      [:inspect(Report { batch, stage, party, reference: number, passed, rejected })]
+    }
+    :work(pick, passed, rejected) => {
+      jobs = possible_jobs(model)
+      if jobs.is_empty() { return [] }
+      (batch, stage, party) = jobs[pick % jobs.size]
+      waiting = model.waiting(batch, stage).size
+      lost = min(rejected, waiting)
+      [
+        :inspect(Report {
+          batch,
+          stage,
+          party,
+          reference: number,
+          passed: min(passed, waiting - lost),
+          rejected: lost,
+        }),
+      ]
+    }
+    :propose(component, kind, from, to, few) => {
+      receiver: Int? = if kind == :transfer { to } else { none }
+      units = arrays.map(few, count => Int(count))
+      [:propose(Proposal { component, kind, from, to: receiver, units, reason: number })]
+    }
+    :amend(component, kind, from, to, few) => {
+      state = model.components[component]
+      var units = few
+      for stage in 0..3 {
+        unfinished = state.promised[from][stage] - state.earned[from][stage]
+        if kind != :spares { units[stage] = min(few[stage], unfinished) }
+      }
+
+      proposed = requests_for(:propose(component, kind, from, to, units), number, model, sent)
+      proposed + [:decide(model.amendments.size, :approve)]
+    }
+    :decide(pick, decision) => [:decide(pick % model.amendments.size, decision)]
+    :pay(agency, cents) => [:pay(Payment { agency, reference: number, cents })]
+    :pay_nearly_all(agency, few) => {
+      cents = max(model.sums(agency).cash_owed() + 1 - few, 0)
+      [:pay(Payment { agency, reference: number, cents })]
+    }
+    :send_again(pick) => [sent[sent.size - 1 - pick % sent.size]]
+  }
+}
+
+// Each batch and stage with units waiting, along with each party that may do that work.
+fn possible_jobs(model: Model) -> List<(Int, Int, Int)> {
+  var jobs = List<(Int, Int, Int)>()
+  for stage in reverse 0..3 {
+    for batch in 0..model.batches.size {
+      if model.waiting(batch, stage).is_empty() { continue }
+      for party in reverse 0..4 {
+        if model.may_work(batch, stage, party) { jobs.push((batch, stage, party)) }
+      }
+    }
+  }
+
+  jobs
+}
+
+// ## The server
 
 const stage_names: [Str; 3] = ["delivery", "testing", "installation"]
-const stage_values = [30, 50, 20]
 
-// `done_by` has who did each of the stages that it has passed.
-data Unit { batch: Int, done_by: List<Int> = [], is_rejected: Bool = false }
+fn money(cents: Int) -> Text { "{cents / 100}.{(cents % 100).zero_pad(2)}" }
 
-// Batch 1 is Pisa's, 2 is Bonn's and 3 is the laboratory's. The arrays are by party and stage.
-data Model {
-  units: List<Unit> = [],
-  promised: [[Int; 3]; 3] = [[0, 0, 0], [10, 4, 0], [0, 6, 10]],
-  earned: [[Int; 3]; 3] = [[0; 3]; 3],
-  cash: [Int; 3] = [0, 500, 0],
-  total: Int = 1500,
+// The ids that the server gave, by the model's positions. A refused request may use one up.
+data Ids { batches: List<Int> = [], amendments: List<Int> = [] }
+
+fn send(team: Team, edit ids: Ids, request: Request) -> Int {
+  reply = match request {
+    :ship(new) => {
+      body = json.object()
+        .put("component_id", new.component + 1)
+        .put("institute_id", new.party)
+        .put("reference", "{new.reference}")
+        .put("units", new.units)
+      team.coordinator.post("/batches", body.finish())
+    }
+    :inspect(new) => {
+      body = json.object()
+        .put("stage", stage_names[new.stage])
+        .put("institute_id", new.party)
+        .put("reference", "{new.reference}")
+        .put("passed", new.passed)
+        .put("rejected", new.rejected)
+      team.inspector.post("/batches/{ids.batches[new.batch]}/acceptances", body.finish())
+    }
+    :propose(new) => {
+      body = scene.proposal(new.kind.name, new.from, new.units, new.to, "{new.reason}")
+        .replace(`"component_id":1`, `"component_id":` + "{new.component + 1}")
+      team.coordinator.post("/amendments", body)
+    }
+    :decide(amendment, decision) => {
+      sender = if decision == :withdraw { team.coordinator } else { team.board }
+      sender.post("/amendments/{ids.amendments[amendment]}/{decision.name}", "")
+    }
+    :pay(new) => {
+      body = `{"reference":"REFERENCE","amount":AMOUNT,"paid_on":"2027-03-01"}`
+        .replace("REFERENCE", "{new.reference}")
+        .replace("AMOUNT", money(new.cents))
+      team.coordinator.post("/agencies/{new.agency}/payments", body)
+    }
+  }
+
+  if reply.status() == 201 and request is :ship(_) { ids.batches.push(reply.int_at("id")) }
+  if reply.status() == 201 and request is :propose(_) { ids.amendments.push(reply.int_at("id")) }
+  reply.status()
 }
 
-fn Model.inspect(
-  edit self,
-  batch: Int,
-  stage: Int,
-  party: Int,
-  passed: Int,
-  rejected: Int,
-) -> Bool {
-  may_work = if stage == 0 { party == batch % 3 } else { party == 0 or @promised[party][stage] > 0 }
-  waiting = List.filled_by(@units.size, at => at).filter(at => {
-    @units[at].batch == batch and @units[at].done_by.size == stage and not @units[at].is_rejected
+// ## Comparing them
+
+fn expect_balance(shown: Reply, at: Str, sums: Sums) {
+  in_kind_owed = sums.promised - sums.credited
+  for (field, cents) in [
+    ("committed", sums.promised + sums.pledged + sums.in_cash),
+    ("owed", in_kind_owed + sums.cash_owed()),
+    ("in_kind.promised", sums.promised),
+    ("in_kind.credited", sums.credited),
+    ("in_kind.owed", in_kind_owed),
+    ("cash.pledged", sums.pledged),
+    ("cash.replacing_work", sums.in_cash),
+    ("cash.paid", sums.paid),
+    ("cash.owed", sums.cash_owed()),
+  ] {
+    expect (field, shown.json_at("{at}{field}")) == (field, money(cents))
+  }
+}
+
+fn expect_same_money(team: Team, model: Model) {
+  balances = team.board.get("/balances")
+  for agency in 1..=2 {
+    expect_balance(balances, "items.{agency - 1}.", model.sums(agency))
+  }
+
+  total = team.board.get("/balances/total")
+  expect_balance(total, "", model.sums(none))
+  expect total.json_at("committed") == money(model.total)
+
+  var statement = List<Text>()
+  for credit in json.parse(team.board.get("/credits").body).at("items").items() {
+    fields = ["component_id", "stage", "institute_id", "units", "amount"]
+    statement.push(fields.map(field => credit.at(field).json()).join(" "))
+  }
+
+  expect statement == model.credits.map(credit => {
+    stage = json.quote(stage_names[credit.stage])
+    "{credit.component + 1} {stage} {credit.party} {credit.units} {money(credit.cents)}"
+  })
+}
+
+fn expect_same_shares(team: Team, id: Int, component: Component) {
+  shown = json.parse(team.board.get("/components/{id}").body)
+  for stage in 0..3 {
+    var shares = [[0; 4]; 4]
+    for share in shown.at("stages").item(stage).at("shares").items() {
+      for at, field in ["promised", "in_cash", "good", "credited"] {
+        shares[share.at("institute_id").int()][at] = share.at(field).int()
+      }
+    }
+
+    for party in 0..4 {
+      expect shares[party] == [
+        component.promised[party][stage],
+        component.in_cash[party][stage],
+        component.good(party, stage),
+        component.earned[party][stage],
+      ]
+    }
+  }
+}
+
+// Each party, with its unfinished units and the replacements that it owes.
+fn awaited(component: Component, stage: Int) -> List<(Int, Int, Int)> {
+  bought = component.in_cash.sum(by_stage => by_stage[stage])
+  all = [0, 1, 2, 3].map(party => {
+    good = component.good(party, stage)
+    if party == 0 { return (0, max(bought - good, 0), 0) }
+    earned = component.earned[party][stage]
+    (party, component.promised[party][stage] - earned, max(earned - good, 0))
   })
 
-  if not may_work or not (0 < passed + rejected <= waiting.size) { return false }
-
-  for at in waiting[..passed] { @units[at].done_by.push(party) }
-  for at in waiting[passed..passed + rejected] { @units[at].is_rejected = true }
-  true
+  all.filter(((_, unfinished, replacements)) => unfinished + replacements > 0)
 }
 
-fn Model.amend(edit self, kind: Kind, member: Int, units: [Int]) -> Bool {
-  if units.sum() == 0 { return false }
-  for stage, count in units {
-    if kind != :spares and count > @promised[member][stage] - @earned[member][stage] {
-      return false
-    }
-  }
-
-  for stage, count in units {
-    @promised[member][stage] += if kind == :spares { count } else { -count }
-    match kind {
-      :transfer => @promised[3 - member][stage] += count
-      :cash => @cash[member] += count * stage_values[stage]
-      :spares => @total += count * stage_values[stage]
-    }
-  }
-
-  true
-}
-
-fn Model.grant_credit(edit self) {
-  for member in 1..=2 {
+fn expect_same_hold_ups(team: Team, model: Model, asked: Int) {
+  var expected = List<(Int, Text, Int, List<(Int, Int, Int)>)>()
+  for at, component in model.components {
     for stage in 0..3 {
-      good = @units.count(unit => not unit.is_rejected and unit.done_by.get(stage) == member)
-      while @earned[member][stage] < min(good, @promised[member][stage]) {
-        @earned[member][stage] += 1
-      }
-    }
-  }
-}
-
-fn take_step(team: Team, edit model: Model, number: Int, action: Action) {
-  match action {
-    :inspect(batch, stage, party, passed, rejected) => {
-      body = json.object()
-        .put("stage", stage_names[stage])
-        .put("institute_id", party)
-        .put("reference", "{number}")
-        .put("passed", passed)
-        .put("rejected", rejected)
-      status = team.inspector.post("/batches/{batch}/acceptances", body.finish()).status()
-      is_allowed = model.inspect(batch, stage, party, passed, rejected)
-      expect status == if is_allowed { 201 } else if passed + rejected == 0 { 400 } else { 409 }
-    }
-    :amend(kind, member, few) => {
-      units = few.map(count => Int(count))
-      to: Int? = if kind == :transfer { 3 - member } else { none }
-      body = scene.proposal(kind.name, member, units, to, reason: "{number}")
-      reply = team.coordinator.post("/amendments", body)
-      if model.amend(kind, member, units) {
-        expect scene.decide(team, created(reply), "approve").status() == 200
-      } else {
-        expect reply.status() == if units.sum() == 0 { 400 } else { 409 }
+      if component.missing(asked) > 0 and component.missing(stage) > 0 {
+        expected.push(
+          (at + 1, stage_names[stage], component.missing(stage), awaited(component, stage))
+        )
       }
     }
   }
 
-  model.grant_credit()
-}
-
-fn expect_same(team: Team, model: Model) {
-  balances = team.board.get("/balances")
-  for member in 1..=2 {
-    in_kind = [0, 1, 2].sum(stage => {
-      (model.promised[member][stage] - model.earned[member][stage]) * stage_values[stage]
-    })
-
-    expect balances.json_at("items.{member - 1}.owed") == "{in_kind + model.cash[member]}.00"
-    expect scene.credited(team, member) == model.earned[member].map(units => units)
-  }
-
-  expect team.board.get("/balances/total").json_at("committed") == "{model.total}.00"
-
-  var missing = List<Int>()
-  for hold_up in json.parse(team.board.get("/assemblies/1/hold-ups").body).at("items").items() {
+  var shown = List<(Int, Text, Int, List<(Int, Int, Int)>)>()
+  page = json.parse(team.board.get("/assemblies/1/hold-ups?stage={stage_names[asked]}").body)
+  for hold_up in page.at("items").items() {
     for shortfall in hold_up.at("shortfalls").items() {
-      missing.push(shortfall.at("missing").int())
+      var parties = List<(Int, Int, Int)>()
+      for party in shortfall.at("awaited_from").items() {
+        parties.push(
+          (
+            party.at("institute_id").int(),
+            party.at("unfinished").int(),
+            party.at("replacements").int(),
+          )
+        )
+      }
 
       // Somebody is answerable for every missing unit.
-      var awaited = 0
-      for party in shortfall.at("awaited_from").items() {
-        awaited += party.at("unfinished").int() + party.at("replacements").int()
-      }
-
-      expect awaited >= shortfall.at("missing").int()
+      missing = shortfall.at("missing").int()
+      expect parties.sum(party => party.1 + party.2) >= missing
+      shown.push((hold_up.at("id").int(), shortfall.at("stage").text(), missing, parties))
     }
   }
 
-  expect missing
-    == [0, 1, 2]
-      .map(
-        stage => 10 - model.units.count(unit => not unit.is_rejected and unit.done_by.size > stage)
-      )
-      .filter(units => units > 0)
+  expect shown == expected
 }
 
-// So that a short history can reach every stage, and a batch that has two testers.
-const head_start: List<Action> = [
-  :inspect(1, 0, 1, 4, 0),
-  :inspect(1, 0, 1, 4, 0),
-  :inspect(2, 0, 2, 4, 0),
-  :inspect(1, 1, 1, 2, 0),
-  :inspect(1, 1, 2, 3, 0),
+// ## The test
+
+// There are so few cables that a short history can finish them, and their value doesn't split
+// evenly.
+const cables: Str = `
+  {"assembly_id":1,"name":"Cable","unit_value":7.01,"quantity":3,"due_on":"2027-03-10",
+  "percentages":{"delivery":33,"testing":33,"installation":34},
+  "pledges":[{"institute_id":1,"units":{"delivery":1,"installation":3}},
+  {"institute_id":3,"units":{"delivery":2,"testing":3}}]}
+  `
+
+fn set_up(team: Team) -> Model {
+  expect created(team.coordinator.post("/institutes", `{"name":"Bari","agency_id":1}`)) == 3
+  expect scene.add_modules(team, scene.shared_by_both) == 1
+  expect created(team.coordinator.post("/components", cables)) == 2
+  Model {
+    components: [
+      Component {
+        quantity: 10,
+        stage_values: [3000, 5000, 2000],
+        promised: [[0, 0, 0], [10, 4, 0], [0, 6, 10], [0, 0, 0]],
+      },
+      Component {
+        quantity: 3,
+        stage_values: [231, 231, 239],
+        promised: [[0, 0, 0], [1, 0, 3], [0, 0, 0], [2, 3, 0]],
+      },
+    ],
+    cash_pledges: [0, 50_000, 0],
+    total: 50_000 + 10 * 10_000 + 3 * 701,
+  }
+}
+
+// So that a short history can reach every stage, a batch that has two testers, and amendments that
+// the work may overtake.
+const head_start: List<Request> = [
+  :ship(Shipment { component: 0, party: 1, reference: -1, units: 12 }),
+  :ship(Shipment { component: 0, party: 2, reference: -1, units: 12 }),
+  :ship(Shipment { component: 0, party: 0, reference: -1, units: 12 }),
+  :ship(Shipment { component: 1, party: 3, reference: -1, units: 6 }),
+  :inspect(Report { batch: 0, stage: 0, party: 1, reference: -1, passed: 8, rejected: 0 }),
+  :inspect(Report { batch: 1, stage: 0, party: 2, reference: -1, passed: 4, rejected: 0 }),
+  :inspect(Report { batch: 0, stage: 1, party: 1, reference: -1, passed: 2, rejected: 0 }),
+  :inspect(Report { batch: 0, stage: 1, party: 2, reference: -2, passed: 3, rejected: 0 }),
+  :inspect(Report { batch: 3, stage: 0, party: 3, reference: -1, passed: 5, rejected: 0 }),
+  :inspect(Report { batch: 3, stage: 1, party: 3, reference: -1, passed: 3, rejected: 0 }),
+  :propose(Proposal {
+    component: 0,
+    kind: :transfer,
+    from: 1,
+    to: 2,
+    units: [2, 2, 0],
+    reason: -1,
+  }),
+  :propose(Proposal { component: 0, kind: :cash, from: 2, to: none, units: [0, 2, 9], reason: -1 }),
+  :propose(Proposal {
+    component: 1,
+    kind: :spares,
+    from: 3,
+    to: none,
+    units: [2, 1, 0],
+    reason: -1,
+  }),
 ]
 
 test "the server agrees with a model that follows each unit" (actions: Actions) {
   set_time_limit(5m)
   with_server(() => {
     team = set_up_team()
-    _ = scene.add_modules(team, scene.shared_by_both)
-    var model = Model {}
-    for batch in 1..=3 {
-      expect scene.ship(team, batch % 3, "1", 12) == batch
-      model.units.grow_by(12, Unit { batch })
+    var model = set_up(team), ids = Ids {}, sent = copy head_start
+    for request in head_start {
+      expect (send(team, edit ids, request), model.answer(request)) == (201, 201)
     }
 
-    for number, action in head_start + actions { take_step(team, edit model, number, action) }
-    expect_same(team, model)
+    for number, action in actions {
+      for request in requests_for(action, number, model, sent) {
+        // The proposal that this would decide on was refused.
+        if request is :decide(amendment, _) and amendment == model.amendments.size { continue }
+        expect send(team, edit ids, request) == model.answer(request)
+        sent.push(request)
+      }
+
+      expect_same_hold_ups(team, model, number % 3)
+    }
+
+    expect_same_money(team, model)
+    for at, component in model.components { expect_same_shares(team, at + 1, component) }
+    for stage in 0..3 { expect_same_hold_ups(team, model, stage) }
   })
 }

@@ -1,0 +1,214 @@
+// A plain model of the service, which follows each unit by itself. It's written from NOTES.md, and
+// shares no code with the server. Money is in cents, and a stage is its position.
+
+// Party 0 is the laboratory. Agency 1 funds institutes 1 and 3, and agency 2 funds institute 2.
+pub const agency_of = [0, 1, 2, 1]
+
+pub type Kind = transfer | cash | spares
+pub type Decision = approve | reject | withdraw
+
+// A component, a batch or an amendment is named by its position, which isn't its id.
+pub data Shipment { component: Int, party: Int, reference: Int, units: Int }
+pub data Report { batch: Int, stage: Int, party: Int, reference: Int, passed: Int, rejected: Int }
+pub data Proposal { component: Int, kind: Kind, from: Int, to: Int?, units: [Int; 3], reason: Int }
+pub data Payment { agency: Int, reference: Int, cents: Int }
+
+pub type Request =
+  | ship(Shipment)
+  | inspect(Report)
+  | propose(Proposal)
+  | decide(amendment: Int, Decision)
+  | pay(Payment)
+
+// `done_by` has who did each of the stages that it has passed.
+pub data Unit { batch: Int, done_by: List<Int> = [], is_rejected: Bool = false }
+
+// The tables are by party and then stage.
+pub data Component {
+  quantity: Int,
+  stage_values: [Int; 3],
+  promised: [[Int; 3]; 4],
+  in_cash: [[Int; 3]; 4] = [[0; 3]; 4],
+  earned: [[Int; 3]; 4] = [[0; 3]; 4],
+  units: List<Unit> = [],
+}
+
+pub data Amendment { proposal: Proposal, decision: Decision? = none }
+pub data Credit { component: Int, stage: Int, party: Int, units: Int, cents: Int }
+
+// `total` is the project's. It's kept apart from the agencies' sums, and only spares change it.
+pub data Model {
+  components: List<Component>,
+  cash_pledges: [Int; 3],
+  total: Int,
+  batches: List<Shipment> = [],
+  reports: List<Report> = [],
+  amendments: List<Amendment> = [],
+  payments: List<Payment> = [],
+  credits: List<Credit> = [],
+}
+
+// Returns the status that the request should get.
+pub fn Model.answer(edit self, request: Request) -> Int {
+  status = match request {
+    :ship(shipment) => @ship(shipment)
+    :inspect(report) => @inspect(report)
+    :propose(proposal) => @propose(proposal)
+    :decide(amendment, decision) => @decide(amendment, decision)
+    :pay(payment) => @pay(payment)
+  }
+
+  @grant_credit()
+  status
+}
+
+fn Model.ship(edit self, new: Shipment) -> Int {
+  if new.units == 0 { return 400 }
+  if new.party != 0 and @components[new.component].promised[new.party].sum() == 0 { return 409 }
+  if @batches.any(batch => Shipment { ..batch, units: new.units } == new) { return 409 }
+
+  @components[new.component].units.grow_by(new.units, Unit { batch: @batches.size })
+  @batches.push(new)
+  201
+}
+
+// The positions of the batch's units that await the stage, among those of its component.
+pub fn Model.waiting(self, batch: Int, stage: Int) -> List<Int> {
+  units = @components[@batches[batch].component].units
+  List.filled_by(units.size, at => at).filter(at => {
+    units[at].batch == batch and units[at].done_by.size == stage and not units[at].is_rejected
+  })
+}
+
+pub fn Model.may_work(self, batch: Int, stage: Int, party: Int) -> Bool {
+  if stage == 0 { return party == @batches[batch].party }
+  party == 0 or @components[@batches[batch].component].promised[party][stage] > 0
+}
+
+fn Model.inspect(edit self, new: Report) -> Int {
+  judged = new.passed + new.rejected
+  if judged == 0 { return 400 }
+
+  waiting = @waiting(new.batch, new.stage)
+  is_repeat = @reports.any(report => {
+    report.batch == new.batch and report.stage == new.stage and report.reference == new.reference
+  })
+
+  if is_repeat or judged > waiting.size or not @may_work(new.batch, new.stage, new.party) {
+    return 409
+  }
+
+  component = @batches[new.batch].component
+  edit units = @components[component].units
+  for at in waiting[..new.passed] { units[at].done_by.push(new.party) }
+  for at in waiting[new.passed..judged] { units[at].is_rejected = true }
+  @reports.push(new)
+  201
+}
+
+fn Model.is_possible(self, proposal: Proposal) -> Bool {
+  component = @components[proposal.component]
+  proposal.kind == :spares or [0, 1, 2].all(stage => {
+    proposal.units[stage]
+      <= component.promised[proposal.from][stage] - component.earned[proposal.from][stage]
+  })
+}
+
+fn Model.propose(edit self, new: Proposal) -> Int {
+  if new.units.sum() == 0 or new.to == new.from { return 400 }
+  is_repeat = @amendments.any(earlier => {
+    earlier.proposal == new and (earlier.decision is none or earlier.decision == :approve)
+  })
+
+  if is_repeat or not @is_possible(new) { return 409 }
+  @amendments.push(Amendment { proposal: new })
+  201
+}
+
+fn Model.decide(edit self, amendment: Int, decision: Decision) -> Int {
+  proposal = @amendments[amendment].proposal
+  if @amendments[amendment].decision is not none { return 409 }
+  if decision == :approve and not @is_possible(proposal) { return 409 }
+  @amendments[amendment].decision = decision
+  if decision != :approve { return 200 }
+
+  edit component = @components[proposal.component]
+  for stage, count in proposal.units {
+    component.promised[proposal.from][stage] += if proposal.kind == :spares {
+      count
+    } else {
+      -count
+    }
+
+    if proposal.to is some(to) { component.promised[to][stage] += count }
+    if proposal.kind == :cash { component.in_cash[proposal.from][stage] += count }
+    if proposal.kind == :spares { @total += count * component.stage_values[stage] }
+  }
+
+  200
+}
+
+fn Model.pay(edit self, new: Payment) -> Int {
+  if new.cents <= 0 { return 400 }
+  if @payments.any(payment => Payment { ..payment, cents: new.cents } == new) { return 409 }
+  if new.cents > @sums(new.agency).cash_owed() { return 409 }
+  @payments.push(new)
+  201
+}
+
+pub fn Component.good(self, party: Int, stage: Int) -> Int {
+  @units.count(unit => not unit.is_rejected and unit.done_by.get(stage) == party)
+}
+
+pub fn Component.missing(self, stage: Int) -> Int {
+  @quantity - @units.count(unit => not unit.is_rejected and unit.done_by.size > stage)
+}
+
+fn Model.grant_credit(edit self) {
+  for at, edit component in @components {
+    for stage in 0..3 {
+      for party in 1..4 {
+        due = min(component.good(party, stage), component.promised[party][stage])
+        units = due - component.earned[party][stage]
+        if units <= 0 { continue }
+        component.earned[party][stage] = due
+        cents = units * component.stage_values[stage]
+        @credits.push(Credit { component: at, stage, party, units, cents })
+      }
+    }
+  }
+}
+
+pub data Sums {
+  promised: Int = 0,
+  credited: Int = 0,
+  pledged: Int,
+  in_cash: Int = 0,
+  paid: Int = 0,
+}
+
+pub fn Sums.cash_owed(self) -> Int { @pledged + @in_cash - @paid }
+
+// For one agency, or with none, for the whole project.
+pub fn Model.sums(self, agency: Int?) -> Sums {
+  var sums = Sums {
+    pledged: if agency is some(id) { @cash_pledges[id] } else { @cash_pledges.sum() },
+  }
+
+  for party in 1..4 {
+    if agency is some(id) and agency_of[party] != id { continue }
+    sums.credited += @credits.filter(credit => credit.party == party).sum(credit => credit.cents)
+    for component in @components {
+      for stage, value in component.stage_values {
+        sums.promised += component.promised[party][stage] * value
+        sums.in_cash += component.in_cash[party][stage] * value
+      }
+    }
+  }
+
+  for payment in @payments {
+    if agency is none or agency == payment.agency { sums.paid += payment.cents }
+  }
+
+  sums
+}
