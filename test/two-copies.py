@@ -100,12 +100,45 @@ def largest_inputs():
     # About as many pledges as fit in a request, and a full page of widely shared components.
     for number in range(2, 701):
         ok(coordinator, "/institutes", {"name": str(number), "agency_id": 1})
-    add_component("Cable", 1, dict.fromkeys(range(1, 701), 1))
+    cable = add_component("Cable", 1, dict.fromkeys(range(1, 701), 1))
     for number in range(99):
         add_component(f"Board {number}", 1, dict.fromkeys(range(1, 31), 1))
     hold_ups = ok(board, "/assemblies/1/hold-ups?stage=delivery")["items"]
     assert len(hold_ups) == 100 and len(hold_ups[0]["shortfalls"][0]["awaited_from"]) == 700
     assert ok(board, "/balances")["items"][0]["owed"] == 700 + 99 * 30
+
+    # The longest reason, on the component whose shares take longest to check.
+    proposal = {"component_id": cable, "kind": "transfer", "institute_id": 1, "to_institute_id": 700,
+                "units": dict.fromkeys(STAGES, 1),
+                "reason": "".join(chr(0x20000 + 7 * number) for number in range(2000))}
+    ok(board, f"/amendments/{ok(coordinator, '/amendments', proposal)['id']}/approve", {})
+    assert call(coordinator, "/amendments", proposal)[1]["code"] == "already_proposed"
+
+
+def race_amendments_and_payments():
+    """Each proposal, approval and payment goes to both copies at once, and counts once."""
+    component = add_component("Stave", 100, {1: 20})
+    before = ok(board, "/balances/total")
+    units = dict.fromkeys(STAGES, 1)
+
+    def twice(token, requests):
+        with ThreadPoolExecutor(8) as pool:
+            replies = list(pool.map(
+                lambda n: call(token, *requests[n // 2], copy=n), range(2 * len(requests))))
+        saved = [reply for status, reply in replies if status in (200, 201)]
+        assert len(saved) == len(requests) == [status for status, _ in replies].count(409), replies
+        return saved
+
+    amendments = twice(coordinator, [
+        ("/amendments", {"component_id": component, "kind": "cash", "institute_id": 1,
+                         "units": units, "reason": str(number)})
+        for number in range(20)])
+    twice(board, [(f"/amendments/{amendment['id']}/approve", {}) for amendment in amendments])
+    twice(coordinator, [
+        ("/agencies/1/payments", {"reference": str(number), "amount": 100, "paid_on": "2027-03-01"})
+        for number in range(20)])
+    total = ok(board, "/balances/total")
+    assert (total["committed"], total["owed"]) == (before["committed"], before["owed"] - 2_000), total
 
 
 servers = [
@@ -122,6 +155,7 @@ try:
     ok(coordinator, "/assemblies", {"name": "Tracker"})
     race()
     largest_inputs()
+    race_amendments_and_payments()
 finally:
     for server in servers:
         server.terminate()
