@@ -12,6 +12,9 @@
   consent of the institute that takes work over isn't recorded.
 - **When are two proposals the same amendment?** Here it's when their terms and their reason are
   exactly the same, whoever sends them. One that's reworded is new, and the board has to spot it.
+- **Who may see an agency's cash?** Here its cash pledge and payments are shown only to the board,
+  the coordinator and its own institutes. Payments share one series of ids, so a gap shows that
+  other agencies have had payments entered, but not whose or how much.
 
 ## Rules that must always hold
 1. A component earns its agreed value only once, however many institutes share its stages.

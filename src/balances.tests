@@ -2,6 +2,7 @@ import json
 import keys
 import tasks
 import server/scenarios { Reply }
+import server/two_worlds
 import ./scene {
   Team, add_modules, bonn, created, decide, judge, pisa, proposal, set_up_team, ship, with_server,
 }
@@ -82,5 +83,44 @@ test "an institute sees only its own agency's money" {
     expect team.bonn.get("/agencies/2/payments").int_at("items.size") == 0
     expect team.pisa.get("/agencies/1/payments").int_at("items.size") == 1
     expect team.inspector.get("/balances").status() == 403
+  })
+}
+
+// Writes by the outsiders that two_worlds can't make up.
+fn work_as_outsiders(team: Team) {
+  _ = created(scene.send_batch(team.bonn, bonn, "B1", 2))
+  _ = created(judge(team, ship(team, pisa, "P1", 2), "delivery", pisa, 2))
+  _ = created(team.bonn.post("/amendments", proposal("transfer", pisa, [1, 1, 0], to: bonn)))
+  expect team.bonn.post("/amendments", proposal("cash", pisa, [1, 1, 0])).status() == 403
+}
+
+test "nobody outside an agency, the board and the coordinator can tell what it has paid" {
+  set_time_limit(5m)
+  two_worlds.run(with_server, worlds => {
+    team = set_up_team()
+    _ = add_modules(team, scene.shared_by_both)
+    _ = worlds.secretly(
+      owner: team.pisa,
+      outsiders: [team.bonn, team.inspector, scenarios.anonymous()],
+      () => pay(team, "invoice 7", 500),
+    )
+    work_as_outsiders(team)
+    worlds.also_get(["/balances?limit=1", "/agencies/1/payments?limit=1"])
+  })
+}
+
+test "nobody outside an agency, the board and the coordinator can tell what cash it pledged" {
+  set_time_limit(5m)
+  two_worlds.run(with_server, worlds => {
+    team = set_up_team()
+    _ = add_modules(team, scene.shared_by_both)
+    _ = worlds.secretly_either(
+      owner: team.board,
+      outsiders: [team.bonn, team.inspector, scenarios.anonymous()],
+      () => team.coordinator.post("/agencies", `{"name":"CNRS","cash_pledge":0}`),
+      () => team.coordinator.post("/agencies", `{"name":"CNRS","cash_pledge":900}`),
+    )
+    work_as_outsiders(team)
+    worlds.also_get(["/balances?limit=1"])
   })
 }
