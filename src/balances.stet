@@ -40,6 +40,9 @@ fn Sums.balance(self) -> Balance {
   claim result.owed == result.committed - @credited - @paid
   claim result.owed == result.in_kind.owed + result.cash.owed
   claim result.in_kind.owed == @promised - @credited
+  claim result.in_kind.promised == @promised and result.in_kind.credited == @credited
+  claim result.cash.pledged == @cash_pledge and result.cash.replacing_work == @in_cash
+  claim result.cash.paid == @paid
 
   in_kind = InKind { promised: @promised, credited: @credited, owed: @promised - @credited }
   cash_due = @cash_pledge + @in_cash

@@ -2,6 +2,7 @@
 import error
 import format
 import json { Json }
+import maps
 import sql { Row }
 import time { Date }
 import server/db { Page, Tx }
@@ -127,8 +128,27 @@ fn add_component(coordinator: Coordinator, edit tx: Tx, new: NewComponent) -> Cr
 }
 
 fn pledged_work(new: NewComponent, stage: Stage) -> Work {
+  claim succeeds == (new.pledges.sum(pledge => pledge.units.at(stage)) == new.quantity)
+
+  // Each institute starts with what it pledged, and with nothing else.
+  claim every id: Int {
+    if succeeds {
+      result.share_of(id).promised == pledged_by(id, new.pledges, stage)
+        and result.share_of(id).in_cash + result.share_of(id).good + result.share_of(id).credited
+          == 0
+    }
+  }
+
   var shares = Map<Int, Share>()
-  for pledge in new.pledges {
+  for at, pledge in new.pledges {
+    invariant maps.sum(shares, share => share.promised)
+      == new.pledges[..at].sum(each => each.units.at(stage))
+    invariant maps.sum(shares, share => share.in_cash) == 0
+    invariant every _, share in shares { share.in_cash + share.good + share.credited == 0 }
+    invariant every id: Int {
+      (shares.get(id) else Share {}).promised == pledged_by(id, new.pledges[..at], stage)
+    }
+
     units = pledge.units.at(stage)
     if units > 0 {
       shares.get_or_insert(pledge.institute_id, Share {}).promised += units
@@ -139,6 +159,10 @@ fn pledged_work(new: NewComponent, stage: Stage) -> Work {
     "The pledges for {stage} don't add up to the quantity.",
     code: "pledges_dont_add_up",
   )
+}
+
+spec fn pledged_by(id: Int, pledges: [Pledge], stage: Stage) -> Int {
+  pledges.sum(pledge => if pledge.institute_id == id { pledge.units.at(stage) } else { 0 })
 }
 
 data DueDate is Json { due_on: Date }

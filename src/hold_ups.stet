@@ -93,6 +93,21 @@ fn hold_up(edit tx: Tx, component: Component, today: time.Date) -> HoldUp {
 }
 
 fn awaited_from(stage_work: Work) -> List<Awaited> {
+  // Nobody is blamed for more or less than they owe.
+  claim every each in result { is_owed(stage_work, each) }
+
+  // No institute that's behind is left out.
+  claim every id, share in stage_work.shares {
+    if share.good < share.promised { result.any(each => each.institute_id == id) }
+  }
+
+  // Somebody is answerable for every agreed unit that isn't there. The database refuses a promise
+  // by the laboratory.
+  claim if stage_work.share_of(laboratory_id).promised == 0 {
+    result.sum(each => each.unfinished + each.replacements)
+      >= stage_work.agreed - maps.sum(stage_work.shares, share => share.good)
+  }
+
   var awaited = List<Awaited>()
 
   // The laboratory has to provide whatever cash has replaced.
@@ -103,10 +118,33 @@ fn awaited_from(stage_work: Work) -> List<Awaited> {
   }
 
   for institute_id, share in stage_work.shares {
+    invariant awaited.sum(each => each.unfinished + each.replacements)
+        + _rest.entry_list().sum(each => each.value.promised - each.value.good)
+      >= maps.sum(stage_work.shares, each => each.promised - each.good)
+        + bought
+        - if _rest.has(laboratory_id) or stage_work.share_of(laboratory_id).promised > 0 {
+          stage_work.share_of(laboratory_id).good
+        } else {
+          0
+        }
+
     if share.good >= share.promised { continue }
     replacements = share.credited - share.good
     awaited.push(Awaited { institute_id, unfinished: share.unfinished(), replacements })
   }
 
   awaited
+}
+
+spec fn is_owed(work: Work, awaited: Awaited) -> Bool {
+  share = work.share_of(awaited.institute_id)
+  is_bought = awaited.institute_id == laboratory_id
+    and awaited.replacements == 0
+    and awaited.unfinished == maps.sum(work.shares, each => each.in_cash) - share.good
+  is_promised = awaited.unfinished == share.promised - share.credited
+    and awaited.replacements == share.credited - share.good
+  (is_bought or is_promised)
+    and awaited.unfinished >= 0
+    and awaited.replacements >= 0
+    and awaited.unfinished + awaited.replacements > 0
 }

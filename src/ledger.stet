@@ -70,8 +70,40 @@ pub fn write_off(edit tx: Tx, entry: Entry, institute_id: Int, units: Size, acce
 // What an amendment does. Each number is an institute's id.
 pub type Change = transfer(from: Int, to: Int) | cash(Int) | spares(Int)
 
+// 1 if the institute takes the units on, and -1 if it gives them up.
+spec fn Change.direction_for(self, id: Int) -> Int {
+  match self {
+    :transfer(from, to) => if id == from { -1 } else if id == to { 1 } else { 0 }
+    :cash(giver) => if id == giver { -1 } else { 0 }
+    :spares(supplier) => if id == supplier { 1 } else { 0 }
+  }
+}
+
 // Returns the work as the change would leave it, and saves nothing.
 pub fn Entry.amended(self, change: Change, units: Size) -> Work {
+  // It's refused exactly when it would take away finished units.
+  claim fails == match change {
+    :transfer(giver, _) | :cash(giver) =>
+      units > @work.share_of(giver).promised - @work.share_of(giver).credited
+    :spares(_) => false
+  }
+
+  // Only spares change the total.
+  claim if succeeds {
+    result.agreed == @work.agreed + if change is :spares(_) { units } else { 0 }
+  }
+
+  // Each institute's promise and cash move by just what the change says, and nobody loses credit.
+  claim every id: Int {
+    if succeeds {
+      result.share_of(id).promised == @work.share_of(id).promised + change.direction_for(id) * units
+        and result.share_of(id).in_cash
+          == @work.share_of(id).in_cash + (if change == :cash(id) { units } else { 0 })
+        and result.share_of(id).good == @work.share_of(id).good
+        and result.share_of(id).credited >= @work.share_of(id).credited
+    }
+  }
+
   var after = copy @work
   is_possible = match change {
     :transfer(from, to) => after.transfer(from, to, units)

@@ -38,10 +38,10 @@ pub data StageValues { delivery: Amount, testing: Amount, installation: Amount }
 
 // Rounds the running total down, so that the stages add up exactly and no cent is earned early.
 pub fn Percentages.split(self, value: Amount) -> StageValues {
-  claim result.delivery + result.testing + result.installation == value
-  claim is_within_a_cent(result.delivery, value, @delivery)
-  claim is_within_a_cent(result.testing, value, @testing)
-  claim is_within_a_cent(result.installation, value, @installation)
+  claim result.at(:delivery) + result.at(:testing) + result.at(:installation) == value
+  claim is_within_a_cent(result.at(:delivery), value, @delivery)
+  claim is_within_a_cent(result.at(:testing), value, @testing)
+  claim is_within_a_cent(result.at(:installation), value, @installation)
 
   delivered = value.units * @delivery / 100
   tested = value.units * (@delivery + @testing) / 100

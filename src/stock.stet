@@ -11,6 +11,13 @@ pub data Stock is Row {
 }
 
 pub fn Stock.awaiting(self, stage: Stage) -> Size {
+  // They're the units that have passed the stage before, and not this one.
+  claim result + @past(stage) == match stage {
+    :delivery => @total() - @rejected
+    :testing => @past(:delivery)
+    :installation => @past(:testing)
+  }
+
   match stage {
     :delivery => @in_transit
     :testing => @awaiting_test

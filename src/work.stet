@@ -38,6 +38,16 @@ pub type Work { pub readonly agreed: Size, pub readonly shares: Map<Int, Share> 
 pub fn Work.of(agreed: Size, take shares: Map<Int, Share>) -> Work? {
   claim if result is some(work) { work.agreed == agreed and work.shares == old shares }
 
+  // Shares that keep the rules are never refused.
+  claim if maps.sum(old shares, share => share.promised)
+          + maps.sum(old shares, share => share.in_cash)
+        == agreed
+      and every _, share in old shares {
+        min(share.good, share.promised) <= share.credited <= share.promised
+      } {
+    result is not none
+  }
+
   total = maps.sum(shares, share => share.promised) + maps.sum(shares, share => share.in_cash)
   if total != agreed or not shares.all((_, share) => share.is_settled()) { return none }
   Work { agreed, shares }
