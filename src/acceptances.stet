@@ -12,7 +12,7 @@ import ./collaboration { laboratory_id }
 import ./fields { Name, Paging }
 import ./ledger
 import ./stages { Stage, Units }
-import ./stock { Lot }
+import ./stock { Lot, Stock }
 import ./work { Work }
 
 pub fn add_routes(edit router: http.Router<Text>) {
@@ -59,6 +59,23 @@ fn inspect(
   batch_id: Int,
   verdict: Verdict,
 ) -> Created<Acceptance> {
+  // The ledger only gets the units that the verdict passed, for the stage and the institute that it
+  // names, and once the batch was found to have them waiting.
+  claim before ledger.accept(_, entry, institute_id, units, _) {
+    entry.stage == verdict.stage
+      and institute_id == verdict.institute_id
+      and units == verdict.passed
+      and any Stock.inspected(_, stage, passed, rejected) returned after {
+        after is not none
+          and stage == verdict.stage
+          and passed == units
+          and rejected == verdict.rejected
+      }
+  }
+
+  claim ledger.accept.calls.size <= 1
+  claim if succeeds { ledger.accept returned _ }
+
   batch_rows = access.batches_to_inspect(inspector)
   batch = error.found(tx.find_for_update<Batch>(batch_rows, batch_id))
   entry = ledger.load(edit tx, batch.component_id, verdict.stage)

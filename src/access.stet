@@ -60,6 +60,8 @@ pub check Admin { person: Person }
 pub Admin is verbs.Caller<Text> {
   checks = refused_roles([:admin])
   fn admit(take by: SignedIn<Text>, _given: (), edit tx: Tx) -> Admin {
+    claim if succeeds { result.person.role == :admin }
+
     Admin { person: admit_one_of([:admin], by, edit tx) }
   }
 }
@@ -70,6 +72,8 @@ pub check Coordinator { pub readonly person: Person }
 pub Coordinator is verbs.Caller<Text> {
   checks = refused_roles([:coordinator])
   fn admit(take by: SignedIn<Text>, _given: (), edit tx: Tx) -> Coordinator {
+    claim if succeeds { result.person.role == :coordinator }
+
     Coordinator { person: admit_one_of([:coordinator], by, edit tx) }
   }
 }
@@ -80,6 +84,8 @@ pub check Inspector { pub readonly person: Person }
 pub Inspector is verbs.Caller<Text> {
   checks = refused_roles([:inspector])
   fn admit(take by: SignedIn<Text>, _given: (), edit tx: Tx) -> Inspector {
+    claim if succeeds { result.person.role == :inspector }
+
     Inspector { person: admit_one_of([:inspector], by, edit tx) }
   }
 }
@@ -90,6 +96,8 @@ pub check Board { pub readonly person: Person }
 pub Board is verbs.Caller<Text> {
   checks = refused_roles([:board])
   fn admit(take by: SignedIn<Text>, _given: (), edit tx: Tx) -> Board {
+    claim if succeeds { result.person.role == :board }
+
     Board { person: admit_one_of([:board], by, edit tx) }
   }
 }
@@ -100,6 +108,8 @@ pub check Contributor { pub readonly person: Person }
 pub Contributor is verbs.Caller<Text> {
   checks = refused_roles([:coordinator, :institute])
   fn admit(take by: SignedIn<Text>, _given: (), edit tx: Tx) -> Contributor {
+    claim if succeeds { result.person.role is :coordinator | :institute }
+
     Contributor { person: admit_one_of([:coordinator, :institute], by, edit tx) }
   }
 }
@@ -114,6 +124,8 @@ pub check Stakeholder { person: Person }
 pub Stakeholder is verbs.Caller<Text> {
   checks = refused_roles([:coordinator, :board, :institute])
   fn admit(take by: SignedIn<Text>, _given: (), edit tx: Tx) -> Stakeholder {
+    claim if succeeds { result.person.role is :coordinator | :board | :institute }
+
     Stakeholder { person: admit_one_of([:coordinator, :board, :institute], by, edit tx) }
   }
 }

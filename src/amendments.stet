@@ -144,6 +144,14 @@ fn change_of(kind: Kind, institute: Int, receiver: Int?) -> Change {
   }
 }
 
+spec fn Amendment.describes(self, change: Change) -> Bool {
+  match change {
+    :transfer(from, to) => @kind == :transfer and @institute_id == from and @to_institute_id == to
+    :cash(giver) => @kind == :cash and @institute_id == giver
+    :spares(supplier) => @kind == :spares and @institute_id == supplier
+  }
+}
+
 // Spares can't take a component past the limits that it had when it was added.
 fn check_size(component: Component, agreed: Size) {
   if agreed > max_units or not money.is_affordable(component.unit_value, agreed) {
@@ -153,6 +161,27 @@ fn check_size(component: Component, agreed: Size) {
 
 // The work may have gone on since the proposal, so this applies all of it or fails.
 fn approve(member: Board, edit tx: Tx, id: Int) -> Amendment {
+  // The ledger is only changed as the amendment says, and once this member has approved it.
+  claim before ledger.amend(_, entry, change, units, cause) {
+    cause == id and any close(_, _, closed, status, by) returned approved {
+      closed == id
+        and status == :approved
+        and by == member.person.id
+        and approved.describes(change)
+        and entry.component_id == approved.component_id
+        and units == approved.units.at(entry.stage)
+    }
+  }
+
+  // No stage is left out, or changed twice.
+  claim every stage: Stage {
+    if succeeds {
+      any ledger.amend(_, entry, _, _, _) returned _ { entry.stage == stage }
+    }
+  }
+
+  claim ledger.amend.calls.size <= 3
+
   amendment = close(edit tx, access.amendments_to_decide(member), id, :approved, member.person.id)
   component = tx.find<Component>(access.components(), amendment.component_id)
     else panic("an amendment refers to its component")

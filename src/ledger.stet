@@ -38,6 +38,10 @@ pub fn open(edit tx: Tx, component_id: Int, stage: Stage, unit_value: Amount, wo
 
 // The component has to exist.
 pub fn load(edit tx: Tx, component_id: Int, stage: Stage) -> Entry {
+  claim if succeeds {
+    result.component_id == component_id and result.stage == stage
+  }
+
   row = tx.one<WorkRow>("""
     select unit_value, agreed from {access.work()}
     where component_id = {component_id} and stage = {stage}

@@ -19,6 +19,13 @@ import ./components
 import ./credits
 import ./database
 import ./hold_ups
+import ./ledger
+
+// Only these handlers change the ledger, so their claims cover any route that's added later.
+claim never uses ledger.accept except [acceptances.inspect]
+claim never uses ledger.write_off except [acceptances.inspect]
+claim never uses ledger.amend except [amendments.approve]
+claim never uses ledger.open except [components.add_component]
 
 fn add_routes(edit router: http.Router<Text>) {
   accounts.add_routes(edit router)

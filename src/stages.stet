@@ -21,6 +21,8 @@ pub data StageUnits is Json, Row {
 }
 
 pub fn StageUnits.at(self, stage: Stage) -> Units {
+  claim result == [@delivery, @testing, @installation][Int(stage)]
+
   match stage {
     :delivery => @delivery
     :testing => @testing

@@ -53,7 +53,15 @@ pub fn Work.of(agreed: Size, take shares: Map<Int, Share>) -> Work? {
   Work { agreed, shares }
 }
 
-pub fn Work.share_of(self, institute: Int) -> Share { @shares.get(institute) else Share {} }
+pub fn Work.share_of(self, institute: Int) -> Share {
+  claim if @shares.has(institute) {
+    result == @shares[institute]
+  } else {
+    result.promised + result.in_cash + result.good + result.credited == 0
+  }
+
+  @shares.get(institute) else Share {}
+}
 
 // The laboratory has accepted these units from the institute.
 pub fn Work.accept(edit self, institute: Int, units: Size) {
