@@ -6,8 +6,8 @@
   paying, replace the work with cash instead.
 - **Does a unit that's rejected later keep the credit of its earlier stages?** Here it does, and its
   replacement earns only the stages that were left.
-- **How is a mistaken entry corrected?** The spec gives no way, so components' values, acceptances,
-  decisions and payments are final.
+- **How is a mistaken entry corrected?** The spec gives no way, so components' values, pledges,
+  shipments, acceptances, decisions and payments are final, even for someone who writes SQL by hand.
 - **Who approves an amendment?** Here any one member of the resource board does, on its behalf. The
   consent of the institute that takes work over isn't recorded.
 - **When are two proposals the same amendment?** Here it's when their terms and their reason are
