@@ -57,6 +57,15 @@ pub fn load(edit tx: Tx, component_id: Int, stage: Stage) -> Entry {
 }
 
 pub fn accept(edit tx: Tx, entry: Entry, institute_id: Int, units: Size, acceptance_id: Int) {
+  claim before save(_, _, saved) {
+    every id: Int {
+      saved.share_of(id).good
+        == entry.work.share_of(id).good + if id == institute_id { units } else { 0 }
+    }
+  }
+
+  claim if succeeds { save returned _ }
+
   var after = copy entry.work
   after.accept(institute_id, units)
   save(edit tx, entry, after)
@@ -65,6 +74,13 @@ pub fn accept(edit tx: Tx, entry: Entry, institute_id: Int, units: Size, accepta
 }
 
 pub fn write_off(edit tx: Tx, entry: Entry, institute_id: Int, units: Size, acceptance_id: Int) {
+  claim before save(_, _, saved) {
+    every id: Int {
+      saved.share_of(id).good
+        == entry.work.share_of(id).good - if id == institute_id { units } else { 0 }
+    }
+  }
+
   var after = copy entry.work
   after.write_off(institute_id, units)
   save(edit tx, entry, after)
@@ -129,6 +145,14 @@ pub fn Entry.amended(self, change: Change, units: Size) -> Work {
 }
 
 pub fn amend(edit tx: Tx, entry: Entry, change: Change, units: Size, amendment_id: Int) -> Work {
+  claim before save(_, _, saved) {
+    any Entry.amended(_, made, count) returned work {
+      made == change and count == units and identical(work, saved)
+    }
+  }
+
+  claim if succeeds { save returned _ }
+
   after = entry.amended(change, units)
   save(edit tx, entry, after)
   record_credit(edit tx, entry, after, amendment_id: amendment_id)

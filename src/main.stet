@@ -27,6 +27,13 @@ claim never uses ledger.write_off except [acceptances.inspect]
 claim never uses ledger.amend except [amendments.approve]
 claim never uses ledger.open except [components.add_component]
 
+claim never uses access.shares_for_ledger except [
+  ledger.open,
+  ledger.accept,
+  ledger.write_off,
+  ledger.amend,
+]
+
 fn add_routes(edit router: http.Router<Text>) {
   accounts.add_routes(edit router)
   collaboration.add_routes(edit router)
