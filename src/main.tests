@@ -1,5 +1,4 @@
 // Runs generated histories on the server and on the model, and compares all that they show.
-import arrays
 import json
 import keys
 import server/scenarios { Reply }
@@ -65,7 +64,7 @@ fn requests_for(action: Action, number: Int, model: Model, sent: [Request]) -> L
     }
     :propose(component, kind, from, to, few) => {
       receiver: Int? = if kind == :transfer { to } else { none }
-      units = arrays.map(few, count => Int(count))
+      units = [Int(few[0]), Int(few[1]), Int(few[2])]
       [:propose(Proposal { component, kind, from, to: receiver, units, reason: number })]
     }
     :amend(component, kind, from, to, few) => {
