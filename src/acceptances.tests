@@ -105,3 +105,22 @@ test "a tester loses its units from each of its reports that a rejection reaches
     expect shown.int_at("stages.1.shares.1.good") == 0
   })
 }
+
+test "inspectors who reject units at different stages at once don't deadlock" {
+  with_server(() => {
+    team = set_up_team()
+    _ = add_modules(team)
+    ids = ["P1", "P2"].map(reference => ship(team, pisa, reference, 2))
+    for batch in ids { _ = created(judge(team, batch, "delivery", pisa, 2)) }
+    _ = created(judge(team, ids[0], "testing", pisa, 2))
+
+    since = scenarios.checkpoint()
+    statuses = tasks.map_index(2, i => {
+      judge(team, ids[i], ["installation", "testing"][i], pisa, 1, rejected: 1).status()
+    })
+
+    expect statuses == [201, 201]
+    expect not since.was_logged("deadlock")
+    expect credited(team, pisa) == [4, 3, 1]
+  })
+}
