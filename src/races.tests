@@ -1,0 +1,98 @@
+// Writes to one component take turns, whichever of them meet. A deadlock is retried, so it seldom
+// shows in a reply, but it stalls every writer for a second.
+import keys
+import tasks
+import server/scenarios { checkpoint }
+import ./scene {
+  Team, add_modules, bonn, created, decide, judge, pisa, proposal, set_up_team, ship, with_server,
+}
+
+with scenarios
+with Keys, keys.KeyChecks = scene.test_keys()
+
+type Write =
+  | shipment
+  | delivery
+  | failed_test
+  | failed_installation
+  | transfer_to_bonn
+  | transfer_to_pisa
+  | proposal
+  | payment
+  | due_date
+
+fn Write.status(self) -> Int {
+  if self is :transfer_to_bonn | :transfer_to_pisa | :due_date { 200 } else { 201 }
+}
+
+// Returns the id of the batch or the amendment that the write needs, if any. `name` is unique.
+fn prepare(team: Team, write: Write, name: Str) -> Int {
+  match write {
+    :delivery | :failed_test | :failed_installation => {
+      batch = ship(team, pisa, name, 3)
+      if write != :delivery { _ = created(judge(team, batch, "delivery", pisa, 3)) }
+      if write == :failed_installation {
+        _ = created(judge(team, batch, "testing", bonn, 2))
+        _ = created(judge(team, batch, "testing", pisa, 1))
+      }
+
+      batch
+    }
+    :transfer_to_bonn | :transfer_to_pisa => {
+      (from, to) = if write == :transfer_to_bonn { (pisa, bonn) } else { (bonn, pisa) }
+      created(team.pisa.post("/amendments", proposal("transfer", from, [1, 1, 1], to, name)))
+    }
+    :shipment | :proposal | :payment | :due_date => 0
+  }
+}
+
+fn send(team: Team, write: Write, name: Str, id: Int) -> scenarios.Reply {
+  match write {
+    :shipment => scene.send_batch(team.pisa, pisa, name, 1)
+    :delivery => judge(team, id, "delivery", pisa, 2, rejected: 1)
+    :failed_test => judge(team, id, "testing", pisa, 2, rejected: 1)
+    :failed_installation => judge(team, id, "installation", pisa, 1, rejected: 2)
+    :transfer_to_bonn | :transfer_to_pisa => decide(team, id, "approve")
+    :proposal => team.pisa.post("/amendments", proposal("cash", pisa, [1, 1, 1], reason: name))
+    :payment => team.coordinator.post(
+      "/agencies/1/payments",
+      `{"reference":"NAME","amount":1,"paid_on":"2027-03-01"}`.replace("NAME", name),
+    )
+    :due_date => team.coordinator.put("/components/1/due-date", `{"due_on":"2028-01-01"}`)
+  }
+}
+
+const shared_evenly: Str = `
+  [{"institute_id":1,"units":{"delivery":500,"testing":500,"installation":500}},
+  {"institute_id":2,"units":{"delivery":500,"testing":500,"installation":500}}]
+  `
+
+test "any two writes that overlap are both saved, without a deadlock" {
+  set_time_limit(5m)
+  first = each(Write.all)
+  with_server(() => {
+    team = set_up_team()
+    _ = created(team.coordinator.post("/assemblies", `{"name":"Tracker"}`))
+    body = scene.modules_body(shared_evenly).replace(`"quantity":10`, `"quantity":1000`)
+    _ = created(team.coordinator.post("/components", body))
+
+    var deadlocked = List<Write>()
+    for second in Write.all {
+      for lag in [0ms, 5ms, 10ms, 20ms] {
+        writes = [(first, "{second} {lag} a", 0ms), (second, "{second} {lag} b", lag)]
+        ids = writes.map(((write, name, _)) => prepare(team, write, name))
+        since = checkpoint()
+        statuses = tasks.map_index(2, i => {
+          (write, name, delay) = writes[i]
+          _ = tasks.sleep(delay)
+          send(team, write, name, ids[i]).status()
+        })
+
+        expect statuses == [first.status(), second.status()]
+        if since.was_logged("deadlock") { deadlocked.push_unique(second) }
+      }
+    }
+
+    expect deadlocked == []
+  })
+}
