@@ -121,6 +121,7 @@ test "inspectors who reject units at different stages at once don't deadlock" {
 
     expect statuses == [201, 201]
     expect not since.was_logged("deadlock")
-    expect credited(team, pisa) == [4, 3, 1]
+    shown = team.board.get("/components/1")
+    expect [0, 1, 2].map(stage => shown.int_at("stages.{stage}.shares.0.good")) == [2, 2, 1]
   })
 }

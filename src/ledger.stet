@@ -189,6 +189,13 @@ fn record_credit(
 }
 
 fn save(edit tx: Tx, entry: Entry, after: Work) {
+  // A transaction may save several stages, in any order. So all of a component's writers first wait
+  // for this one row, or two of them could deadlock.
+  tx.execute("""
+    select 1 from {access.work_for_ledger()}
+    where component_id = {entry.component_id} and stage = {Stage.delivery} for no key update
+    """)
+
   if after.agreed != entry.work.agreed {
     tx.must_change("""
       update {access.work_for_ledger()} set agreed = {after.agreed}
