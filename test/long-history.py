@@ -1,0 +1,112 @@
+#!/usr/bin/env python3
+"""Gives one component a long history, and then counts the rows that Postgres reads for a request.
+
+A request may read the history a few times, but not once for each of its rows. Unlike a time, the
+count doesn't depend on how fast the machine is.
+"""
+import contextlib
+import http.client
+import itertools
+import json
+import os
+import subprocess
+import time
+
+ADMIN = "the-admin-token-for-this-script"
+STAGES = ["delivery", "testing", "installation"]
+LENGTH = 1000
+REPEATS = 20  # Postgres only settles on a statement's plan after running it several times.
+references = map(str, itertools.count())
+
+
+def ok(token, path, body=None):
+    headers = {"authorization": f"Bearer {token}", "content-type": "application/json"}
+    if body is None:
+        connection.request("GET", path, headers=headers)
+    else:
+        connection.request("POST", path, json.dumps(body), headers)
+    reply = connection.getresponse()
+    content = json.load(reply)
+    assert reply.status in (200, 201), (path, reply.status, content)
+    return content
+
+
+def psql(statement):
+    command = ["psql", "-XAtq", "-c", statement, os.environ["DATABASE_URL"]]
+    return subprocess.check_output(command, text=True)
+
+
+def wait_until(is_done):
+    for _ in range(600):
+        with contextlib.suppress(OSError):
+            if is_done():
+                return
+        time.sleep(0.1)
+    raise SystemExit("gave up waiting")
+
+
+@contextlib.contextmanager
+def running_server():
+    """A connection's reads are only sure to be counted once it has closed."""
+    global connection
+    connection = http.client.HTTPConnection("127.0.0.1", int(os.environ["PORT"]), timeout=60)
+    server = subprocess.Popen([os.environ["PROGRAM"]], env={**os.environ, "ADMIN_TOKEN": ADMIN},
+                              stdout=subprocess.DEVNULL, stderr=open("server.log", "a"))
+    try:
+        wait_until(lambda: connection.connect() is None)
+        yield
+    finally:
+        connection.close()
+        server.terminate()
+        server.wait()
+    wait_until(lambda: int(psql("""select count(*) from pg_stat_activity
+        where datname = current_database() and backend_type = 'client backend'""")) == 1)
+
+
+def rows_read_for(request):
+    so_far = "select sum(seq_tup_read + coalesce(idx_tup_fetch, 0)) from pg_stat_user_tables"
+    before = int(psql(so_far))
+    with running_server():
+        for _ in range(REPEATS):
+            request()
+    return (int(psql(so_far)) - before) // REPEATS
+
+
+def sign_up(role):
+    account = ok(ADMIN, "/accounts", {"name": role, "role": role})
+    return ok(ADMIN, f"/accounts/{account['id']}/token", {})["token"]
+
+
+def ship(units=1):
+    shipment = {"component_id": 1, "institute_id": 1, "reference": next(references), "units": units}
+    return ok(coordinator, "/batches", shipment)["id"]
+
+
+def judge(batch, stage, **units):
+    verdict = {"stage": stage, "institute_id": 1, "reference": next(references), **units}
+    ok(inspector, f"/batches/{batch}/acceptances", verdict)
+
+
+with running_server():
+    coordinator, inspector = map(sign_up, ["coordinator", "inspector"])
+    ok(coordinator, "/agencies", {"name": "INFN"})
+    ok(coordinator, "/institutes", {"name": "Pisa", "agency_id": 1})
+    ok(coordinator, "/assemblies", {"name": "Calorimeter"})
+    ok(coordinator, "/components", {
+        "assembly_id": 1, "name": "Crystal", "unit_value": 100, "due_on": "2028-01-01",
+        "quantity": 10**4, "percentages": {"delivery": 30, "testing": 50, "installation": 20},
+        "pledges": [{"institute_id": 1, "units": dict.fromkeys(STAGES, 10**4)}]})
+
+    # Most batches have few reports, but one is tested and installed a unit at a time.
+    large = ship(3 * LENGTH)
+    judge(large, "delivery", passed=2 * LENGTH)
+    judge(large, "testing", passed=2 * REPEATS)
+    for _ in range(LENGTH):
+        judge(ship(), "delivery", passed=1)
+        judge(large, "testing", passed=1)
+        judge(large, "installation", passed=1)
+
+psql("set client_min_messages = error; analyze")
+stored = int(psql("select sum(reltuples)::bigint from pg_class join pg_stat_user_tables on relid = oid"))
+rows = rows_read_for(lambda: judge(large, "installation", rejected=1))
+assert 0 < rows <= 10 * stored, (rows, stored)
