@@ -1,5 +1,5 @@
 #!/usr/bin/env python3
-"""Gives one component a long history, and then counts the rows that Postgres reads for a request.
+"""Gives one component a long history, and then counts the rows that Postgres reads for each route.
 
 A request may read the history a few times, but not once for each of its rows. Unlike a time, the
 count doesn't depend on how fast the machine is.
@@ -15,6 +15,7 @@ import time
 ADMIN = "the-admin-token-for-this-script"
 STAGES = ["delivery", "testing", "installation"]
 LENGTH = 1000
+INSTITUTES = range(1, 201)
 REPEATS = 20  # Postgres only settles on a statement's plan after running it several times.
 references = map(str, itertools.count())
 
@@ -87,26 +88,64 @@ def judge(batch, stage, **units):
     ok(inspector, f"/batches/{batch}/acceptances", verdict)
 
 
-with running_server():
-    coordinator, inspector = map(sign_up, ["coordinator", "inspector"])
-    ok(coordinator, "/agencies", {"name": "INFN"})
-    ok(coordinator, "/institutes", {"name": "Pisa", "agency_id": 1})
-    ok(coordinator, "/assemblies", {"name": "Calorimeter"})
+def propose(kind):
+    proposal = {"component_id": 1, "kind": kind, "institute_id": 1, "reason": next(references),
+                "to_institute_id": 2 if kind == "transfer" else None,
+                "units": dict.fromkeys(STAGES, 1)}
+    return ok(coordinator, "/amendments", proposal)["id"]
+
+
+def pay():
+    payment = {"reference": next(references), "amount": 1, "paid_on": "2027-03-01"}
+    ok(coordinator, "/agencies/1/payments", payment)
+
+
+def add_component(institutes):
     ok(coordinator, "/components", {
-        "assembly_id": 1, "name": "Crystal", "unit_value": 100, "due_on": "2028-01-01",
-        "quantity": 10**4, "percentages": {"delivery": 30, "testing": 50, "installation": 20},
-        "pledges": [{"institute_id": 1, "units": dict.fromkeys(STAGES, 10**4)}]})
+        "assembly_id": 1, "name": next(references), "unit_value": 100, "due_on": "2028-01-01",
+        "quantity": 10**4 * len(institutes),
+        "percentages": {"delivery": 30, "testing": 50, "installation": 20},
+        "pledges": [{"institute_id": institute, "units": dict.fromkeys(STAGES, 10**4)}
+                    for institute in institutes]})
+
+
+with running_server():
+    coordinator, inspector, board = map(sign_up, ["coordinator", "inspector", "board"])
+    ok(coordinator, "/agencies", {"name": "INFN", "cash_pledge": 10**6})
+    for institute in INSTITUTES:
+        ok(coordinator, "/institutes", {"name": str(institute), "agency_id": 1})
+    ok(coordinator, "/assemblies", {"name": "Calorimeter"})
+    add_component(INSTITUTES)
 
     # Most batches have few reports, but one is tested and installed a unit at a time.
     large = ship(3 * LENGTH)
     judge(large, "delivery", passed=2 * LENGTH)
     judge(large, "testing", passed=2 * REPEATS)
-    for _ in range(LENGTH):
+    waiting = []
+    for number in range(LENGTH):
         judge(ship(), "delivery", passed=1)
         judge(large, "testing", passed=1)
         judge(large, "installation", passed=1)
+        waiting.append(propose(["transfer", "cash", "spares"][number % 3]))
+        pay()
+
+requests = {
+    "a shipment": ship,
+    **{f"a report on {stage}": lambda stage=stage: judge(large, stage, passed=1, rejected=1)
+       for stage in STAGES},
+    "a proposal": lambda: propose("spares"),
+    **{f"a decision to {verb}": lambda verb=verb: ok(board, f"/amendments/{waiting.pop()}/{verb}", {})
+       for verb in ["approve", "reject"]},
+    "a payment": pay,
+    "a component": lambda: add_component([1]),
+    **{path: lambda path=path: ok(board, path) for path in [
+        "/balances", "/balances/total", "/assemblies/1/hold-ups", "/components/1",
+        "/credits?component_id=1", "/batches?component_id=1", f"/batches/{large}/acceptances",
+        "/amendments?status=proposed", "/agencies/1/payments"]},
+}
 
 psql("set client_min_messages = error; analyze")
 stored = int(psql("select sum(reltuples)::bigint from pg_class join pg_stat_user_tables on relid = oid"))
-rows = rows_read_for(lambda: judge(large, "installation", rejected=1))
-assert 0 < rows <= 10 * stored, (rows, stored)
+counts = {name: rows_read_for(request) for name, request in requests.items()}
+wrong = {name: rows for name, rows in counts.items() if not 0 < rows <= 10 * stored}
+assert not wrong, f"of {stored} stored rows, these read {wrong}"
