@@ -316,9 +316,7 @@ pub Migrations is db.Schema {
             and movement.institute_id = share.institute_id)
         """,
     ),
-    // Units are installed in the order that they were tested. So a tester loses the units where its
-    // own positions in that order overlap those of the rejected ones. Each table is tied to
-    // `new.batch_id`, or all writers would take turns.
+    // movement_follows_acceptance has replaced this.
     db_rules.on_insert(
       "movement_matches_acceptance",
       "movement",
@@ -489,5 +487,42 @@ pub Migrations is db.Schema {
       "new.agency_id is not distinct from old.agency_id",
     ),
     db_rules.on_update("quantity_is_final", "component", "new.quantity = old.quantity"),
+    // Units are installed in the order that they were tested. So a tester loses the units where its
+    // own positions in that order overlap those of the rejected ones. Each table is tied to
+    // `new.batch_id`, or all writers would take turns. The positions come from one pass over the
+    // batch's reports, since Postgres may repeat one side of a join for each row of the other.
+    db_rules.on_insert(
+      "movement_follows_acceptance",
+      "movement",
+      """
+        exists (select 1 from acceptance cause, batch
+          where cause.id = new.acceptance_id and cause.batch_id = new.batch_id
+            and batch.id = new.batch_id and batch.component_id = new.component_id
+            and (new.stage <> 'delivery' or new.institute_id = batch.institute_id)
+            and case
+              when new.stage = cause.stage
+                then new.institute_id = cause.institute_id and new.units = cause.passed
+              when new.stage = 'delivery' then new.units = -cause.rejected
+              when new.stage = 'testing' and cause.stage = 'installation' then new.units = (
+                select -sum(greatest(0, least(lot.last_tested, lot.last_judged)
+                  - greatest(lot.last_tested - lot.passed, lot.last_judged - cause.rejected)))
+                from (select stage, institute_id, passed,
+                    sum(case stage when 'testing' then passed end) over (order by id) as last_tested,
+                    sum(case when stage = 'installation' and id <= cause.id then passed + rejected end)
+                      over () as last_judged
+                  from acceptance where batch_id = new.batch_id) lot
+                where lot.stage = 'testing' and lot.institute_id = new.institute_id)
+            end)
+        """,
+    ).ignorable(),
+    db_rules.drop("movement_matches_acceptance").ignorable(),
+    // promise_follows_amendments reads these for each of a component's shares.
+    db.step(
+      "index_approved_amendments",
+      """
+        create index concurrently if not exists approved_by_component on amendment (component_id)
+        where status = 'approved'
+        """,
+    ),
   ]
 }

@@ -119,32 +119,50 @@ fn installation_with(movements: [(Str, Int, Int)]) -> Sql {
     """
 }
 
-test "a share's good units move only as an acceptance says" {
-  with_server(() => {
-    team = set_up_team()
-    _ = add_modules(team, scene.shared_by_both)
-    batch = ship(team, pisa, "P1", 10)
-    _ = created(judge(team, batch, "delivery", pisa, 10))
-    _ = created(judge(team, batch, "testing", pisa, 3))
-    _ = created(judge(team, batch, "testing", bonn, 6))
-    _ = created(judge(team, batch, "installation", bonn, 1))
+fn test_in_turns() -> Team {
+  team = set_up_team()
+  _ = add_modules(team, scene.shared_by_both)
+  batch = ship(team, pisa, "P1", 10)
+  _ = created(judge(team, batch, "delivery", pisa, 10))
+  _ = created(judge(team, batch, "testing", pisa, 3))
+  _ = created(judge(team, batch, "testing", bonn, 6))
+  _ = created(judge(team, batch, "installation", bonn, 1))
 
-    // After this batch, Bonn has a share in every stage, and no credit left to earn.
-    spares = ship(team, bonn, "B1", 10)
-    for stage in ["delivery", "testing", "installation"] {
-      _ = created(judge(team, spares, stage, bonn, 10))
-    }
+  // After this batch, Bonn has a share in every stage, and no credit left to earn.
+  spares = ship(team, bonn, "B1", 10)
+  for stage in ["delivery", "testing", "installation"] {
+    _ = created(judge(team, spares, stage, bonn, 10))
+  }
 
-    right: List<(Str, Int, Int)> = [
-      ("installation", bonn, 1),
-      ("delivery", pisa, -3),
-      ("testing", pisa, -1),
-      ("testing", bonn, -2),
-    ]
+  team
+}
+
+// The movements for installation_with, after test_in_turns.
+const right: List<(Str, Int, Int)> = [
+  ("installation", bonn, 1),
+  ("delivery", pisa, -3),
+  ("testing", pisa, -1),
+  ("testing", bonn, -2),
+]
+
+// The rule on their total would refuse these first, so it's left out.
+test "a movement can't be larger than its acceptance says" {
+  steps = Migrations.steps + [db_rules.drop("acceptance_has_its_movements")]
+  test_db.run(main.main, steps, () => {
+    _ = test_in_turns()
     for at, movement in right {
       var wrong = copy right
       wrong[at] = (movement.0, movement.1, movement.2 * 2)
-      expect refusal(installation_with(wrong)) == "movement_matches_acceptance"
+      expect refusal(installation_with(wrong)) == "movement_follows_acceptance"
+    }
+  })
+}
+
+test "a share's good units move only as an acceptance says" {
+  with_server(() => {
+    team = test_in_turns()
+    for at in 0..right.size {
+      var wrong = copy right
       wrong.remove(at)
       expect refusal(installation_with(wrong)) == "acceptance_has_its_movements"
     }
@@ -155,7 +173,7 @@ test "a share's good units move only as an acceptance says" {
       [right[0], right[1], ("testing", bonn, -3)],
     ]
     for wrong in misplaced {
-      expect refusal(installation_with(wrong)) == "movement_matches_acceptance"
+      expect refusal(installation_with(wrong)) == "movement_follows_acceptance"
     }
 
     expect refusal(installation_with(right)) is none
@@ -173,7 +191,7 @@ test "a share's good units move only as an acceptance says" {
         moved as (insert into movement values (100, {other}, 1, 'delivery', 2, 1))
       update share set good = good + 1 where stage = 'delivery' and institute_id = 2
       """)
-      == "movement_matches_acceptance"
+      == "movement_follows_acceptance"
   })
 }
 
