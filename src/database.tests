@@ -307,6 +307,24 @@ test "a credit is for the units that were earned, at their stage's value, and na
   })
 }
 
+test "good units that are gone again by the commit earn no credit" {
+  with_server(() => {
+    team = set_up_team()
+    _ = add_modules(team)
+    spares = created(team.pisa.post("/amendments", proposal("spares", pisa, [1, 0, 0])))
+    expect decide(team, spares, "approve").status() == 200
+    expect refusal("""
+      do $$ begin
+      update share set good = 11, credited = 11 where stage = 'delivery';
+      update share set good = 0 where stage = 'delivery';
+      insert into credit (component_id, stage, institute_id, units, amount, amendment_id)
+        values (1, 'delivery', 1, 11, 330, 1);
+      end $$
+      """)
+      == "credit_has_its_good_units"
+  })
+}
+
 fn payment(agency_id: Int, amount: Money) -> Sql {
   """
     insert into payment (agency_id, reference, amount, paid_on, recorded_by)
