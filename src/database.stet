@@ -524,5 +524,16 @@ pub Migrations is db.Schema {
         where status = 'approved'
         """,
     ),
+    // credit_rises_as_earned sees a share as each statement left it. This sees it at the commit,
+    // when its good units have to match the acceptances.
+    db_rules.on_insert(
+      "credit_has_its_good_units",
+      "credit",
+      """
+        (select credited <= good from share
+          where share.component_id = new.component_id and share.stage = new.stage
+            and share.institute_id = new.institute_id)
+        """,
+    ).ignorable(),
   ]
 }
