@@ -127,3 +127,12 @@ test "a key can't be used for another request" {
     expect_counted_once(:payment)
   })
 }
+
+test "a payment counts once, even if its reference is pasted again with a space after it" {
+  with_server(() => {
+    sample = prepare(set_up_team(), :payment)
+    expect sample.send().status() == 201
+    _ = sample.sender.post(sample.path, sample.body.replace(`"1"`, `"1 "`))
+    expect_counted_once(:payment)
+  })
+}
