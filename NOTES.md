@@ -49,6 +49,7 @@
   are missing.
 - A shipment's reference is unique for its institute and component, a report's for its batch and
   stage, and a payment's for its agency.
+- A name or a reference is refused if it begins or ends with a space or an invisible character.
 - A proposal is refused if it repeats an amendment that's proposed or approved. It may be made again
   once that one is rejected or withdrawn. If an earlier build stored both, only one can be approved.
 - A payment can't exceed what the agency owes in cash.
