@@ -59,17 +59,15 @@ fn inspect(
   batch_id: Int,
   verdict: Verdict,
 ) -> Created<Acceptance> {
-  // The ledger only gets the units that the verdict passed, for the stage and the institute that it
-  // names, and once the batch was found to have them waiting.
+  // The ledger only gets the units that the verdict passed, for the batch's component and the stage
+  // and the institute that it names, and once that batch was found to have them waiting.
   claim before ledger.accept(_, entry, institute_id, units, _) {
     entry.stage == verdict.stage
       and institute_id == verdict.institute_id
       and units == verdict.passed
-      and any Stock.inspected(_, stage, passed, rejected) returned after {
-        after is not none
-          and stage == verdict.stage
-          and passed == units
-          and rejected == verdict.rejected
+      and any Tx.find_for_update<Batch>(_, _, _) returned some(loaded) {
+        entry.component_id == loaded.component_id
+          and units + verdict.rejected <= loaded.stock.awaiting(verdict.stage)
       }
   }
 

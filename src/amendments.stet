@@ -216,6 +216,10 @@ fn close(
   status: Status,
   account_id: Int,
 ) -> Amendment {
+  claim if succeeds {
+    any Tx.find_for_update<Amendment>(_, _, _) returned some(loaded) { loaded.status == :proposed }
+  }
+
   amendment = error.found(tx.find_for_update<Amendment>(rows, id))
   if amendment.status != :proposed {
     fail error.conflict("That amendment is already {amendment.status}.", code: "already_closed")

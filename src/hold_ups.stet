@@ -96,6 +96,11 @@ fn awaited_from(stage_work: Work) -> List<Awaited> {
   // Nobody is blamed for more or less than they owe.
   claim every each in result { is_owed(stage_work, each) }
 
+  // No member institute is listed twice.
+  claim every id: Int {
+    id == laboratory_id or result.count(each => each.institute_id == id) <= 1
+  }
+
   // No institute that's behind is left out.
   claim every id, share in stage_work.shares {
     if share.good < share.promised { result.any(each => each.institute_id == id) }
@@ -127,6 +132,11 @@ fn awaited_from(stage_work: Work) -> List<Awaited> {
         } else {
           0
         }
+
+    invariant every id: Int {
+      id == laboratory_id
+        or awaited.count(each => each.institute_id == id) <= if _rest.has(id) { 0 } else { 1 }
+    }
 
     if share.good >= share.promised { continue }
     replacements = share.credited - share.good

@@ -57,11 +57,8 @@ pub fn load(edit tx: Tx, component_id: Int, stage: Stage) -> Entry {
 }
 
 pub fn accept(edit tx: Tx, entry: Entry, institute_id: Int, units: Size, acceptance_id: Int) {
-  claim before save(_, _, saved) {
-    every id: Int {
-      saved.share_of(id).good
-        == entry.work.share_of(id).good + if id == institute_id { units } else { 0 }
-    }
+  claim before save(_, loaded, saved) {
+    identical(loaded, entry) and only_moves_good(entry.work, saved, institute_id, units)
   }
 
   claim if succeeds { save returned _ }
@@ -74,17 +71,27 @@ pub fn accept(edit tx: Tx, entry: Entry, institute_id: Int, units: Size, accepta
 }
 
 pub fn write_off(edit tx: Tx, entry: Entry, institute_id: Int, units: Size, acceptance_id: Int) {
-  claim before save(_, _, saved) {
-    every id: Int {
-      saved.share_of(id).good
-        == entry.work.share_of(id).good - if id == institute_id { units } else { 0 }
-    }
+  claim before save(_, loaded, saved) {
+    identical(loaded, entry) and only_moves_good(entry.work, saved, institute_id, -units)
   }
 
   var after = copy entry.work
   after.write_off(institute_id, units)
   save(edit tx, entry, after)
   record_movement(edit tx, entry, institute_id, -units, acceptance_id)
+}
+
+// One institute's good units move by that much, and credit only rises as far as they do. Nothing is
+// amended.
+spec fn only_moves_good(before: Work, after: Work, institute_id: Int, units: Int) -> Bool {
+  after.agreed == before.agreed and every id: Int {
+    was = before.share_of(id)
+    now = after.share_of(id)
+    now.good == was.good + (if id == institute_id { units } else { 0 })
+      and now.credited <= max(was.credited, now.good)
+      and now.promised == was.promised
+      and now.in_cash == was.in_cash
+  }
 }
 
 // What an amendment does. Each number is an institute's id.
@@ -145,10 +152,11 @@ pub fn Entry.amended(self, change: Change, units: Size) -> Work {
 }
 
 pub fn amend(edit tx: Tx, entry: Entry, change: Change, units: Size, amendment_id: Int) -> Work {
-  claim before save(_, _, saved) {
-    any Entry.amended(_, made, count) returned work {
-      made == change and count == units and identical(work, saved)
-    }
+  claim before save(_, loaded, saved) {
+    identical(loaded, entry)
+      and any Entry.amended(from, made, count) returned work {
+        identical(from, entry) and made == change and count == units and identical(work, saved)
+      }
   }
 
   claim if succeeds { save returned _ }
