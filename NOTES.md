@@ -5,16 +5,27 @@
   another agency lowers one agency's commitment and raises the other's. To keep the first agency
   paying, replace the work with cash instead.
 - **Does a unit that's rejected later keep the credit of its earlier stages?** Here it does, and its
-  replacement earns only the stages that were left.
+  replacement earns only the stages that were left. So an agency can be shown as owing nothing while
+  an assembly waits for its replacements, and no amendment can move those or turn them into cash.
+  The alternative is to count them as unfinished work, which would take credit back.
+- **Should a stage's value be rounded for each unit?** Here it is, which matters for very cheap
+  units. A million at 0.05, split 33/33/34, earn 10,000, 20,000 and 20,000, and not 16,500, 16,500
+  and 17,000. The total is right. Entering them in packs avoids it.
 - **How is a mistaken entry corrected?** The spec gives no way, so components' values, pledges,
   shipments, acceptances, decisions and payments are final, even for someone who writes SQL by hand.
 - **Who approves an amendment?** Here any one member of the resource board does, on its behalf. The
-  consent of the institute that takes work over isn't recorded.
+  consent of the institute that takes work over isn't recorded. The admin issues every token, and
+  so can act in anyone's name, including the board's.
 - **When are two proposals the same amendment?** Here it's when their terms and their reason are
   exactly the same, whoever sends them. One that's reworded is new, and the board has to spot it.
+  So if both institutes propose one transfer in their own words, and both are approved, twice the
+  work moves. A required `reference` would prevent that, but clients would have to change.
+- **Are `INV-1` and `inv-1` the same reference?** Here they aren't, so both payments count. Names and
+  references also differ if an accented letter is encoded in two ways.
 - **Who may see an agency's cash?** Here its cash pledge and payments are shown only to the board,
   the coordinator and its own institutes. Payments share one series of ids, so a gap shows that
-  other agencies have had payments entered, but not whose or how much.
+  other agencies have had payments entered. It doesn't show how much, or whose unless there are only
+  two agencies.
 
 ## Rules that must always hold
 1. A component earns its agreed value only once, however many institutes share its stages.
