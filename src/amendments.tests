@@ -1,6 +1,7 @@
 import keys
 import tasks
 import server/scenarios
+import server/test_db
 import ./scene {
   add_modules, bonn, created, credited, decide, judge, pisa, proposal, set_up_team, ship,
   with_server,
@@ -197,5 +198,22 @@ test "of the repeats that an earlier build stored, the board can approve only on
       """)
     expect tasks.map([1, 2], id => decide(team, id, "approve").status()).sorted() == [200, 409]
     expect team.board.get("/balances/total").json_at("committed") == "1660.00"
+  })
+}
+
+// How many tests Pisa and Bonn have to do.
+fn tests_promised() -> List<Text> {
+  test_db.rows("select promised from share where stage = 'testing' order by institute_id")
+    .map(row => row[0] else "null")
+}
+
+test "a transfer moves the work once, even if both institutes propose it in their own words" {
+  with_server(() => {
+    team = set_up_team()
+    _ = add_modules(team, scene.delivered_by_pisa)
+    _ = team.bonn.post("/amendments", proposal("transfer", bonn, [0, 4, 0], pisa, "We're late."))
+    _ = team.pisa.post("/amendments", proposal("transfer", bonn, [0, 4, 0], pisa, "We can help."))
+    for id in [1, 2] { _ = decide(team, id, "approve") }
+    expect tests_promised() == ["4", "6"]
   })
 }

@@ -77,6 +77,11 @@ pub const shared_by_both: Str = `
   {"institute_id":2,"units":{"testing":6,"installation":10}}]
   `
 
+pub const delivered_by_pisa: Str = `
+  [{"institute_id":1,"units":{"delivery":10}},
+  {"institute_id":2,"units":{"testing":10,"installation":10}}]
+  `
+
 // Ten units, each of which earns 30 on delivery, 50 when it's tested and 20 when it's installed.
 pub fn modules_body(pledges: Str) -> Text {
   template = `
