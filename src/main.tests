@@ -3,7 +3,7 @@ import json
 import keys
 import server/scenarios { Reply }
 import ./model {
-  Component, Decision, Kind, Model, Payment, Proposal, Report, Request, Shipment, Sums,
+  Component, Decision, Kind, Model, Payment, Proposal, Report, Request, Shipment, Sums, Terms,
 }
 import ./scene { Team, created, set_up_team, with_server }
 
@@ -28,6 +28,8 @@ type Action =
   | work(job: Pick, passed: Few, rejected: Few)
   | propose(ComponentNumber, Kind, Member, to: Member, [Few; 3])
   | amend(ComponentNumber, Kind, Member, to: Member, [Few; 3])
+  | reword(amendment: Pick, in_addition_to: Pick?)
+  | approve_and_ask_for_more(amendment: Pick)
   | decide(amendment: Pick, Decision)
   | pay(Agency, cents: Few)
   | pay_nearly_all(Agency, Few)
@@ -65,7 +67,8 @@ fn requests_for(action: Action, number: Int, model: Model, sent: [Request]) -> L
     :propose(component, kind, from, to, few) => {
       receiver: Int? = if kind == :transfer { to } else { none }
       units = [Int(few[0]), Int(few[1]), Int(few[2])]
-      [:propose(Proposal { component, kind, from, to: receiver, units, reason: number })]
+      terms = Terms { component, kind, from, to: receiver, units }
+      [:propose(Proposal { terms, reason: number })]
     }
     :amend(component, kind, from, to, few) => {
       state = model.components[component]
@@ -78,15 +81,31 @@ fn requests_for(action: Action, number: Int, model: Model, sent: [Request]) -> L
       proposed = requests_for(:propose(component, kind, from, to, units), number, model, sent)
       proposed + [:decide(model.amendments.size, :approve)]
     }
+    :reword(pick, other) => {
+      terms = model.amendments[recent(pick, model.amendments.size)].proposal.terms
+      in_addition_to = other.map(earlier => recent(earlier, model.amendments.size))
+      [
+        :propose(Proposal { terms, reason: number, in_addition_to }),
+        :decide(model.amendments.size, :approve),
+      ]
+    }
+    :approve_and_ask_for_more(pick) => {
+      amendment = recent(pick, model.amendments.size)
+      more = Proposal { ..model.amendments[amendment].proposal, in_addition_to: amendment }
+      [:decide(amendment, :approve), :propose(more)]
+    }
     :decide(pick, decision) => [:decide(pick % model.amendments.size, decision)]
     :pay(agency, cents) => [:pay(Payment { agency, reference: number, cents })]
     :pay_nearly_all(agency, few) => {
       cents = max(model.sums(agency).cash_owed() + 1 - few, 0)
       [:pay(Payment { agency, reference: number, cents })]
     }
-    :send_again(pick) => [sent[sent.size - 1 - pick % sent.size]]
+    :send_again(pick) => [sent[recent(pick, sent.size)]]
   }
 }
+
+// A position that's counted from the end, since small picks are the likeliest.
+fn recent(pick: Pick, size: Int) -> Int { size - 1 - pick % size }
 
 // Each batch and stage with units waiting, along with each party that may do that work.
 fn possible_jobs(model: Model) -> List<(Int, Int, Int)> {
@@ -132,8 +151,10 @@ fn send(team: Team, edit ids: Ids, request: Request) -> Int {
       team.inspector.post("/batches/{ids.batches[new.batch]}/acceptances", body.finish())
     }
     :propose(new) => {
-      body = scene.proposal(new.kind.name, new.from, new.units, new.to, "{new.reason}")
-        .replace(`"component_id":1`, `"component_id":` + "{new.component + 1}")
+      Terms { component, kind, from, to, units } = new.terms
+      earlier = new.in_addition_to.map(amendment => ids.amendments[amendment])
+      body = scene.proposal(kind.name, from, units, to, "{new.reason}", earlier)
+        .replace(`"component_id":1`, `"component_id":` + "{component + 1}")
       team.coordinator.post("/amendments", body)
     }
     :decide(amendment, decision) => {
@@ -265,6 +286,19 @@ fn expect_same_hold_ups(team: Team, model: Model, asked: Int) {
   expect shown == expected
 }
 
+// This goes by what the server shows, and not by the model.
+fn expect_each_repeat_was_meant(team: Team) {
+  var latest = Map<Text, Int>()
+  for amendment in json.parse(team.board.get("/amendments?status=approved").body)
+      .at("items")
+      .items() {
+    fields = ["component_id", "kind", "institute_id", "to_institute_id", "units"]
+    terms = fields.map(field => amendment.at(field).json()).join(" ")
+    expect amendment.at("in_addition_to").opt_int() == latest.get(terms)
+    latest[terms] = amendment.at("id").int()
+  }
+}
+
 // ## The test
 
 // There are so few cables that a short history can finish them, and their value doesn't split
@@ -312,20 +346,15 @@ const head_start: List<Request> = [
   :inspect(Report { batch: 3, stage: 0, party: 3, reference: -1, passed: 5, rejected: 0 }),
   :inspect(Report { batch: 3, stage: 1, party: 3, reference: -1, passed: 3, rejected: 0 }),
   :propose(Proposal {
-    component: 0,
-    kind: :transfer,
-    from: 1,
-    to: 2,
-    units: [2, 2, 0],
+    terms: Terms { component: 0, kind: :transfer, from: 1, to: 2, units: [2, 2, 0] },
     reason: -1,
   }),
-  :propose(Proposal { component: 0, kind: :cash, from: 2, to: none, units: [0, 2, 9], reason: -1 }),
   :propose(Proposal {
-    component: 1,
-    kind: :spares,
-    from: 3,
-    to: none,
-    units: [2, 1, 0],
+    terms: Terms { component: 0, kind: :cash, from: 2, units: [0, 2, 9] },
+    reason: -1,
+  }),
+  :propose(Proposal {
+    terms: Terms { component: 1, kind: :spares, from: 3, units: [2, 1, 0] },
     reason: -1,
   }),
 ]
@@ -351,6 +380,7 @@ test "the server agrees with a model that follows each unit" (actions: Actions) 
     }
 
     expect_same_money(team, model)
+    expect_each_repeat_was_meant(team)
     for at, component in model.components { expect_same_shares(team, at + 1, component) }
     for stage in 0..3 { expect_same_hold_ups(team, model, stage) }
   })

@@ -10,7 +10,8 @@ pub type Decision = approve | reject | withdraw
 // A component, a batch or an amendment is named by its position, which isn't its id.
 pub data Shipment { component: Int, party: Int, reference: Int, units: Int }
 pub data Report { batch: Int, stage: Int, party: Int, reference: Int, passed: Int, rejected: Int }
-pub data Proposal { component: Int, kind: Kind, from: Int, to: Int?, units: [Int; 3], reason: Int }
+pub data Terms { component: Int, kind: Kind, from: Int, to: Int? = none, units: [Int; 3] }
+pub data Proposal { terms: Terms, reason: Int, in_addition_to: Int? = none }
 pub data Payment { agency: Int, reference: Int, cents: Int }
 
 pub type Request =
@@ -106,43 +107,44 @@ fn Model.inspect(edit self, new: Report) -> Int {
   201
 }
 
-fn Model.is_possible(self, proposal: Proposal) -> Bool {
-  component = @components[proposal.component]
-  proposal.kind == :spares or [0, 1, 2].all(stage => {
-    proposal.units[stage]
-      <= component.promised[proposal.from][stage] - component.earned[proposal.from][stage]
+fn Model.is_possible(self, terms: Terms) -> Bool {
+  component = @components[terms.component]
+  terms.kind == :spares or [0, 1, 2].all(stage => {
+    terms.units[stage]
+      <= component.promised[terms.from][stage] - component.earned[terms.from][stage]
   })
 }
 
 fn Model.propose(edit self, new: Proposal) -> Int {
-  if new.units.sum() == 0 or new.to == new.from { return 400 }
-  is_repeat = @amendments.any(earlier => {
-    earlier.proposal == new and (earlier.decision is none or earlier.decision == :approve)
+  if new.terms.units.sum() == 0 or new.terms.to == new.terms.from { return 400 }
+  if @amendments.any(earlier => earlier.proposal.terms == new.terms and earlier.decision is none) {
+    return 409
+  }
+
+  latest = @amendments.find_last_where(earlier => {
+    earlier.proposal.terms == new.terms and earlier.decision == :approve
   })
 
-  if is_repeat or not @is_possible(new) { return 409 }
+  if latest is none and new.in_addition_to is not none { return 400 }
+  if new.in_addition_to != latest or not @is_possible(new.terms) { return 409 }
   @amendments.push(Amendment { proposal: new })
   201
 }
 
 fn Model.decide(edit self, amendment: Int, decision: Decision) -> Int {
-  proposal = @amendments[amendment].proposal
+  terms = @amendments[amendment].proposal.terms
   if @amendments[amendment].decision is not none { return 409 }
-  if decision == :approve and not @is_possible(proposal) { return 409 }
+  if decision == :approve and not @is_possible(terms) { return 409 }
   @amendments[amendment].decision = decision
   if decision != :approve { return 200 }
 
-  edit component = @components[proposal.component]
-  for stage, count in proposal.units {
-    component.promised[proposal.from][stage] += if proposal.kind == :spares {
-      count
-    } else {
-      -count
-    }
+  edit component = @components[terms.component]
+  for stage, count in terms.units {
+    component.promised[terms.from][stage] += if terms.kind == :spares { count } else { -count }
 
-    if proposal.to is some(to) { component.promised[to][stage] += count }
-    if proposal.kind == :cash { component.in_cash[proposal.from][stage] += count }
-    if proposal.kind == :spares { @total += count * component.stage_values[stage] }
+    if terms.to is some(to) { component.promised[to][stage] += count }
+    if terms.kind == :cash { component.in_cash[terms.from][stage] += count }
+    if terms.kind == :spares { @total += count * component.stage_values[stage] }
   }
 
   200

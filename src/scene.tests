@@ -147,17 +147,18 @@ pub fn proposal(
   units: [Int],
   to: Int? = none,
   reason: Str = "The clean room is closed.",
+  in_addition_to: Int? = none,
 ) -> Text {
   by_stage =
     json.object().put("delivery", units[0]).put("testing", units[1]).put("installation", units[2])
-  json.object()
+  body = json.object()
     .put("component_id", 1)
     .put("kind", kind)
     .put("institute_id", institute_id)
     .put("to_institute_id", to)
     .object("units", by_stage)
     .put("reason", reason)
-    .finish()
+  if in_addition_to is some(id) { body.put("in_addition_to", id).finish() } else { body.finish() }
 }
 
 pub fn decide(team: Team, amendment: Int, decision: Str) -> Reply {
