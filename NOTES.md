@@ -16,10 +16,6 @@
 - **Who approves an amendment?** Here any one member of the resource board does, on its behalf. The
   consent of the institute that takes work over isn't recorded. The admin issues every token, and
   so can act in anyone's name, including the board's.
-- **When are two proposals the same amendment?** Here it's when their terms and their reason are
-  exactly the same, whoever sends them. One that's reworded is new, and the board has to spot it.
-  So if both institutes propose one transfer in their own words, and both are approved, twice the
-  work moves. A required `reference` would prevent that, but clients would have to change.
 - **Are `INV-1` and `inv-1` the same reference?** Here they aren't, so both payments count. Names and
   references also differ if an accented letter is encoded in two ways.
 - **Who may see an agency's cash?** Here its cash pledge and payments are shown only to the board,
@@ -35,6 +31,8 @@
 5. Credit comes only from units that the laboratory accepted, stage by stage, in order.
 6. No shipment, acceptance, amendment or payment counts twice, even if it's sent twice or at once.
 7. An agency owes exactly what it committed to, less its institutes' credit and the cash it has paid.
+8. No amendment is approved with an approved one's terms, unless it said that it's in addition, even
+   if they're sent at once.
 
 ## Other rules
 - An institute's credit at a stage is the most good units that it has had there at once, up to its
@@ -61,8 +59,10 @@
 - A shipment's reference is unique for its institute and component, a report's for its batch and
   stage, and a payment's for its agency.
 - A name or a reference is refused if it begins or ends with a space or an invisible character.
-- A proposal is refused if it repeats an amendment that's proposed or approved. It may be made again
-  once that one is rejected or withdrawn. If an earlier build stored both, only one can be approved.
+- Terms may be proposed again once their amendment is rejected or withdrawn.
+- Repeats that an earlier build approved stand, and the latest of them is the one with the highest id.
+- A repeat that an earlier build left open can't be approved once another with its terms is. It has
+  to be rejected or withdrawn before a second lot can be proposed.
 - A payment can't exceed what the agency owes in cash.
 - There's one currency, with two decimal places. No amount, and no component with its spares, is
   worth more than 100,000,000,000. No batch or stage has more than 100,000,000 units.

@@ -53,12 +53,15 @@ fn set_up_agency(name: Str) -> Customer {
     .replace(`"component_id":1`, `"component_id":` + "{component}")
 
   // The test can't repeat a proposal to get one that it may reject, so some are left open for it.
-  ids = ["A", "B", "C", "D"].map(room => {
-    created(member.post("/amendments", amendment.replace("room", "room {room}")))
+  ids = [1, 2, 3, 4, 5, 6, 7].map(tests => {
+    created(member.post("/amendments", amendment.replace(`"testing":1`, `"testing":` + "{tests}")))
   })
 
   _ = created(member.post("/amendments", amendment.replace("cash", "spares")))
   _ = board.post("/amendments/{ids[0]}/approve", "")
+  second_lot = scene.proposal("cash", institute, [1, 1, 1], in_addition_to: ids[0])
+    .replace(`"component_id":1`, `"component_id":` + "{component}")
+  _ = member.post("/amendments/{created(member.post("/amendments", second_lot))}/withdraw", "")
   _ = member.post("/amendments/{ids[2]}/withdraw", "")
 
   payment =

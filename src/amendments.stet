@@ -1,5 +1,6 @@
 // Changes to who owes what. An amendment has no effect until the board approves it.
 import error
+import format
 import json { Json }
 import sql { Row }
 import server/db { Page, Tx }
@@ -35,6 +36,7 @@ Status is Row
 type Reason = Text where 1 <= it.char_count() <= 2000
 
 // `institute_id` is the one that gives up the units, or for spares, the one that supplies them.
+// `in_addition_to` asks for a second lot, by naming the latest approved amendment with these terms.
 data Proposal is Json {
   component_id: Int,
   kind: Kind,
@@ -42,7 +44,12 @@ data Proposal is Json {
   to_institute_id: Int? = none,
   units: StageUnits,
   reason: Reason,
+  in_addition_to: Int? = none,
 }
+
+// This is apart so that it's shown as null, while an amendment's other empty fields are left out.
+data Addition is Row { in_addition_to: Int? }
+Addition is Json { writes_null = true }
 
 // `value` is what the units are worth at their stages.
 data Amendment is Json, Row {
@@ -54,6 +61,7 @@ data Amendment is Json, Row {
   units: StageUnits,
   value: Money,
   reason: Text,
+  addition: format.Flat<Addition>,
   status: Status,
   proposed_by: Int,
   proposed_at: Moment,
@@ -93,7 +101,7 @@ fn propose(proposer: Contributor, edit tx: Tx, new: Proposal) -> Created<Amendme
   if new.to_institute_id is some(to) { collaboration.check_member(edit tx, to) }
 
   // This comes first, so that a repeat is told that it's one, and not that its units have gone.
-  check_is_no_repeat(edit tx, new)
+  check_is_no_repeat(twins_of(edit tx, new), new.in_addition_to)
 
   // Trying it out keeps an impossible amendment from reaching the board.
   var value: Money = 0
@@ -106,29 +114,49 @@ fn propose(proposer: Contributor, edit tx: Tx, new: Proposal) -> Created<Amendme
 
   Created(row.required(tx.execute_one<Amendment>("""
     insert into {access.amendments_for(proposer)} (component_id, kind, institute_id,
-      to_institute_id, delivery, testing, installation, value, reason, proposed_by)
+      to_institute_id, delivery, testing, installation, value, reason, in_addition_to, proposed_by)
     values ({new.component_id}, {new.kind}, {new.institute_id}, {new.to_institute_id},
       {new.units.delivery}, {new.units.testing}, {new.units.installation}, {value}, {new.reason},
-      {proposer.person.id})
+      {new.in_addition_to}, {proposer.person.id})
     returning *
     """)))
 }
 
-// An amendment has no reference, so it's known by its terms and its reason, whoever sends it.
-fn check_is_no_repeat(edit tx: Tx, new: Proposal) {
-  earlier = tx.one<Int>("""
-    select id from {access.amendments()}
+// The open and the approved amendments with a proposal's terms. Only an earlier build could store
+// several open ones.
+data Twins is Row { first_open: Int?, latest_approved: Int? }
+
+// An amendment has no reference, so it's known by its terms, whoever sends it and for whatever
+// reason.
+fn twins_of(edit tx: Tx, new: Proposal) -> Twins {
+  row.required(tx.one<Twins>("""
+    select min(id) filter (where status = 'proposed') as first_open,
+      max(id) filter (where status = 'approved') as latest_approved
+    from {access.amendments()}
     where component_id = {new.component_id} and kind = {new.kind}
       and institute_id = {new.institute_id}
       and to_institute_id is not distinct from {new.to_institute_id}
       and delivery = {new.units.delivery} and testing = {new.units.testing}
-      and installation = {new.units.installation} and reason = {new.reason}
-      and status in ('proposed', 'approved')
-    order by id limit 1
-    """)
-    else return
+      and installation = {new.units.installation}
+    """))
+}
+
+fn check_is_no_repeat(twins: Twins, in_addition_to: Int?) {
+  claim succeeds == (twins.first_open is none and in_addition_to == twins.latest_approved)
+
+  if twins.first_open is some(id) {
+    fail error.conflict(
+      "That repeats amendment {id}. The board has yet to decide on it.",
+      code: "already_proposed",
+    )
+  }
+
+  if in_addition_to == twins.latest_approved { return }
+  id = twins.latest_approved else fail error.bad_request(
+    "No approved amendment has those terms, so leave out in_addition_to."
+  )
   fail error.conflict(
-    "That repeats amendment {earlier}. If you mean to make a second one, give another reason.",
+    "That repeats amendment {id}. To ask for a second lot, set in_addition_to to {id}.",
     code: "already_proposed",
   )
 }

@@ -1,6 +1,6 @@
 import keys
 import tasks
-import server/scenarios
+import server/scenarios { Reply }
 import server/test_db
 import ./scene {
   add_modules, bonn, created, credited, decide, judge, pisa, proposal, set_up_team, ship,
@@ -37,8 +37,8 @@ test "spares earn credit only once the board approves them" {
     _ = add_modules(team)
     batch = ship(team, pisa, "P1", 13)
     for stage in ["delivery", "testing"] { _ = judge(team, batch, stage, pisa, 13) }
-    ids = ["A", "B", "C"].map(reason => {
-      created(team.pisa.post("/amendments", proposal("spares", pisa, [2, 2, 0], reason: reason)))
+    ids = [3, 1, 2].map(units => {
+      created(team.pisa.post("/amendments", proposal("spares", pisa, [units, units, 0])))
     })
 
     expect decide(team, ids[0], "reject").text_at("status") == "rejected"
@@ -96,10 +96,7 @@ test "spares can't take a component past the limit on units, even in two amendme
   with_server(() => {
     team = set_up_team()
     _ = add_modules(team)
-    most = ["A", "B", "C"].map(reason => {
-      proposal("spares", pisa, [max_units - 10, 0, 0], reason: reason)
-    })
-
+    most = [0, 1, 2].map(tests => proposal("spares", pisa, [max_units - 10, tests, 0]))
     ids = most[..2].map(body => created(team.pisa.post("/amendments", body)))
     expect decide(team, ids[0], "approve").status() == 200
     expect decide(team, ids[1], "approve").text_at("code") == "too_large"
@@ -125,6 +122,11 @@ test "of two approvals and an acceptance that want the same units at once, only 
   })
 }
 
+fn expect_repeat_of(id: Int, reply: Reply) {
+  expect reply.status() == 409 and reply.text_at("code") == "already_proposed"
+  expect reply.contains("amendment {id}.")
+}
+
 test "a proposal that's sent again is refused, unless the first was rejected or withdrawn" {
   with_server(() => {
     team = set_up_team()
@@ -145,7 +147,7 @@ test "a proposal that's sent again is refused, unless the first was rejected or 
   })
 }
 
-test "a proposal that differs in any one way is a new amendment" {
+test "a proposal that differs in any one of its terms is a new amendment" {
   with_server(() => {
     team = set_up_team()
     _ = add_modules(team, scene.shared_by_both)
@@ -155,7 +157,6 @@ test "a proposal that differs in any one way is a new amendment" {
     for body in [
       proposal("spares", pisa, [0, 1, 0]),
       proposal("spares", pisa, [0, 1, 0]).replace(`"component_id":1`, `"component_id":2`),
-      proposal("spares", pisa, [0, 1, 0], reason: "Another one broke."),
       proposal("spares", bonn, [0, 1, 0]),
       proposal("spares", pisa, [1, 1, 0]),
       proposal("spares", pisa, [0, 2, 0]),
@@ -167,6 +168,7 @@ test "a proposal that differs in any one way is a new amendment" {
       id = created(team.coordinator.post("/amendments", body))
       expect decide(team, id, "approve").status() == 200
       expect team.coordinator.post("/amendments", body).text_at("code") == "already_proposed"
+      expect_repeat_of(id, team.coordinator.post("/amendments", body.replace("closed", "shut")))
     }
   })
 }
@@ -215,5 +217,77 @@ test "a transfer moves the work once, even if both institutes propose it in thei
     _ = team.pisa.post("/amendments", proposal("transfer", bonn, [0, 4, 0], pisa, "We can help."))
     for id in [1, 2] { _ = decide(team, id, "approve") }
     expect tests_promised() == ["4", "6"]
+  })
+}
+
+fn four_tests(reason: Str, in_addition_to: Int? = none) -> Text {
+  proposal("transfer", bonn, [0, 4, 0], pisa, reason, in_addition_to)
+}
+
+test "a second lot has to name the latest approved amendment with its terms" {
+  with_server(() => {
+    team = set_up_team()
+    _ = add_modules(team, scene.delivered_by_pisa)
+    first = created(team.bonn.post("/amendments", four_tests("We're late.")))
+    expect_repeat_of(first, team.pisa.post("/amendments", four_tests("We can help.")))
+    expect_repeat_of(first, team.pisa.post("/amendments", four_tests("We can help.", first)))
+
+    expect decide(team, first, "approve").json_at("in_addition_to") == "null"
+    unsaid = team.pisa.post("/amendments", four_tests("We can help."))
+    expect_repeat_of(first, unsaid)
+    expect unsaid.contains("set in_addition_to to {first}.")
+    expect_repeat_of(first, team.pisa.post("/amendments", four_tests("We can help.", 99)))
+
+    more = four_tests("We can help.", first)
+    proposed = team.pisa.post("/amendments", more)
+    second = created(proposed)
+    expect proposed.int_at("in_addition_to") == first
+    expect_repeat_of(second, team.pisa.post("/amendments", more))
+    expect decide(team, second, "approve").int_at("in_addition_to") == first
+    expect tests_promised() == ["8", "2"]
+    expect_repeat_of(second, team.pisa.post("/amendments", more))
+
+    listed = team.board.get("/amendments")
+    expect listed.json_at("items.0.in_addition_to") == "null"
+    expect listed.int_at("items.1.in_addition_to") == first
+  })
+}
+
+test "nothing is in addition to a withdrawn amendment, and of two wordings at once, one is saved" {
+  with_server(() => {
+    team = set_up_team()
+    _ = add_modules(team, scene.delivered_by_pisa)
+    first = created(team.bonn.post("/amendments", four_tests("We're late.")))
+    expect team.bonn.post("/amendments/{first}/withdraw", "").status() == 200
+    expect team.bonn.post("/amendments", four_tests("We're late.", first)).status() == 400
+
+    replies = tasks
+      .map_index(2, i => {
+        [team.bonn, team.pisa][i].post("/amendments", four_tests("Wording {i}"))
+      })
+      .sorted_by(reply => reply.status())
+    expect replies[0].json_at("in_addition_to") == "null"
+    expect_repeat_of(created(replies[0]), replies[1])
+    _ = created(team.bonn.post("/amendments", proposal("transfer", bonn, [0, 3, 0], to: pisa)))
+  })
+}
+
+test "of the second lots that arrive at once, and with the first one's approval, one is saved" {
+  lag = each(0ms, 5ms, 10ms, 20ms, 1s)
+  with_server(() => {
+    team = set_up_team()
+    _ = add_modules(team, scene.delivered_by_pisa)
+    first = created(team.bonn.post("/amendments", four_tests("We're late.")))
+    statuses = tasks.map_index(4, i => {
+      if i == 0 { return decide(team, first, "approve").status() }
+      _ = tasks.sleep(lag)
+      team.pisa.post("/amendments", four_tests("Wording {i}", if i > 1 { first } else { none }))
+        .status()
+    })
+
+    // If both came before the approval, there's still room for one.
+    last = team.pisa.post("/amendments", four_tests("Once more", first)).status()
+    expect statuses[..2] == [200, 409]
+    expect [statuses[2], statuses[3], last].sorted() == [201, 409, 409]
   })
 }

@@ -92,6 +92,10 @@ fn work_as_outsiders(team: Team) {
   _ = created(judge(team, ship(team, pisa, "P1", 2), "delivery", pisa, 2))
   _ = created(team.bonn.post("/amendments", proposal("transfer", pisa, [1, 1, 0], to: bonn)))
   expect team.bonn.post("/amendments", proposal("cash", pisa, [1, 1, 0])).status() == 403
+
+  spares = created(team.bonn.post("/amendments", proposal("spares", bonn, [1, 1, 0])))
+  expect team.bonn.post("/amendments/{spares}/reject", "").status() == 403
+  expect team.bonn.post("/amendments/{spares}/withdraw", "").status() == 200
 }
 
 test "nobody outside an agency, the board and the coordinator can tell what it has paid" {

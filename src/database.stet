@@ -217,8 +217,7 @@ pub Migrations is db.Schema {
     ),
     db_rules.on_update("credit_is_final", "credit", "false"),
     db_rules.on_delete("credit_is_kept", "credit", "false"),
-    // Earlier builds stored repeated proposals, so a unique index might fail to build. This rule
-    // leaves those rows alone, and still lets only one of them be approved.
+    // repeat_is_in_addition has replaced this.
     db_rules.on_update(
       "amendment_counts_once",
       "amendment",
@@ -535,5 +534,32 @@ pub Migrations is db.Schema {
             and share.institute_id = new.institute_id)
         """,
     ).ignorable(),
+    db.step(
+      "add_amendment_in_addition_to",
+      "alter table amendment add in_addition_to bigint references amendment",
+    ),
+    db_rules.on_update(
+      "addition_is_final",
+      "amendment",
+      "new.in_addition_to is not distinct from old.in_addition_to",
+    ),
+    // Earlier builds stored repeats, so a unique index might fail to build. This rule leaves those
+    // that were approved alone, and holds the open ones to the same test as a new one.
+    db_rules.on_update(
+      "repeat_is_in_addition",
+      "amendment",
+      """
+        new.status <> 'approved' or new.in_addition_to is not distinct from (
+          select max(twin.id) from amendment twin
+          where twin.component_id = new.component_id and twin.id <> new.id
+            and twin.status = 'approved' and twin.kind = new.kind
+            and twin.institute_id = new.institute_id
+            and twin.to_institute_id is not distinct from new.to_institute_id
+            and twin.delivery = new.delivery and twin.testing = new.testing
+            and twin.installation = new.installation)
+        """,
+      message: "That repeats an amendment that's already approved.",
+    ),
+    db_rules.drop("amendment_counts_once"),
   ]
 }

@@ -234,6 +234,7 @@ test "a promise or a sum in cash moves only by an amendment that the board appro
     expect refusal("insert into share values (1, 'delivery', 2, 0, 0, 0, 0, 1)") == "pledges_add_up"
 
     expect refusal("update amendment set testing = 2 where id = 1") == "terms_are_final"
+    expect refusal("update amendment set in_addition_to = 2 where id = 1") == "addition_is_final"
     expect refusal("update amendment set status = 'agreed', closed_by = 4 where id = 1")
       == "amendment_makes_sense"
     expect refusal("delete from amendment where id = 3") == "amendment_is_kept"
@@ -252,6 +253,28 @@ test "a promise or a sum in cash moves only by an amendment that the board appro
       {move_one}
       """))
     expect refusals[0] == "only_the_board_decides" and refusals[1] is none
+  })
+}
+
+test "the database approves a repeat only in addition to the latest amendment with its terms" {
+  in_addition_to: Int? = each(none, 1, 2, 3)
+  with_server(() => {
+    team = set_up_team()
+    _ = add_modules(team)
+    for body in [
+      proposal("spares", pisa, [1, 0, 0]),
+      proposal("spares", pisa, [1, 0, 0], in_addition_to: 1),
+      proposal("spares", pisa, [2, 0, 0]),
+    ] {
+      expect decide(team, created(team.pisa.post("/amendments", body)), "approve").status() == 200
+    }
+
+    scene.send_sql("""
+      insert into amendment (component_id, kind, institute_id, delivery, testing, installation,
+        value, reason, in_addition_to, proposed_by)
+      values (1, 'spares', 1, 1, 0, 0, 30, 'by hand', {in_addition_to}, 2)
+      """)
+    expect decide(team, 4, "approve").status() == if in_addition_to == 2 { 200 } else { 409 }
   })
 }
 
@@ -420,5 +443,60 @@ test "the first release's rows are brought up to date, and work goes on from the
 
     verdict = `{"stage":"installation","institute_id":2,"reference":"7","passed":1,"rejected":1}`
     _ = created(scene.sign_up("inspector", "inspector").post("/batches/1/acceptances", verdict))
+
+    // Both lots of spares stand, and a third has to follow the later one.
+    pisa_member = scene.sign_up("pisa", "institute", pisa)
+    third = [2, 3].map(id => {
+      pisa_member.post("/amendments", proposal("spares", pisa, [1, 0, 0], in_addition_to: id))
+    })
+
+    expect third[0].status() == 409 and third[0].contains("amendment 3.")
+    board = scene.sign_up("board", "board")
+    expect board.post("/amendments/{created(third[1])}/approve", "").status() == 200
+    expect column("select agreed from work where stage = 'delivery'") == ["13"]
+  })
+}
+
+// How many steps there were while a reason told amendments apart.
+const second_release = 59
+
+// Bonn has pledged the tests, and both institutes have proposed that Pisa take over four.
+const second_release_rows: Sql = """
+  do $$ begin
+  insert into agency (name, cash_pledge) values ('INFN', 500), ('BMBF', 0);
+  insert into institute (name, agency_id) values ('Pisa', 1), ('Bonn', 2);
+  insert into assembly (name) values ('Tracker');
+  insert into component (assembly_id, name, unit_value, quantity, due_on)
+    values (1, 'Module', 100, 10, '2028-01-01');
+  insert into work values (1, 'delivery', 30, 10), (1, 'testing', 50, 10), (1, 'installation', 20, 10);
+  insert into share values (1, 'delivery', 1, 10, 0, 0, 0, 10), (1, 'testing', 2, 10, 0, 0, 0, 10),
+    (1, 'installation', 2, 10, 0, 0, 0, 10);
+  insert into amendment (component_id, kind, institute_id, to_institute_id, delivery, testing,
+    installation, value, reason, proposed_by)
+    values (1, 'transfer', 2, 1, 0, 4, 0, 200, 'Bonn is late.', 1),
+      (1, 'transfer', 2, 1, 0, 4, 0, 200, 'Pisa can help.', 1);
+  end $$
+  """
+
+fn with_second_release_rows(scene: fn()) {
+  test_db.run(main.main, Migrations.steps[..second_release], inserts: [second_release_rows], scene)
+}
+
+test "of two wordings that the second release stored, the board can approve either, but only one" {
+  (chosen, other) = each((1, 2), (2, 1))
+  with_second_release_rows(() => {
+    board = scene.sign_up("board", "board")
+    expect board.post("/amendments/{chosen}/approve", "").status() == 200
+    expect board.post("/amendments/{other}/approve", "").status() == 409
+    expect board.get("/amendments/{other}").text_at("status") == "proposed"
+    expect column("select promised from share where stage = 'testing' order by institute_id")
+      == ["4", "6"]
+
+    // The one that's left open holds up a second lot until it's closed.
+    pisa_member = scene.sign_up("pisa", "institute", pisa)
+    more = proposal("transfer", bonn, [0, 4, 0], to: pisa, in_addition_to: chosen)
+    expect pisa_member.post("/amendments", more).contains("repeats amendment {other}.")
+    expect board.post("/amendments/{other}/reject", "").status() == 200
+    _ = created(pisa_member.post("/amendments", more))
   })
 }

@@ -25,11 +25,14 @@ fn Write.status(self) -> Int {
   if self is :transfer_to_bonn | :transfer_to_pisa | :due_date { 200 } else { 201 }
 }
 
-// Returns the id of the batch or the amendment that the write needs, if any. `name` is unique.
-fn prepare(team: Team, write: Write, name: Str) -> Int {
+// A few units of each stage, which differ for each number, so that no amendment repeats another.
+fn units_for(number: Int) -> [Int; 3] { [1 + number % 5, 1 + number / 5 % 5, 1 + number / 25] }
+
+// Returns the id of the batch or the amendment that the write needs, if any. `number` is unique.
+fn prepare(team: Team, write: Write, number: Int) -> Int {
   match write {
     :delivery | :failed_test | :failed_installation => {
-      batch = ship(team, pisa, name, 3)
+      batch = ship(team, pisa, "{number}", 3)
       if write != :delivery { _ = created(judge(team, batch, "delivery", pisa, 3)) }
       if write == :failed_installation {
         _ = created(judge(team, batch, "testing", bonn, 2))
@@ -40,23 +43,23 @@ fn prepare(team: Team, write: Write, name: Str) -> Int {
     }
     :transfer_to_bonn | :transfer_to_pisa => {
       (from, to) = if write == :transfer_to_bonn { (pisa, bonn) } else { (bonn, pisa) }
-      created(team.pisa.post("/amendments", proposal("transfer", from, [1, 1, 1], to, name)))
+      created(team.pisa.post("/amendments", proposal("transfer", from, units_for(number), to)))
     }
     :shipment | :proposal | :payment | :due_date => 0
   }
 }
 
-fn send(team: Team, write: Write, name: Str, id: Int) -> scenarios.Reply {
+fn send(team: Team, write: Write, number: Int, id: Int) -> scenarios.Reply {
   match write {
-    :shipment => scene.send_batch(team.pisa, pisa, name, 1)
+    :shipment => scene.send_batch(team.pisa, pisa, "{number}", 1)
     :delivery => judge(team, id, "delivery", pisa, 2, rejected: 1)
     :failed_test => judge(team, id, "testing", pisa, 2, rejected: 1)
     :failed_installation => judge(team, id, "installation", pisa, 1, rejected: 2)
     :transfer_to_bonn | :transfer_to_pisa => decide(team, id, "approve")
-    :proposal => team.pisa.post("/amendments", proposal("cash", pisa, [1, 1, 1], reason: name))
+    :proposal => team.pisa.post("/amendments", proposal("cash", pisa, units_for(number)))
     :payment => team.coordinator.post(
       "/agencies/1/payments",
-      `{"reference":"NAME","amount":1,"paid_on":"2027-03-01"}`.replace("NAME", name),
+      `{"reference":"NAME","amount":1,"paid_on":"2027-03-01"}`.replace("NAME", "{number}"),
     )
     :due_date => team.coordinator.put("/components/1/due-date", `{"due_on":"2028-01-01"}`)
   }
@@ -76,16 +79,17 @@ test "any two writes that overlap are both saved, without a deadlock" {
     body = scene.modules_body(shared_evenly).replace(`"quantity":10`, `"quantity":1000`)
     _ = created(team.coordinator.post("/components", body))
 
-    var deadlocked = List<Write>()
+    var deadlocked = List<Write>(), sent = 0
     for second in Write.all {
       for lag in [0ms, 5ms, 10ms, 20ms] {
-        writes = [(first, "{second} {lag} a", 0ms), (second, "{second} {lag} b", lag)]
-        ids = writes.map(((write, name, _)) => prepare(team, write, name))
+        writes = [(first, sent, 0ms), (second, sent + 1, lag)]
+        sent += 2
+        ids = writes.map(((write, number, _)) => prepare(team, write, number))
         since = checkpoint()
         statuses = tasks.map_index(2, i => {
-          (write, name, delay) = writes[i]
+          (write, number, delay) = writes[i]
           _ = tasks.sleep(delay)
-          send(team, write, name, ids[i]).status()
+          send(team, write, number, ids[i]).status()
         })
 
         expect statuses == [first.status(), second.status()]

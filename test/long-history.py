@@ -18,6 +18,7 @@ LENGTH = 1000
 INSTITUTES = range(1, 201)
 REPEATS = 20  # Postgres only settles on a statement's plan after running it several times.
 references = map(str, itertools.count())
+distinct_units = itertools.product(range(1, 12), repeat=len(STAGES))
 
 
 def ok(token, path, body=None):
@@ -91,7 +92,7 @@ def judge(batch, stage, **units):
 def propose(kind):
     proposal = {"component_id": 1, "kind": kind, "institute_id": 1, "reason": next(references),
                 "to_institute_id": 2 if kind == "transfer" else None,
-                "units": dict.fromkeys(STAGES, 1)}
+                "units": dict(zip(STAGES, next(distinct_units)))}
     return ok(coordinator, "/amendments", proposal)["id"]
 
 

@@ -117,25 +117,28 @@ def largest_inputs():
 
 def race_amendments_and_payments():
     """Each proposal, approval and payment goes to both copies at once, and counts once."""
-    component = add_component("Stave", 100, {1: 20})
+    component = add_component("Stave", 100, {1: 1000})
     before = ok(board, "/balances/total")
-    units = dict.fromkeys(STAGES, 1)
 
-    def twice(token, requests):
+    def once_each(token, pairs):
         with ThreadPoolExecutor(8) as pool:
             replies = list(pool.map(
-                lambda n: call(token, *requests[n // 2], copy=n), range(2 * len(requests))))
+                lambda n: call(token, *pairs[n // 2][n % 2], copy=n), range(2 * len(pairs))))
         saved = [reply for status, reply in replies if status in (200, 201)]
-        assert len(saved) == len(requests) == [status for status, _ in replies].count(409), replies
+        assert len(saved) == len(pairs) == [status for status, _ in replies].count(409), replies
         return saved
 
-    amendments = twice(coordinator, [
-        ("/amendments", {"component_id": component, "kind": "cash", "institute_id": 1,
-                         "units": units, "reason": str(number)})
-        for number in range(20)])
-    twice(board, [(f"/amendments/{amendment['id']}/approve", {}) for amendment in amendments])
-    twice(coordinator, [
-        ("/agencies/1/payments", {"reference": str(number), "amount": 100, "paid_on": "2027-03-01"})
+    # The second round asks for a second lot of each.
+    amendments = [{"units": dict.fromkeys(STAGES, units), "id": None} for units in range(1, 21)]
+    for reasons in [("Late", "Delayed"), ("More", "More")]:
+        amendments = once_each(coordinator, [
+            [("/amendments", {"component_id": component, "kind": "cash", "institute_id": 1,
+                              "units": earlier["units"], "in_addition_to": earlier["id"],
+                              "reason": reason}) for reason in reasons]
+            for earlier in amendments])
+        once_each(board, [[(f"/amendments/{each['id']}/approve", {})] * 2 for each in amendments])
+    once_each(coordinator, [
+        [("/agencies/1/payments", {"reference": str(number), "amount": 100, "paid_on": "2027-03-01"})] * 2
         for number in range(20)])
     total = ok(board, "/balances/total")
     assert (total["committed"], total["owed"]) == (before["committed"], before["owed"] - 2_000), total
