@@ -136,3 +136,14 @@ test "a payment counts once, even if its reference is pasted again with a space 
     expect_counted_once(:payment)
   })
 }
+
+test "a payment counts once, even if its reference is typed again in lower case" {
+  with_server(() => {
+    sample = prepare(set_up_team(), :payment)
+    for reference in [`"INV-1"`, `"inv-1"`] {
+      _ = sample.sender.post(sample.path, sample.body.replace(`"1"`, reference))
+    }
+
+    expect_counted_once(:payment)
+  })
+}
