@@ -34,18 +34,18 @@ type Action =
   | pay(Agency, cents: Few)
   | pay_nearly_all(Agency, Few)
   | send_again(Pick)
+  | retype(Pick)
 
 type Actions = List<Action> where it.size <= 24
 
 // `number` is unique, and serves as a reference or a reason.
 fn requests_for(action: Action, number: Int, model: Model, sent: [Request]) -> List<Request> {
+  reference = "No. {number}"
   match action {
-    :ship(component, party, units) => [
-      :ship(Shipment { component, party, reference: number, units }),
-    ]
+    :ship(component, party, units) => [:ship(Shipment { component, party, reference, units })]
     :inspect(pick, stage, party, passed, rejected) => {
       batch = pick % model.batches.size
-      [:inspect(Report { batch, stage, party, reference: number, passed, rejected })]
+      [:inspect(Report { batch, stage, party, reference, passed, rejected })]
     }
     :work(pick, passed, rejected) => {
       jobs = possible_jobs(model)
@@ -58,7 +58,7 @@ fn requests_for(action: Action, number: Int, model: Model, sent: [Request]) -> L
           batch,
           stage,
           party,
-          reference: number,
+          reference,
           passed: min(passed, waiting - lost),
           rejected: lost,
         }),
@@ -95,12 +95,22 @@ fn requests_for(action: Action, number: Int, model: Model, sent: [Request]) -> L
       [:decide(amendment, :approve), :propose(more)]
     }
     :decide(pick, decision) => [:decide(pick % model.amendments.size, decision)]
-    :pay(agency, cents) => [:pay(Payment { agency, reference: number, cents })]
+    :pay(agency, cents) => [:pay(Payment { agency, reference, cents })]
     :pay_nearly_all(agency, few) => {
       cents = max(model.sums(agency).cash_owed() + 1 - few, 0)
-      [:pay(Payment { agency, reference: number, cents })]
+      [:pay(Payment { agency, reference, cents })]
     }
     :send_again(pick) => [sent[recent(pick, sent.size)]]
+    :retype(pick) => {
+      shipment = model.batches[recent(pick, model.batches.size)]
+      report = model.reports[recent(pick, model.reports.size)]
+      payment = model.payments[recent(pick, model.payments.size)]
+      [
+        :ship(Shipment { ..shipment, reference: shipment.reference.upper_ascii() }),
+        :inspect(Report { ..report, reference: report.reference.upper_ascii() }),
+        :pay(Payment { ..payment, reference: payment.reference.upper_ascii() }),
+      ]
+    }
   }
 }
 
@@ -137,7 +147,7 @@ fn send(team: Team, edit ids: Ids, request: Request) -> Int {
       body = json.object()
         .put("component_id", new.component + 1)
         .put("institute_id", new.party)
-        .put("reference", "{new.reference}")
+        .put("reference", new.reference)
         .put("units", new.units)
       team.coordinator.post("/batches", body.finish())
     }
@@ -145,7 +155,7 @@ fn send(team: Team, edit ids: Ids, request: Request) -> Int {
       body = json.object()
         .put("stage", stage_names[new.stage])
         .put("institute_id", new.party)
-        .put("reference", "{new.reference}")
+        .put("reference", new.reference)
         .put("passed", new.passed)
         .put("rejected", new.rejected)
       team.inspector.post("/batches/{ids.batches[new.batch]}/acceptances", body.finish())
@@ -163,7 +173,7 @@ fn send(team: Team, edit ids: Ids, request: Request) -> Int {
     }
     :pay(new) => {
       body = `{"reference":"REFERENCE","amount":AMOUNT,"paid_on":"2027-03-01"}`
-        .replace("REFERENCE", "{new.reference}")
+        .replace("REFERENCE", new.reference)
         .replace("AMOUNT", money(new.cents))
       team.coordinator.post("/agencies/{new.agency}/payments", body)
     }
@@ -332,19 +342,19 @@ fn set_up(team: Team) -> Model {
   }
 }
 
-// So that a short history can reach every stage, a batch that has two testers, and amendments that
-// the work may overtake.
+// So that a short history can reach every stage, a batch that has two testers, amendments that the
+// work may overtake, and a reference of each kind to retype.
 const head_start: List<Request> = [
-  :ship(Shipment { component: 0, party: 1, reference: -1, units: 12 }),
-  :ship(Shipment { component: 0, party: 2, reference: -1, units: 12 }),
-  :ship(Shipment { component: 0, party: 0, reference: -1, units: 12 }),
-  :ship(Shipment { component: 1, party: 3, reference: -1, units: 6 }),
-  :inspect(Report { batch: 0, stage: 0, party: 1, reference: -1, passed: 8, rejected: 0 }),
-  :inspect(Report { batch: 1, stage: 0, party: 2, reference: -1, passed: 4, rejected: 0 }),
-  :inspect(Report { batch: 0, stage: 1, party: 1, reference: -1, passed: 2, rejected: 0 }),
-  :inspect(Report { batch: 0, stage: 1, party: 2, reference: -2, passed: 3, rejected: 0 }),
-  :inspect(Report { batch: 3, stage: 0, party: 3, reference: -1, passed: 5, rejected: 0 }),
-  :inspect(Report { batch: 3, stage: 1, party: 3, reference: -1, passed: 3, rejected: 0 }),
+  :ship(Shipment { component: 0, party: 1, reference: "first", units: 12 }),
+  :ship(Shipment { component: 0, party: 2, reference: "first", units: 12 }),
+  :ship(Shipment { component: 0, party: 0, reference: "first", units: 12 }),
+  :ship(Shipment { component: 1, party: 3, reference: "first", units: 6 }),
+  :inspect(Report { batch: 0, stage: 0, party: 1, reference: "first", passed: 8, rejected: 0 }),
+  :inspect(Report { batch: 1, stage: 0, party: 2, reference: "first", passed: 4, rejected: 0 }),
+  :inspect(Report { batch: 0, stage: 1, party: 1, reference: "first", passed: 2, rejected: 0 }),
+  :inspect(Report { batch: 0, stage: 1, party: 2, reference: "second", passed: 3, rejected: 0 }),
+  :inspect(Report { batch: 3, stage: 0, party: 3, reference: "first", passed: 5, rejected: 0 }),
+  :inspect(Report { batch: 3, stage: 1, party: 3, reference: "first", passed: 3, rejected: 0 }),
   :propose(Proposal {
     terms: Terms { component: 0, kind: :transfer, from: 1, to: 2, units: [2, 2, 0] },
     reason: -1,
@@ -357,6 +367,7 @@ const head_start: List<Request> = [
     terms: Terms { component: 1, kind: :spares, from: 3, units: [2, 1, 0] },
     reason: -1,
   }),
+  :pay(Payment { agency: 1, reference: "first", cents: 1 }),
 ]
 
 test "the server agrees with a model that follows each unit" (actions: Actions) {

@@ -8,11 +8,11 @@ pub type Kind = transfer | cash | spares
 pub type Decision = approve | reject | withdraw
 
 // A component, a batch or an amendment is named by its position, which isn't its id.
-pub data Shipment { component: Int, party: Int, reference: Int, units: Int }
-pub data Report { batch: Int, stage: Int, party: Int, reference: Int, passed: Int, rejected: Int }
+pub data Shipment { component: Int, party: Int, reference: Text, units: Int }
+pub data Report { batch: Int, stage: Int, party: Int, reference: Text, passed: Int, rejected: Int }
 pub data Terms { component: Int, kind: Kind, from: Int, to: Int? = none, units: [Int; 3] }
 pub data Proposal { terms: Terms, reason: Int, in_addition_to: Int? = none }
-pub data Payment { agency: Int, reference: Int, cents: Int }
+pub data Payment { agency: Int, reference: Text, cents: Int }
 
 pub type Request =
   | ship(Shipment)
@@ -63,10 +63,16 @@ pub fn Model.answer(edit self, request: Request) -> Int {
   status
 }
 
+fn is_same(reference: Str, other: Str) -> Bool { reference.upper_ascii() == other.upper_ascii() }
+
 fn Model.ship(edit self, new: Shipment) -> Int {
   if new.units == 0 { return 400 }
   if new.party != 0 and @components[new.component].promised[new.party].sum() == 0 { return 409 }
-  if @batches.any(batch => Shipment { ..batch, units: new.units } == new) { return 409 }
+  is_repeat = @batches.any(batch => {
+    batch.component == new.component and batch.party == new.party and is_same(batch.reference, new.reference)
+  })
+
+  if is_repeat { return 409 }
 
   @components[new.component].units.grow_by(new.units, Unit { batch: @batches.size })
   @batches.push(new)
@@ -92,7 +98,7 @@ fn Model.inspect(edit self, new: Report) -> Int {
 
   waiting = @waiting(new.batch, new.stage)
   is_repeat = @reports.any(report => {
-    report.batch == new.batch and report.stage == new.stage and report.reference == new.reference
+    report.batch == new.batch and report.stage == new.stage and is_same(report.reference, new.reference)
   })
 
   if is_repeat or judged > waiting.size or not @may_work(new.batch, new.stage, new.party) {
@@ -152,7 +158,11 @@ fn Model.decide(edit self, amendment: Int, decision: Decision) -> Int {
 
 fn Model.pay(edit self, new: Payment) -> Int {
   if new.cents <= 0 { return 400 }
-  if @payments.any(payment => Payment { ..payment, cents: new.cents } == new) { return 409 }
+  is_repeat = @payments.any(payment => {
+    payment.agency == new.agency and is_same(payment.reference, new.reference)
+  })
+
+  if is_repeat { return 409 }
   if new.cents > @sums(new.agency).cash_owed() { return 409 }
   @payments.push(new)
   201

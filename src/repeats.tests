@@ -1,7 +1,9 @@
 // Rule 6: nothing counts twice, whether or not the request has an Idempotency-Key.
+import json
 import keys
 import sql
 import tasks
+import unicode
 import server/scenarios { TestClient, day, kill, start, wait }
 import server/test_db
 import ./scene { Team, add_modules, created, pisa, proposal, set_up_team, ship, with_server }
@@ -146,4 +148,70 @@ test "a payment counts once, even if its reference is typed again in lower case"
 
     expect_counted_once(:payment)
   })
+}
+
+// Sends each reference as a shipment's, a report's and a payment's.
+fn expect_each_saved_once(references: [Text]) {
+  with_server(() => {
+    team = set_up_team()
+    _ = add_modules(team)
+    batch = ship(team, pisa, "P1", 100)
+    writes: List<(TestClient, Text, Text)> = [
+      (team.pisa, "/batches", `{"component_id":1,"institute_id":1,"reference":NAME,"units":1}`),
+      (
+        team.inspector,
+        "/batches/{batch}/acceptances",
+        `{"stage":"delivery","institute_id":1,"reference":NAME,"passed":1}`,
+      ),
+      (
+        team.coordinator,
+        "/agencies/1/payments",
+        `{"reference":NAME,"amount":1,"paid_on":"2027-03-01"}`,
+      ),
+    ]
+
+    for (sender, path, body) in writes {
+      var saved = List<Text>()
+      for reference in references {
+        reply = sender.post(path, body.replace("NAME", json.quote(reference)))
+        if saved.any(earlier => earlier.equals_no_case_ascii(reference)) {
+          expect reply.status() == 409 and reply.text_at("code") == "reference_taken"
+        } else {
+          expect reply.status() == 201
+          saved.push(reference)
+        }
+      }
+
+      var shown = List<Text>()
+      for item in json.parse(team.board.get(path).body).at("items").items() {
+        shown.push(item.at("reference").text())
+      }
+
+      expect shown.filter(reference => reference != "P1") == saved
+    }
+  })
+}
+
+// Beside plain letters, these have another case in Unicode, or are a bit apart in ASCII as a
+// letter's cases are, or would match others in a pattern.
+const letters = ["a", "A", "z", "Z", "i", "I", "é", "É", "ı", "İ", "@", "`", "_", "%"]
+
+type Letter = Int where 0 <= it < letters.size
+type Word = List<Letter> where 1 <= it.size <= 8
+
+test "references are the same just when they differ only in the case of A to Z" (word: Word) {
+  set_time_limit(5m)
+  typed = word.map(letter => letters[letter]).join("")
+  expect_each_saved_once([
+    typed,
+    typed.upper_ascii(),
+    typed.lower_ascii(),
+    unicode.upper(typed),
+    unicode.lower(typed),
+  ])
+}
+
+test "each letter from A to Z is the same in either case, and no other character is" {
+  alphabet = "abcdefghijklmnopqrstuvwxyz"
+  expect_each_saved_once([alphabet, alphabet.upper_ascii()] + letters.map(letter => "{letter}"))
 }
