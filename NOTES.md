@@ -16,8 +16,6 @@
 - **Who approves an amendment?** Here any one member of the resource board does, on its behalf. The
   consent of the institute that takes work over isn't recorded. The admin issues every token, and
   so can act in anyone's name, including the board's.
-- **Are `INV-1` and `inv-1` the same reference?** Here they aren't, so both payments count. Names and
-  references also differ if an accented letter is encoded in two ways.
 - **Who may see an agency's cash?** Here its cash pledge and payments are shown only to the board,
   the coordinator and its own institutes. Payments share one series of ids, so a gap shows that
   other agencies have had payments entered. It doesn't show how much, or whose unless there are only
@@ -33,6 +31,7 @@
 7. An agency owes exactly what it committed to, less its institutes' credit and the cash it has paid.
 8. No amendment is approved with an approved one's terms, unless it said that it's in addition, even
    if they're sent at once.
+9. No payment, shipment or report counts again because its reference was retyped in another case.
 
 ## Other rules
 - An institute's credit at a stage is the most good units that it has had there at once, up to its
@@ -57,7 +56,7 @@
 - Hold-ups are listed by due date. One is overdue from the day after that, in UTC, while deliveries
   are missing.
 - A shipment's reference is unique for its institute and component, a report's for its batch and
-  stage, and a payment's for its agency.
+  stage, and a payment's for its agency. If an earlier build stored one in two cases, both count.
 - A name or a reference is refused if it begins or ends with a space or an invisible character.
 - Terms may be proposed again once their amendment is rejected or withdrawn.
 - Repeats that an earlier build approved stand, and the latest of them is the one with the highest id.

@@ -82,8 +82,11 @@ fn inspect(
   acceptance = tx.execute_one<Acceptance>("""
     insert into {access.acceptances_for(inspector)}
       (batch_id, stage, institute_id, reference, passed, rejected, inspector_id)
-    values ({batch_id}, {verdict.stage}, {verdict.institute_id}, {verdict.reference},
-      {verdict.passed}, {verdict.rejected}, {inspector.person.id})
+    select {batch_id}, {verdict.stage}, {verdict.institute_id}, {verdict.reference},
+      {verdict.passed}, {verdict.rejected}, {inspector.person.id}
+    where not exists (select 1 from {access.acceptances()}
+      where batch_id = {batch_id} and stage = {verdict.stage}
+        and {fields.has_reference(verdict.reference)})
     on conflict (batch_id, stage, reference) do nothing returning *
     """)
     else fail error.conflict("That report is already recorded.", code: "reference_taken")

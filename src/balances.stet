@@ -150,7 +150,10 @@ fn add_payment(
   // This comes first, so that a repeat is told that it's one, and not that it overpays.
   payment = tx.execute_one<Payment>("""
     insert into {payments} (agency_id, reference, amount, paid_on, recorded_by)
-    values ({agency_id}, {new.reference}, {new.amount}, {new.paid_on}, {coordinator.person.id})
+    select {agency_id}, {new.reference}, {new.amount}, {new.paid_on}::date,
+      {coordinator.person.id}
+    where not exists (select 1 from {payments.read_only()}
+      where agency_id = {agency_id} and {fields.has_reference(new.reference)})
     on conflict (agency_id, reference) do nothing returning *
     """)
     else fail error.conflict("That payment is already recorded.", code: "reference_taken")

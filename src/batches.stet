@@ -65,7 +65,10 @@ fn ship(sender: Contributor, edit tx: Tx, new: Shipment) -> Created<Batch> {
   batch = tx.execute_one<Batch>("""
     insert into {access.batches_for(sender)}
       (component_id, institute_id, reference, units, in_transit)
-    values ({new.component_id}, {new.institute_id}, {new.reference}, {new.units}, {new.units})
+    select {new.component_id}, {new.institute_id}, {new.reference}, {new.units}, {new.units}
+    where not exists (select 1 from {access.batches()}
+      where component_id = {new.component_id} and institute_id = {new.institute_id}
+        and {fields.has_reference(new.reference)})
     on conflict (component_id, institute_id, reference) do nothing returning *
     """)
     else fail error.conflict("That shipment is already recorded.", code: "reference_taken")

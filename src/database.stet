@@ -561,5 +561,58 @@ pub Migrations is db.Schema {
       message: "That repeats an amendment that's already approved.",
     ),
     db_rules.drop("amendment_counts_once"),
+    // References that differ only in the case of A to Z are the same. Earlier builds stored such
+    // pairs, and both still count, so these indexes can't be unique. The rules test only new rows.
+    db.step(
+      "index_shipment_references",
+      """
+        create index concurrently if not exists batch_by_reference
+        on batch (component_id, institute_id, lower(reference collate "C"))
+        """,
+    ),
+    db_rules.on_insert(
+      "shipment_counts_once",
+      "batch",
+      """
+        not exists (select 1 from batch twin
+          where twin.component_id = new.component_id and twin.institute_id = new.institute_id
+            and lower(twin.reference collate "C") = lower(new.reference collate "C")
+            and twin.id <> new.id)
+        """,
+    ),
+    db.step(
+      "index_report_references",
+      """
+        create index concurrently if not exists acceptance_by_reference
+        on acceptance (batch_id, stage, lower(reference collate "C"))
+        """,
+    ),
+    db_rules.on_insert(
+      "report_counts_once",
+      "acceptance",
+      """
+        not exists (select 1 from acceptance twin
+          where twin.batch_id = new.batch_id and twin.stage = new.stage
+            and lower(twin.reference collate "C") = lower(new.reference collate "C")
+            and twin.id <> new.id)
+        """,
+    ),
+    db.step(
+      "index_payment_references",
+      """
+        create index concurrently if not exists payment_by_reference
+        on payment (agency_id, lower(reference collate "C"))
+        """,
+    ),
+    db_rules.on_insert(
+      "payment_counts_once",
+      "payment",
+      """
+        not exists (select 1 from payment twin
+          where twin.agency_id = new.agency_id
+            and lower(twin.reference collate "C") = lower(new.reference collate "C")
+            and twin.id <> new.id)
+        """,
+    ),
   ]
 }

@@ -381,6 +381,58 @@ test "what an agency committed to and has paid is final, and it can't overpay" {
   })
 }
 
+fn add_payment(agency_id: Int, reference: Str) -> Sql {
+  """
+    insert into payment (agency_id, reference, amount, paid_on, recorded_by)
+    values ({agency_id}, {reference}, 1, '2027-03-01', 2)
+    """
+}
+
+fn add_batch(component_id: Int, institute_id: Int, reference: Str) -> Sql {
+  """
+    insert into batch (component_id, institute_id, reference, units, in_transit)
+    values ({component_id}, {institute_id}, {reference}, 9, 9)
+    """
+}
+
+// Rejects one of the batch's units at delivery, which changes nobody's share.
+fn add_report(batch: Int, reference: Str) -> Sql {
+  """
+    with counted as (
+      update batch set in_transit = in_transit - 1, rejected = rejected + 1 where id = {batch})
+    insert into acceptance (batch_id, stage, institute_id, reference, passed, rejected, inspector_id)
+    values ({batch}, 'delivery', 1, {reference}, 0, 1, 3)
+    """
+}
+
+test "the database refuses a retyped reference, unless it belongs to something else" {
+  with_server(() => {
+    team = set_up_team()
+    _ = add_modules(team)
+    _ = created(team.coordinator.post("/agencies", `{"name":"CNRS","cash_pledge":1}`))
+    cables = scene.modules_body(scene.all_by_pisa).replace("Module", "Cable")
+    _ = created(team.coordinator.post("/components", cables))
+
+    distinct: List<Sql> = [
+      add_payment(1, "Aé"),
+      add_payment(1, "AÉ"),
+      add_payment(3, "aé"),
+      add_batch(1, pisa, "Aé"),
+      add_batch(1, pisa, "AÉ"),
+      add_batch(1, bonn, "aé"),
+      add_batch(2, pisa, "aé"),
+      add_report(1, "Aé"),
+      add_report(1, "AÉ"),
+      add_report(2, "aé"),
+    ]
+    for statement in distinct { expect refusal(statement) is none }
+
+    expect refusal(add_payment(1, "aé")) == "payment_counts_once"
+    expect refusal(add_batch(1, pisa, "aé")) == "shipment_counts_once"
+    expect refusal(add_report(1, "aé")) == "report_counts_once"
+  })
+}
+
 // How many steps the first release had.
 const first_release = 22
 
@@ -457,10 +509,11 @@ test "the first release's rows are brought up to date, and work goes on from the
   })
 }
 
-// How many steps there were while a reason told amendments apart.
+// How many steps the second release had.
 const second_release = 59
 
-// Bonn has pledged the tests, and both institutes have proposed that Pisa take over four.
+// Bonn has pledged the tests, and both institutes have proposed that Pisa take over four. A
+// payment, a shipment and a report are each stored in two cases.
 const second_release_rows: Sql = """
   do $$ begin
   insert into agency (name, cash_pledge) values ('INFN', 500), ('BMBF', 0);
@@ -475,6 +528,12 @@ const second_release_rows: Sql = """
     installation, value, reason, proposed_by)
     values (1, 'transfer', 2, 1, 0, 4, 0, 200, 'Bonn is late.', 1),
       (1, 'transfer', 2, 1, 0, 4, 0, 200, 'Pisa can help.', 1);
+  insert into payment (agency_id, reference, amount, paid_on, recorded_by)
+    values (1, 'INV-1', 100, '2027-01-01', 1), (1, 'inv-1', 100, '2027-01-01', 1);
+  insert into batch (component_id, institute_id, reference, units, in_transit, rejected)
+    values (1, 1, 'PI-1', 5, 3, 2), (1, 1, 'pi-1', 5, 5, 0);
+  insert into acceptance (batch_id, stage, institute_id, reference, passed, rejected, inspector_id)
+    values (1, 'delivery', 1, 'REP', 0, 1, 1), (1, 'delivery', 1, 'rep', 0, 1, 1);
   end $$
   """
 
@@ -498,5 +557,31 @@ test "of two wordings that the second release stored, the board can approve eith
     expect pisa_member.post("/amendments", more).contains("repeats amendment {other}.")
     expect board.post("/amendments/{other}/reject", "").status() == 200
     _ = created(pisa_member.post("/amendments", more))
+  })
+}
+
+test "references that the second release stored in two cases both count, and a third is refused" {
+  with_second_release_rows(() => {
+    coordinator = scene.sign_up("coordinator", "coordinator")
+    inspector = scene.sign_up("inspector", "inspector")
+    verdict = `{"stage":"delivery","institute_id":1,"reference":"Rep","passed":3}`
+    for reply in [
+      coordinator.post(
+        "/agencies/1/payments",
+        `{"reference":"Inv-1","amount":100,"paid_on":"2027-03-01"}`,
+      ),
+      scene.send_batch(coordinator, pisa, "Pi-1", 5),
+      inspector.post("/batches/1/acceptances", verdict),
+    ] {
+      expect reply.status() == 409 and reply.text_at("code") == "reference_taken"
+    }
+
+    for batch in [1, 2] {
+      _ = created(inspector.post("/batches/{batch}/acceptances", verdict.replace("Rep", "New")))
+    }
+
+    balances = coordinator.get("/balances")
+    expect balances.json_at("items.0.cash.paid") == "200.00"
+    expect balances.json_at("items.0.in_kind.credited") == "180.00"
   })
 }

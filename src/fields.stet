@@ -1,4 +1,5 @@
 // Inputs that several routes share.
+import sql
 import unicode
 import server/owned
 
@@ -9,6 +10,12 @@ pub type Name = Text
 
 fn is_padded(text: Str) -> Bool {
   unicode.trim_where(text, c => c.is_space() or unicode.is_default_ignorable(c)) != text
+}
+
+// Picks the rows whose reference differs from this one at most in the case of A to Z. Under another
+// collation than "C", `lower` would change other letters too.
+pub fn has_reference(reference: Name) -> sql.Fragment<Name> {
+  "lower(reference collate \"C\") = {reference.lower_ascii()}"
 }
 
 // Reads a list's `after` and `limit` from the query string.

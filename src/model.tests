@@ -69,7 +69,9 @@ fn Model.ship(edit self, new: Shipment) -> Int {
   if new.units == 0 { return 400 }
   if new.party != 0 and @components[new.component].promised[new.party].sum() == 0 { return 409 }
   is_repeat = @batches.any(batch => {
-    batch.component == new.component and batch.party == new.party and is_same(batch.reference, new.reference)
+    batch.component == new.component
+      and batch.party == new.party
+      and is_same(batch.reference, new.reference)
   })
 
   if is_repeat { return 409 }
@@ -98,7 +100,9 @@ fn Model.inspect(edit self, new: Report) -> Int {
 
   waiting = @waiting(new.batch, new.stage)
   is_repeat = @reports.any(report => {
-    report.batch == new.batch and report.stage == new.stage and is_same(report.reference, new.reference)
+    report.batch == new.batch
+      and report.stage == new.stage
+      and is_same(report.reference, new.reference)
   })
 
   if is_repeat or judged > waiting.size or not @may_work(new.batch, new.stage, new.party) {

@@ -150,6 +150,49 @@ test "a payment counts once, even if its reference is typed again in lower case"
   })
 }
 
+test "a retyped reference is refused, and is still free for another stage" {
+  with_server(() => {
+    team = set_up_team()
+    _ = add_modules(team, scene.delivered_by_pisa)
+    payment = `{"reference":"INV-1","amount":100,"paid_on":"2027-03-01"}`
+    _ = created(team.coordinator.post("/agencies/1/payments", payment))
+    expect_taken(team.coordinator.post("/agencies/1/payments", payment.lower_ascii()))
+    expect team.board.get("/balances").json_at("items.0.cash.paid") == "100.00"
+    expect team.board.get("/agencies/1/payments").text_at("items.0.reference") == "INV-1"
+
+    reports = "/batches/{created(scene.send_batch(team.pisa, pisa, "P1", 10))}/acceptances"
+    expect_taken(scene.send_batch(team.pisa, pisa, "p1", 10))
+    delivery = `{"stage":"delivery","institute_id":1,"reference":"R1","passed":3}`
+    _ = created(team.inspector.post(reports, delivery))
+    expect_taken(team.inspector.post(reports, delivery.lower_ascii()))
+    expect team.board.get("/balances").json_at("items.0.in_kind.credited") == "90.00"
+    testing = `{"stage":"testing","institute_id":2,"reference":"r1","passed":3}`
+    _ = created(team.inspector.post(reports, testing))
+
+    // Names are compared exactly.
+    _ = created(team.coordinator.post("/agencies", `{"name":"infn"}`))
+  })
+}
+
+fn expect_taken(reply: scenarios.Reply) {
+  expect reply.status() == 409 and reply.text_at("code") == "reference_taken"
+}
+
+test "of a reference's spellings that arrive at once, one counts" {
+  write: Write = each(:shipment, :acceptance, :payment)
+  with_server(() => {
+    sample = prepare(set_up_team(), write)
+    reference = json.parse(sample.body).at("reference").json()
+    replies = tasks.map([`"AB"`, `"Ab"`, `"ab"`], spelling => {
+      sample.sender.post(sample.path, sample.body.replace(reference, spelling))
+    })
+
+    expect replies.count(reply => reply.status() == 201) == 1
+    for reply in replies.filter(reply => reply.status() != 201) { expect_taken(reply) }
+    expect_counted_once(write)
+  })
+}
+
 // Sends each reference as a shipment's, a report's and a payment's.
 fn expect_each_saved_once(references: [Text]) {
   with_server(() => {
@@ -175,7 +218,7 @@ fn expect_each_saved_once(references: [Text]) {
       for reference in references {
         reply = sender.post(path, body.replace("NAME", json.quote(reference)))
         if saved.any(earlier => earlier.equals_no_case_ascii(reference)) {
-          expect reply.status() == 409 and reply.text_at("code") == "reference_taken"
+          expect_taken(reply)
         } else {
           expect reply.status() == 201
           saved.push(reference)

@@ -115,8 +115,8 @@ def largest_inputs():
     assert call(coordinator, "/amendments", proposal)[1]["code"] == "already_proposed"
 
 
-def race_amendments_and_payments():
-    """Each proposal, approval and payment goes to both copies at once, and counts once."""
+def race_repeats():
+    """Each proposal, approval, payment and shipment goes to both copies at once, and counts once."""
     component = add_component("Stave", 100, {1: 1000})
     before = ok(board, "/balances/total")
 
@@ -138,7 +138,12 @@ def race_amendments_and_payments():
             for earlier in amendments])
         once_each(board, [[(f"/amendments/{each['id']}/approve", {})] * 2 for each in amendments])
     once_each(coordinator, [
-        [("/agencies/1/payments", {"reference": str(number), "amount": 100, "paid_on": "2027-03-01"})] * 2
+        [("/agencies/1/payments", {"reference": f"{prefix}-{number}", "amount": 100, "paid_on": "2027-03-01"})
+         for prefix in ["INV", "inv" if number % 2 else "INV"]]
+        for number in range(20)])
+    once_each(coordinator, [
+        [("/batches", {"component_id": component, "institute_id": 1, "units": 1,
+                       "reference": f"{prefix}-{number}"}) for prefix in ["P", "p"]]
         for number in range(20)])
     total = ok(board, "/balances/total")
     assert (total["committed"], total["owed"]) == (before["committed"], before["owed"] - 2_000), total
@@ -158,7 +163,7 @@ try:
     ok(coordinator, "/assemblies", {"name": "Tracker"})
     race()
     largest_inputs()
-    race_amendments_and_payments()
+    race_repeats()
 finally:
     for server in servers:
         server.terminate()
