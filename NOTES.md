@@ -1,25 +1,8 @@
 # Notes
 
 ## Open questions about the spec
-- **Does an agency's share follow the work?** Here it does. Work that moves to an institute of
-  another agency lowers one agency's commitment and raises the other's. To keep the first agency
-  paying, replace the work with cash instead.
-- **Does a unit that's rejected later keep the credit of its earlier stages?** Here it does, and its
-  replacement earns only the stages that were left. So an agency can be shown as owing nothing while
-  an assembly waits for its replacements, and no amendment can move those or turn them into cash.
-  The alternative is to count them as unfinished work, which would take credit back.
-- **Should a stage's value be rounded for each unit?** Here it is, which matters for very cheap
-  units. A million at 0.05, split 33/33/34, earn 10,000, 20,000 and 20,000, and not 16,500, 16,500
-  and 17,000. The total is right. Entering them in packs avoids it.
 - **How is a mistaken entry corrected?** The spec gives no way, so components' values, pledges,
   shipments, acceptances, decisions and payments are final, even for someone who writes SQL by hand.
-- **Who approves an amendment?** Here any one member of the resource board does, on its behalf. The
-  consent of the institute that takes work over isn't recorded. The admin issues every token, and
-  so can act in anyone's name, including the board's.
-- **Who may see an agency's cash?** Here its cash pledge and payments are shown only to the board,
-  the coordinator and its own institutes. Payments share one series of ids, so a gap shows that
-  other agencies have had payments entered. It doesn't show how much, or whose unless there are only
-  two agencies.
 
 ## Rules that must always hold
 1. A component earns its agreed value only once, however many institutes share its stages.
@@ -32,8 +15,18 @@
 8. No amendment is approved with an approved one's terms, unless it said that it's in addition, even
    if they're sent at once.
 9. No payment, shipment or report counts again because its reference was retyped in another case.
+10. A balance's replacements always agree with the hold-ups, and never change what's owed or credited.
 
 ## Other rules
+- An agency's commitment follows the work. Work that moves to an institute of another agency lowers
+  one agency's commitment and raises the other's.
+- A unit that's rejected later keeps its earlier credit. Replacing it is the duty of whoever was
+  credited, and no amendment moves that duty or turns it into cash.
+- A stage's value is rounded for each unit. A million at 0.05, split 33/33/34, earn 10,000, 20,000
+  and 20,000.
+- One board member's approval is enough. The admin is trusted with every token.
+- An agency's cash pledge and payments are shown only to the board, the coordinator and its own
+  institutes. Payments share one series of ids, so gaps may show that other agencies have paid.
 - An institute's credit at a stage is the most good units that it has had there at once, up to its
   promise. A good unit has passed that stage, and hasn't been rejected since.
 - Units that are shipped but not yet accepted are unfinished, so an amendment can move them.
