@@ -11,6 +11,7 @@ import server/row_ids { Id }
 import server/verbs { Verbs }
 import ./access { Coordinator, Payments, Stakeholder }
 import ./fields { Name, Paging }
+import ./hold_ups
 import ./money { Amount, Money }
 
 pub fn add_routes(edit router: http.Router<Text>) {
@@ -31,11 +32,15 @@ data Sums is Row {
 
 data AgencySums is Row { id: Int, name: Text, sums: Sums }
 
-data InKind { promised: Money, credited: Money, owed: Money }
+// `replacements` is for work that was credited and then rejected, so it's no part of what's owed.
+data InKind { promised: Money, credited: Money, owed: Money, replacements: Money }
+
 data Cash { pledged: Money, replacing_work: Money, paid: Money, owed: Money }
 data Balance is Json { committed: Money, owed: Money, in_kind: InKind, cash: Cash }
 
-fn Sums.balance(self) -> Balance {
+fn Sums.cash_owed(self) -> Money { @cash_pledge + @in_cash - @paid }
+
+fn Sums.balance(self, replacements: Money) -> Balance {
   claim result.committed == @promised + @in_cash + @cash_pledge
   claim result.owed == result.committed - @credited - @paid
   claim result.owed == result.in_kind.owed + result.cash.owed
@@ -43,17 +48,23 @@ fn Sums.balance(self) -> Balance {
   claim result.in_kind.promised == @promised and result.in_kind.credited == @credited
   claim result.cash.pledged == @cash_pledge and result.cash.replacing_work == @in_cash
   claim result.cash.paid == @paid
+  claim result.in_kind.replacements == replacements
 
-  in_kind = InKind { promised: @promised, credited: @credited, owed: @promised - @credited }
-  cash_due = @cash_pledge + @in_cash
-  cash = Cash {
-    pledged: @cash_pledge,
-    replacing_work: @in_cash,
-    paid: @paid,
-    owed: cash_due - @paid,
+  in_kind = InKind {
+    promised: @promised,
+    credited: @credited,
+    owed: @promised - @credited,
+    replacements,
   }
 
-  Balance { committed: @promised + cash_due, owed: in_kind.owed + cash.owed, in_kind, cash }
+  cash = Cash { pledged: @cash_pledge, replacing_work: @in_cash, paid: @paid, owed: @cash_owed() }
+
+  Balance {
+    committed: @promised + @cash_pledge + @in_cash,
+    owed: in_kind.owed + cash.owed,
+    in_kind,
+    cash,
+  }
 }
 
 fn sums_by_agency(
@@ -86,11 +97,12 @@ data AgencyBalance is Json { agency_id: Int, name: Text, balance: format.Flat<Ba
 
 fn list_balances(reader: Stakeholder, edit tx: Tx, paging: Paging) -> Page<AgencyBalance> {
   page = tx.page<AgencySums>(visible_sums(reader), "id", paging.page())
+  replacements = hold_ups.replacements_by_agency(edit tx, access.agencies_open_to(reader))
   items = page.items.map(agency => {
     AgencyBalance {
       agency_id: agency.id,
       name: agency.name,
-      balance: format.Flat(agency.sums.balance()),
+      balance: format.Flat(agency.sums.balance(replacements.get(agency.id) else 0)),
     }
   })
 
@@ -107,7 +119,8 @@ fn show_total(reader: Stakeholder, edit tx: Tx) -> Balance {
       coalesce(sum(paid), 0) as paid
     from {visible_sums(reader)} as sums
     """))
-  sums.balance()
+  replacements = hold_ups.replacements_by_agency(edit tx, access.agencies_open_to(reader))
+  sums.balance(replacements.values().sum())
 }
 
 type Paid = Amount where it > 0
@@ -145,7 +158,7 @@ fn add_payment(
 ) -> Created<Payment> {
   payments = access.payments_for(coordinator)
   all_sums = sums_by_agency(access.agencies(), payments.read_only())
-  owed = error.found(tx.find<AgencySums>(all_sums, agency_id)).sums.balance().cash.owed
+  owed = error.found(tx.find<AgencySums>(all_sums, agency_id)).sums.cash_owed()
 
   // This comes first, so that a repeat is told that it's one, and not that it overpays.
   payment = tx.execute_one<Payment>("""

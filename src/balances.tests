@@ -45,7 +45,7 @@ test "what's owed follows credit, amendments and payments, and only spares chang
     expect owed_and_total(team) == ["329.50", "400.00", "1500.00"]
     balances = team.board.get("/balances")
     expect balances.json_at("items.0.in_kind")
-      == `{"promised":400.00,"credited":120.00,"owed":280.00}`
+      == `{"promised":400.00,"credited":120.00,"owed":280.00,"replacements":0.00}`
     expect balances.json_at("items.0.cash")
       == `{"pledged":500.00,"replacing_work":200.00,"paid":650.50,"owed":49.50}`
 
@@ -56,6 +56,94 @@ test "what's owed follows credit, amendments and payments, and only spares chang
     )
     expect owed_and_total(team) == ["329.50", "480.00", "1580.00"]
     expect team.board.get("/balances/total").json_at("owed") == "809.50"
+  })
+}
+
+// An in-kind figure for each of the two agencies, and then for the project.
+fn in_kind(team: Team, field: Str) -> List<Text> {
+  balances = team.board.get("/balances")
+  total = team.board.get("/balances/total").json_at("in_kind.{field}")
+  [balances.json_at("items.0.in_kind.{field}"), balances.json_at("items.1.in_kind.{field}"), total]
+}
+
+// Pisa delivers ten, and Bonn tests them.
+fn deliver_and_test(passed: Int) -> Team {
+  team = set_up_team(infn_cash: 0)
+  _ = add_modules(team, scene.delivered_by_pisa)
+  batch = ship(team, pisa, "P1", 10)
+  _ = created(judge(team, batch, "delivery", pisa, 10))
+  _ = created(judge(team, batch, "testing", bonn, passed, rejected: 10 - passed))
+  team
+}
+
+test "an agency that owes nothing is shown with its replacements, until they pass delivery" {
+  with_server(() => {
+    team = deliver_and_test(passed: 0)
+    expect in_kind(team, "credited") == ["300.00", "0.00", "300.00"]
+    expect in_kind(team, "replacements") == ["300.00", "0.00", "300.00"]
+    expect owed_and_total(team) == ["0.00", "700.00", "1000.00"]
+    expect team.board.get("/balances/total").json_at("owed") == "700.00"
+    expect team.pisa.get("/balances").json_at("items.0.in_kind.replacements") == "300.00"
+
+    before = team.board.get("/balances").body
+    batch = ship(team, pisa, "P2", 4)
+    expect team.board.get("/balances").body == before
+    _ = created(judge(team, batch, "delivery", pisa, 4))
+    expect in_kind(team, "replacements") == ["180.00", "0.00", "180.00"]
+    expect in_kind(team, "credited") == ["300.00", "0.00", "300.00"]
+  })
+}
+
+test "a rejection at installation leaves each earlier stage to be done again" {
+  with_server(() => {
+    team = deliver_and_test(passed: 10)
+    _ = created(judge(team, 1, "installation", bonn, 8, rejected: 2))
+    expect owed_and_total(team) == ["0.00", "40.00", "1000.00"]
+    expect in_kind(team, "replacements") == ["60.00", "100.00", "160.00"]
+  })
+}
+
+test "replacements count only as far as units are missing" {
+  with_server(() => {
+    team = deliver_and_test(passed: 0)
+    spares = created(team.bonn.post("/amendments", proposal("spares", bonn, [10, 0, 0])))
+    expect decide(team, spares, "approve").status() == 200
+    batch = ship(team, bonn, "B1", 10)
+    _ = created(judge(team, batch, "delivery", bonn, 9))
+    hold_ups = team.board.get("/assemblies/1/hold-ups")
+    expect hold_ups.int_at("items.0.shortfalls.0.missing") == 1
+    expect hold_ups.json_at("items.0.shortfalls.0.awaited_from.0")
+      == `{"institute_id":1,"unfinished":0,"replacements":10}`
+    expect in_kind(team, "replacements") == ["30.00", "0.00", "30.00"]
+    expect team.pisa.get("/balances").json_at("items.0.in_kind.replacements") == "30.00"
+
+    _ = created(judge(team, batch, "delivery", bonn, 1))
+    expect in_kind(team, "replacements") == ["0.00", "0.00", "0.00"]
+    expect in_kind(team, "credited") == ["300.00", "300.00", "600.00"]
+    expect team.board.get("/balances/total").json_at("committed") == "1300.00"
+
+    // One more than the assembly needs doesn't make them negative.
+    _ = created(judge(team, ship(team, bonn, "B2", 1), "delivery", bonn, 1))
+    expect in_kind(team, "replacements") == ["0.00", "0.00", "0.00"]
+  })
+}
+
+test "each of an agency's institutes counts up to what's missing, which the laboratory can lower" {
+  with_server(() => {
+    team = set_up_team()
+    bari = created(team.coordinator.post("/institutes", `{"name":"Bari","agency_id":1}`))
+    _ = add_modules(team, scene.delivered_by_pisa)
+    half = created(team.pisa.post("/amendments", proposal("transfer", pisa, [5, 0, 0], to: bari)))
+    expect decide(team, half, "approve").status() == 200
+    for shipper in [pisa, bari] {
+      batch = ship(team, shipper, "1", 5)
+      _ = created(judge(team, batch, "delivery", shipper, 5))
+      _ = created(judge(team, batch, "testing", bonn, 0, rejected: 5))
+    }
+
+    expect in_kind(team, "replacements") == ["300.00", "0.00", "300.00"]
+    _ = created(judge(team, ship(team, 0, "L1", 8), "delivery", 0, 8))
+    expect in_kind(team, "replacements") == ["120.00", "0.00", "120.00"]
   })
 }
 

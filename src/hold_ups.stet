@@ -14,6 +14,7 @@ import ./collaboration { laboratory_id }
 import ./components { Assembly, Component }
 import ./fields { Paging }
 import ./ledger
+import ./money { Money }
 import ./stages { Stage }
 import ./stock { Stock }
 import ./work { Work }
@@ -157,4 +158,33 @@ spec fn is_owed(work: Work, awaited: Awaited) -> Bool {
     and awaited.unfinished >= 0
     and awaited.replacements >= 0
     and awaited.unfinished + awaited.replacements > 0
+}
+
+data AgencyReplacements is Row { agency_id: Int, value: Money }
+
+// The value of the rejected work that assemblies still await, by agency id. An agency with none is
+// left out. Each institute's replacements at a stage count up to the number that's missing there.
+pub fn replacements_by_agency(edit tx: Tx, agencies: sql.Rows<access.Agencies>) -> Map<Int, Money> {
+  // A stage's good units are those that are past it. The window adds them up once for the stage,
+  // where a subquery would do it again for each share.
+  rows = tx.all<AgencyReplacements>("""
+    select institute.agency_id,
+      sum(least(part.replacements, component.quantity - part.past) * work.unit_value) as value
+    from (
+      select component_id, stage, institute_id, credited - good as replacements,
+        sum(good) over (partition by component_id, stage) as past
+      from {access.shares()}
+      where (component_id, stage) in (
+        select share.component_id, share.stage from {access.shares()}
+        join {access.institutes()} on institute.id = share.institute_id
+        where share.credited > share.good and institute.agency_id in (select agency.id from {agencies}))
+    ) part
+    join {access.components()} on component.id = part.component_id
+    join {access.work()} on work.component_id = part.component_id and work.stage = part.stage
+    join {access.institutes()} on institute.id = part.institute_id
+    join {agencies} on agency.id = institute.agency_id
+    where part.replacements > 0 and component.quantity > part.past
+    group by institute.agency_id
+    """)
+  Map.of(rows, each => (each.agency_id, each.value))
 }

@@ -4,6 +4,7 @@ import keys
 import server/scenarios { Reply }
 import ./model {
   Component, Decision, Kind, Model, Payment, Proposal, Report, Request, Shipment, Sums, Terms,
+  agency_of,
 }
 import ./scene { Team, created, set_up_team, with_server }
 
@@ -194,6 +195,7 @@ fn expect_balance(shown: Reply, at: Str, sums: Sums) {
     ("in_kind.promised", sums.promised),
     ("in_kind.credited", sums.credited),
     ("in_kind.owed", in_kind_owed),
+    ("in_kind.replacements", sums.replacements),
     ("cash.pledged", sums.pledged),
     ("cash.replacing_work", sums.in_cash),
     ("cash.paid", sums.paid),
@@ -296,7 +298,28 @@ fn expect_same_hold_ups(team: Team, model: Model, asked: Int) {
   expect shown == expected
 }
 
-// This goes by what the server shows, and not by the model.
+// ## Comparing the server with itself
+
+fn expect_replacements_match_hold_ups(team: Team, model: Model) {
+  var cents = [0; 3]
+  for hold_up in json.parse(team.board.get("/assemblies/1/hold-ups").body).at("items").items() {
+    values = model.components[hold_up.at("id").int() - 1].stage_values
+    for shortfall in hold_up.at("shortfalls").items() {
+      stage = stage_names.find(shortfall.at("stage").text()) else panic("that's every stage")
+      for party in shortfall.at("awaited_from").items() {
+        units = min(party.at("replacements").int(), shortfall.at("missing").int())
+        cents[agency_of[party.at("institute_id").int()]] += units * values[stage]
+      }
+    }
+  }
+
+  for (agency, reader) in [(1, team.pisa), (2, team.bonn)] {
+    expect reader.get("/balances").json_at("items.0.in_kind.replacements") == money(cents[agency])
+  }
+
+  expect team.board.get("/balances/total").json_at("in_kind.replacements") == money(cents.sum())
+}
+
 fn expect_each_repeat_was_meant(team: Team) {
   var latest = Map<Text, Int>()
   for amendment in json.parse(team.board.get("/amendments?status=approved").body)
@@ -388,6 +411,7 @@ test "the server agrees with a model that follows each unit" (actions: Actions) 
       }
 
       expect_same_hold_ups(team, model, number % 3)
+      expect_replacements_match_hold_ups(team, model)
     }
 
     expect_same_money(team, model)

@@ -198,6 +198,7 @@ fn Model.grant_credit(edit self) {
 pub data Sums {
   promised: Int = 0,
   credited: Int = 0,
+  replacements: Int = 0,
   pledged: Int,
   in_cash: Int = 0,
   paid: Int = 0,
@@ -218,6 +219,10 @@ pub fn Model.sums(self, agency: Int?) -> Sums {
       for stage, value in component.stage_values {
         sums.promised += component.promised[party][stage] * value
         sums.in_cash += component.in_cash[party][stage] * value
+        lost = component.earned[party][stage] - component.good(party, stage)
+        if lost > 0 and component.missing(stage) > 0 {
+          sums.replacements += min(lost, component.missing(stage)) * value
+        }
       }
     }
   }

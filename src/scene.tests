@@ -53,9 +53,10 @@ pub data Team {
 pub const pisa = 1
 pub const bonn = 2
 
-pub fn set_up_team() -> Team {
+pub fn set_up_team(infn_cash: Int = 500) -> Team {
   coordinator = sign_up("coordinator", "coordinator")
-  _ = created(coordinator.post("/agencies", `{"name":"INFN","cash_pledge":500}`))
+  infn = json.object().put("name", "INFN").put("cash_pledge", infn_cash)
+  _ = created(coordinator.post("/agencies", infn.finish()))
   _ = created(coordinator.post("/agencies", `{"name":"BMBF"}`))
   expect created(coordinator.post("/institutes", `{"name":"Pisa","agency_id":1}`)) == pisa
   expect created(coordinator.post("/institutes", `{"name":"Bonn","agency_id":2}`)) == bonn
