@@ -20,8 +20,9 @@
 ## Other rules
 - An agency's commitment follows the work. Work that moves to an institute of another agency lowers
   one agency's commitment and raises the other's.
-- A unit that's rejected later keeps its earlier credit. Replacing it is the duty of whoever was
-  credited, and no amendment moves that duty or turns it into cash.
+- A unit that's rejected later keeps its earlier credit, and its replacement earns only the stages
+  that were left. Replacing it is the duty of whoever was credited, and no amendment moves that duty
+  or turns it into cash.
 - A stage's value is rounded for each unit. A million at 0.05, split 33/33/34, earn 10,000, 20,000
   and 20,000.
 - One board member's approval is enough. The admin is trusted with every token.
