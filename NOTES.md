@@ -1,13 +1,12 @@
 # Notes
 
 ## Open questions about the spec
-- **How is a mistaken entry corrected?** The spec gives no way, so components' values, pledges,
-  shipments, acceptances, decisions and payments are final, even for someone who writes SQL by hand.
+None.
 
 ## Rules that must always hold
 1. A component earns its agreed value only once, however many institutes share its stages.
 2. Moving unfinished work, or replacing it with cash, never changes the project's total.
-3. Nobody loses credit for work that was accepted.
+3. Nobody loses credit for work that was accepted, except by a correction that the board has approved.
 4. Spares earn nothing without an amendment that the board has approved.
 5. Credit comes only from units that the laboratory accepted, stage by stage, in order.
 6. No shipment, acceptance, amendment or payment counts twice, even if it's sent twice or at once.
@@ -16,6 +15,10 @@
    if they're sent at once.
 9. No payment, shipment or report counts again because its reference was retyped in another case.
 10. A balance's replacements always agree with the hold-ups, and never change what's owed or credited.
+11. After any corrections, even ones approved while other entries arrive, credit, stock, balances and
+    hold-ups are what the right entries would have given. No correction changes the project's total.
+12. An institute's statement always adds up to its credit, and its old lines never change.
+13. Nothing is erased. What was first entered, and who changed it and why, can always be read.
 
 ## Other rules
 - An agency's commitment follows the work. Work that moves to an institute of another agency lowers
@@ -26,8 +29,9 @@
 - A stage's value is rounded for each unit. A million at 0.05, split 33/33/34, earn 10,000, 20,000
   and 20,000.
 - One board member's approval is enough. The admin is trusted with every token.
-- An agency's cash pledge and payments are shown only to the board, the coordinator and its own
-  institutes. Payments share one series of ids, so gaps may show that other agencies have paid.
+- An agency's cash pledge, its payments and their corrections are shown only to the board, the
+  coordinator and its own institutes. Gaps in the ids of payments and corrections may show that other
+  agencies have some.
 - An institute's credit at a stage is the most good units that it has had there at once, up to its
   promise. A good unit has passed that stage, and hasn't been rejected since.
 - Units that are shipped but not yet accepted are unfinished, so an amendment can move them.
@@ -50,12 +54,23 @@
 - Hold-ups are listed by due date. One is overdue from the day after that, in UTC, while deliveries
   are missing.
 - A shipment's reference is unique for its institute and component, a report's for its batch and
-  stage, and a payment's for its agency. If an earlier build stored one in two cases, both count.
+  stage, and a payment's for its agency. Void entries don't count for that. If an earlier build stored
+  one in two cases, both count.
 - A name or a reference is refused if it begins or ends with a space or an invisible character.
 - Terms may be proposed again once their amendment is rejected or withdrawn.
 - Repeats that an earlier build approved stand, and the latest of them is the one with the highest id.
 - A repeat that an earlier build left open can't be approved once another with its terms is. It has
   to be rejected or withdrawn before a second lot can be proposed.
 - A payment can't exceed what the agency owes in cash.
+- A correction is worked out from the component's reports and approvals of amendments, in the order
+  that they were saved. An entry that's voided and entered again takes a new place at the end.
+- Those that an earlier build stored go by their times, and a report comes before an approval with
+  the same time. A batch's own reports keep the order of their ids, even if the clock went back.
+- An approved amendment only has to fit where it was approved, and not where it was proposed. An open
+  one never blocks a correction.
+- A correction that names the wrong institute for a report's work, or an unknown one, gets 409
+  `does_not_fit`. One that would leave a report with no units gets 400, so void the report instead.
+- In a correction's `to`, a null figure gets 400. `"void": false` is the same as leaving it out.
+- Someone whose role can't record that kind of entry gets 403, whether or not the entry exists.
 - There's one currency, with two decimal places. No amount, and no component with its spares, is
   worth more than 100,000,000,000. No batch or stage has more than 100,000,000 units.
