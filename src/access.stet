@@ -11,6 +11,7 @@ import server/http { SignedIn }
 import server/row_ids
 import server/tables
 import server/verbs
+import ./entries
 
 // ## Callers
 
@@ -132,6 +133,34 @@ pub Stakeholder is verbs.Caller<Text> {
 
 pub fn Stakeholder.sees_every_agency(self) -> Bool { @person.role is :coordinator | :board }
 
+// Someone who records some kind of entry, and so may propose its correction.
+pub check Recorder { pub readonly person: Person }
+
+pub Recorder is verbs.Caller<Text> {
+  checks = refused_roles([:coordinator, :inspector, :institute])
+  fn admit(take by: SignedIn<Text>, _given: (), edit tx: Tx) -> Recorder {
+    claim if succeeds { result.person.role is :coordinator | :inspector | :institute }
+
+    Recorder { person: admit_one_of([:coordinator, :inspector, :institute], by, edit tx) }
+  }
+}
+
+pub fn Recorder.records(self, kind: entries.Kind) -> Bool {
+  match kind {
+    :payment => @person.role == :coordinator
+  }
+}
+
+// Anyone who's signed in, for a route that shows some roles more than others.
+pub check Reader { person: Person }
+
+pub Reader is verbs.Caller<Text> {
+  checks = refused_roles(Role.all)
+  fn admit(take by: SignedIn<Text>, _given: (), edit tx: Tx) -> Reader {
+    Reader { person: admit_one_of(Role.all, by, edit tx) }
+  }
+}
+
 // ## Tables
 
 pub type Accounts {}
@@ -212,6 +241,14 @@ pub Payments is row_ids.Table {
   fn column() -> row_ids.Column { Payments.whole().ids_in("id") }
 }
 
+pub type Corrections {}
+Corrections is tables.Shared { name = "correction" }
+
+pub Corrections is row_ids.Table {
+  Key = Int
+  fn column() -> row_ids.Column { Corrections.whole().ids_in("id") }
+}
+
 pub type Credits {}
 Credits is tables.Shared { name = "credit" }
 
@@ -256,6 +293,25 @@ pub fn payments_open_to(reader: Stakeholder) -> Rows<Payments> {
     .where("agency_id in (select agency.id from {agencies_open_to(reader)})")
 }
 
+pub fn corrections_open_to(reader: Reader) -> Rows<Corrections> {
+  corrections_seen_by(reader.person).read_only()
+}
+
+// A payment's corrections are shown only to those who may see that payment.
+fn corrections_seen_by(person: Person) -> Writable<Corrections, Everyone> {
+  match person.role {
+    :coordinator | :board => Corrections.rows()
+    :admin | :inspector => Corrections.rows().where("kind <> 'payment'")
+    :institute => Corrections.rows().where("""
+      kind <> 'payment'
+        or entry_id in (select payment.id from {payments_open_to(Stakeholder { person })})
+      """)
+  }
+}
+
+// package.stet lets only entries.stet call this.
+pub fn payments_for_entries() -> Rows<Payments> { Payments.rows().read_only() }
+
 // ## Who may write
 
 pub fn accounts_for(_: Admin) -> Writable<Accounts, Everyone> { Accounts.rows() }
@@ -288,3 +344,9 @@ pub fn amendments_for(_: Contributor) -> Writable<Amendments, Everyone> { Amendm
 pub fn amendments_to_decide(_: Board) -> Writable<Amendments, Everyone> { Amendments.rows() }
 
 pub fn payments_for(_: Coordinator) -> Writable<Payments, Everyone> { Payments.rows() }
+
+pub fn corrections_for(recorder: Recorder) -> Writable<Corrections, Everyone> {
+  corrections_seen_by(recorder.person)
+}
+
+pub fn corrections_to_decide(_: Board) -> Writable<Corrections, Everyone> { Corrections.rows() }

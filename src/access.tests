@@ -66,7 +66,9 @@ fn set_up_agency(name: Str) -> Customer {
 
   payment =
     json.object().put("reference", "{name} invoice").put("amount", 5).put("paid_on", "2027-03-01")
-  _ = created(coordinator.post("/agencies/{agency}/payments", payment.finish()))
+  paid = created(coordinator.post("/agencies/{agency}/payments", payment.finish()))
+  mistake = scene.correction("payment", paid, `{"amount":4}`).replace("It was", name)
+  _ = created(coordinator.post("/corrections", mistake))
 
   Customer {
     people: [member],
@@ -82,16 +84,24 @@ fn set_up_agency(name: Str) -> Customer {
       "POST /batches/:batch_id/acceptances",
       "POST /amendments/:id/approve",
       "POST /amendments/:id/reject",
+      "POST /corrections/:id/reject",
     ],
     refused: [
-      (inspector, "POST PUT DELETE /* except /batches/:batch_id/acceptances"),
+      (
+        inspector,
+        "POST PUT DELETE /* except /batches/:batch_id/acceptances /corrections /corrections/:id/withdraw",
+      ),
       (inspector, "/balances/*"),
       (inspector, "/agencies/:agency_id/payments"),
       (inspector, "/accounts/*"),
-      (board, "POST PUT DELETE /* except /amendments/:id/approve /amendments/:id/reject"),
+      (
+        board,
+        "POST PUT DELETE /* except /amendments/:id/approve /amendments/:id/reject /corrections/:id/reject",
+      ),
       (coordinator, "POST /batches/:batch_id/acceptances"),
       (coordinator, "POST /amendments/:id/approve"),
       (coordinator, "POST /amendments/:id/reject"),
+      (coordinator, "POST /corrections/:id/reject"),
       (coordinator, "/accounts/*"),
       (scene.admin(), "POST PUT DELETE /* except /accounts/*"),
     ],

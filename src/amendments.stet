@@ -29,11 +29,11 @@ type Kind = transfer | cash | spares
 Kind is Json
 Kind is Row
 
-type Status = proposed | approved | rejected | withdrawn
-Status is Json
-Status is Row
+pub type Status = proposed | approved | rejected | withdrawn
+pub Status is Json
+pub Status is Row
 
-type Reason = Text where 1 <= it.char_count() <= 2000
+pub type Reason = Text where 1 <= it.char_count() <= 2000
 
 // `institute_id` is the one that gives up the units, or for spares, the one that supplies them.
 // `in_addition_to` asks for a second lot, by naming the latest approved amendment with these terms.

@@ -123,12 +123,12 @@ fn show_total(reader: Stakeholder, edit tx: Tx) -> Balance {
   sums.balance(replacements.values().sum())
 }
 
-type Paid = Amount where it > 0
+pub type Paid = Amount where it > 0
 
 // `reference` is the bank's or the invoice's.
 data NewPayment is Json { reference: Name, amount: Paid, paid_on: Date }
 
-data Payment is Json, Row {
+pub data Payment is Json, Row {
   id: Id<Payments>,
   agency_id: Int,
   reference: Text,
@@ -150,6 +150,12 @@ fn list_payments(
   tx.page<Payment>(rows, "id", paging.page())
 }
 
+// Fails with 404 if there's no such agency.
+pub fn cash_owed(edit tx: Tx, payments: sql.Rows<Payments>, agency_id: Int) -> Money {
+  all_sums = sums_by_agency(access.agencies(), payments)
+  error.found(tx.find<AgencySums>(all_sums, agency_id)).sums.cash_owed()
+}
+
 fn add_payment(
   coordinator: Coordinator,
   edit tx: Tx,
@@ -157,8 +163,7 @@ fn add_payment(
   new: NewPayment,
 ) -> Created<Payment> {
   payments = access.payments_for(coordinator)
-  all_sums = sums_by_agency(access.agencies(), payments.read_only())
-  owed = error.found(tx.find<AgencySums>(all_sums, agency_id)).sums.cash_owed()
+  owed = cash_owed(edit tx, payments.read_only(), agency_id)
 
   // This comes first, so that a repeat is told that it's one, and not that it overpays.
   payment = tx.execute_one<Payment>("""

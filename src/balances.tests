@@ -1,20 +1,14 @@
-import json
 import keys
 import tasks
-import server/scenarios { Reply }
+import server/scenarios
 import server/two_worlds
 import ./scene {
-  Team, add_modules, bonn, created, decide, judge, pisa, proposal, set_up_team, ship, with_server,
+  Team, add_modules, bonn, created, decide, judge, pisa, proposal, send_payment, set_up_team, ship,
+  with_server,
 }
 
 with scenarios
 with Keys, keys.KeyChecks = scene.test_keys()
-
-fn pay(team: Team, reference: Str, amount: Money) -> Reply {
-  body =
-    json.object().put("reference", reference).put("amount", amount).put("paid_on", "2027-03-01")
-  team.coordinator.post("/agencies/1/payments", body.finish())
-}
 
 // What each of the two agencies owes, and then the project's total.
 fn owed_and_total(team: Team) -> List<Text> {
@@ -41,7 +35,7 @@ test "what's owed follows credit, amendments and payments, and only spares chang
     }
 
     _ = judge(team, ship(team, 0, "L1", 2), "delivery", 0, 2)
-    expect pay(team, "1", 650.5).status() == 201
+    expect send_payment(team, "1", 650.5).status() == 201
     expect owed_and_total(team) == ["329.50", "400.00", "1500.00"]
     balances = team.board.get("/balances")
     expect balances.json_at("items.0.in_kind")
@@ -151,11 +145,12 @@ test "a payment counts once, and payments that arrive at once can't overpay" {
   with_server(() => {
     team = set_up_team()
     _ = add_modules(team)
-    expect tasks.map_index(3, i => pay(team, "{i}", 300).status()).sorted() == [201, 409, 409]
-    expect pay(team, "last", 200.01).text_at("code") == "overpaid"
-    expect pay(team, "last", 0).status() == 400
-    expect pay(team, "last", 200).status() == 201
-    expect pay(team, "last", 200).text_at("code") == "reference_taken"
+    expect tasks.map_index(3, i => send_payment(team, "{i}", 300).status()).sorted()
+      == [201, 409, 409]
+    expect send_payment(team, "last", 200.01).text_at("code") == "overpaid"
+    expect send_payment(team, "last", 0).status() == 400
+    expect send_payment(team, "last", 200).status() == 201
+    expect send_payment(team, "last", 200).text_at("code") == "reference_taken"
     expect team.board.get("/balances").json_at("items.0.cash.owed") == "0.00"
   })
 }
@@ -163,7 +158,7 @@ test "a payment counts once, and payments that arrive at once can't overpay" {
 test "an institute sees only its own agency's money" {
   with_server(() => {
     team = set_up_team()
-    _ = pay(team, "1", 100)
+    _ = send_payment(team, "1", 100)
     balances = team.bonn.get("/balances")
     expect balances.int_at("items.size") == 1 and balances.text_at("items.0.name") == "BMBF"
     expect team.bonn.get("/balances/total").status() == 403
@@ -194,7 +189,7 @@ test "nobody outside an agency, the board and the coordinator can tell what it h
     _ = worlds.secretly(
       owner: team.pisa,
       outsiders: [team.bonn, team.inspector, scenarios.anonymous()],
-      () => pay(team, "invoice 7", 500),
+      () => send_payment(team, "invoice 7", 500),
     )
     work_as_outsiders(team)
     worlds.also_get(["/balances?limit=1", "/agencies/1/payments?limit=1"])

@@ -614,5 +614,52 @@ pub Migrations is db.Schema {
             and twin.id <> new.id)
         """,
     ),
+    // `before` and `after` are the entry's figures, by the names of their columns.
+    db.step(
+      "create_correction",
+      """
+        create table correction (
+          id bigserial primary key,
+          kind text not null check (kind in ('shipment', 'report', 'payment')),
+          entry_id bigint not null,
+          reason text not null,
+          void boolean not null,
+          before jsonb not null,
+          after jsonb,
+          status text not null default 'proposed'
+            check (status in ('proposed', 'approved', 'rejected', 'withdrawn')),
+          proposed_by bigint not null references account,
+          proposed_at timestamptz not null default now(),
+          closed_by bigint references account,
+          closed_at timestamptz,
+          check (void = (after is null)),
+          check ((status = 'proposed') = (closed_by is null)));
+        create index correction_by_entry on correction (kind, entry_id, id);
+        create unique index one_open_correction on correction (kind, entry_id)
+          where status = 'proposed'
+        """,
+    ),
+    db_rules.on_insert("correction_starts_proposed", "correction", "new.status = 'proposed'"),
+    db_rules.on_update(
+      "correction_is_final",
+      "correction",
+      """
+        old.status = 'proposed'
+          and (new.id, new.kind, new.entry_id, new.reason, new.before, new.after, new.proposed_by,
+            new.proposed_at)
+          is not distinct from
+          (old.id, old.kind, old.entry_id, old.reason, old.before, old.after, old.proposed_by,
+            old.proposed_at)
+        """,
+    ),
+    db_rules.on_delete("correction_is_kept", "correction", "false"),
+    db_rules.on_update(
+      "only_the_board_corrects",
+      "correction",
+      """
+        new.status not in ('approved', 'rejected')
+          or (select role from account where account.id = new.closed_by) = 'board'
+        """,
+    ),
   ]
 }

@@ -472,8 +472,18 @@ const first_release_rows: Sql = """
 
 fn column(query: Sql) -> List<Text> { test_db.rows(query).map(row => row[0] else "null") }
 
+// Starts the server on rows that an earlier release stored, when it had that many steps. On the
+// simulated network, the rest take longer than the ten seconds that `run` would wait for.
+fn with_upgrade(release: Int, rows: Sql, scene: fn()) {
+  test_db.run(main.main, Migrations.steps[..release], autostart: false, inserts: [rows], () => {
+    scenarios.start([])
+    scenarios.wait_for(1m, () => scenarios.anonymous().get("/healthz").end is :status(200))
+    scene()
+  })
+}
+
 test "the first release's rows are brought up to date, and work goes on from them" {
-  test_db.run(main.main, Migrations.steps[..first_release], inserts: [first_release_rows], () => {
+  with_upgrade(first_release, first_release_rows, () => {
     expect column("""
       select concat_ws(' ', acceptance_id, stage, institute_id, units) from movement
       where units < 0 order by acceptance_id, stage, institute_id
@@ -538,7 +548,7 @@ const second_release_rows: Sql = """
   """
 
 fn with_second_release_rows(scene: fn()) {
-  test_db.run(main.main, Migrations.steps[..second_release], inserts: [second_release_rows], scene)
+  with_upgrade(second_release, second_release_rows, scene)
 }
 
 test "of two wordings that the second release stored, the board can approve either, but only one" {
@@ -583,5 +593,36 @@ test "references that the second release stored in two cases both count, and a t
     balances = coordinator.get("/balances")
     expect balances.json_at("items.0.cash.paid") == "200.00"
     expect balances.json_at("items.0.in_kind.credited") == "180.00"
+  })
+}
+
+// Adds a correction by the scene's coordinator. `after` is none for a void.
+fn add_correction(kind: Str, entry_id: Int, before: Str, after: Str?) -> Sql {
+  """
+    insert into correction (kind, entry_id, reason, void, before, after, proposed_by)
+    values ({kind}, {entry_id}, 'by hand', {after is none}, {before}::text::jsonb,
+      {after}::text::jsonb, 2)
+    """
+}
+
+test "a correction is kept as it was proposed, and only the board decides on it" {
+  with_server(() => {
+    team = set_up_team()
+    _ = created(scene.send_payment(team, "1", 100))
+    void = add_correction("payment", 1, `{"amount":100,"paid_on":"2027-03-01"}`, none)
+    expect refusal(void) is none
+    expect refusal(void) == "one_open_correction"
+    expect refusal("update correction set reason = 'Another.'") == "correction_is_final"
+    expect refusal("update correction set void = false, after = before") == "correction_is_final"
+    expect refusal("update correction set status = 'approved', closed_by = 2")
+      == "only_the_board_corrects"
+    expect refusal("update correction set status = 'rejected', closed_by = 4") is none
+    expect refusal("update correction set status = 'approved'") == "correction_is_final"
+    expect refusal("delete from correction") == "correction_is_kept"
+    expect refusal("""
+      insert into correction (kind, entry_id, reason, void, before, status, proposed_by, closed_by)
+      select kind, entry_id, reason, void, before, 'approved', 2, 4 from correction
+      """)
+      == "correction_starts_proposed"
   })
 }

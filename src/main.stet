@@ -16,6 +16,7 @@ import ./balances
 import ./batches
 import ./collaboration
 import ./components
+import ./corrections
 import ./credits
 import ./database
 import ./hold_ups
@@ -42,6 +43,7 @@ fn add_routes(edit router: http.Router<Text>) {
   acceptances.add_routes(edit router)
   amendments.add_routes(edit router)
   balances.add_routes(edit router)
+  corrections.add_routes(edit router)
   credits.add_routes(edit router)
   hold_ups.add_routes(edit router)
   router.health("/healthz", () => true)

@@ -7,6 +7,7 @@ import server/scenarios { Reply, TestClient, as_user }
 import server/test_db
 import ./database
 import ./main
+import ./money { Money }
 
 const admin_token: Str = "the admin's token for tests"
 
@@ -164,4 +165,17 @@ pub fn proposal(
 
 pub fn decide(team: Team, amendment: Int, decision: Str) -> Reply {
   team.board.post("/amendments/{amendment}/{decision}", "")
+}
+
+pub fn send_payment(team: Team, reference: Str, amount: Money) -> Reply {
+  body =
+    json.object().put("reference", reference).put("amount", amount).put("paid_on", "2027-03-01")
+  team.coordinator.post("/agencies/1/payments", body.finish())
+}
+
+// The body of a correction. `to` is the JSON of the new figures, and without it, this is a void.
+pub fn correction(kind: Str, entry_id: Int, to: Str? = none) -> Text {
+  body = json.object().put("kind", kind).put("entry_id", entry_id).put("reason", "It was mistyped.")
+  figures = to else return body.put("void", true).finish()
+  body.put("to", "FIGURES").finish().replace(`"FIGURES"`, figures)
 }

@@ -1,0 +1,132 @@
+// Corrections of mistaken entries. A correction has no effect until the board approves it.
+import error
+import format
+import json { Json }
+import sql { Row }
+import server/db { Page, Tx }
+import server/http { Created }
+import server/row
+import server/row_ids { Id }
+import server/verbs { Verbs }
+import ./access { Board, Corrections, Reader, Recorder }
+import ./amendments { Reason, Status }
+import ./entries { Figures, Kind }
+import ./fields { Paging }
+
+pub fn add_routes(edit router: http.Router<Text>) {
+  router.query("GET /corrections", list_corrections)
+  router.query("GET /corrections/:id", show_correction)
+  router.change("POST /corrections", propose)
+  router.change("POST /corrections/:id/reject", reject)
+  router.change("POST /corrections/:id/withdraw", withdraw)
+}
+
+data Proposal is Json {
+  kind: Kind,
+  entry_id: Int,
+  reason: Reason,
+  void: Bool = false,
+  to: Figures? = none,
+} where void == (to is none), "must either be void, or have new figures in to"
+
+// This is apart so that a void's `after` is shown as null, while other empty fields are left out.
+data Revision is Row { before: json.AsText<Figures>, after: json.AsText<Figures>? }
+Revision is Json { writes_null = true }
+
+data Correction is Json, Row {
+  id: Id<Corrections>,
+  kind: Kind,
+  entry_id: Int,
+  reason: Text,
+  void: Bool,
+  revision: format.Flat<Revision>,
+  status: Status,
+  proposed_by: Int,
+  proposed_at: Moment,
+  closed_by: Int?,
+  closed_at: Moment?,
+}
+
+data Filter is http.Query { status: Status? = none }
+
+fn list_corrections(
+  reader: Reader,
+  edit tx: Tx,
+  filter: Filter,
+  paging: Paging,
+) -> Page<Correction> {
+  var rows = access.corrections_open_to(reader)
+  if filter.status is some(status) { rows = rows.where("status = {status}") }
+  tx.page<Correction>(rows, "id", paging.page())
+}
+
+fn show_correction(reader: Reader, edit tx: Tx, id: Int) -> Correction {
+  error.found(tx.find<Correction>(access.corrections_open_to(reader), id))
+}
+
+fn propose(proposer: Recorder, edit tx: Tx, new: Proposal) -> Created<Correction> {
+  // This comes first, so that an outsider can't tell which payments there are.
+  if not proposer.records(new.kind) { fail error.forbidden("Your role may not do that.") }
+
+  found = entries.find(edit tx, new.kind, new.entry_id)
+  entry = error.check_field("entry_id", found, "isn't the id of an entry of that kind")
+  before = entry.figures()
+  after = new.to.map(to => before.changed(to))
+
+  rows = access.corrections_for(proposer)
+  open = tx.one<Int>("""
+    select id from {rows}
+    where kind = {new.kind} and entry_id = {new.entry_id} and status = 'proposed'
+    """)
+  if open is some(id) {
+    fail error.conflict(
+      "That entry has correction {id}. The board has yet to decide on it.",
+      code: "already_proposed",
+    )
+  }
+
+  if after == before {
+    fail error.conflict("The entry already has those figures.", code: "nothing_to_correct")
+  }
+
+  entry.try_out(edit tx, after)
+  Created(row.required(tx.execute_one<Correction>("""
+    insert into {rows} (kind, entry_id, reason, void, before, after, proposed_by)
+    values ({new.kind}, {new.entry_id}, {new.reason}, {new.void}, {json.AsText(before)},
+      {after.map(figures => json.AsText(figures))}, {proposer.person.id})
+    returning *
+    """)))
+}
+
+fn reject(member: Board, edit tx: Tx, id: Int) -> Correction {
+  rows = access.corrections_to_decide(member)
+  close(edit tx, rows, find_open(edit tx, rows, id), :rejected, member.person.id)
+}
+
+fn withdraw(proposer: Recorder, edit tx: Tx, id: Int) -> Correction {
+  rows = access.corrections_for(proposer)
+  correction = error.found(tx.find<Correction>(rows, id))
+  if correction.proposed_by != proposer.person.id and proposer.person.role != :coordinator {
+    fail error.forbidden("Only its proposer or the coordinator may withdraw a correction.")
+  }
+
+  close(edit tx, rows, find_open(edit tx, rows, id), :withdrawn, proposer.person.id)
+}
+
+type Rows = sql.Writable<Corrections, sql.Everyone>
+
+fn find_open(edit tx: Tx, rows: Rows, id: Int) -> Correction {
+  correction = error.found(tx.find_for_update<Correction>(rows, id))
+  if correction.status != :proposed {
+    fail error.conflict("That correction is already {correction.status}.", code: "already_closed")
+  }
+
+  correction
+}
+
+fn close(edit tx: Tx, rows: Rows, open: Correction, status: Status, account_id: Int) -> Correction {
+  row.required(tx.execute_one<Correction>("""
+    update {rows} set status = {status}, closed_by = {account_id}, closed_at = now()
+    where id = {open.id} returning *
+    """))
+}
