@@ -345,6 +345,8 @@ pub fn amendments_to_decide(_: Board) -> Writable<Amendments, Everyone> { Amendm
 
 pub fn payments_for(_: Coordinator) -> Writable<Payments, Everyone> { Payments.rows() }
 
+pub fn payments_to_correct(_: Board) -> Writable<Payments, Everyone> { Payments.rows() }
+
 pub fn corrections_for(recorder: Recorder) -> Writable<Corrections, Everyone> {
   corrections_seen_by(recorder.person)
 }

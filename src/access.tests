@@ -84,6 +84,7 @@ fn set_up_agency(name: Str) -> Customer {
       "POST /batches/:batch_id/acceptances",
       "POST /amendments/:id/approve",
       "POST /amendments/:id/reject",
+      "POST /corrections/:id/approve",
       "POST /corrections/:id/reject",
     ],
     refused: [
@@ -96,11 +97,12 @@ fn set_up_agency(name: Str) -> Customer {
       (inspector, "/accounts/*"),
       (
         board,
-        "POST PUT DELETE /* except /amendments/:id/approve /amendments/:id/reject /corrections/:id/reject",
+        "POST PUT DELETE /* except /amendments/:id/approve /amendments/:id/reject /corrections/:id/approve /corrections/:id/reject",
       ),
       (coordinator, "POST /batches/:batch_id/acceptances"),
       (coordinator, "POST /amendments/:id/approve"),
       (coordinator, "POST /amendments/:id/reject"),
+      (coordinator, "POST /corrections/:id/approve"),
       (coordinator, "POST /corrections/:id/reject"),
       (coordinator, "/accounts/*"),
       (scene.admin(), "POST PUT DELETE /* except /accounts/*"),

@@ -76,7 +76,8 @@ fn sums_by_agency(
       coalesce(worth.promised, 0) as promised,
       coalesce(worth.credited, 0) as credited,
       coalesce(worth.in_cash, 0) as in_cash,
-      coalesce((select sum(amount) from {payments} where payment.agency_id = agency.id), 0) as paid
+      (select coalesce(sum(amount), 0) from {payments}
+        where payment.agency_id = agency.id and not payment.is_void) as paid
     from {agencies} cross join lateral (
       select sum(share.promised * work.unit_value) as promised,
         sum(share.credited * work.unit_value) as credited,
@@ -135,6 +136,7 @@ pub data Payment is Json, Row {
   amount: Paid,
   paid_on: Date,
   recorded_by: Int,
+  is_void: Bool,
 }
 
 fn list_payments(
@@ -171,8 +173,8 @@ fn add_payment(
     select {agency_id}, {new.reference}, {new.amount}, {new.paid_on}::date,
       {coordinator.person.id}
     where not exists (select 1 from {payments.read_only()}
-      where agency_id = {agency_id} and {fields.has_reference(new.reference)})
-    on conflict (agency_id, reference) do nothing returning *
+      where agency_id = {agency_id} and not is_void and {fields.has_reference(new.reference)})
+    on conflict (agency_id, reference) where not is_void do nothing returning *
     """)
     else fail error.conflict("That payment is already recorded.", code: "reference_taken")
   if new.amount > owed {

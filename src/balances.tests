@@ -196,6 +196,20 @@ test "nobody outside an agency, the board and the coordinator can tell what it h
   })
 }
 
+test "nobody outside an agency, the board and the coordinator can tell what a payment became" {
+  set_time_limit(5m)
+  two_worlds.run(with_server, worlds => {
+    team = set_up_team()
+    payment = created(send_payment(team, "invoice 7", 400))
+    _ = worlds.secretly(
+      owner: team.pisa,
+      outsiders: [team.bonn, team.inspector, scenarios.anonymous()],
+      () => scene.put_right(team, "payment", payment, `{"amount":40}`),
+    )
+    worlds.also_get(["/corrections?limit=1", "/corrections?status=approved"])
+  })
+}
+
 test "nobody outside an agency, the board and the coordinator can tell what cash it pledged" {
   set_time_limit(5m)
   two_worlds.run(with_server, worlds => {

@@ -17,6 +17,7 @@ pub fn add_routes(edit router: http.Router<Text>) {
   router.query("GET /corrections", list_corrections)
   router.query("GET /corrections/:id", show_correction)
   router.change("POST /corrections", propose)
+  router.change("POST /corrections/:id/approve", approve)
   router.change("POST /corrections/:id/reject", reject)
   router.change("POST /corrections/:id/withdraw", withdraw)
 }
@@ -85,8 +86,8 @@ fn propose(proposer: Recorder, edit tx: Tx, new: Proposal) -> Created<Correction
     )
   }
 
-  if after == before {
-    fail error.conflict("The entry already has those figures.", code: "nothing_to_correct")
+  if entry.is_void() or after == before {
+    fail error.conflict("That entry is void, or has those figures.", code: "nothing_to_correct")
   }
 
   entry.try_out(edit tx, after)
@@ -96,6 +97,15 @@ fn propose(proposer: Recorder, edit tx: Tx, new: Proposal) -> Created<Correction
       {after.map(figures => json.AsText(figures))}, {proposer.person.id})
     returning *
     """)))
+}
+
+// Other entries may have arrived since the proposal, so this applies all of it or fails.
+fn approve(member: Board, edit tx: Tx, id: Int) -> Correction {
+  rows = access.corrections_to_decide(member)
+  open = find_open(edit tx, rows, id)
+  entry = entries.find(edit tx, open.kind, open.entry_id) else panic("entries are never deleted")
+  entry.correct(edit tx, member, open.revision.value.after?.value)
+  close(edit tx, rows, open, :approved, member.person.id)
 }
 
 fn reject(member: Board, edit tx: Tx, id: Int) -> Correction {

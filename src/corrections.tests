@@ -1,6 +1,9 @@
 import keys
-import server/scenarios
-import ./scene { correction, created, send_payment, set_up_team, with_server }
+import server/scenarios { Reply }
+import ./scene {
+  approve_correction, correction, created, propose_correction, put_right, send_payment, set_up_team,
+  with_server,
+}
 
 with scenarios
 with Keys, keys.KeyChecks = scene.test_keys()
@@ -107,5 +110,61 @@ test "a payment's corrections are shown only to those who may see the payment" {
     })
 
     expect withdrawals == [403, 403, 404, 404]
+  })
+}
+
+fn conflict(reply: Reply) -> Text {
+  expect reply.status() == 409
+  reply.text_at("code")
+}
+
+test "a corrected payment counts at its new amount, and a void one frees its reference" {
+  with_server(() => {
+    team = set_up_team()
+    first = created(send_payment(team, "INV-1", 400))
+    second = created(send_payment(team, "INV-2", 100))
+    expect conflict(propose_correction(team, "payment", first, `{"amount":400.01}`))
+      == "does_not_fit"
+
+    approved = put_right(team, "payment", first, `{"amount":40}`)
+    expect approved.text_at("status") == "approved" and approved.int_at("closed_by") == 4
+    expect team.pisa.get("/corrections/1").body == approved.body
+    expect team.board.get("/balances").json_at("items.0.cash")
+      == `{"pledged":500.00,"replacing_work":0.00,"paid":140.00,"owed":360.00}`
+    expect conflict(approve_correction(team, 1)) == "already_closed"
+
+    _ = put_right(team, "payment", second)
+    expect team.board.get("/balances").json_at("items.0.cash.paid") == "40.00"
+    expect conflict(propose_correction(team, "payment", second, `{"amount":1}`))
+      == "nothing_to_correct"
+    for reference in ["inv-2", "INV-2"] {
+      again = created(send_payment(team, reference, 460))
+      expect conflict(send_payment(team, "Inv-2", 1)) == "reference_taken"
+      _ = put_right(team, "payment", again)
+    }
+
+    _ = put_right(team, "payment", first, `{"paid_on":"0001-01-01"}`)
+    listed = team.pisa.get("/agencies/1/payments")
+    expect listed.json_at("items.0")
+      == `{"id":1,"agency_id":1,"reference":"INV-1","amount":40.00,"paid_on":"0001-01-01","recorded_by":2,"is_void":false}`
+    expect listed.json_at("items.1.amount") == "100.00"
+    expect listed.json_at("items.1.is_void") == "true"
+  })
+}
+
+test "a payment's correction is checked again at approval, against the cash that's owed by then" {
+  with_server(() => {
+    team = set_up_team()
+    _ = scene.add_modules(team)
+    payment = created(send_payment(team, "1", 100))
+    id = created(propose_correction(team, "payment", payment, `{"amount":500}`))
+    _ = created(send_payment(team, "2", 30))
+    expect conflict(approve_correction(team, id)) == "does_not_fit"
+    expect team.board.get("/corrections/{id}").text_at("status") == "proposed"
+
+    cash = created(team.pisa.post("/amendments", scene.proposal("cash", scene.pisa, [1, 0, 0])))
+    expect scene.decide(team, cash, "approve").status() == 200
+    expect approve_correction(team, id).status() == 200
+    expect team.board.get("/balances").json_at("items.0.cash.owed") == "0.00"
   })
 }

@@ -661,5 +661,58 @@ pub Migrations is db.Schema {
           or (select role from account where account.id = new.closed_by) = 'board'
         """,
     ),
+    db.step(
+      "add_payment_is_void",
+      """
+        alter table payment
+          add is_void boolean not null default false,
+          drop constraint payment_agency_id_reference_key;
+        create unique index payment_reference_is_unique on payment (agency_id, reference)
+          where not is_void
+        """,
+    )
+      .block_rollback(),  // An older build would count void payments.
+    // An entry has one open correction at a time, so its latest approved one has the highest id.
+    db_rules.on_update(
+      "payment_changes_as_corrected",
+      "payment",
+      """
+        not old.is_void
+          and (new.id, new.agency_id, new.reference, new.recorded_by)
+            = (old.id, old.agency_id, old.reference, old.recorded_by)
+          and (select new.is_void = void
+              and before = jsonb_build_object('amount', old.amount, 'paid_on', old.paid_on)
+              and coalesce(after, before)
+                = jsonb_build_object('amount', new.amount, 'paid_on', new.paid_on)
+            from correction where kind = 'payment' and entry_id = new.id and status = 'approved'
+            order by id desc limit 1)
+        """,
+    ),
+    db_rules.drop("payment_is_final"),
+    db_rules.on_insert("new_payment_is_owed", "payment", agency_is_not_overpaid),
+    db_rules.on_update("corrected_payment_is_owed", "payment", agency_is_not_overpaid),
+    db_rules.drop("payment_is_owed"),
+    db_rules.on_insert(
+      "payment_reference_is_free",
+      "payment",
+      """
+        not exists (select 1 from payment twin
+          where twin.agency_id = new.agency_id
+            and lower(twin.reference collate "C") = lower(new.reference collate "C")
+            and twin.id <> new.id and not twin.is_void)
+        """,
+    ),
+    db_rules.drop("payment_counts_once"),
   ]
 }
+
+// This is part of two steps, so never edit it.
+const agency_is_not_overpaid: Literal = """
+  (select coalesce(sum(amount), 0) from payment
+      where payment.agency_id = new.agency_id and not payment.is_void)
+    <= (select cash_pledge from agency where agency.id = new.agency_id) + (
+      select coalesce(sum(share.in_cash * work.unit_value), 0) from institute
+      join share on share.institute_id = institute.id
+      join work on work.component_id = share.component_id and work.stage = share.stage
+      where institute.agency_id = new.agency_id)
+  """

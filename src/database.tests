@@ -7,7 +7,8 @@ import server/test_db
 import ./main
 import ./money { Money }
 import ./scene {
-  Team, add_modules, bonn, created, decide, judge, pisa, proposal, set_up_team, ship, with_server,
+  Team, add_modules, bonn, correction, created, decide, judge, pisa, proposal, put_right,
+  set_up_team, ship, with_server,
 }
 
 with scenarios
@@ -364,10 +365,10 @@ test "what an agency committed to and has paid is final, and it can't overpay" {
     expect decide(team, cash, "approve").status() == 200
 
     expect refusal(payment(1, 500)) is none
-    expect refusal(payment(1, 30.01)) == "payment_is_owed"
-    expect refusal(payment(2, 0.01)) == "payment_is_owed"
+    expect refusal(payment(1, 30.01)) == "new_payment_is_owed"
+    expect refusal(payment(2, 0.01)) == "new_payment_is_owed"
     expect refusal(payment(1, 30)) is none
-    expect refusal("update payment set amount = 1") == "payment_is_final"
+    expect refusal("update payment set amount = 1") == "payment_changes_as_corrected"
     expect refusal("delete from payment") == "payment_is_kept"
     expect refusal("update agency set cash_pledge = 0") == "cash_pledge_is_final"
     expect refusal("delete from agency where id = 3") == "agency_is_kept"
@@ -427,7 +428,7 @@ test "the database refuses a retyped reference, unless it belongs to something e
     ]
     for statement in distinct { expect refusal(statement) is none }
 
-    expect refusal(add_payment(1, "aé")) == "payment_counts_once"
+    expect refusal(add_payment(1, "aé")) == "payment_reference_is_free"
     expect refusal(add_batch(1, pisa, "aé")) == "shipment_counts_once"
     expect refusal(add_report(1, "aé")) == "report_counts_once"
   })
@@ -624,5 +625,42 @@ test "a correction is kept as it was proposed, and only the board decides on it"
       select kind, entry_id, reason, void, before, 'approved', 2, 4 from correction
       """)
       == "correction_starts_proposed"
+  })
+}
+
+// Approves the open correction as the scene's board member, along with a statement.
+fn approved_with(statement: Sql) -> Sql {
+  """
+    with approved as (
+      update correction set status = 'approved', closed_by = 4 where status = 'proposed')
+    {statement}
+    """
+}
+
+test "a payment changes only as its latest approved correction says, and never overpays" {
+  with_server(() => {
+    team = set_up_team()
+    _ = created(scene.send_payment(team, "1", 100))
+    _ = created(team.coordinator.post("/corrections", correction("payment", 1, `{"amount":500}`)))
+    raise: Sql = "update payment set amount = 500 where id = 1"
+    unapproved: List<Sql> = [
+      raise,
+      approved_with("update payment set amount = 499"),
+      approved_with("update payment set amount = 500, paid_on = '2027-03-02'"),
+      approved_with("update payment set amount = 500, reference = '2'"),
+      approved_with("update payment set amount = 500, is_void = true"),
+    ]
+    for statement in unapproved { expect refusal(statement) == "payment_changes_as_corrected" }
+
+    other = created(scene.send_payment(team, "2", 0.01))
+    expect refusal(approved_with(raise)) == "corrected_payment_is_owed"
+    _ = put_right(team, "payment", other)
+    expect refusal(approved_with(raise)) is none
+
+    // A correction can't be used twice, and a void is for good.
+    _ = put_right(team, "payment", 1, `{"amount":100}`)
+    expect refusal(raise) == "payment_changes_as_corrected"
+    expect refusal("update payment set is_void = false where id = {other}")
+      == "payment_changes_as_corrected"
   })
 }

@@ -4,7 +4,7 @@ import json { Json }
 import sql { Row }
 import time { Date }
 import server/db { Tx }
-import ./access
+import ./access { Board }
 import ./balances { Paid, Payment }
 
 pub type Kind = payment
@@ -46,6 +46,12 @@ pub fn Entry.figures(self) -> Figures {
   }
 }
 
+pub fn Entry.is_void(self) -> Bool {
+  match self {
+    :payment(payment) => payment.is_void
+  }
+}
+
 // Fails with 409 unless everything else still fits once the entry has these figures, or with none,
 // once it's void. It saves nothing.
 pub fn Entry.try_out(self, edit tx: Tx, after: Figures?) {
@@ -56,5 +62,18 @@ pub fn Entry.try_out(self, edit tx: Tx, after: Figures?) {
         fail error.conflict("The agency would have paid more than it has to.", code: "does_not_fit")
       }
     }
+  }
+}
+
+// Gives the entry these figures, or with none, makes it void. It fails as `try_out` does.
+pub fn Entry.correct(self, edit tx: Tx, member: Board, after: Figures?) {
+  @try_out(edit tx, after)
+  match self {
+    :payment(payment) => tx.save(access.payments_to_correct(member), payment, Payment {
+      ..copy payment,
+      amount: after?.amount else payment.amount,
+      paid_on: after?.paid_on else payment.paid_on,
+      is_void: after is none,
+    })
   }
 }

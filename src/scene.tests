@@ -179,3 +179,20 @@ pub fn correction(kind: Str, entry_id: Int, to: Str? = none) -> Text {
   figures = to else return body.put("void", true).finish()
   body.put("to", "FIGURES").finish().replace(`"FIGURES"`, figures)
 }
+
+// It's sent by someone who may record that kind of entry.
+pub fn propose_correction(team: Team, kind: Str, entry_id: Int, to: Str? = none) -> Reply {
+  proposer = if kind == "report" { team.inspector } else { team.coordinator }
+  proposer.post("/corrections", correction(kind, entry_id, to))
+}
+
+pub fn approve_correction(team: Team, id: Int) -> Reply {
+  team.board.post("/corrections/{id}/approve", "")
+}
+
+// Proposes a correction, and returns it once the board has approved it.
+pub fn put_right(team: Team, kind: Str, entry_id: Int, to: Str? = none) -> Reply {
+  approved = approve_correction(team, created(propose_correction(team, kind, entry_id, to)))
+  expect approved.status() == 200
+  approved
+}
