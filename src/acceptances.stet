@@ -8,9 +8,9 @@ import server/row_ids { Id }
 import server/verbs { Verbs }
 import ./access { Acceptances, Inspector }
 import ./batches { Batch }
-import ./collaboration { laboratory_id }
 import ./fields { Name, Paging }
 import ./ledger
+import ./replay
 import ./stages { Stage, Units }
 import ./stock { Lot, Stock }
 import ./work { Work }
@@ -106,14 +106,12 @@ fn inspect(
 // A batch's units can only pass a stage once, so naming the wrong institute would cost the right
 // one its credit.
 fn check_worker(work: Work, batch: Batch, verdict: Verdict) {
+  if replay.may_work(work, verdict.stage, batch.institute_id, verdict.institute_id) { return }
   if verdict.stage == :delivery {
-    if verdict.institute_id == batch.institute_id { return }
     fail error.conflict("A delivery is the work of the batch's shipper.", code: "not_the_shipper")
   }
 
-  if verdict.institute_id != laboratory_id and work.share_of(verdict.institute_id).promised == 0 {
-    fail error.conflict("That institute has no pledge for {verdict.stage}.", code: "no_pledge")
-  }
+  fail error.conflict("That institute has no pledge for {verdict.stage}.", code: "no_pledge")
 }
 
 // Rejected units stop counting as good at the stages that they had passed. `batch` is as it was

@@ -106,6 +106,18 @@ spec fn Change.direction_for(self, id: Int) -> Int {
   }
 }
 
+// Returns false if that would take away finished units.
+pub fn Change.apply(self, edit work: Work, units: Size) -> Bool {
+  match self {
+    :transfer(from, to) => work.transfer(from, to, units)
+    :cash(institute_id) => work.replace_with_cash(institute_id, units)
+    :spares(institute_id) => {
+      work.add_spares(institute_id, units)
+      true
+    }
+  }
+}
+
 // Returns the work as the change would leave it, and saves nothing.
 pub fn Entry.amended(self, change: Change, units: Size) -> Work {
   // It's refused exactly when it would take away finished units.
@@ -132,16 +144,7 @@ pub fn Entry.amended(self, change: Change, units: Size) -> Work {
   }
 
   var after = copy @work
-  is_possible = match change {
-    :transfer(from, to) => after.transfer(from, to, units)
-    :cash(institute_id) => after.replace_with_cash(institute_id, units)
-    :spares(institute_id) => {
-      after.add_spares(institute_id, units)
-      true
-    }
-  }
-
-  if not is_possible {
+  if not change.apply(edit after, units) {
     fail error.conflict(
       "The institute has fewer than {units} unfinished units at {@stage}.",
       code: "not_unfinished",

@@ -1,0 +1,92 @@
+// Works out a component's credit and stock afresh from its history, and uses no database.
+import ./ledger { Change }
+import ./collaboration { laboratory_id }
+import ./stages { Stage, StageUnits, Units }
+import ./stock { Lot, Stock }
+import ./work { Work }
+
+pub data Report {
+  id: Int,
+  batch_id: Int,
+  stage: Stage,
+  institute_id: Int,
+  passed: Units,
+  rejected: Units,
+}
+
+pub data Approval { amendment_id: Int, change: Change, units: StageUnits }
+
+pub type Event = report(Report) | approval(Approval)
+
+// `tested` has the units that await installation, in the order that they were tested.
+pub data Shipment { shipper_id: Int, stock: Stock, tested: Deque<Lot> = Deque() }
+
+// `works` is by stage, and `shipments` is by batch id.
+pub data Replay { works: [Work; 3], shipments: Map<Int, Shipment> }
+
+// Returns the first event that would have been refused, and stops there.
+pub fn Replay.run(edit self, events: [Event]) -> Event? {
+  for event in events {
+    fits = match event {
+      :report(report) => @inspect(report)
+      :approval(approval) => @amend(approval)
+    }
+
+    if not fits { return event }
+  }
+
+  none
+}
+
+fn Replay.inspect(edit self, report: Report) -> Bool {
+  Report { stage, institute_id, passed, rejected, .. } = report
+  edit shipment = @shipments.get(report.batch_id) else panic("a report refers to its batch")
+  if not may_work(@works[Int(stage)], stage, shipment.shipper_id, institute_id) { return false }
+  shipment.stock = shipment.stock.inspected(stage, passed, rejected) else return false
+
+  @works[Int(stage)].accept(institute_id, passed)
+  if stage != :delivery {
+    @works[Int(Stage.delivery)].write_off(shipment.shipper_id, rejected)
+  }
+
+  if stage == :testing {
+    shipment.tested.push_back(Lot { institute_id, units: passed })
+  }
+
+  if stage == :installation {
+    _ = take_first(edit shipment.tested, passed)
+    for lot in take_first(edit shipment.tested, rejected) {
+      @works[Int(Stage.testing)].write_off(lot.institute_id, lot.units)
+    }
+  }
+
+  true
+}
+
+// A delivery is the shipper's work. Anything else is the laboratory's, or needs a pledge.
+pub fn may_work(work: Work, stage: Stage, shipper_id: Int, institute_id: Int) -> Bool {
+  if stage == :delivery { return institute_id == shipper_id }
+  institute_id == laboratory_id or work.share_of(institute_id).promised > 0
+}
+
+// Unlike stock.lots_between, this doesn't read a batch's earlier lots again for each report.
+fn take_first(edit lots: Deque<Lot>, units: Size) -> List<Lot> {
+  var taken = List<Lot>(), left = units
+  while left > 0 {
+    lot = lots.pop_front() else panic("the lots hold every unit that awaits installation")
+    part = min(lot.units, left)
+    if part < lot.units { lots.push_front(Lot { ..lot, units: lot.units - part }) }
+    taken.push(Lot { ..lot, units: part })
+    left -= part
+  }
+
+  taken
+}
+
+fn Replay.amend(edit self, approval: Approval) -> Bool {
+  for stage in Stage.all {
+    if not approval.change.apply(edit @works[Int(stage)], approval.units.at(stage)) { return false }
+  }
+
+  true
+}
