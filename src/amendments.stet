@@ -25,9 +25,9 @@ pub fn add_routes(edit router: http.Router<Text>) {
   router.change("POST /amendments/:id/withdraw", withdraw)
 }
 
-type Kind = transfer | cash | spares
-Kind is Json
-Kind is Row
+pub type Kind = transfer | cash | spares
+pub Kind is Json
+pub Kind is Row
 
 pub type Status = proposed | approved | rejected | withdrawn
 pub Status is Json
@@ -161,7 +161,7 @@ fn check_is_no_repeat(twins: Twins, in_addition_to: Int?) {
   )
 }
 
-fn change_of(kind: Kind, institute: Int, receiver: Int?) -> Change {
+pub fn change_of(kind: Kind, institute: Int, receiver: Int?) -> Change {
   match (kind, receiver) {
     (:transfer, some(to)) if to != institute => :transfer(institute, to)
     (:cash, none) => :cash(institute)
@@ -254,7 +254,8 @@ fn close(
   }
 
   row.required(tx.execute_one<Amendment>("""
-    update {rows} set status = {status}, closed_by = {account_id}, closed_at = now()
+    update {rows} set status = {status}, closed_by = {account_id}, closed_at = now(),
+      turn = nextval('turns')
     where id = {id} returning *
     """))
 }

@@ -703,6 +703,23 @@ pub Migrations is db.Schema {
         """,
     ),
     db_rules.drop("payment_counts_once"),
+    // Reports and decisions on amendments are numbered from one series, since the clock may not
+    // give their order. Those that are already stored get 0.
+    db.step(
+      "add_turns",
+      """
+        create sequence turns;
+        alter table acceptance add turn bigint not null default 0;
+        alter table acceptance alter turn set default nextval('turns');
+        alter table amendment add turn bigint not null default 0
+        """,
+    )
+      .block_rollback(),  // An older build gives its approvals no turn, so they're refused.
+    db_rules.on_update(
+      "approval_has_its_turn",
+      "amendment",
+      "new.status <> 'approved' or new.turn > 0",
+    ),
   ]
 }
 

@@ -196,6 +196,10 @@ test "a share's good units move only as an acceptance says" {
   })
 }
 
+fn approved_by(account: Int) -> Sql {
+  "status = 'approved', closed_by = {account}, turn = nextval('turns')"
+}
+
 test "a promise or a sum in cash moves only by an amendment that the board approved" {
   with_server(() => {
     team = set_up_team()
@@ -214,9 +218,9 @@ test "a promise or a sum in cash moves only by an amendment that the board appro
       "update share set promised = 9, in_cash = 1 where stage = 'delivery'",
       "update share set promised = 8, in_cash = 2 where stage = 'delivery'",
       // An approval that isn't carried out, and one that's carried out as another kind.
-      "update amendment set status = 'approved', closed_by = 4 where id = 1",
+      "update amendment set {approved_by(4)} where id = 1",
       """
-        with closed as (update amendment set status = 'approved', closed_by = 4 where id = 2),
+        with closed as (update amendment set {approved_by(4)} where id = 2),
           taken as (insert into share values (1, 'delivery', 2, 1, 0, 0, 0))
         update share set promised = 9 where stage = 'delivery'
         """,
@@ -248,9 +252,15 @@ test "a promise or a sum in cash moves only by an amendment that the board appro
       """)
       == "amendment_starts_proposed"
 
+    expect refusal("""
+      with closed as (update amendment set status = 'approved', closed_by = 4 where id = 1)
+      {move_one}
+      """)
+      == "approval_has_its_turn"
+
     // Account 2 is the coordinator, and account 4 is on the board.
     refusals = [2, 4].map(account => refusal("""
-      with closed as (update amendment set status = 'approved', closed_by = {account} where id = 1)
+      with closed as (update amendment set {approved_by(account)} where id = 1)
       {move_one}
       """))
     expect refusals[0] == "only_the_board_decides" and refusals[1] is none
@@ -319,7 +329,7 @@ test "a credit is for the units that were earned, at their stage's value, and na
     // Bonn gets a share of the tests by an amendment, and credit for them without any work.
     tests = created(team.pisa.post("/amendments", proposal("transfer", pisa, [0, 1, 0], to: bonn)))
     expect refusal("""
-      with closed as (update amendment set status = 'approved', closed_by = 4 where id = {tests}),
+      with closed as (update amendment set {approved_by(4)} where id = {tests}),
         taken as (insert into share values (1, 'testing', 2, 1, 0, 0, 1)),
         granted as (insert into credit (component_id, stage, institute_id, units, amount, amendment_id)
           values (1, 'testing', 2, 1, 50, {tests}))
@@ -473,18 +483,8 @@ const first_release_rows: Sql = """
 
 fn column(query: Sql) -> List<Text> { test_db.rows(query).map(row => row[0] else "null") }
 
-// Starts the server on rows that an earlier release stored, when it had that many steps. On the
-// simulated network, the rest take longer than the ten seconds that `run` would wait for.
-fn with_upgrade(release: Int, rows: Sql, scene: fn()) {
-  test_db.run(main.main, Migrations.steps[..release], autostart: false, inserts: [rows], () => {
-    scenarios.start([])
-    scenarios.wait_for(1m, () => scenarios.anonymous().get("/healthz").end is :status(200))
-    scene()
-  })
-}
-
 test "the first release's rows are brought up to date, and work goes on from them" {
-  with_upgrade(first_release, first_release_rows, () => {
+  scene.with_upgrade(first_release, first_release_rows, () => {
     expect column("""
       select concat_ws(' ', acceptance_id, stage, institute_id, units) from movement
       where units < 0 order by acceptance_id, stage, institute_id
@@ -548,13 +548,9 @@ const second_release_rows: Sql = """
   end $$
   """
 
-fn with_second_release_rows(scene: fn()) {
-  with_upgrade(second_release, second_release_rows, scene)
-}
-
 test "of two wordings that the second release stored, the board can approve either, but only one" {
   (chosen, other) = each((1, 2), (2, 1))
-  with_second_release_rows(() => {
+  scene.with_upgrade(second_release, second_release_rows, () => {
     board = scene.sign_up("board", "board")
     expect board.post("/amendments/{chosen}/approve", "").status() == 200
     expect board.post("/amendments/{other}/approve", "").status() == 409
@@ -572,7 +568,7 @@ test "of two wordings that the second release stored, the board can approve eith
 }
 
 test "references that the second release stored in two cases both count, and a third is refused" {
-  with_second_release_rows(() => {
+  scene.with_upgrade(second_release, second_release_rows, () => {
     coordinator = scene.sign_up("coordinator", "coordinator")
     inspector = scene.sign_up("inspector", "inspector")
     verdict = `{"stage":"delivery","institute_id":1,"reference":"Rep","passed":3}`

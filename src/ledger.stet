@@ -56,6 +56,18 @@ pub fn load(edit tx: Tx, component_id: Int, stage: Stage) -> Entry {
   Entry { component_id, stage, unit_value: row.unit_value, work: loaded }
 }
 
+data PledgeRow is Row { institute_id: Int, pledged: Size }
+
+// The stage as it was opened. Whoever has got a share since then has an empty one.
+pub fn as_pledged(edit tx: Tx, component_id: Int, stage: Stage) -> Work {
+  pledges = tx.all<PledgeRow>("""
+    select institute_id, pledged from {access.shares()}
+    where component_id = {component_id} and stage = {stage} order by institute_id
+    """)
+  shares = Map.of(pledges, each => (each.institute_id, Share { promised: each.pledged }))
+  Work.of(pledges.sum(each => each.pledged), shares) else panic("pledges keep Work's rules")
+}
+
 pub fn accept(edit tx: Tx, entry: Entry, institute_id: Int, units: Size, acceptance_id: Int) {
   claim before save(_, loaded, saved) {
     identical(loaded, entry) and only_moves_good(entry.work, saved, institute_id, units)

@@ -1,11 +1,12 @@
 // Works out a component's credit and stock afresh from its history, and uses no database.
-import ./ledger { Change }
+import sql { Row }
 import ./collaboration { laboratory_id }
+import ./ledger { Change }
 import ./stages { Stage, StageUnits, Units }
 import ./stock { Lot, Stock }
 import ./work { Work }
 
-pub data Report {
+pub data Report is Row {
   id: Int,
   batch_id: Int,
   stage: Stage,

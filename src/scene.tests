@@ -18,6 +18,20 @@ pub fn test_keys() -> FakeKeys {
 
 pub fn with_server(scene: fn()) { test_db.run(main.main, database.Migrations.steps, scene) }
 
+// How many steps there were before corrections.
+pub const third_release = 69
+
+// Starts the server on rows that an earlier release stored, when it had that many steps. On the
+// simulated network, the rest take longer than the ten seconds that `run` would wait for.
+pub fn with_upgrade(release: Int, rows: Sql, scene: fn()) {
+  steps = database.Migrations.steps[..release]
+  test_db.run(main.main, steps, autostart: false, inserts: [rows], () => {
+    scenarios.start([])
+    scenarios.wait_for(1m, () => scenarios.anonymous().get("/healthz").end is :status(200))
+    scene()
+  })
+}
+
 // Writes to the scene's database as another program would, in one transaction.
 pub fn send_sql(statement: Sql) {
   with db.Pool = db.new_pool(), Db = test_db.of_scene() {
