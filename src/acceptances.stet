@@ -76,6 +76,10 @@ fn inspect(
 
   batch_rows = access.batches_to_inspect(inspector)
   batch = error.found(tx.find_for_update<Batch>(batch_rows, batch_id))
+  if batch.is_void {
+    fail error.conflict("That batch is void.", code: "batch_is_void")
+  }
+
   entry = ledger.load(edit tx, batch.component_id, verdict.stage)
   check_worker(entry.work, batch, verdict)
 

@@ -147,8 +147,13 @@ pub Recorder is verbs.Caller<Text> {
 
 pub fn Recorder.records(self, kind: entries.Kind) -> Bool {
   match kind {
+    :shipment => @person.role is :coordinator | :institute
     :payment => @person.role == :coordinator
   }
+}
+
+pub fn Recorder.ships_for(self, institute_id: Int) -> Bool {
+  @records(:shipment) and Contributor { person: @person }.acts_for(institute_id)
 }
 
 // Anyone who's signed in, for a route that shows some roles more than others.
@@ -336,6 +341,8 @@ pub fn movements_for_ledger() -> Writable<Movements, Everyone> { Movements.rows(
 pub fn batches_for(_: Contributor) -> Writable<Batches, Everyone> { Batches.rows() }
 
 pub fn batches_to_inspect(_: Inspector) -> Writable<Batches, Everyone> { Batches.rows() }
+
+pub fn batches_to_correct(_: Board) -> Writable<Batches, Everyone> { Batches.rows() }
 
 pub fn acceptances_for(_: Inspector) -> Writable<Acceptances, Everyone> { Acceptances.rows() }
 

@@ -67,8 +67,20 @@ fn set_up_agency(name: Str) -> Customer {
   payment =
     json.object().put("reference", "{name} invoice").put("amount", 5).put("paid_on", "2027-03-01")
   paid = created(coordinator.post("/agencies/{agency}/payments", payment.finish()))
-  mistake = scene.correction("payment", paid, `{"amount":4}`).replace("It was", name)
-  _ = created(coordinator.post("/corrections", mistake))
+  _ = created(coordinator.post("/corrections", scene.correction("payment", paid, `{"amount":4}`)))
+
+  // These are left open too, apart from the first.
+  voids = [1, 2, 3, 4, 5].map(number => {
+    body = json.object()
+      .put("component_id", component)
+      .put("institute_id", institute)
+      .put("reference", "{name} {number}")
+      .put("units", 1)
+    extra = created(member.post("/batches", body.finish()))
+    created(member.post("/corrections", scene.correction("shipment", extra)))
+  })
+
+  _ = member.post("/corrections/{voids[0]}/withdraw", "")
 
   Customer {
     people: [member],
@@ -125,6 +137,8 @@ test "each role keeps to its own routes, and each agency's cash is its own" {
       :shared("GET /batches/*"),
       :shared("GET /amendments/*"),
       :shared("GET /credits"),
+      // Only a payment's corrections are private, which corrections.tests and balances.tests cover.
+      :shared("GET /corrections/*"),
       // A component is no one institute's, so any may offer spares for it. The board decides.
       :shared_input("POST /amendments", "component_id"),
     ],

@@ -179,6 +179,10 @@ fn work_as_outsiders(team: Team) {
   spares = created(team.bonn.post("/amendments", proposal("spares", bonn, [1, 1, 0])))
   expect team.bonn.post("/amendments/{spares}/reject", "").status() == 403
   expect team.bonn.post("/amendments/{spares}/withdraw", "").status() == 200
+
+  for outsider in [team.bonn, team.inspector] {
+    expect outsider.post("/corrections", scene.correction("payment", 1)).status() == 403
+  }
 }
 
 test "nobody outside an agency, the board and the coordinator can tell what it has paid" {
@@ -200,12 +204,14 @@ test "nobody outside an agency, the board and the coordinator can tell what a pa
   set_time_limit(5m)
   two_worlds.run(with_server, worlds => {
     team = set_up_team()
+    _ = add_modules(team, scene.shared_by_both)
     payment = created(send_payment(team, "invoice 7", 400))
     _ = worlds.secretly(
       owner: team.pisa,
       outsiders: [team.bonn, team.inspector, scenarios.anonymous()],
       () => scene.put_right(team, "payment", payment, `{"amount":40}`),
     )
+    work_as_outsiders(team)
     worlds.also_get(["/corrections?limit=1", "/corrections?status=approved"])
   })
 }

@@ -20,7 +20,8 @@ pub fn add_routes(edit router: http.Router<Text>) {
   router.change("POST /batches", ship)
 }
 
-// `institute_id` is who shipped it, and `reference` is their own name for it.
+// `institute_id` is who shipped it, and `reference` is their own name for it. A void one has no
+// stock.
 pub data Batch is Json, Row {
   id: Id<Batches>,
   component_id: Int,
@@ -29,6 +30,7 @@ pub data Batch is Json, Row {
   units: Quantity,
   stock: Stock,
   recorded_at: Moment,
+  is_void: Bool,
 }
 
 data Filter is http.Query { component_id: Int? = none, institute_id: Int? = none }
@@ -68,8 +70,8 @@ fn ship(sender: Contributor, edit tx: Tx, new: Shipment) -> Created<Batch> {
     select {new.component_id}, {new.institute_id}, {new.reference}, {new.units}, {new.units}
     where not exists (select 1 from {access.batches()}
       where component_id = {new.component_id} and institute_id = {new.institute_id}
-        and {fields.has_reference(new.reference)})
-    on conflict (component_id, institute_id, reference) do nothing returning *
+        and not is_void and {fields.has_reference(new.reference)})
+    on conflict (component_id, institute_id, reference) where not is_void do nothing returning *
     """)
     else fail error.conflict("That shipment is already recorded.", code: "reference_taken")
   Created(batch)

@@ -71,6 +71,10 @@ fn propose(proposer: Recorder, edit tx: Tx, new: Proposal) -> Created<Correction
 
   found = entries.find(edit tx, new.kind, new.entry_id)
   entry = error.check_field("entry_id", found, "isn't the id of an entry of that kind")
+  if entry is :shipment(batch) and not proposer.ships_for(batch.institute_id) {
+    fail error.forbidden("You may only correct your own institute's shipments.")
+  }
+
   before = entry.figures()
   after = new.to.map(to => before.changed(to))
 

@@ -1,8 +1,9 @@
 import keys
+import tasks
 import server/scenarios { Reply }
 import ./scene {
-  approve_correction, correction, created, propose_correction, put_right, send_payment, set_up_team,
-  with_server,
+  Team, approve_correction, bonn, correction, created, decide, judge, pisa, proposal, ship,
+  propose_correction, put_right, send_payment, set_up_team, with_server,
 }
 
 with scenarios
@@ -162,9 +163,92 @@ test "a payment's correction is checked again at approval, against the cash that
     expect conflict(approve_correction(team, id)) == "does_not_fit"
     expect team.board.get("/corrections/{id}").text_at("status") == "proposed"
 
-    cash = created(team.pisa.post("/amendments", scene.proposal("cash", scene.pisa, [1, 0, 0])))
-    expect scene.decide(team, cash, "approve").status() == 200
+    cash = created(team.pisa.post("/amendments", proposal("cash", pisa, [1, 0, 0])))
+    expect decide(team, cash, "approve").status() == 200
     expect approve_correction(team, id).status() == 200
     expect team.board.get("/balances").json_at("items.0.cash.owed") == "0.00"
+  })
+}
+
+// Pisa has pledged the ten deliveries, and Bonn the tests and the installations.
+fn set_up() -> Team {
+  team = set_up_team(infn_cash: 0)
+  _ = scene.add_modules(team, scene.delivered_by_pisa)
+  team
+}
+
+fn expect_misfit(reply: Reply, named: Str) {
+  expect conflict(reply) == "does_not_fit" and reply.contains(" {named} would have been refused")
+}
+
+test "a void shipment stays listed, has no stock and frees its reference" {
+  with_server(() => {
+    team = set_up()
+    batch = created(scene.send_batch(team.pisa, pisa, "P1", 10))
+    void = correction("shipment", batch)
+    for other in [team.bonn, team.inspector] {
+      expect other.post("/corrections", void).status() == 403
+    }
+
+    for body in [
+      correction("shipment", batch, `{"units":0}`),
+      correction("shipment", batch, `{"units":100000001}`),
+      correction("shipment", batch, `{"amount":5}`),
+      correction("shipment", batch + 1),
+      void.replace("true", `true,"to":{"units":5}`),
+    ] {
+      expect (body, team.pisa.post("/corrections", body).status()) == (body, 400)
+    }
+
+    id = created(team.pisa.post("/corrections", void))
+    expect team.coordinator.post("/corrections/{id}/approve", "").status() == 403
+    expect tasks.map_index(2, _ => approve_correction(team, id).status()).sorted() == [200, 409]
+
+    expect team.board.get("/assemblies/1/hold-ups").int_at("items.0.stock.in_transit") == 0
+    listed = team.bonn.get("/batches")
+    expect listed.json_at("items.0.is_void") == "true" and listed.int_at("items.0.units") == 10
+    expect listed.int_at("items.0.stock.in_transit") == 0
+    expect conflict(judge(team, batch, "delivery", pisa, 1)) == "batch_is_void"
+    expect conflict(team.pisa.post("/corrections", correction("shipment", batch, `{"units":5}`)))
+      == "nothing_to_correct"
+    _ = put_right(team, "shipment", created(scene.send_batch(team.pisa, pisa, "p1", 10)))
+    expect scene.send_batch(team.pisa, pisa, "P1", 10).json_at("is_void") == "false"
+  })
+}
+
+test "a shipment can't be corrected to fewer units than its reports have judged" {
+  with_server(() => {
+    team = set_up()
+    batch = ship(team, pisa, "P1", 10)
+    report = created(judge(team, batch, "delivery", pisa, 6))
+    cash = created(team.pisa.post("/amendments", proposal("cash", pisa, [4, 0, 0])))
+    expect decide(team, cash, "approve").status() == 200
+
+    expect_misfit(propose_correction(team, "shipment", batch), "report {report}")
+    expect_misfit(propose_correction(team, "shipment", batch, `{"units":5}`), "report {report}")
+    before = team.board.get("/balances").body
+    approved = put_right(team, "shipment", batch, `{"units":6}`)
+    expect approved.json_at("before") == `{"units":10}`
+      and approved.json_at("after") == `{"units":6}`
+    shown = team.board.get("/batches/{batch}")
+    expect shown.int_at("units") == 6 and shown.int_at("stock.in_transit") == 0
+    expect shown.int_at("stock.awaiting_test") == 6
+    expect team.board.get("/balances").body == before
+  })
+}
+
+test "only its proposer or the coordinator withdraws a correction" {
+  with_server(() => {
+    team = set_up()
+    void = correction("shipment", ship(team, pisa, "P1", 10))
+    colleague = scene.sign_up("colleague", "institute", pisa)
+    for closer in [team.pisa, team.coordinator] {
+      path = "/corrections/{created(team.pisa.post("/corrections", void))}/withdraw"
+      for other in [colleague, team.bonn, team.inspector, team.board] {
+        expect other.post(path, "").status() == 403
+      }
+
+      expect closer.post(path, "").text_at("status") == "withdrawn"
+    }
   })
 }

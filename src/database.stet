@@ -720,6 +720,66 @@ pub Migrations is db.Schema {
       "amendment",
       "new.status <> 'approved' or new.turn > 0",
     ),
+    db.step(
+      "add_batch_is_void",
+      """
+        alter table batch
+          add is_void boolean not null default false,
+          drop constraint batch_component_id_institute_id_reference_key,
+          drop constraint every_unit_is_somewhere,
+          add constraint every_unit_is_somewhere check (case when is_void then 0 else units end
+            = in_transit + awaiting_test + awaiting_installation + installed + rejected);
+        create unique index batch_reference_is_unique on batch (component_id, institute_id, reference)
+          where not is_void
+        """,
+    )
+      .block_rollback(),  // An older build would take a void batch's reference to be in use.
+    db.step(
+      "add_report_is_void",
+      "alter table acceptance add is_void boolean not null default false",
+    )
+      .block_rollback(),  // An older build would count void reports.
+    db_rules.on_update(
+      "shipment_changes_as_corrected",
+      "batch",
+      """
+        (new.id, new.component_id, new.institute_id, new.reference)
+            = (old.id, old.component_id, old.institute_id, old.reference)
+          and ((new.units, new.is_void) = (old.units, old.is_void)
+            or (select new.is_void = void and not old.is_void
+                and before = jsonb_build_object('units', old.units)
+                and coalesce(after, before) = jsonb_build_object('units', new.units)
+              from correction where kind = 'shipment' and entry_id = new.id and status = 'approved'
+              order by id desc limit 1))
+        """,
+    ),
+    db_rules.drop("shipment_is_final"),
+    db_rules.always(
+      "stock_follows_reports",
+      "batch",
+      """
+        (select batch.in_transit = case when batch.is_void then 0 else batch.units end
+            - coalesce(sum(case stage when 'delivery' then passed + rejected end), 0)
+          and batch.awaiting_test = coalesce(sum(case stage
+            when 'delivery' then passed when 'testing' then -passed - rejected end), 0)
+          and batch.awaiting_installation = coalesce(sum(case stage
+            when 'testing' then passed when 'installation' then -passed - rejected end), 0)
+          and batch.installed = coalesce(sum(case stage when 'installation' then passed end), 0)
+        from acceptance where acceptance.batch_id = batch.id and not acceptance.is_void)
+        """,
+    ),
+    db_rules.drop("stock_follows_acceptances"),
+    db_rules.on_insert(
+      "shipment_reference_is_free",
+      "batch",
+      """
+        not exists (select 1 from batch twin
+          where twin.component_id = new.component_id and twin.institute_id = new.institute_id
+            and lower(twin.reference collate "C") = lower(new.reference collate "C")
+            and twin.id <> new.id and not twin.is_void)
+        """,
+    ),
+    db_rules.drop("shipment_counts_once"),
   ]
 }
 

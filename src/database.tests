@@ -89,14 +89,20 @@ test "a batch's stock is what its shipment and its acceptances say" {
         values (1, 1, 'P3', 1, 0, 1)
         """,
       report(empty, "delivery", pisa, 0, rejected: 1),
-      report(empty, "testing", pisa, 1),
+      """
+        with reported as ({report(empty, "testing", pisa, 1)}),
+          moved as (insert into movement values (99, {empty}, 1, 'testing', 1, 1))
+        update share set good = good + 1 where stage = 'testing'
+        """,
     ]
-    for statement in unreported { expect refusal(statement) == "stock_follows_acceptances" }
+    for statement in unreported { expect refusal(statement) == "stock_follows_reports" }
 
     expect refusal(report(empty, "polishing", pisa, 1)) == "acceptance_has_a_stage"
-    expect refusal("update batch set units = 2, in_transit = 2 where id = 2") == "shipment_is_final"
-    expect refusal("update batch set institute_id = 2") == "shipment_is_final"
-    expect refusal("update batch set reference = 'P9' where id = 2") == "shipment_is_final"
+    expect refusal("update batch set units = 2, in_transit = 2 where id = 2")
+      == "shipment_changes_as_corrected"
+    expect refusal("update batch set institute_id = 2") == "shipment_changes_as_corrected"
+    expect refusal("update batch set reference = 'P9' where id = 2")
+      == "shipment_changes_as_corrected"
     expect refusal("delete from batch where id = 2") == "shipment_is_kept"
   })
 }
@@ -439,7 +445,7 @@ test "the database refuses a retyped reference, unless it belongs to something e
     for statement in distinct { expect refusal(statement) is none }
 
     expect refusal(add_payment(1, "aé")) == "payment_reference_is_free"
-    expect refusal(add_batch(1, pisa, "aé")) == "shipment_counts_once"
+    expect refusal(add_batch(1, pisa, "aé")) == "shipment_reference_is_free"
     expect refusal(add_report(1, "aé")) == "report_counts_once"
   })
 }
@@ -658,5 +664,30 @@ test "a payment changes only as its latest approved correction says, and never o
     expect refusal(raise) == "payment_changes_as_corrected"
     expect refusal("update payment set is_void = false where id = {other}")
       == "payment_changes_as_corrected"
+  })
+}
+
+test "a shipment changes only as its latest approved correction says" {
+  with_server(() => {
+    team = set_up_team()
+    _ = add_modules(team)
+    batch = ship(team, pisa, "P1", 10)
+    _ = created(scene.propose_correction(team, "shipment", batch, `{"units":6}`))
+    lower: Sql = "update batch set units = 6, in_transit = 6"
+    unapproved: List<Sql> = [
+      lower,
+      approved_with("update batch set units = 7, in_transit = 7"),
+      approved_with("update batch set units = 6, in_transit = 0, is_void = true"),
+    ]
+    for statement in unapproved { expect refusal(statement) == "shipment_changes_as_corrected" }
+    expect refusal(approved_with(lower)) is none
+
+    _ = put_right(team, "shipment", batch, `{"units":10}`)
+    expect refusal(lower) == "shipment_changes_as_corrected"
+    _ = put_right(team, "shipment", batch)
+    expect refusal("update batch set in_transit = 10") == "every_unit_is_somewhere"
+    expect refusal("update batch set in_transit = 10, is_void = false")
+      == "shipment_changes_as_corrected"
+    expect refusal(report(batch, "delivery", pisa, 0, rejected: 1)) == "stock_follows_reports"
   })
 }
