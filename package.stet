@@ -12,5 +12,5 @@ limits src/main.stet
   only src/components may use src/ledger.open
   only src/acceptances may use src/ledger.accept, src/ledger.write_off
   only src/amendments may use src/ledger.amend
-  only src/entries may use src/access.payments_for_entries
+  only src/entries may use src/ledger.restate, src/access.payments_for_entries
   nobody may use db.unchecked

@@ -21,7 +21,7 @@ pub fn add_routes(edit router: http.Router<Text>) {
 }
 
 // `institute_id` is who did the stage's work, and `reference` names the laboratory's report.
-data Acceptance is Json, Row {
+pub data Acceptance is Json, Row {
   id: Id<Acceptances>,
   batch_id: Int,
   stage: Stage,
@@ -31,6 +31,7 @@ data Acceptance is Json, Row {
   rejected: Units,
   inspector_id: Int,
   recorded_at: Moment,
+  is_void: Bool,
 }
 
 fn list_acceptances(
@@ -43,8 +44,7 @@ fn list_acceptances(
   tx.page<Acceptance>(access.acceptances().where("batch_id = {batch_id}"), "id", paging.page())
 }
 
-// `institute_id` has no default, because a verdict is final and the shipper may have handed the
-// stage to someone else.
+// `institute_id` has no default, because the shipper may have handed the stage to someone else.
 data Verdict is Json {
   stage: Stage,
   institute_id: Int,
@@ -89,9 +89,9 @@ fn inspect(
     select {batch_id}, {verdict.stage}, {verdict.institute_id}, {verdict.reference},
       {verdict.passed}, {verdict.rejected}, {inspector.person.id}
     where not exists (select 1 from {access.acceptances()}
-      where batch_id = {batch_id} and stage = {verdict.stage}
+      where batch_id = {batch_id} and stage = {verdict.stage} and not is_void
         and {fields.has_reference(verdict.reference)})
-    on conflict (batch_id, stage, reference) do nothing returning *
+    on conflict (batch_id, stage, reference) where not is_void do nothing returning *
     """)
     else fail error.conflict("That report is already recorded.", code: "reference_taken")
 
@@ -129,7 +129,7 @@ fn write_off(edit tx: Tx, batch: Batch, verdict: Verdict, acceptance_id: Int) {
   if verdict.stage == :installation {
     tested = tx.all<Lot>("""
       select institute_id, passed as units from {access.acceptances()}
-      where batch_id = {batch.id} and stage = {Stage.testing} order by id
+      where batch_id = {batch.id} and stage = {Stage.testing} and not is_void order by id
       """)
     from = tested.sum(lot => lot.units) - batch.stock.awaiting_installation + verdict.passed
     var lost = Map<Int, Size>()

@@ -148,6 +148,7 @@ pub Recorder is verbs.Caller<Text> {
 pub fn Recorder.records(self, kind: entries.Kind) -> Bool {
   match kind {
     :shipment => @person.role is :coordinator | :institute
+    :report => @person.role == :inspector
     :payment => @person.role == :coordinator
   }
 }
@@ -345,6 +346,8 @@ pub fn batches_to_inspect(_: Inspector) -> Writable<Batches, Everyone> { Batches
 pub fn batches_to_correct(_: Board) -> Writable<Batches, Everyone> { Batches.rows() }
 
 pub fn acceptances_for(_: Inspector) -> Writable<Acceptances, Everyone> { Acceptances.rows() }
+
+pub fn acceptances_to_correct(_: Board) -> Writable<Acceptances, Everyone> { Acceptances.rows() }
 
 pub fn amendments_for(_: Contributor) -> Writable<Amendments, Everyone> { Amendments.rows() }
 

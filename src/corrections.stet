@@ -12,6 +12,7 @@ import ./access { Board, Corrections, Reader, Recorder }
 import ./amendments { Reason, Status }
 import ./entries { Figures, Kind }
 import ./fields { Paging }
+import ./ledger { CreditChange }
 
 pub fn add_routes(edit router: http.Router<Text>) {
   router.query("GET /corrections", list_corrections)
@@ -34,6 +35,7 @@ data Proposal is Json {
 data Revision is Row { before: json.AsText<Figures>, after: json.AsText<Figures>? }
 Revision is Json { writes_null = true }
 
+// `credit_changes` is worked out at the proposal, and afresh at the approval.
 data Correction is Json, Row {
   id: Id<Corrections>,
   kind: Kind,
@@ -41,6 +43,7 @@ data Correction is Json, Row {
   reason: Text,
   void: Bool,
   revision: format.Flat<Revision>,
+  credit_changes: json.AsText<List<CreditChange>>,
   status: Status,
   proposed_by: Int,
   proposed_at: Moment,
@@ -94,11 +97,13 @@ fn propose(proposer: Recorder, edit tx: Tx, new: Proposal) -> Created<Correction
     fail error.conflict("That entry is void, or has those figures.", code: "nothing_to_correct")
   }
 
-  entry.try_out(edit tx, after)
+  changes = entry.try_out(edit tx, after)
   Created(row.required(tx.execute_one<Correction>("""
-    insert into {rows} (kind, entry_id, reason, void, before, after, proposed_by)
-    values ({new.kind}, {new.entry_id}, {new.reason}, {new.void}, {json.AsText(before)},
-      {after.map(figures => json.AsText(figures))}, {proposer.person.id})
+    insert into {rows}
+      (kind, entry_id, batch_id, reason, void, before, after, credit_changes, proposed_by)
+    values ({new.kind}, {new.entry_id}, {entry.reported_batch()}, {new.reason}, {new.void},
+      {json.AsText(before)}, {after.map(figures => json.AsText(figures))}, {json.AsText(changes)},
+      {proposer.person.id})
     returning *
     """)))
 }
@@ -108,7 +113,8 @@ fn approve(member: Board, edit tx: Tx, id: Int) -> Correction {
   rows = access.corrections_to_decide(member)
   open = find_open(edit tx, rows, id)
   entry = entries.find(edit tx, open.kind, open.entry_id) else panic("entries are never deleted")
-  entry.correct(edit tx, member, open.revision.value.after?.value)
+  changes = entry.correct(edit tx, member, open.revision.value.after?.value, id)
+  tx.save(rows, open, Correction { ..copy open, credit_changes: json.AsText(changes) })
   close(edit tx, rows, open, :approved, member.person.id)
 }
 

@@ -252,3 +252,222 @@ test "only its proposer or the coordinator withdraws a correction" {
     }
   })
 }
+
+// Ships a batch, all of which passes delivery, and returns its id.
+fn deliver(team: Team, reference: Str, units: Int) -> Int {
+  batch = ship(team, pisa, reference, units)
+  _ = created(judge(team, batch, "delivery", pisa, units))
+  batch
+}
+
+// An agency's credit, what it owes, and its replacements.
+fn standing(team: Team, agency_id: Int) -> List<Text> {
+  balances = team.board.get("/balances")
+  ["in_kind.credited", "owed", "in_kind.replacements"].map(field => {
+    balances.json_at("items.{agency_id - 1}.{field}")
+  })
+}
+
+fn statement(team: Team, institute_id: Int) -> List<Text> {
+  lines = team.board.get("/credits?institute_id={institute_id}")
+  List.filled_by(lines.int_at("items.size"), at => lines.json_at("items.{at}.amount"))
+}
+
+fn credit_changes(shown: Reply) -> List<Text> {
+  List.filled_by(shown.int_at("credit_changes.size"), at => {
+    ["institute_id", "stage", "units", "amount"]
+      .map(field => shown.json_at("credit_changes.{at}.{field}").replace(`"`, ""))
+      .join(" ")
+  })
+}
+
+test "a report of too many units loses their credit, once the board approves its correction" {
+  with_server(() => {
+    team = set_up()
+    batch = deliver(team, "P1", 10)
+    report = created(judge(team, batch, "testing", bonn, 10))
+    _ = created(judge(team, batch, "installation", bonn, 1))
+    old_lines = team.board.get("/credits")
+
+    proposed = propose_correction(team, "report", report, `{"passed":1}`)
+    id = created(proposed)
+    expect proposed.json_at("before") == `{"passed":10,"rejected":0,"institute_id":2}`
+    expect proposed.json_at("after") == `{"passed":1,"rejected":0,"institute_id":2}`
+    expect proposed.json_at("credit_changes")
+      == `[{"institute_id":2,"stage":"testing","units":-9,"amount":-450.00}]`
+    expect standing(team, 2) == ["520.00", "180.00", "0.00"]
+    expect conflict(propose_correction(team, "report", report)) == "already_proposed"
+
+    expect approve_correction(team, id).status() == 200
+    expect standing(team, 2) == ["70.00", "630.00", "0.00"]
+    expect team.board.get("/batches/{batch}").json_at("stock")
+      == `{"in_transit":0,"awaiting_test":9,"awaiting_installation":0,"installed":1,"rejected":0}`
+    expect team.board.get("/batches/{batch}/acceptances").int_at("items.1.passed") == 1
+    expect statement(team, bonn) == ["500.00", "20.00", "-450.00"]
+    lines = team.board.get("/credits")
+    for at in 0..3 {
+      expect lines.json_at("items.{at}") == old_lines.json_at("items.{at}")
+    }
+
+    expect lines.int_at("items.3.correction_id") == id and lines.int_at("items.3.units") == -9
+    expect team.board.get("/balances/total").json_at("committed") == "1000.00"
+
+    expect conflict(approve_correction(team, id)) == "already_closed"
+    expect conflict(propose_correction(team, "report", report, `{"passed":1}`))
+      == "nothing_to_correct"
+  })
+}
+
+test "a corrected report keeps its place among the others" {
+  is_delivered_first = each(false, true)
+  with_server(() => {
+    team = set_up()
+    batch = deliver(team, "P1", 6)
+    if is_delivered_first { _ = deliver(team, "P2", 4) }
+    report = created(judge(team, batch, "testing", bonn, 6))
+    if not is_delivered_first { _ = deliver(team, "P2", 4) }
+
+    approved = put_right(team, "report", report, `{"passed":4,"rejected":2}`)
+    if is_delivered_first {
+      expect credit_changes(approved) == ["2 testing -2 -100.00"]
+      expect standing(team, 1) == ["300.00", "0.00", "60.00"]
+    } else {
+      expect credit_changes(approved) == ["1 delivery -2 -60.00", "2 testing -2 -100.00"]
+      expect standing(team, 1) == ["240.00", "60.00", "0.00"]
+    }
+  })
+}
+
+test "a test that's put down to the right institute takes its later rejections along" {
+  with_server(() => {
+    team = set_up()
+    four = created(team.pisa.post("/amendments", proposal("transfer", bonn, [0, 4, 0], to: pisa)))
+    expect decide(team, four, "approve").status() == 200
+    batch = deliver(team, "P1", 10)
+    report = created(judge(team, batch, "testing", bonn, 4))
+    _ = created(judge(team, batch, "installation", bonn, 3, rejected: 1))
+
+    approved = put_right(team, "report", report, `{"institute_id":1}`)
+    expect credit_changes(approved) == ["1 testing 4 200.00", "2 testing -4 -200.00"]
+    expect standing(team, 1) == ["500.00", "0.00", "80.00"]
+    expect standing(team, 2) == ["60.00", "440.00", "0.00"]
+  })
+}
+
+test "a correction that doesn't fit leaves the proposal open, until what's in the way is void" {
+  with_server(() => {
+    team = set_up()
+    batch = ship(team, pisa, "P1", 10)
+    verdict = `{"stage":"delivery","institute_id":1,"reference":"R1","passed":10}`
+    delivery = created(team.inspector.post("/batches/{batch}/acceptances", verdict))
+    id = created(propose_correction(team, "report", delivery))
+    tested = created(judge(team, batch, "testing", bonn, 3))
+    expect_misfit(approve_correction(team, id), "report {tested}")
+    expect team.board.get("/corrections/{id}").text_at("status") == "proposed"
+    expect statement(team, pisa) == ["300.00"]
+
+    _ = put_right(team, "report", tested)
+    expect approve_correction(team, id).status() == 200
+    expect team.board.get("/balances/total").json_at("in_kind.credited") == "0.00"
+    expect team.board.get("/batches/{batch}").int_at("stock.in_transit") == 10
+    listed = team.board.get("/batches/{batch}/acceptances")
+    expect [0, 1].map(at => listed.json_at("items.{at}.is_void")) == ["true", "true"]
+    expect [0, 1].map(at => listed.int_at("items.{at}.passed")) == [10, 3]
+
+    _ = created(team.inspector.post("/batches/{batch}/acceptances", verdict))
+    expect statement(team, pisa) == ["300.00", "-300.00", "300.00"]
+  })
+}
+
+test "a report's correction has to fit a new report's limits, and the amendments that followed" {
+  with_server(() => {
+    team = set_up()
+    report = created(judge(team, ship(team, pisa, "P1", 10), "delivery", pisa, 6))
+    cash = created(team.pisa.post("/amendments", proposal("cash", pisa, [4, 0, 0])))
+    expect decide(team, cash, "approve").status() == 200
+
+    expect_misfit(propose_correction(team, "report", report, `{"passed":7}`), "amendment {cash}")
+    for to in [`{"rejected":5}`, `{"institute_id":2}`, `{"institute_id":99}`] {
+      expect_misfit(propose_correction(team, "report", report, to), "report {report}")
+    }
+
+    for to in [`{"passed":0}`, `{"passed":-1}`, `{"rejected":100000001}`, `{"units":6}`] {
+      expect propose_correction(team, "report", report, to).status() == 400
+    }
+
+    void = correction("report", report)
+    for other in [team.pisa, team.coordinator, team.board] {
+      expect other.post("/corrections", void).status() == 403
+    }
+
+    id = created(team.inspector.post("/corrections", void))
+    expect team.inspector.post("/corrections/{id}/withdraw", "").status() == 200
+  })
+}
+
+test "credit changes are worked out afresh at approval" {
+  with_server(() => {
+    team = set_up()
+    report = created(judge(team, ship(team, pisa, "P1", 10), "delivery", pisa, 10))
+    proposed = propose_correction(team, "report", report, `{"passed":4}`)
+    expect credit_changes(proposed) == ["1 delivery -6 -180.00"]
+    _ = deliver(team, "P2", 5)
+    expect credit_changes(approve_correction(team, created(proposed))) == ["1 delivery -1 -30.00"]
+    expect credit_changes(team.bonn.get("/corrections/1")) == ["1 delivery -1 -30.00"]
+  })
+}
+
+// Pisa delivered twelve.
+const stored_delivery: Sql = """
+  do $$ begin
+  insert into account (name, role) values ('Bo', 'board');
+  insert into agency (name, cash_pledge) values ('INFN', 0), ('BMBF', 0);
+  insert into institute (name, agency_id) values ('Pisa', 1), ('Bonn', 2);
+  insert into assembly (name) values ('Tracker');
+  insert into component (assembly_id, name, unit_value, quantity, due_on)
+    values (1, 'Module', 100, 10, '2028-01-01');
+  insert into work values (1, 'delivery', 30, 10), (1, 'testing', 50, 10), (1, 'installation', 20, 10);
+  insert into share values (1, 'delivery', 1, 10, 0, 0, 0, 10), (1, 'testing', 2, 10, 0, 0, 0, 10),
+    (1, 'installation', 2, 10, 0, 0, 0, 10);
+  insert into batch (component_id, institute_id, reference, units, in_transit, awaiting_test)
+    values (1, 1, 'P1', 12, 0, 12);
+  insert into acceptance
+    (batch_id, stage, institute_id, reference, passed, rejected, inspector_id, recorded_at)
+    values (1, 'delivery', 1, '1', 12, 0, 1, '2027-01-02');
+  insert into movement values (1, 1, 1, 'delivery', 1, 12);
+  update share set good = 12, credited = 10 where stage = 'delivery';
+  insert into credit (component_id, stage, institute_id, units, amount, acceptance_id)
+    values (1, 'delivery', 1, 10, 300, 1);
+  end $$
+  """
+
+// Bonn's test rejected four, and then the board approved two spares that had been proposed earlier.
+const stored_spares: Sql = """
+  do $$ begin
+  insert into acceptance
+    (batch_id, stage, institute_id, reference, passed, rejected, inspector_id, recorded_at)
+    values (1, 'testing', 2, '2', 0, 4, 1, '2027-01-03');
+  update batch set awaiting_test = 8, rejected = 4;
+  insert into movement values (2, 1, 1, 'delivery', 1, -4);
+  insert into amendment (component_id, kind, institute_id, delivery, testing, installation, value,
+    reason, proposed_by, proposed_at) values (1, 'spares', 1, 2, 0, 0, 60, 'A', 1, '2027-01-01');
+  update amendment set status = 'approved', closed_by = 2, closed_at = '2027-01-04';
+  update work set agreed = 12 where stage = 'delivery';
+  update share set good = 8, promised = 12 where stage = 'delivery';
+  end $$
+  """
+
+test "a report that an earlier build stored keeps its place before an approval" {
+  scene.with_upgrade(scene.third_release, [stored_delivery, stored_spares], () => {
+    board = scene.sign_up("board", "board")
+    expect board.get("/balances").json_at("items.0.in_kind.credited") == "300.00"
+
+    inspector = scene.sign_up("inspector", "inspector")
+    id = created(inspector.post("/corrections", correction("report", 2, `{"rejected":1}`)))
+    expect credit_changes(board.post("/corrections/{id}/approve", "")) == ["1 delivery 1 30.00"]
+    balances = board.get("/balances")
+    expect balances.json_at("items.0.in_kind.credited") == "330.00"
+    expect balances.json_at("items.0.owed") == "30.00"
+    expect board.get("/balances/total").json_at("committed") == "1060.00"
+  })
+}

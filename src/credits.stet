@@ -11,16 +11,18 @@ import ./stages { Stage }
 
 pub fn add_routes(edit router: http.Router<Text>) { router.query("GET /credits", list_credits) }
 
-// It comes from either an acceptance, or an amendment that let accepted spares count.
+// It comes from an acceptance, an amendment that let accepted spares count, or a correction. Only a
+// correction's can be negative.
 data Credit is Json, Row {
   id: Int,
   institute_id: Int,
   component_id: Int,
   stage: Stage,
-  units: Size,
+  units: Int,
   amount: Money,
   acceptance_id: Int?,
   amendment_id: Int?,
+  correction_id: Int?,
   granted_at: Moment,
 }
 

@@ -780,6 +780,132 @@ pub Migrations is db.Schema {
         """,
     ),
     db_rules.drop("shipment_counts_once"),
+    db.step(
+      "free_void_report_references",
+      """
+        alter table acceptance drop constraint acceptance_batch_id_stage_reference_key;
+        create unique index acceptance_reference_is_unique on acceptance (batch_id, stage, reference)
+          where not is_void
+        """,
+    ),
+    db_rules.on_insert(
+      "report_reference_is_free",
+      "acceptance",
+      """
+        not exists (select 1 from acceptance twin
+          where twin.batch_id = new.batch_id and twin.stage = new.stage
+            and lower(twin.reference collate "C") = lower(new.reference collate "C")
+            and twin.id <> new.id and not twin.is_void)
+        """,
+    ),
+    db_rules.drop("report_counts_once"),
+    // A report's correction names its batch, so that a rule can tie all of its tables to that.
+    db.step(
+      "add_report_corrections",
+      """
+        alter table correction
+          add batch_id bigint references batch,
+          add credit_changes jsonb not null default '[]',
+          add check ((kind = 'report') = (batch_id is not null)),
+          add check (kind = 'report' or credit_changes = '[]');
+        alter table credit
+          add correction_id bigint references correction,
+          drop constraint credit_names_its_acceptance,
+          drop constraint has_one_cause,
+          add constraint has_one_cause
+            check (num_nonnulls(acceptance_id, amendment_id, correction_id) = 1),
+          drop constraint credit_units_check,
+          add constraint only_a_correction_takes_credit
+            check (units > 0 or (units < 0 and correction_id is not null));
+        create unique index credit_is_corrected_once on credit (correction_id, stage, institute_id)
+          where correction_id is not null;
+        alter table movement drop constraint movement_pkey;
+        alter table movement
+          alter acceptance_id drop not null,
+          add correction_id bigint references correction,
+          add constraint movement_has_one_cause check (num_nonnulls(acceptance_id, correction_id) = 1),
+          add constraint movement_counts_once unique (acceptance_id, component_id, stage, institute_id);
+        alter table credit add constraint credit_names_its_acceptance
+          foreign key (acceptance_id, component_id, stage, institute_id)
+          references movement (acceptance_id, component_id, stage, institute_id)
+        """,
+    ),
+    db_rules.on_update(
+      "report_changes_as_corrected",
+      "acceptance",
+      """
+        not old.is_void
+          and (new.id, new.batch_id, new.stage, new.reference, new.inspector_id, new.recorded_at, new.turn)
+            = (old.id, old.batch_id, old.stage, old.reference, old.inspector_id, old.recorded_at, old.turn)
+          and (select new.is_void = void
+              and before = jsonb_build_object(
+                'passed', old.passed, 'rejected', old.rejected, 'institute_id', old.institute_id)
+              and coalesce(after, before) = jsonb_build_object(
+                'passed', new.passed, 'rejected', new.rejected, 'institute_id', new.institute_id)
+            from correction
+            where kind = 'report' and entry_id = new.id and batch_id = new.batch_id and status = 'approved'
+            order by id desc limit 1)
+        """,
+    ),
+    db_rules.drop("acceptance_is_final"),
+    // A correction leaves the old movements alone, and adds the difference for each share. A
+    // movement has to be saved along with its cause, which is what `now()` tests. The positions are
+    // as in movement_follows_acceptance.
+    db_rules.on_insert(
+      "movement_follows_its_cause",
+      "movement",
+      """
+        exists (select 1 from batch
+          where batch.id = new.batch_id and batch.component_id = new.component_id
+            and (new.stage <> 'delivery' or new.institute_id = batch.institute_id))
+        and (exists (select 1 from acceptance cause
+          where cause.id = new.acceptance_id and cause.batch_id = new.batch_id
+            and cause.recorded_at = now() and not cause.is_void
+            and case
+              when new.stage = cause.stage
+                then new.institute_id = cause.institute_id and new.units = cause.passed
+              when new.stage = 'delivery' then new.units = -cause.rejected
+              when new.stage = 'testing' and cause.stage = 'installation' then new.units = (
+                select -sum(greatest(0, least(lot.last_tested, lot.last_judged)
+                  - greatest(lot.last_tested - lot.passed, lot.last_judged - cause.rejected)))
+                from (select stage, institute_id, passed,
+                    sum(case stage when 'testing' then passed end) over (order by id) as last_tested,
+                    sum(case when stage = 'installation' and id <= cause.id then passed + rejected end)
+                      over () as last_judged
+                  from acceptance where batch_id = new.batch_id and not is_void) lot
+                where lot.stage = 'testing' and lot.institute_id = new.institute_id)
+            end)
+          or exists (select 1 from correction
+            where correction.id = new.correction_id and correction.batch_id = new.batch_id
+              and status = 'approved' and closed_at = now()))
+        """,
+    ),
+    db_rules.drop("movement_follows_acceptance"),
+    // A share's credit is the sum of its lines. So these two rules on the lines say how it may rise
+    // and fall, in place of the two on the share.
+    db_rules.on_insert(
+      "credit_is_earned",
+      "credit",
+      """
+        new.correction_id is not null or (select credited <= good from share
+          where share.component_id = new.component_id and share.stage = new.stage
+            and share.institute_id = new.institute_id)
+        """,
+    ),
+    db_rules.on_insert(
+      "credit_names_its_correction",
+      "credit",
+      """
+        new.correction_id is null or exists (select 1 from correction
+          where correction.id = new.correction_id and status = 'approved'
+            and credit_changes @> jsonb_build_array(jsonb_build_object(
+              'institute_id', new.institute_id, 'stage', new.stage,
+              'units', new.units, 'amount', new.amount)))
+        """,
+    ),
+    db_rules.drop("credit_has_its_good_units"),
+    db_rules.drop("credit_never_falls"),
+    db_rules.drop("credit_rises_as_earned"),
   ]
 }
 

@@ -40,7 +40,7 @@ test "the database refuses a write that breaks a rule, whoever sends it" {
       == "good_follows_movements"
     expect refusal("update share set credited = 11 where stage = 'delivery'") == "credit_is_settled"
     expect refusal("update share set credited = 9, good = 9 where stage = 'delivery'")
-      == "credit_never_falls"
+      == "credit_is_on_the_statement"
     expect refusal("update share set credited = 1 where stage = 'testing'")
       == "credit_is_on_the_statement"
     expect refusal("update share set promised = 9 where stage = 'testing'") == "shares_add_up"
@@ -53,7 +53,11 @@ test "the database refuses a write that breaks a rule, whoever sends it" {
     expect refusal("update work set unit_value = 80 - unit_value where stage <> 'installation'")
       == "value_is_final"
     expect refusal("update batch set installed = 1") == "every_unit_is_somewhere"
-    expect refusal("update acceptance set passed = 1") == "acceptance_is_final"
+    expect refusal("""
+      with counted as (update batch set in_transit = 11, awaiting_test = 1)
+      update acceptance set passed = 1
+      """)
+      == "report_changes_as_corrected"
     expect refusal("update amendment set status = 'withdrawn'") == "decision_is_final"
     expect refusal("update credit set amount = 0") == "credit_is_final"
     expect refusal("delete from credit") == "credit_is_on_the_statement"
@@ -160,7 +164,7 @@ test "a movement can't be larger than its acceptance says" {
     for at, movement in right {
       var wrong = copy right
       wrong[at] = (movement.0, movement.1, movement.2 * 2)
-      expect refusal(installation_with(wrong)) == "movement_follows_acceptance"
+      expect refusal(installation_with(wrong)) == "movement_follows_its_cause"
     }
   })
 }
@@ -180,7 +184,7 @@ test "a share's good units move only as an acceptance says" {
       [right[0], right[1], ("testing", bonn, -3)],
     ]
     for wrong in misplaced {
-      expect refusal(installation_with(wrong)) == "movement_follows_acceptance"
+      expect refusal(installation_with(wrong)) == "movement_follows_its_cause"
     }
 
     expect refusal(installation_with(right)) is none
@@ -198,7 +202,7 @@ test "a share's good units move only as an acceptance says" {
         moved as (insert into movement values (100, {other}, 1, 'delivery', 2, 1))
       update share set good = good + 1 where stage = 'delivery' and institute_id = 2
       """)
-      == "movement_follows_acceptance"
+      == "movement_follows_its_cause"
   })
 }
 
@@ -326,7 +330,7 @@ test "a credit is for the units that were earned, at their stage's value, and na
     expect refusal(delivery_with_credit(1, 31, 99)) == "credit_has_its_stages_value"
     expect refusal(delivery_with_credit(1, 29, 99)) == "credit_has_its_stages_value"
     expect refusal(delivery_with_credit(1, 50, 99)) == "credit_has_its_stages_value"
-    expect refusal(delivery_with_credit(2, 60, 99)) == "credit_rises_as_earned"
+    expect refusal(delivery_with_credit(2, 60, 99)) == "credit_is_earned"
     expect refusal(delivery_with_credit(1, 30, by_laboratory)) == "credit_names_its_acceptance"
     for id in approved + [open] {
       expect refusal(delivery_with_credit(1, 30, none, id)) == "credit_names_its_amendment"
@@ -361,7 +365,7 @@ test "good units that are gone again by the commit earn no credit" {
         values (1, 'delivery', 1, 11, 330, 1);
       end $$
       """)
-      == "credit_has_its_good_units"
+      == "credit_is_earned"
   })
 }
 
@@ -446,7 +450,7 @@ test "the database refuses a retyped reference, unless it belongs to something e
 
     expect refusal(add_payment(1, "aé")) == "payment_reference_is_free"
     expect refusal(add_batch(1, pisa, "aé")) == "shipment_reference_is_free"
-    expect refusal(add_report(1, "aé")) == "report_counts_once"
+    expect refusal(add_report(1, "aé")) == "report_reference_is_free"
   })
 }
 
@@ -490,7 +494,7 @@ const first_release_rows: Sql = """
 fn column(query: Sql) -> List<Text> { test_db.rows(query).map(row => row[0] else "null") }
 
 test "the first release's rows are brought up to date, and work goes on from them" {
-  scene.with_upgrade(first_release, first_release_rows, () => {
+  scene.with_upgrade(first_release, [first_release_rows], () => {
     expect column("""
       select concat_ws(' ', acceptance_id, stage, institute_id, units) from movement
       where units < 0 order by acceptance_id, stage, institute_id
@@ -556,7 +560,7 @@ const second_release_rows: Sql = """
 
 test "of two wordings that the second release stored, the board can approve either, but only one" {
   (chosen, other) = each((1, 2), (2, 1))
-  scene.with_upgrade(second_release, second_release_rows, () => {
+  scene.with_upgrade(second_release, [second_release_rows], () => {
     board = scene.sign_up("board", "board")
     expect board.post("/amendments/{chosen}/approve", "").status() == 200
     expect board.post("/amendments/{other}/approve", "").status() == 409
@@ -574,7 +578,7 @@ test "of two wordings that the second release stored, the board can approve eith
 }
 
 test "references that the second release stored in two cases both count, and a third is refused" {
-  scene.with_upgrade(second_release, second_release_rows, () => {
+  scene.with_upgrade(second_release, [second_release_rows], () => {
     coordinator = scene.sign_up("coordinator", "coordinator")
     inspector = scene.sign_up("inspector", "inspector")
     verdict = `{"stage":"delivery","institute_id":1,"reference":"Rep","passed":3}`

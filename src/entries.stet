@@ -4,15 +4,17 @@ import json { Json }
 import sql { Row }
 import time { Date }
 import server/db { Tx }
+import ./acceptances { Acceptance }
 import ./access { Board }
 import ./balances { Paid, Payment }
 import ./batches { Batch }
 import ./history
-import ./replay { Event, Replay }
-import ./stages { Quantity }
+import ./ledger { CreditChange }
+import ./replay { Event, Replay, Report }
+import ./stages { Quantity, Stage, Units }
 import ./stock { Stock }
 
-pub type Kind = shipment | payment
+pub type Kind = shipment | report | payment
 pub Kind is Json
 pub Kind is Row
 
@@ -20,20 +22,36 @@ pub Kind is Row
 type PaidOn = Date where it.year > 0
 
 // An entry has only the figures of its kind.
-pub data Figures { units: Quantity? = none, amount: Paid? = none, paid_on: PaidOn? = none }
+pub data Figures {
+  units: Quantity? = none,
+  passed: Units? = none,
+  rejected: Units? = none,
+  institute_id: Int? = none,
+  amount: Paid? = none,
+  paid_on: PaidOn? = none,
+}
 
 pub Figures is Json {
   null_is_none = false
   is_saved = true
 }
 
-// Figures that `to` leaves out stay as they are.
+// Figures that `to` leaves out stay as they are. Fails with 400 if no entry could have the result.
 pub fn Figures.changed(self, to: Figures) -> Figures {
-  Figures {
+  after = Figures {
     units: changed(@units, to.units),
+    passed: changed(@passed, to.passed),
+    rejected: changed(@rejected, to.rejected),
+    institute_id: changed(@institute_id, to.institute_id),
     amount: changed(@amount, to.amount),
     paid_on: changed(@paid_on, to.paid_on),
   }
+
+  error.check(
+    after.passed != 0 or after.rejected != 0,
+    "A report must pass or reject at least one unit, or else be void.",
+  )
+  after
 }
 
 fn changed<T: Copy>(figure: T?, to: T?) -> T? {
@@ -41,11 +59,12 @@ fn changed<T: Copy>(figure: T?, to: T?) -> T? {
   to else figure
 }
 
-pub type Entry = shipment(Batch) | payment(Payment)
+pub type Entry = shipment(Batch) | report(Acceptance) | payment(Payment)
 
 pub fn find(edit tx: Tx, kind: Kind, id: Int) -> Entry? {
   match kind {
     :shipment => :shipment(try tx.find<Batch>(access.batches(), id))
+    :report => :report(try tx.find<Acceptance>(access.acceptances(), id))
     :payment => :payment(try tx.find<Payment>(access.payments_for_entries(), id))
   }
 }
@@ -53,6 +72,11 @@ pub fn find(edit tx: Tx, kind: Kind, id: Int) -> Entry? {
 pub fn Entry.figures(self) -> Figures {
   match self {
     :shipment(batch) => Figures { units: batch.units }
+    :report(report) => Figures {
+      passed: report.passed,
+      rejected: report.rejected,
+      institute_id: report.institute_id,
+    }
     :payment(payment) => Figures { amount: payment.amount, paid_on: payment.paid_on }
   }
 }
@@ -60,31 +84,71 @@ pub fn Entry.figures(self) -> Figures {
 pub fn Entry.is_void(self) -> Bool {
   match self {
     :shipment(batch) => batch.is_void
+    :report(report) => report.is_void
     :payment(payment) => payment.is_void
   }
 }
 
-// Fails with 409 unless everything else still fits once the entry has these figures, or with none,
-// once it's void. It saves nothing.
-pub fn Entry.try_out(self, edit tx: Tx, after: Figures?) {
-  match self {
-    :shipment(batch) => _ = corrected_shipment(edit tx, batch, after)
-    :payment(payment) => _ = corrected_payment(edit tx, payment, after)
-  }
+// The batch that it's a report on.
+pub fn Entry.reported_batch(self) -> Int? {
+  if self is :report(report) { report.batch_id } else { none }
 }
 
-// Gives the entry these figures, or with none, makes it void. It fails as `try_out` does.
-pub fn Entry.correct(self, edit tx: Tx, member: Board, after: Figures?) {
+// Returns who would gain or lose credit if the entry had these figures, or with none, if it were
+// void. Fails with 409 unless everything else would still fit. It saves nothing.
+pub fn Entry.try_out(self, edit tx: Tx, after: Figures?) -> List<CreditChange> {
+  var changes = List<CreditChange>()
+  match self {
+    :shipment(batch) => _ = corrected_shipment(edit tx, batch, after)
+    :report(report) => {
+      batch = tx.find<Batch>(access.batches(), report.batch_id) else panic("batches are kept")
+      replay = replay_with(edit tx, batch.component_id, corrected_report(report, after))
+      for stage in Stage.all {
+        stored = ledger.load(edit tx, batch.component_id, stage)
+        changes += stored.credit_changes(replay.works[Int(stage)])
+      }
+    }
+    :payment(payment) => _ = corrected_payment(edit tx, payment, after)
+  }
+
+  changes
+}
+
+// Does what `try_out` tries, and returns or fails as that does.
+pub fn Entry.correct(
+  self,
+  edit tx: Tx,
+  member: Board,
+  after: Figures?,
+  correction_id: Int,
+) -> List<CreditChange> {
+  var changes = List<CreditChange>()
   match self {
     :shipment(batch) => {
       corrected = corrected_shipment(edit tx, batch, after)
       tx.save(access.batches_to_correct(member), batch, corrected)
+    }
+    :report(report) => {
+      // A new report locks its batch before the ledger, so this has to as well.
+      batches = access.batches_to_correct(member)
+      batch = tx.find_for_update<Batch>(batches, report.batch_id) else panic("batches are kept")
+      corrected = corrected_report(report, after)
+      replay = replay_with(edit tx, batch.component_id, corrected)
+      tx.save(access.acceptances_to_correct(member), report, corrected)
+      tx.save(batches, batch, Batch { ..batch, stock: replay.shipments[report.batch_id].stock })
+      for stage in Stage.all {
+        stored = ledger.load(edit tx, batch.component_id, stage)
+        changes += stored.credit_changes(replay.works[Int(stage)])
+        ledger.restate(edit tx, stored, replay.works[Int(stage)], report.batch_id, correction_id)
+      }
     }
     :payment(payment) => {
       corrected = corrected_payment(edit tx, payment, after)
       tx.save(access.payments_to_correct(member), payment, corrected)
     }
   }
+
+  changes
 }
 
 // A shipment earns nothing itself, so if its reports still fit, only its own stock changes.
@@ -102,6 +166,30 @@ fn corrected_shipment(edit tx: Tx, batch: Batch, after: Figures?) -> Batch {
     stock: replay.shipments[batch.id.value].stock,
     is_void: after is none,
   }
+}
+
+fn corrected_report(report: Acceptance, after: Figures?) -> Acceptance {
+  Acceptance {
+    ..copy report,
+    passed: after?.passed else report.passed,
+    rejected: after?.rejected else report.rejected,
+    institute_id: after?.institute_id else report.institute_id,
+    is_void: after is none,
+  }
+}
+
+// The component as it would be if this report had been right from the start.
+fn replay_with(edit tx: Tx, component_id: Int, right: Acceptance) -> Replay {
+  Acceptance { id, batch_id, stage, institute_id, passed, rejected, .. } = right
+  var events = history.events(edit tx, component_id)
+  at = events.find_where(event => event is :report(report) and report.id == id.value)
+    else panic("a void report is never corrected")
+  events[at] = :report(Report { id: id.value, batch_id, stage, institute_id, passed, rejected })
+  if right.is_void { _ = events.remove(at) }
+
+  var replay = history.start(edit tx, component_id)
+  run(edit replay, events)
+  replay
 }
 
 fn run(edit replay: Replay, events: [Event]) {

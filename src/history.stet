@@ -51,6 +51,7 @@ pub fn events(edit tx: Tx, component_id: Int) -> List<Event> {
       max(recorded_at) over (partition by batch_id order by id) as at
     from {access.acceptances()}
     where batch_id in (select batch.id from {access.batches()} where component_id = {component_id})
+      and not is_void
     order by id
     """)
   approvals = tx.all<ApprovalRow>("""

@@ -30,7 +30,7 @@ test "a history has the reports and the approvals in the order that they were sa
     expect decide(team, 2, "reject").status() == 200
 
     // The order doesn't depend on the clock.
-    scene.send_sql("alter table acceptance alter recorded_at set default '2000-01-01'")
+    scenarios.move_clock(-1h)
     expect decide(team, 1, "approve").status() == 200
     _ = created(judge(team, batches[0], "delivery", pisa, 1))
     expect order_of_events() == ["amendment 3", "report 1", "amendment 1", "report 2"]
@@ -63,7 +63,7 @@ const timed_rows: Sql = """
   """
 
 test "what an earlier build stored goes by its times, and comes before all that's new" {
-  scene.with_upgrade(scene.third_release, timed_rows, () => {
+  scene.with_upgrade(scene.third_release, [timed_rows], () => {
     verdict = `{"stage":"delivery","institute_id":1,"reference":"4","passed":1}`
     _ = created(scene.sign_up("inspector", "inspector").post("/batches/2/acceptances", verdict))
     expect order_of_events()

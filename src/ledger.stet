@@ -1,10 +1,11 @@
 // Keeps each stage's Work in the database, with a statement of the credit that it has granted and
 // of each movement in its good units. No other module may write those tables.
 import error
+import json { Json }
 import sql { Row }
 import server/db { Tx }
 import ./access
-import ./money { Amount }
+import ./money { Amount, Money }
 import ./stages { Stage }
 import ./work { Share, Work }
 
@@ -182,6 +183,47 @@ pub fn amend(edit tx: Tx, entry: Entry, change: Change, units: Size, amendment_i
   after
 }
 
+pub data CreditChange { institute_id: Int, stage: Stage, units: Int, amount: Money }
+pub CreditChange is Json { is_saved = true }
+
+// Who would gain or lose credit if the work became `after`, by institute id.
+pub fn Entry.credit_changes(self, after: Work) -> List<CreditChange> {
+  var changes = List<CreditChange>()
+  for institute_id, share in after.shares {
+    units = share.credited - @work.share_of(institute_id).credited
+    if units == 0 { continue }
+    changes.push(CreditChange { institute_id, stage: @stage, units, amount: @unit_value * units })
+  }
+
+  changes.sorted_by(change => change.institute_id)
+}
+
+// Makes the stage what a replay found, after a correction to one of this batch's reports. It's the
+// only way for credit to fall.
+pub fn restate(edit tx: Tx, entry: Entry, after: Work, batch_id: Int, correction_id: Int) {
+  // The replay can't have seen a report or an approval that overlaps this transaction. So change
+  // the row that they wait for, and then one of the two has to run again.
+  if entry.stage == :delivery {
+    tx.must_change("""
+      update {access.work_for_ledger()} set agreed = agreed
+      where component_id = {entry.component_id} and stage = {entry.stage}
+      """)
+  }
+
+  save(edit tx, entry, after)
+  for institute_id, share in after.shares {
+    units = share.good - entry.work.share_of(institute_id).good
+    if units == 0 { continue }
+    tx.execute("""
+      insert into {access.movements_for_ledger()}
+        (correction_id, batch_id, component_id, stage, institute_id, units)
+      values ({correction_id}, {batch_id}, {entry.component_id}, {entry.stage}, {institute_id}, {units})
+      """)
+  }
+
+  record_credit(edit tx, entry, after, correction_id: correction_id)
+}
+
 fn record_movement(edit tx: Tx, entry: Entry, institute_id: Int, units: Int, acceptance_id: Int) {
   if units == 0 { return }
   tx.execute("""
@@ -198,15 +240,14 @@ fn record_credit(
   after: Work,
   acceptance_id: Int? = none,
   amendment_id: Int? = none,
+  correction_id: Int? = none,
 ) {
-  for institute_id, share in after.shares {
-    units = share.credited - entry.work.share_of(institute_id).credited
-    if units == 0 { continue }
+  for change in entry.credit_changes(after) {
     tx.execute("""
       insert into {access.credits_for_ledger()}
-        (component_id, stage, institute_id, units, amount, acceptance_id, amendment_id)
-      values ({entry.component_id}, {entry.stage}, {institute_id}, {units},
-        {entry.unit_value * units}, {acceptance_id}, {amendment_id})
+        (component_id, stage, institute_id, units, amount, acceptance_id, amendment_id, correction_id)
+      values ({entry.component_id}, {change.stage}, {change.institute_id}, {change.units},
+        {change.amount}, {acceptance_id}, {amendment_id}, {correction_id})
       """)
   }
 }

@@ -26,6 +26,7 @@ import ./ledger
 claim never uses ledger.accept except [acceptances.inspect]
 claim never uses ledger.write_off except [acceptances.inspect]
 claim never uses ledger.amend except [amendments.approve]
+claim never uses ledger.restate except [corrections.approve]
 claim never uses ledger.open except [components.add_component]
 
 claim never uses access.shares_for_ledger except [
@@ -33,6 +34,7 @@ claim never uses access.shares_for_ledger except [
   ledger.accept,
   ledger.write_off,
   ledger.amend,
+  ledger.restate,
 ]
 
 fn add_routes(edit router: http.Router<Text>) {

@@ -23,9 +23,9 @@ pub const third_release = 69
 
 // Starts the server on rows that an earlier release stored, when it had that many steps. On the
 // simulated network, the rest take longer than the ten seconds that `run` would wait for.
-pub fn with_upgrade(release: Int, rows: Sql, scene: fn()) {
+pub fn with_upgrade(release: Int, inserts: [Sql], scene: fn()) {
   steps = database.Migrations.steps[..release]
-  test_db.run(main.main, steps, autostart: false, inserts: [rows], () => {
+  test_db.run(main.main, steps, autostart: false, inserts: inserts, () => {
     scenarios.start([])
     scenarios.wait_for(1m, () => scenarios.anonymous().get("/healthz").end is :status(200))
     scene()
