@@ -906,6 +906,48 @@ pub Migrations is db.Schema {
     db_rules.drop("credit_has_its_good_units"),
     db_rules.drop("credit_never_falls"),
     db_rules.drop("credit_rises_as_earned"),
+    db.step(
+      "index_movements_by_batch",
+      "create index concurrently if not exists movement_by_batch on movement (batch_id)",
+    ),
+    // Once a report is corrected, the batch's movements, less what its reports now say, come to 0
+    // for each share. Only the shipper's can be at delivery. To find the testers' losses in one
+    // pass, each tested lot and each rejection at installation marks where it starts and ends in
+    // the order of testing. Running sums then say who tested the units between two marks, and if
+    // they're lost.
+    db_rules.on_update(
+      "correction_has_its_movements",
+      "correction",
+      """
+        new.status <> 'approved' or not exists (
+          select 1 from (
+            select stage, institute_id, units from movement where movement.batch_id = new.batch_id
+            union all
+            select case when part.is_loss then 'delivery' else report.stage end, report.institute_id,
+              case when part.is_loss then report.rejected else -report.passed end
+            from acceptance report, (values (false), (true)) part (is_loss)
+            where report.batch_id = new.batch_id and not report.is_void
+              and not (part.is_loss and report.stage = 'delivery')
+            union all
+            select 'testing', sum(mark.tester) over (order by mark.place rows unbounded preceding),
+              sum(mark.loss) over (order by mark.place rows unbounded preceding)
+                * (lead(mark.place, 1, mark.place) over (order by mark.place rows unbounded preceding)
+                  - mark.place)
+            from (
+              select lot.last_unit - case side.step when 1 then lot.span else 0 end as place,
+                case lot.stage when 'testing' then side.step * lot.institute_id else 0 end as tester,
+                case lot.stage when 'testing' then 0 else side.step end as loss
+              from (
+                select stage, institute_id, case stage when 'testing' then passed else rejected end as span,
+                  sum(passed + case stage when 'testing' then 0 else rejected end)
+                    over (partition by stage order by id) as last_unit
+                from acceptance
+                where acceptance.batch_id = new.batch_id and not is_void and stage <> 'delivery') lot,
+                (values (1), (-1)) side (step)) mark) change
+          group by change.stage, case when change.stage <> 'delivery' then change.institute_id end
+          having sum(change.units) <> 0)
+        """,
+    ),
   ]
 }
 

@@ -638,7 +638,8 @@ test "a correction is kept as it was proposed, and only the board decides on it"
 fn approved_with(statement: Sql) -> Sql {
   """
     with approved as (
-      update correction set status = 'approved', closed_by = 4 where status = 'proposed')
+      update correction set status = 'approved', closed_by = 4, closed_at = now()
+      where status = 'proposed')
     {statement}
     """
 }
@@ -693,5 +694,97 @@ test "a shipment changes only as its latest approved correction says" {
     expect refusal("update batch set in_transit = 10, is_void = false")
       == "shipment_changes_as_corrected"
     expect refusal(report(batch, "delivery", pisa, 0, rejected: 1)) == "stock_follows_reports"
+  })
+}
+
+// Approves correction 1, and gives report 4 of test_in_turns these figures and these movements. The
+// batch and the shares are made to agree with them.
+fn corrected_installation(rejected: Int, movements: [(Str, Int, Int)]) -> Sql {
+  """
+    with approved as (
+        update correction set status = 'approved', closed_by = 4, closed_at = now() where id = 1),
+      corrected as (update acceptance set rejected = {rejected} where id = 4),
+      counted as (
+        update batch set awaiting_installation = awaiting_installation - {rejected},
+          rejected = rejected + {rejected}
+        where id = 1),
+      moved as (
+        insert into movement (correction_id, batch_id, component_id, stage, institute_id, units)
+        select 1, 1, 1, * from unnest({movements.map(each => each.0)}::text[],
+          {movements.map(each => each.1)}::int8[], {movements.map(each => each.2)}::int8[])
+        returning *)
+    update share set good = good + moved.units from moved
+    where share.stage = moved.stage and share.institute_id = moved.institute_id
+    """
+}
+
+test "a corrected report moves the good units to just what its batch's reports then say" {
+  with_server(() => {
+    team = test_in_turns()
+    _ = created(scene.propose_correction(team, "report", 4, `{"rejected":3}`))
+    lost = [("delivery", pisa, -3), ("testing", pisa, -2), ("testing", bonn, -1)]
+    miscounted: List<List<(Str, Int, Int)>> = [
+      [],
+      [lost[1], lost[2]],
+      [lost[0], lost[1]],
+      [lost[0], ("testing", pisa, -3)],
+      [lost[0], ("testing", pisa, -1), ("testing", bonn, -2)],
+      [lost[0], lost[1], lost[2], ("installation", bonn, 1)],
+    ]
+    for wrong in miscounted {
+      expect refusal(corrected_installation(3, wrong)) == "correction_has_its_movements"
+    }
+
+    expect refusal(corrected_installation(3, [("delivery", bonn, -3), lost[1], lost[2]]))
+      == "movement_follows_its_cause"
+    expect refusal(corrected_installation(2, [("delivery", pisa, -2), lost[1]]))
+      == "report_changes_as_corrected"
+    expect refusal(corrected_installation(3, lost)) is none
+
+    // Neither the correction nor its report can be used again.
+    causes: List<(Int?, Int?)> = [(1, none), (none, 4)]
+    for (correction_id, acceptance_id) in causes {
+      expect refusal("""
+        with moved as (
+          insert into movement
+            (correction_id, acceptance_id, batch_id, component_id, stage, institute_id, units)
+          values ({correction_id}, {acceptance_id}, 1, 1, 'delivery', 1, -3))
+        update share set good = good - 3 where stage = 'delivery' and institute_id = 1
+        """)
+        == "movement_follows_its_cause"
+    }
+  })
+}
+
+// Takes credit for deliveries from Pisa, with a line that names one of these causes.
+fn credit_taken(units: Int, correction_id: Int?, amendment_id: Int? = none) -> Sql {
+  """
+    with taken as (
+      insert into credit (component_id, stage, institute_id, units, amount, correction_id, amendment_id)
+      values (1, 'delivery', 1, {-units}, {-30 * units}::int8, {correction_id}, {amendment_id}))
+    update share set credited = credited - {units} where stage = 'delivery'
+    """
+}
+
+test "credit falls only as an approved correction lists, and only once" {
+  with_server(() => {
+    team = set_up_team()
+    _ = add_modules(team)
+    batch = ship(team, pisa, "P1", 10)
+    delivery = created(judge(team, batch, "delivery", pisa, 10))
+    _ = created(judge(team, batch, "testing", pisa, 0, rejected: 5))
+    spares = created(team.pisa.post("/amendments", proposal("spares", pisa, [1, 0, 0])))
+    expect decide(team, spares, "approve").status() == 200
+    unrelated = put_right(team, "shipment", batch, `{"units":11}`).int_at("id")
+    id = created(scene.propose_correction(team, "report", delivery, `{"passed":9}`))
+
+    expect refusal("update share set credited = 9 where stage = 'delivery'")
+      == "credit_is_on_the_statement"
+    expect refusal(credit_taken(1, none, spares)) == "only_a_correction_takes_credit"
+    expect refusal(credit_taken(1, none)) == "has_one_cause"
+    expect refusal(credit_taken(1, unrelated)) == "credit_names_its_correction"
+    expect refusal(credit_taken(1, id)) == "credit_names_its_correction"
+    expect scene.approve_correction(team, id).status() == 200
+    expect refusal(credit_taken(1, id)) == "credit_is_corrected_once"
   })
 }
