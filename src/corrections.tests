@@ -354,6 +354,17 @@ test "a test that's put down to the right institute takes its later rejections a
   })
 }
 
+test "a void test loses no units to a later rejection" {
+  with_server(() => {
+    team = set_up()
+    batch = deliver(team, "P1", 10)
+    _ = created(judge(team, batch, "testing", bonn, 2))
+    _ = put_right(team, "report", created(judge(team, batch, "testing", 0, 3)))
+    _ = created(judge(team, batch, "installation", bonn, 0, rejected: 2))
+    expect standing(team, 2) == ["100.00", "600.00", "100.00"]
+  })
+}
+
 test "a correction that doesn't fit leaves the proposal open, until what's in the way is void" {
   with_server(() => {
     team = set_up()

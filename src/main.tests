@@ -3,8 +3,8 @@ import json
 import keys
 import server/scenarios { Reply }
 import ./model {
-  Component, Decision, Kind, Model, Payment, Proposal, Report, Request, Shipment, Sums, Terms,
-  agency_of,
+  Component, Credit, Decision, Entry, Figures, Kind, Model, Payment, Proposal, Report, Request,
+  Shipment, Sums, Terms, agency_of,
 }
 import ./scene { Team, created, set_up_team, with_server }
 
@@ -21,6 +21,14 @@ type Agency = Int where 1 <= it <= 2
 type Member = Int where 1 <= it <= 3
 type Party = Int where 0 <= it <= 3
 
+type Step = Int where -2 <= it <= 2
+
+type Mistake =
+  | shipment(units: Step?)
+  | report(passed: Few?, rejected: Few?, Party?)
+  | void_report
+  | payment(beyond_what_is_owed: Step?)
+
 // Most requests that are made up blindly are refused, so `work` and `amend` look at the model
 // first.
 type Action =
@@ -36,6 +44,10 @@ type Action =
   | pay_nearly_all(Agency, Few)
   | send_again(Pick)
   | retype(Pick)
+  | correct(Mistake, entry: Pick)
+  | put_right(Mistake, entry: Pick)
+  | nudge(report: Pick, passed: Step, rejected: Step)
+  | rule_on(correction: Pick, Decision)
 
 type Actions = List<Action> where it.size <= 24
 
@@ -112,6 +124,39 @@ fn requests_for(action: Action, number: Int, model: Model, sent: [Request]) -> L
         :pay(Payment { ..payment, reference: payment.reference.upper_ascii() }),
       ]
     }
+    :correct(mistake, pick) => [correction_of(mistake, pick, model)]
+    :put_right(mistake, pick) => [
+      correction_of(mistake, pick, model),
+      :rule_on(model.corrections.size, :approve),
+    ]
+    :nudge(pick, passed, rejected) => {
+      at = recent(pick, model.reports.size)
+      to = Figures {
+        passed: max(model.reports[at].passed + passed, 0),
+        rejected: max(model.reports[at].rejected + rejected, 0),
+      }
+
+      [:correct(:report(at), to), :rule_on(model.corrections.size, :approve)]
+    }
+    :rule_on(pick, decision) => [:rule_on(recent(pick, model.corrections.size), decision)]
+  }
+}
+
+fn correction_of(mistake: Mistake, pick: Pick, model: Model) -> Request {
+  match mistake {
+    :shipment(step) => {
+      at = recent(pick, model.batches.size)
+      to = step.map(more => Figures { units: max(model.batches[at].units + more, 0) })
+      :correct(:shipment(at), to)
+    }
+    :report(passed, rejected, party) =>
+      :correct(:report(recent(pick, model.reports.size)), Figures { passed, rejected, party })
+    :void_report => :correct(:report(recent(pick, model.reports.size)), none)
+    :payment(step) => {
+      at = recent(pick, model.payments.size)
+      most = model.payments[at].cents + model.sums(model.payments[at].agency).cash_owed()
+      :correct(:payment(at), step.map(more => Figures { cents: max(most + more, 0) }))
+    }
   }
 }
 
@@ -137,10 +182,33 @@ fn possible_jobs(model: Model) -> List<(Int, Int, Int)> {
 
 const stage_names: [Str; 3] = ["delivery", "testing", "installation"]
 
-fn money(cents: Int) -> Text { "{cents / 100}.{(cents % 100).zero_pad(2)}" }
+fn money(cents: Int) -> Text {
+  if cents < 0 { "-" + money(-cents) } else { "{cents / 100}.{(cents % 100).zero_pad(2)}" }
+}
 
 // The ids that the server gave, by the model's positions. A refused request may use one up.
-data Ids { batches: List<Int> = [], amendments: List<Int> = [] }
+data Ids {
+  batches: List<Int> = [],
+  reports: List<Int> = [],
+  amendments: List<Int> = [],
+  payments: List<Int> = [],
+  corrections: List<Int> = [],
+}
+
+fn Figures.body(self) -> Text {
+  var members = List<Text>()
+  for (name, figure) in [
+    ("units", @units),
+    ("passed", @passed),
+    ("rejected", @rejected),
+    ("institute_id", @party),
+  ] {
+    if figure is some(number) { members.push("\"{name}\":{number}") }
+  }
+
+  if @cents is some(cents) { members.push("\"amount\":{money(cents)}") }
+  "\{{members.join(",")}}"
+}
 
 fn send(team: Team, edit ids: Ids, request: Request) -> Int {
   reply = match request {
@@ -178,11 +246,33 @@ fn send(team: Team, edit ids: Ids, request: Request) -> Int {
         .replace("AMOUNT", money(new.cents))
       team.coordinator.post("/agencies/{new.agency}/payments", body)
     }
+    :correct(entry, to) => {
+      (kind, id) = match entry {
+        :shipment(at) => ("shipment", ids.batches[at])
+        :report(at) => ("report", ids.reports[at])
+        :payment(at) => ("payment", ids.payments[at])
+      }
+
+      scene.propose_correction(team, kind, id, to.map(figures => figures.body()))
+    }
+    :rule_on(correction, decision) => {
+      sender = if decision == :withdraw { team.coordinator } else { team.board }
+      sender.post("/corrections/{ids.corrections[correction]}/{decision.name}", "")
+    }
   }
 
-  if reply.status() == 201 and request is :ship(_) { ids.batches.push(reply.int_at("id")) }
-  if reply.status() == 201 and request is :propose(_) { ids.amendments.push(reply.int_at("id")) }
-  reply.status()
+  if reply.status() != 201 { return reply.status() }
+  id = reply.int_at("id")
+  match request {
+    :ship(_) => ids.batches.push(id)
+    :inspect(_) => ids.reports.push(id)
+    :propose(_) => ids.amendments.push(id)
+    :pay(_) => ids.payments.push(id)
+    :correct(_, _) => ids.corrections.push(id)
+    :decide(_, _) | :rule_on(_, _) => {}
+  }
+
+  201
 }
 
 // ## Comparing them
@@ -221,10 +311,40 @@ fn expect_same_money(team: Team, model: Model) {
     statement.push(fields.map(field => credit.at(field).json()).join(" "))
   }
 
-  expect statement == model.credits.map(credit => {
-    stage = json.quote(stage_names[credit.stage])
-    "{credit.component + 1} {stage} {credit.party} {credit.units} {money(credit.cents)}"
-  })
+  expect statement == model.credits.map(credit => "{credit.component + 1} {credit.line()}")
+}
+
+fn Credit.line(self) -> Text {
+  "{json.quote(stage_names[@stage])} {@party} {@units} {money(@cents)}"
+}
+
+fn expect_same_corrections(team: Team, model: Model) {
+  var shown = List<List<Text>>()
+  for correction in json.parse(team.board.get("/corrections").body).at("items").items() {
+    var lines = List<Text>()
+    for change in correction.at("credit_changes").items() {
+      fields = ["stage", "institute_id", "units", "amount"]
+      lines.push(fields.map(field => change.at(field).json()).join(" "))
+    }
+
+    shown.push(lines)
+  }
+
+  expect shown == model.corrections.map(each => each.changes.map(credit => credit.line()))
+}
+
+fn expect_same_stock(team: Team, model: Model) {
+  shown = team.board.get("/batches")
+  for at, batch in model.batches {
+    units = model.components[batch.component].units.filter(unit => unit.batch == at)
+    for stages, field in ["in_transit", "awaiting_test", "awaiting_installation", "installed"] {
+      expect shown.int_at("items.{at}.stock.{field}")
+        == units.count(unit => not unit.is_rejected and unit.done_by.size == stages)
+    }
+
+    expect shown.int_at("items.{at}.stock.rejected") == units.count(unit => unit.is_rejected)
+    expect shown.int_at("items.{at}.units") == batch.units
+  }
 }
 
 fn expect_same_shares(team: Team, id: Int, component: Component) {
@@ -347,26 +467,28 @@ fn set_up(team: Team) -> Model {
   expect created(team.coordinator.post("/institutes", `{"name":"Bari","agency_id":1}`)) == 3
   expect scene.add_modules(team, scene.shared_by_both) == 1
   expect created(team.coordinator.post("/components", cables)) == 2
+  components: List<Component> = [
+    Component {
+      quantity: 10,
+      stage_values: [3000, 5000, 2000],
+      promised: [[0, 0, 0], [10, 4, 0], [0, 6, 10], [0, 0, 0]],
+    },
+    Component {
+      quantity: 3,
+      stage_values: [231, 231, 239],
+      promised: [[0, 0, 0], [1, 0, 3], [0, 0, 0], [2, 3, 0]],
+    },
+  ]
   Model {
-    components: [
-      Component {
-        quantity: 10,
-        stage_values: [3000, 5000, 2000],
-        promised: [[0, 0, 0], [10, 4, 0], [0, 6, 10], [0, 0, 0]],
-      },
-      Component {
-        quantity: 3,
-        stage_values: [231, 231, 239],
-        promised: [[0, 0, 0], [1, 0, 3], [0, 0, 0], [2, 3, 0]],
-      },
-    ],
+    pledged: components,
+    components,
     cash_pledges: [0, 50_000, 0],
     total: 50_000 + 10 * 10_000 + 3 * 701,
   }
 }
 
 // So that a short history can reach every stage, a batch that has two testers, amendments that the
-// work may overtake, and a reference of each kind to retype.
+// work may overtake, a reference of each kind to retype, and a correction that waits for the board.
 const head_start: List<Request> = [
   :ship(Shipment { component: 0, party: 1, reference: "first", units: 12 }),
   :ship(Shipment { component: 0, party: 2, reference: "first", units: 12 }),
@@ -391,21 +513,23 @@ const head_start: List<Request> = [
     reason: -1,
   }),
   :pay(Payment { agency: 1, reference: "first", cents: 1 }),
+  :correct(:report(1), Figures { passed: 1, rejected: 1 }),
 ]
 
-test "the server agrees with a model that follows each unit" (actions: Actions) {
-  set_time_limit(5m)
+fn expect_agreement(start: [Request], actions: [Action]) {
   with_server(() => {
     team = set_up_team()
-    var model = set_up(team), ids = Ids {}, sent = copy head_start
-    for request in head_start {
-      expect (send(team, edit ids, request), model.answer(request)) == (201, 201)
+    var model = set_up(team), ids = Ids {}, sent = copy start
+    for request in start {
+      status = if request is :decide(_, _) { 200 } else { 201 }
+      expect (send(team, edit ids, request), model.answer(request)) == (status, status)
     }
 
     for number, action in actions {
       for request in requests_for(action, number, model, sent) {
         // The proposal that this would decide on was refused.
         if request is :decide(amendment, _) and amendment == model.amendments.size { continue }
+        if request is :rule_on(correction, _) and correction == model.corrections.size { continue }
         expect send(team, edit ids, request) == model.answer(request)
         sent.push(request)
       }
@@ -415,8 +539,39 @@ test "the server agrees with a model that follows each unit" (actions: Actions) 
     }
 
     expect_same_money(team, model)
+    expect_same_corrections(team, model)
+    expect_same_stock(team, model)
     expect_each_repeat_was_meant(team)
     for at, component in model.components { expect_same_shares(team, at + 1, component) }
     for stage in 0..3 { expect_same_hold_ups(team, model, stage) }
   })
+}
+
+test "the server agrees with a model that follows each unit" (actions: Actions) {
+  set_time_limit(5m)
+  expect_agreement(head_start, actions)
+}
+
+// So that a correction has something to upset: rejections that reach both testers, and amendments
+// with reports before and after them.
+const eventful_start: List<Request> = head_start + [
+  :inspect(Report { batch: 0, stage: 2, party: 2, reference: "first", passed: 1, rejected: 2 }),
+  :decide(0, :approve),
+  :inspect(Report { batch: 0, stage: 0, party: 1, reference: "second", passed: 2, rejected: 0 }),
+  :inspect(Report { batch: 3, stage: 2, party: 1, reference: "first", passed: 1, rejected: 1 }),
+  :decide(2, :approve),
+  :inspect(Report { batch: 0, stage: 1, party: 0, reference: "third", passed: 2, rejected: 1 }),
+  :inspect(Report { batch: 0, stage: 2, party: 2, reference: "second", passed: 0, rejected: 2 }),
+]
+
+type Upset = put_right(Mistake, entry: Pick) | nudge(Pick, Step, Step) | work(Pick, Few, Few)
+type Upsets = List<Upset> where it.size <= 16
+
+test "it agrees through many corrections, and the work that follows them" (upsets: Upsets) {
+  set_time_limit(5m)
+  expect_agreement(eventful_start, upsets.map(upset => match upset {
+    :put_right(mistake, pick) => Action.put_right(mistake, pick)
+    :nudge(pick, passed, rejected) => Action.nudge(pick, passed, rejected)
+    :work(pick, passed, rejected) => Action.work(pick, passed, rejected)
+  }))
 }

@@ -7,12 +7,23 @@ pub const agency_of = [0, 1, 2, 1]
 pub type Kind = transfer | cash | spares
 pub type Decision = approve | reject | withdraw
 
-// A component, a batch or an amendment is named by its position, which isn't its id.
+// A component, an entry, an amendment or a correction is named by its position, which isn't its id.
 pub data Shipment { component: Int, party: Int, reference: Text, units: Int }
 pub data Report { batch: Int, stage: Int, party: Int, reference: Text, passed: Int, rejected: Int }
 pub data Terms { component: Int, kind: Kind, from: Int, to: Int? = none, units: [Int; 3] }
 pub data Proposal { terms: Terms, reason: Int, in_addition_to: Int? = none }
 pub data Payment { agency: Int, reference: Text, cents: Int }
+
+pub type Entry = shipment(Int) | report(Int) | payment(Int)
+
+// Each kind of entry has only its own.
+pub data Figures {
+  units: Int? = none,
+  passed: Int? = none,
+  rejected: Int? = none,
+  party: Int? = none,
+  cents: Int? = none,
+}
 
 pub type Request =
   | ship(Shipment)
@@ -20,6 +31,8 @@ pub type Request =
   | propose(Proposal)
   | decide(amendment: Int, Decision)
   | pay(Payment)
+  | correct(Entry, to: Figures?)
+  | rule_on(correction: Int, Decision)
 
 // `done_by` has who did each of the stages that it has passed.
 pub data Unit { batch: Int, done_by: List<Int> = [], is_rejected: Bool = false }
@@ -37,8 +50,19 @@ pub data Component {
 pub data Amendment { proposal: Proposal, decision: Decision? = none }
 pub data Credit { component: Int, stage: Int, party: Int, units: Int, cents: Int }
 
+pub data Correction {
+  entry: Entry,
+  to: Figures?,
+  changes: List<Credit>,
+  decision: Decision? = none,
+}
+
+pub type Event = report(Int) | approval(Int)
+
 // `total` is the project's. It's kept apart from the agencies' sums, and only spares change it.
+// `pledged` has the components as they began.
 pub data Model {
+  pledged: List<Component>,
   components: List<Component>,
   cash_pledges: [Int; 3],
   total: Int,
@@ -47,6 +71,9 @@ pub data Model {
   amendments: List<Amendment> = [],
   payments: List<Payment> = [],
   credits: List<Credit> = [],
+  corrections: List<Correction> = [],
+  void: List<Entry> = [],
+  events: List<Event> = [],
 }
 
 // Returns the status that the request should get.
@@ -57,6 +84,8 @@ pub fn Model.answer(edit self, request: Request) -> Int {
     :propose(proposal) => @propose(proposal)
     :decide(amendment, decision) => @decide(amendment, decision)
     :pay(payment) => @pay(payment)
+    :correct(entry, to) => @correct(entry, to)
+    :rule_on(correction, decision) => @rule_on(correction, decision)
   }
 
   @grant_credit()
@@ -65,11 +94,15 @@ pub fn Model.answer(edit self, request: Request) -> Int {
 
 fn is_same(reference: Str, other: Str) -> Bool { reference.upper_ascii() == other.upper_ascii() }
 
+fn positions(count: Int) -> List<Int> { List.filled_by(count, at => at) }
+
 fn Model.ship(edit self, new: Shipment) -> Int {
   if new.units == 0 { return 400 }
   if new.party != 0 and @components[new.component].promised[new.party].sum() == 0 { return 409 }
-  is_repeat = @batches.any(batch => {
-    batch.component == new.component
+  is_repeat = positions(@batches.size).any(at => {
+    batch = @batches[at]
+    not @void.has(:shipment(at))
+      and batch.component == new.component
       and batch.party == new.party
       and is_same(batch.reference, new.reference)
   })
@@ -84,7 +117,7 @@ fn Model.ship(edit self, new: Shipment) -> Int {
 // The positions of the batch's units that await the stage, among those of its component.
 pub fn Model.waiting(self, batch: Int, stage: Int) -> List<Int> {
   units = @components[@batches[batch].component].units
-  List.filled_by(units.size, at => at).filter(at => {
+  positions(units.size).filter(at => {
     units[at].batch == batch and units[at].done_by.size == stage and not units[at].is_rejected
   })
 }
@@ -95,26 +128,31 @@ pub fn Model.may_work(self, batch: Int, stage: Int, party: Int) -> Bool {
 }
 
 fn Model.inspect(edit self, new: Report) -> Int {
-  judged = new.passed + new.rejected
-  if judged == 0 { return 400 }
-
-  waiting = @waiting(new.batch, new.stage)
-  is_repeat = @reports.any(report => {
-    report.batch == new.batch
+  if new.passed + new.rejected == 0 { return 400 }
+  is_repeat = positions(@reports.size).any(at => {
+    report = @reports[at]
+    not @void.has(:report(at))
+      and report.batch == new.batch
       and report.stage == new.stage
       and is_same(report.reference, new.reference)
   })
 
-  if is_repeat or judged > waiting.size or not @may_work(new.batch, new.stage, new.party) {
-    return 409
-  }
+  if is_repeat or not @judge(new) { return 409 }
+  @events.push(:report(@reports.size))
+  @reports.push(new)
+  201
+}
+
+fn Model.judge(edit self, new: Report) -> Bool {
+  judged = new.passed + new.rejected
+  waiting = @waiting(new.batch, new.stage)
+  if judged > waiting.size or not @may_work(new.batch, new.stage, new.party) { return false }
 
   component = @batches[new.batch].component
   edit units = @components[component].units
   for at in waiting[..new.passed] { units[at].done_by.push(new.party) }
   for at in waiting[new.passed..judged] { units[at].is_rejected = true }
-  @reports.push(new)
-  201
+  true
 }
 
 fn Model.is_possible(self, terms: Terms) -> Bool {
@@ -144,10 +182,17 @@ fn Model.propose(edit self, new: Proposal) -> Int {
 fn Model.decide(edit self, amendment: Int, decision: Decision) -> Int {
   terms = @amendments[amendment].proposal.terms
   if @amendments[amendment].decision is not none { return 409 }
-  if decision == :approve and not @is_possible(terms) { return 409 }
-  @amendments[amendment].decision = decision
-  if decision != :approve { return 200 }
+  if decision == :approve {
+    if not @amend(terms) { return 409 }
+    @events.push(:approval(amendment))
+  }
 
+  @amendments[amendment].decision = decision
+  200
+}
+
+fn Model.amend(edit self, terms: Terms) -> Bool {
+  if not @is_possible(terms) { return false }
   edit component = @components[terms.component]
   for stage, count in terms.units {
     component.promised[terms.from][stage] += if terms.kind == :spares { count } else { -count }
@@ -157,19 +202,112 @@ fn Model.decide(edit self, amendment: Int, decision: Decision) -> Int {
     if terms.kind == :spares { @total += count * component.stage_values[stage] }
   }
 
-  200
+  true
 }
 
 fn Model.pay(edit self, new: Payment) -> Int {
   if new.cents <= 0 { return 400 }
-  is_repeat = @payments.any(payment => {
-    payment.agency == new.agency and is_same(payment.reference, new.reference)
+  is_repeat = positions(@payments.size).any(at => {
+    payment = @payments[at]
+    not @void.has(:payment(at))
+      and payment.agency == new.agency
+      and is_same(payment.reference, new.reference)
   })
 
   if is_repeat { return 409 }
   if new.cents > @sums(new.agency).cash_owed() { return 409 }
   @payments.push(new)
   201
+}
+
+// The model with only that entry changed, or none if no entry could have those figures.
+fn Model.retyped(self, entry: Entry, to: Figures?) -> Model? {
+  var right = copy self
+  figures = to else {
+    right.void.push_unique(entry)
+    return right
+  }
+
+  match entry {
+    :shipment(at) => {
+      edit batch = right.batches[at]
+      batch.units = figures.units else batch.units
+      if batch.units == 0 { return none }
+    }
+    :report(at) => {
+      edit report = right.reports[at]
+      report.passed = figures.passed else report.passed
+      report.rejected = figures.rejected else report.rejected
+      report.party = figures.party else report.party
+      if report.passed + report.rejected == 0 { return none }
+    }
+    :payment(at) => {
+      edit payment = right.payments[at]
+      payment.cents = figures.cents else payment.cents
+      if payment.cents <= 0 { return none }
+    }
+  }
+
+  right
+}
+
+// Starts again from the pledges, and does everything over with the entries as they now are. Returns
+// the changes in credit, or none if anything would have been refused.
+fn Model.live_again(edit self) -> List<Credit>? {
+  var again = Model { ..copy self, components: @pledged, credits: [] }
+  for at, batch in @batches {
+    if @void.has(:shipment(at)) { continue }
+    again.components[batch.component].units.grow_by(batch.units, Unit { batch: at })
+  }
+
+  for event in @events {
+    fits = match event {
+      :report(at) => @void.has(:report(at)) or again.judge(@reports[at])
+      :approval(at) => again.amend(@amendments[at].proposal.terms)
+    }
+
+    if not fits { return none }
+    again.grant_credit()
+  }
+
+  if [1, 2].any(agency => again.sums(agency).cash_owed() < 0) { return none }
+
+  var changes = List<Credit>()
+  for at, component in again.components {
+    for stage, value in component.stage_values {
+      for party in 0..4 {
+        units = component.earned[party][stage] - @components[at].earned[party][stage]
+        if units == 0 { continue }
+        changes.push(Credit { component: at, stage, party, units, cents: units * value })
+      }
+    }
+  }
+
+  @components = again.components
+  @credits += changes
+  changes
+}
+
+fn Model.correct(edit self, entry: Entry, to: Figures?) -> Int {
+  var right = @retyped(entry, to) else return 400
+  is_open = @corrections.any(earlier => earlier.entry == entry and earlier.decision is none)
+  if is_open or @void.has(entry) or right == self { return 409 }
+  changes = right.live_again() else return 409
+  @corrections.push(Correction { entry, to, changes })
+  201
+}
+
+fn Model.rule_on(edit self, at: Int, decision: Decision) -> Int {
+  if @corrections[at].decision is not none { return 409 }
+  if decision == :approve {
+    var right = @retyped(@corrections[at].entry, @corrections[at].to) else panic("it was proposed")
+    changes = right.live_again() else return 409
+    right.corrections[at].changes = changes
+    self = right
+  }
+
+  @corrections[at].decision = decision
+  200
 }
 
 pub fn Component.good(self, party: Int, stage: Int) -> Int {
@@ -227,7 +365,8 @@ pub fn Model.sums(self, agency: Int?) -> Sums {
     }
   }
 
-  for payment in @payments {
+  for at, payment in @payments {
+    if @void.has(:payment(at)) { continue }
     if agency is none or agency == payment.agency { sums.paid += payment.cents }
   }
 
