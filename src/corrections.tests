@@ -482,3 +482,60 @@ test "a report that an earlier build stored keeps its place before an approval" 
     expect board.get("/balances/total").json_at("committed") == "1060.00"
   })
 }
+
+const lags = [-40ms, -20ms, -10ms, -5ms, 0ms, 5ms, 10ms, 20ms, 40ms]
+
+// Approves correction 1 that long after the other request is sent, and returns both statuses.
+fn race(team: Team, lag: Duration, other: concurrent fn() -> Reply) -> List<Int> {
+  since = scenarios.checkpoint()
+  statuses = tasks.map_index(2, i => {
+    _ = tasks.sleep(if i == 0 { max(lag, 0ms) } else { max(-lag, 0ms) })
+    if i == 0 { approve_correction(team, 1).status() } else { other().status() }
+  })
+
+  expect not since.was_logged("deadlock")
+  statuses
+}
+
+test "a delivery that arrives during an approval earns what it would after the right report" {
+  lag = each(lags)
+  with_server(() => {
+    team = set_up()
+    report = created(judge(team, deliver(team, "P1", 6), "testing", bonn, 6))
+    second = ship(team, pisa, "P2", 4)
+    _ = created(propose_correction(team, "report", report, `{"passed":4,"rejected":2}`))
+    expect race(team, lag, () => judge(team, second, "delivery", pisa, 4)) == [200, 201]
+    expect standing(team, 1) == ["240.00", "60.00", "0.00"]
+    expect standing(team, 2) == ["200.00", "500.00", "0.00"]
+  })
+}
+
+type Rival = report_on_shipment | report_on_report | amendment | payment
+
+test "of an approval and a write that can't both stand, just one is saved" {
+  lag = each(lags)
+  rival = each(Rival.all)
+  with_server(() => {
+    team = set_up_team()
+    _ = scene.add_modules(team, scene.delivered_by_pisa)
+    batch = ship(team, pisa, "P1", 10)
+    report = created(judge(team, batch, "delivery", pisa, 6))
+    cash = created(team.pisa.post("/amendments", proposal("cash", pisa, [4, 0, 0])))
+    payment = created(send_payment(team, "1", 100))
+    _ = created(match rival {
+      :report_on_shipment => propose_correction(team, "shipment", batch, `{"units":6}`)
+      :report_on_report => propose_correction(team, "report", report)
+      :amendment => propose_correction(team, "report", report, `{"passed":7}`)
+      :payment => propose_correction(team, "payment", payment, `{"amount":500}`)
+    })
+
+    statuses = race(team, lag, () => match rival {
+      :report_on_shipment => judge(team, batch, "delivery", pisa, 1)
+      :report_on_report => judge(team, batch, "testing", bonn, 1)
+      :amendment => decide(team, cash, "approve")
+      :payment => send_payment(team, "2", 1)
+    })
+
+    expect statuses == [200, 409] or statuses == [409, if rival == :amendment { 200 } else { 201 }]
+  })
+}

@@ -20,15 +20,21 @@ type Write =
   | proposal
   | payment
   | due_date
+  | corrected_test
 
 fn Write.status(self) -> Int {
-  if self is :transfer_to_bonn | :transfer_to_pisa | :due_date { 200 } else { 201 }
+  if self is :transfer_to_bonn | :transfer_to_pisa | :due_date | :corrected_test {
+    200
+  } else {
+    201
+  }
 }
 
 // A few units of each stage, which differ for each number, so that no amendment repeats another.
 fn units_for(number: Int) -> [Int; 3] { [1 + number % 5, 1 + number / 5 % 5, 1 + number / 25] }
 
-// Returns the id of the batch or the amendment that the write needs, if any. `number` is unique.
+// Returns the id of the batch, amendment or correction that the write needs, if any. `number` is
+// unique.
 fn prepare(team: Team, write: Write, number: Int) -> Int {
   match write {
     :delivery | :failed_test | :failed_installation => {
@@ -44,6 +50,12 @@ fn prepare(team: Team, write: Write, number: Int) -> Int {
     :transfer_to_bonn | :transfer_to_pisa => {
       (from, to) = if write == :transfer_to_bonn { (pisa, bonn) } else { (bonn, pisa) }
       created(team.pisa.post("/amendments", proposal("transfer", from, units_for(number), to)))
+    }
+    :corrected_test => {
+      batch = prepare(team, :failed_test, number)
+      report = created(judge(team, batch, "testing", bonn, 3))
+      to = `{"passed":1,"rejected":2,"institute_id":1}`
+      created(scene.propose_correction(team, "report", report, to))
     }
     :shipment | :proposal | :payment | :due_date => 0
   }
@@ -62,6 +74,7 @@ fn send(team: Team, write: Write, number: Int, id: Int) -> scenarios.Reply {
       `{"reference":"NAME","amount":1,"paid_on":"2027-03-01"}`.replace("NAME", "{number}"),
     )
     :due_date => team.coordinator.put("/components/1/due-date", `{"due_on":"2028-01-01"}`)
+    :corrected_test => scene.approve_correction(team, id)
   }
 }
 

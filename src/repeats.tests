@@ -11,7 +11,7 @@ import ./scene { Team, add_modules, created, pisa, proposal, set_up_team, ship, 
 with scenarios
 with Keys, keys.KeyChecks = scene.test_keys()
 
-type Write = shipment | acceptance | amendment | approval | payment
+type Write = shipment | acceptance | amendment | approval | payment | correction | restatement
 
 // `status` is for the first time, and `code` for a repeat that no key explains.
 data Sample { sender: TestClient, path: Text, body: Text, status: Int = 201, code: Text }
@@ -54,6 +54,23 @@ fn prepare(team: Team, write: Write) -> Sample {
       body: `{"reference":"1","amount":100,"paid_on":"2027-03-01"}`,
       code: "reference_taken",
     }
+    :correction => Sample {
+      sender: team.pisa,
+      path: "/corrections",
+      body: scene.correction("shipment", ship(team, pisa, "P1", 4)),
+      code: "already_proposed",
+    }
+    :restatement => {
+      report = created(scene.judge(team, ship(team, pisa, "P1", 10), "delivery", pisa, 10))
+      id = created(scene.propose_correction(team, "report", report, `{"passed":7}`))
+      Sample {
+        sender: team.board,
+        path: "/corrections/{id}/approve",
+        body: "",
+        status: 200,
+        code: "already_closed",
+      }
+    }
   }
 }
 
@@ -69,6 +86,8 @@ fn expect_counted_once(write: Write) {
     :amendment => ("select count(*) from amendment", "1")
     :approval => ("select sum(promised) from share", "34")
     :payment => ("select sum(amount) from payment", "100.00")
+    :correction => ("select count(*) from correction", "1")
+    :restatement => ("select sum(units) from credit", "7")
   }
 
   expect test_db.rows(query)[0][0] == once
