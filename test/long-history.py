@@ -18,6 +18,7 @@ LENGTH = 1000
 INSTITUTES = range(1, 201)
 REPEATS = 20  # Postgres only settles on a statement's plan after running it several times.
 references = map(str, itertools.count())
+more = itertools.count(1)
 distinct_units = itertools.product(range(1, 12), repeat=len(STAGES))
 
 
@@ -86,7 +87,7 @@ def ship(units=1):
 
 def judge(batch, stage, **units):
     verdict = {"stage": stage, "institute_id": 1, "reference": next(references), **units}
-    ok(inspector, f"/batches/{batch}/acceptances", verdict)
+    return ok(inspector, f"/batches/{batch}/acceptances", verdict)["id"]
 
 
 def propose(kind):
@@ -99,6 +100,11 @@ def propose(kind):
 def pay():
     payment = {"reference": next(references), "amount": 1, "paid_on": "2027-03-01"}
     ok(coordinator, "/agencies/1/payments", payment)
+
+
+def correct(proposer, kind, entry, **figures):
+    proposal = {"kind": kind, "entry_id": entry, "reason": "Mistyped", "to": figures}
+    ok(board, f"/corrections/{ok(proposer, '/corrections', proposal)['id']}/approve", {})
 
 
 def add_component(institutes):
@@ -121,7 +127,7 @@ with running_server():
     # Most batches have few reports, but one is tested and installed a unit at a time.
     large = ship(3 * LENGTH)
     judge(large, "delivery", passed=2 * LENGTH)
-    judge(large, "testing", passed=2 * REPEATS)
+    first_test = judge(large, "testing", passed=2 * REPEATS)
     waiting = []
     for number in range(LENGTH):
         judge(ship(), "delivery", passed=1)
@@ -138,11 +144,15 @@ requests = {
     **{f"a decision to {verb}": lambda verb=verb: ok(board, f"/amendments/{waiting.pop()}/{verb}", {})
        for verb in ["approve", "reject"]},
     "a payment": pay,
+    "a shipment's correction": lambda: correct(coordinator, "shipment", large, units=3 * LENGTH + next(more)),
+    "a report's correction": lambda: correct(inspector, "report", first_test, passed=2 * REPEATS + next(more)),
+    "a payment's correction": lambda: correct(coordinator, "payment", 1, amount=next(more)),
+    "a report after those": lambda: judge(large, "installation", rejected=1),
     "a component": lambda: add_component([1]),
     **{path: lambda path=path: ok(board, path) for path in [
         "/balances", "/balances/total", "/assemblies/1/hold-ups", "/components/1",
         "/credits?component_id=1", "/batches?component_id=1", f"/batches/{large}/acceptances",
-        "/amendments?status=proposed", "/agencies/1/payments"]},
+        "/amendments?status=proposed", "/agencies/1/payments", "/corrections"]},
 }
 
 psql("set client_min_messages = error; analyze")

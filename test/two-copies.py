@@ -149,6 +149,69 @@ def race_repeats():
     assert (total["committed"], total["owed"]) == (before["committed"], before["owed"] - 2_000), total
 
 
+def judge(batch, stage, institute, reference, units, copy=0):
+    verdict = {"stage": stage, "institute_id": institute, "reference": reference, "passed": units}
+    return ok(inspector, f"/batches/{batch}/acceptances", verdict, copy)["id"]
+
+
+def correct(report, to, copy=0):
+    body = {"kind": "report", "entry_id": report, "reason": "Mistyped", "to": to, "void": to is None}
+    id = ok(inspector, "/corrections", body, copy)["id"]
+    return ok(board, f"/corrections/{id}/approve", {}, copy + 1)
+
+
+def race_corrections():
+    """Tests are corrected while deliveries arrive, and credit ends as the right reports give it."""
+    component = add_component("Petal", 100, {1: 1000})
+    before = ok(board, "/balances/total")["committed"]
+
+    def work(number):
+        batch = ship(component, str(number), 9)
+        judge(batch, "delivery", 1, "report", 9, number)
+        test = judge(batch, "testing", 1, "report", 9, number)
+        if number % 2:
+            correct(test, {"passed": number % 9, "rejected": 9 - number % 9}, number // 2)
+        return ok(board, f"/batches/{batch}/acceptances")["items"]
+
+    with ThreadPoolExecutor(8) as pool:
+        reports = [report for found in pool.map(work, range(60)) for report in found]
+    good, most = dict.fromkeys(STAGES, 0), dict.fromkeys(STAGES, 0)
+    for report in sorted(reports, key=lambda report: report["id"]):
+        good[report["stage"]] += report["passed"]
+        good["delivery"] -= report["rejected"]
+        most = {stage: max(most[stage], good[stage]) for stage in STAGES}
+
+    lines = [line for line in all_pages("/credits") if line["component_id"] == component]
+    for shown in ok(board, f"/components/{component}")["stages"]:
+        stage, share = shown["stage"], shown["shares"][0]
+        stated = sum(line["units"] for line in lines if line["stage"] == stage)
+        assert (share["good"], share["credited"], stated) == (good[stage], most[stage], most[stage]), shown
+    assert ok(board, "/balances/total")["committed"] == before
+
+
+def largest_corrections():
+    """These take back the largest amount, and the credit of hundreds of testers at once."""
+    batch = ship(add_component("Fiber", 1000, {1: 10**8}), "all", 10**8)
+    assert [accept(batch, stage, 10**8) for stage in STAGES] == [201] * 3
+    reports = ok(board, f"/batches/{batch}/acceptances")["items"]
+    changes = [correct(report["id"], None)["credit_changes"] for report in reversed(reports)]
+    assert sum(change["amount"] for listed in changes for change in listed) == -10**11, changes
+
+    testers = range(1, 701)
+    batch = ship(add_component("Tile", 100, dict.fromkeys(testers, 2)), "all", 1400)
+    judge(batch, "delivery", 1, "all", 1400)
+    for tester in testers:
+        judge(batch, "testing", tester, str(tester), 1)
+    installation = judge(batch, "installation", 1, "all", 700)
+    for tester in testers:
+        judge(batch, "testing", tester, f"{tester} again", 1)
+
+    # Each tester's second unit now only replaces its first.
+    changes = correct(installation, {"passed": 0, "rejected": 700})["credit_changes"]
+    assert [(change["stage"], change["institute_id"], change["units"]) for change in changes] == [
+        *(("testing", tester, -1) for tester in testers), ("installation", 1, -2)], changes
+
+
 servers = [
     subprocess.Popen([os.environ["PROGRAM"]], stderr=open(f"{port}.log", "w"),
                      env={**os.environ, "PORT": str(port), "ADMIN_TOKEN": ADMIN})
@@ -164,6 +227,8 @@ try:
     race()
     largest_inputs()
     race_repeats()
+    race_corrections()
+    largest_corrections()
 finally:
     for server in servers:
         server.terminate()
