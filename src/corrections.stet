@@ -110,6 +110,26 @@ fn propose(proposer: Recorder, edit tx: Tx, new: Proposal) -> Created<Correction
 
 // Other entries may have arrived since the proposal, so this applies all of it or fails.
 fn approve(member: Board, edit tx: Tx, id: Int) -> Correction {
+  // The entry that an open correction names gets that correction's figures, once.
+  claim before entries.Entry.correct(entry, _, _, after, cause) {
+    cause == id and any find_open(_, _, found) returned correction {
+      found == id
+        and after == correction.revision.value.after?.value
+        and any entries.find(_, kind, entry_id) returned some(named) {
+          kind == correction.kind and entry_id == correction.entry_id and identical(named, entry)
+        }
+    }
+  }
+
+  claim entries.Entry.correct.calls.size <= 1
+
+  // It only succeeds if the entry is corrected, and the correction is closed in this member's name.
+  claim if succeeds {
+    entries.Entry.correct returned _ and any close(_, _, _, status, by) returned _ {
+      status == :approved and by == member.person.id
+    }
+  }
+
   rows = access.corrections_to_decide(member)
   open = find_open(edit tx, rows, id)
   entry = entries.find(edit tx, open.kind, open.entry_id) else panic("entries are never deleted")
@@ -136,6 +156,8 @@ fn withdraw(proposer: Recorder, edit tx: Tx, id: Int) -> Correction {
 type Rows = sql.Writable<Corrections, sql.Everyone>
 
 fn find_open(edit tx: Tx, rows: Rows, id: Int) -> Correction {
+  claim if succeeds { result.status == :proposed }
+
   correction = error.found(tx.find_for_update<Correction>(rows, id))
   if correction.status != :proposed {
     fail error.conflict("That correction is already {correction.status}.", code: "already_closed")

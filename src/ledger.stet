@@ -111,7 +111,7 @@ spec fn only_moves_good(before: Work, after: Work, institute_id: Int, units: Int
 pub type Change = transfer(from: Int, to: Int) | cash(Int) | spares(Int)
 
 // 1 if the institute takes the units on, and -1 if it gives them up.
-spec fn Change.direction_for(self, id: Int) -> Int {
+pub spec fn Change.direction_for(self, id: Int) -> Int {
   match self {
     :transfer(from, to) => if id == from { -1 } else if id == to { 1 } else { 0 }
     :cash(giver) => if id == giver { -1 } else { 0 }
@@ -121,6 +121,18 @@ spec fn Change.direction_for(self, id: Int) -> Int {
 
 // Returns false if that would take away finished units.
 pub fn Change.apply(self, edit work: Work, units: Size) -> Bool {
+  claim if result {
+    work.agreed == old work.agreed + if self is :spares(_) { units } else { 0 }
+  }
+
+  claim every id: Int {
+    if result {
+      work.share_of(id).promised == (old work).share_of(id).promised + @direction_for(id) * units
+        and work.share_of(id).in_cash
+          == (old work).share_of(id).in_cash + (if self == :cash(id) { units } else { 0 })
+    }
+  }
+
   match self {
     :transfer(from, to) => work.transfer(from, to, units)
     :cash(institute_id) => work.replace_with_cash(institute_id, units)
@@ -188,6 +200,19 @@ pub CreditChange is Json { is_saved = true }
 
 // Who would gain or lose credit if the work became `after`, by institute id.
 pub fn Entry.credit_changes(self, after: Work) -> List<CreditChange> {
+  // Each line is a real change, at the stage's value.
+  claim every change in result {
+    change.stage == @stage and change.units != 0 and change.amount == @unit_value * change.units
+  }
+
+  // An institute's lines add up to just what it gains or loses.
+  claim every id: Int {
+    if after.shares.has(id) {
+      result.sum(change => if change.institute_id == id { change.units } else { 0 })
+        == after.share_of(id).credited - @work.share_of(id).credited
+    }
+  }
+
   var changes = List<CreditChange>()
   for institute_id, share in after.shares {
     units = share.credited - @work.share_of(institute_id).credited
@@ -201,6 +226,9 @@ pub fn Entry.credit_changes(self, after: Work) -> List<CreditChange> {
 // Makes the stage what a replay found, after a correction to one of this batch's reports. It's the
 // only way for credit to fall.
 pub fn restate(edit tx: Tx, entry: Entry, after: Work, batch_id: Int, correction_id: Int) {
+  claim before save(_, loaded, saved) { identical(loaded, entry) and identical(saved, after) }
+  claim if succeeds { save returned _ }
+
   // The replay can't have seen a report or an approval that overlaps this transaction. So change
   // the row that they wait for, and then one of the two has to run again.
   if entry.stage == :delivery {

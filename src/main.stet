@@ -19,6 +19,7 @@ import ./components
 import ./corrections
 import ./credits
 import ./database
+import ./entries
 import ./hold_ups
 import ./ledger
 
@@ -27,6 +28,7 @@ claim never uses ledger.accept except [acceptances.inspect]
 claim never uses ledger.write_off except [acceptances.inspect]
 claim never uses ledger.amend except [amendments.approve]
 claim never uses ledger.restate except [corrections.approve]
+claim never uses entries.Entry.correct except [corrections.approve]
 claim never uses ledger.open except [components.add_component]
 
 claim never uses access.shares_for_ledger except [
