@@ -66,21 +66,12 @@ fn set_up_agency(name: Str) -> Customer {
 
   payment =
     json.object().put("reference", "{name} invoice").put("amount", 5).put("paid_on", "2027-03-01")
-  paid = created(coordinator.post("/agencies/{agency}/payments", payment.finish()))
-  _ = created(coordinator.post("/corrections", scene.correction("payment", paid, `{"amount":4}`)))
+  _ = created(coordinator.post("/agencies/{agency}/payments", payment.finish()))
 
-  // These are left open too, apart from the first.
-  voids = [1, 2, 3, 4, 5].map(number => {
-    body = json.object()
-      .put("component_id", component)
-      .put("institute_id", institute)
-      .put("reference", "{name} {number}")
-      .put("units", 1)
-    extra = created(member.post("/batches", body.finish()))
-    created(member.post("/corrections", scene.correction("shipment", extra)))
-  })
-
-  _ = member.post("/corrections/{voids[0]}/withdraw", "")
+  // The search has a budget, and more corrections here would keep it from the other routes. Who may
+  // correct a report or a payment is in corrections.tests.
+  more = scene.correction("shipment", batch, `{"units":7}`)
+  _ = member.post("/corrections/{created(member.post("/corrections", more))}/withdraw", "")
 
   Customer {
     people: [member],

@@ -177,12 +177,12 @@ fn work_as_outsiders(team: Team) {
   expect team.bonn.post("/amendments", proposal("cash", pisa, [1, 1, 0])).status() == 403
 
   spares = created(team.bonn.post("/amendments", proposal("spares", bonn, [1, 1, 0])))
-  expect team.bonn.post("/amendments/{spares}/reject", "").status() == 403
-  expect team.bonn.post("/amendments/{spares}/withdraw", "").status() == 200
-
   for outsider in [team.bonn, team.inspector] {
+    expect outsider.post("/amendments/{spares}/reject", "").status() == 403
     expect outsider.post("/corrections", scene.correction("payment", 1)).status() == 403
   }
+
+  expect team.bonn.post("/amendments/{spares}/withdraw", "").status() == 200
 }
 
 test "nobody outside an agency, the board and the coordinator can tell what it has paid" {

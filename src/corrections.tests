@@ -230,6 +230,7 @@ test "a shipment can't be corrected to fewer units than its reports have judged"
     approved = put_right(team, "shipment", batch, `{"units":6}`)
     expect approved.json_at("before") == `{"units":10}`
       and approved.json_at("after") == `{"units":6}`
+    expect approved.json_at("credit_changes") == "[]"
     shown = team.board.get("/batches/{batch}")
     expect shown.int_at("units") == 6 and shown.int_at("stock.in_transit") == 0
     expect shown.int_at("stock.awaiting_test") == 6
