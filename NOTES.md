@@ -71,6 +71,7 @@ None.
 - A correction that names the wrong institute for a report's work, or an unknown one, gets 409
   `does_not_fit`. One that would leave a report with no units gets 400, so void the report instead.
 - In a correction's `to`, a null figure gets 400. `"void": false` is the same as leaving it out.
+- If the laboratory's work is corrected away, its component still lists it, with an empty share.
 - Someone whose role can't record that kind of entry gets 403, whether or not the entry exists.
 - There's one currency, with two decimal places. No amount, and no component with its spares, is
   worth more than 100,000,000,000. No batch or stage has more than 100,000,000 units.
