@@ -101,7 +101,7 @@ spec fn only_moves_good(before: Work, after: Work, institute_id: Int, units: Int
     was = before.share_of(id)
     now = after.share_of(id)
     now.good == was.good + (if id == institute_id { units } else { 0 })
-      and now.credited <= max(was.credited, now.good)
+      and was.credited <= now.credited <= max(was.credited, now.good)
       and now.promised == was.promised
       and now.in_cash == was.in_cash
   }
