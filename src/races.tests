@@ -21,9 +21,11 @@ type Write =
   | payment
   | due_date
   | corrected_test
+  | void_shipment
+  | correction
 
 fn Write.status(self) -> Int {
-  if self is :transfer_to_bonn | :transfer_to_pisa | :due_date | :corrected_test {
+  if self is :transfer_to_bonn | :transfer_to_pisa | :due_date | :corrected_test | :void_shipment {
     200
   } else {
     201
@@ -33,7 +35,7 @@ fn Write.status(self) -> Int {
 // A few units of each stage, which differ for each number, so that no amendment repeats another.
 fn units_for(number: Int) -> [Int; 3] { [1 + number % 5, 1 + number / 5 % 5, 1 + number / 25] }
 
-// Returns the id of the batch, amendment or correction that the write needs, if any. `number` is
+// Returns the id of the entry, amendment or correction that the write needs, if any. `number` is
 // unique.
 fn prepare(team: Team, write: Write, number: Int) -> Int {
   match write {
@@ -57,6 +59,9 @@ fn prepare(team: Team, write: Write, number: Int) -> Int {
       to = `{"passed":1,"rejected":2,"institute_id":1}`
       created(scene.propose_correction(team, "report", report, to))
     }
+    :void_shipment =>
+      created(scene.propose_correction(team, "shipment", ship(team, pisa, "{number}", 3)))
+    :correction => created(judge(team, ship(team, pisa, "{number}", 3), "delivery", pisa, 3))
     :shipment | :proposal | :payment | :due_date => 0
   }
 }
@@ -74,7 +79,8 @@ fn send(team: Team, write: Write, number: Int, id: Int) -> scenarios.Reply {
       `{"reference":"NAME","amount":1,"paid_on":"2027-03-01"}`.replace("NAME", "{number}"),
     )
     :due_date => team.coordinator.put("/components/1/due-date", `{"due_on":"2028-01-01"}`)
-    :corrected_test => scene.approve_correction(team, id)
+    :corrected_test | :void_shipment => scene.approve_correction(team, id)
+    :correction => scene.propose_correction(team, "report", id)
   }
 }
 
