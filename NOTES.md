@@ -1,7 +1,9 @@
 # Notes
 
 ## Open questions about the spec
-None.
+- Should the board be able to cancel spares that have already earned credit? The ticket only refuses
+  more than the institute promises, and a promise includes finished units. Cancelling those would
+  break rule 3, so it gets 409 `not_unfinished`, even if the units were rejected at a later stage.
 
 ## Rules that must always hold
 1. A component earns its agreed value only once, however many institutes share its stages.
@@ -19,6 +21,10 @@ None.
     hold-ups are what the right entries would have given. No correction changes the project's total.
 12. An institute's statement always adds up to its credit, and its old lines never change.
 13. Nothing is erased. What was first entered, and who changed it and why, can always be read.
+14. No stage's agreed number ever falls below the component's quantity, even if cancellations are
+    approved at once.
+15. An approved cancellation lowers the project's total by exactly its value, and changes no other
+    agency's commitment.
 
 ## Other rules
 - An agency's commitment follows the work. Work that moves to an institute of another agency lowers
@@ -34,12 +40,16 @@ None.
   agencies have some.
 - An institute's credit at a stage is the most good units that it has had there at once, up to its
   promise. A good unit has passed that stage, and hasn't been rejected since.
-- Units that are shipped but not yet accepted are unfinished, so an amendment can move them.
+- Units that are shipped but not yet accepted are unfinished, so an amendment can move or cancel them.
 - If an institute has good units beyond its promise, an amendment that raises the promise credits
   them at once. That holds for a transfer as well as for spares.
 - Approved spares earn only the stages that their amendment lists, so they needn't be installed.
   They don't raise what the assembly needs.
-- Work that cash has replaced earns no credit, whoever does it, and can't be turned back into work.
+- A cancellation with too few spares at any stage gets `too_few_spares`, even if the institute also
+  has too few unfinished units.
+- Spares that were cancelled still count as approved terms, so asking for them again is a second lot.
+- Work that cash has replaced earns no credit, whoever does it, and can't be turned back into work or
+  cancelled.
 - An amendment is checked when it's proposed and again when it's approved. If the work has overtaken
   it, none of it applies, and it stays proposed.
 - An institute may only propose an amendment that it's a party to, and only record its own
