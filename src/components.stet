@@ -155,7 +155,7 @@ fn pledged_work(new: NewComponent, stage: Stage) -> Work {
     }
   }
 
-  Work.of(new.quantity, shares) else fail error.bad_request(
+  Work.of(new.quantity, new.quantity, shares) else fail error.bad_request(
     "The pledges for {stage} don't add up to the quantity.",
     code: "pledges_dont_add_up",
   )

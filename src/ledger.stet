@@ -18,7 +18,7 @@ pub type Entry {
   pub readonly work: Work,
 }
 
-data WorkRow is Row { unit_value: Amount, agreed: Size }
+data WorkRow is Row { unit_value: Amount, quantity: Size, agreed: Size }
 
 data ShareRow is Row { institute_id: Int, share: Share }
 
@@ -44,7 +44,8 @@ pub fn load(edit tx: Tx, component_id: Int, stage: Stage) -> Entry {
   }
 
   row = tx.one<WorkRow>("""
-    select unit_value, agreed from {access.work()}
+    select work.unit_value, quantity, agreed from {access.work()}
+    join {access.components()} on component.id = work.component_id
     where component_id = {component_id} and stage = {stage}
     """)
     else panic("a component has every stage")
@@ -52,7 +53,8 @@ pub fn load(edit tx: Tx, component_id: Int, stage: Stage) -> Entry {
     select institute_id, promised, in_cash, good, credited from {access.shares()}
     where component_id = {component_id} and stage = {stage} order by institute_id
     """)
-  loaded = Work.of(row.agreed, Map.of(shares, each => (each.institute_id, each.share)))
+  by_institute = Map.of(shares, each => (each.institute_id, each.share))
+  loaded = Work.of(row.quantity, row.agreed, by_institute)
     else panic("the database refuses shares that break Work's rules")
   Entry { component_id, stage, unit_value: row.unit_value, work: loaded }
 }
@@ -66,7 +68,8 @@ pub fn as_pledged(edit tx: Tx, component_id: Int, stage: Stage) -> Work {
     where component_id = {component_id} and stage = {stage} order by institute_id
     """)
   shares = Map.of(pledges, each => (each.institute_id, Share { promised: each.pledged }))
-  Work.of(pledges.sum(each => each.pledged), shares) else panic("pledges keep Work's rules")
+  quantity = pledges.sum(each => each.pledged)
+  Work.of(quantity, quantity, shares) else panic("pledges keep Work's rules")
 }
 
 pub fn accept(edit tx: Tx, entry: Entry, institute_id: Int, units: Size, acceptance_id: Int) {

@@ -4,7 +4,7 @@ const pisa = 1
 const bonn = 2
 
 fn pledged_by(institute_id: Int) -> Work {
-  Work.of(10, Map.of_pairs([(institute_id, Share { promised: 10 })])) else panic("that adds up")
+  Work.of(10, 10, Map.of_pairs([(institute_id, Share { promised: 10 })])) else panic("that adds up")
 }
 
 // Pisa has pledged ten deliveries, and shipped twenty units. Bonn has pledged the other stages.

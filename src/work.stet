@@ -18,8 +18,15 @@ fn Share.settle(edit self) { @credited = max(@credited, min(@promised, @good)) }
 
 fn Share.is_settled(self) -> Bool { min(@promised, @good) <= @credited <= @promised }
 
-// `shares` is by institute id.
-pub type Work { pub readonly agreed: Size, pub readonly shares: Map<Int, Share> }
+// `quantity` is what the assembly needs, and `agreed` includes spares. `shares` is by institute id.
+pub type Work {
+  pub readonly quantity: Size,
+  pub readonly agreed: Size,
+  pub readonly shares: Map<Int, Share>,
+}
+  // Never fewer units are agreed than the assembly needs.
+  claim @agreed >= @quantity
+  claim every method { @quantity == old @quantity }
   // Each agreed unit is one institute's to do or to pay for.
   claim maps.sum(@shares, share => share.promised) + maps.sum(@shares, share => share.in_cash)
     == @agreed
@@ -27,21 +34,24 @@ pub type Work { pub readonly agreed: Size, pub readonly shares: Map<Int, Share> 
   claim every _, share in @shares {
     share.credited <= share.promised and share.credited >= min(share.good, share.promised)
   }
-  // Only approved spares change the total.
-  claim every method except [add_spares] { @agreed == old @agreed }
+  // Only adding or cancelling spares changes the total.
+  claim every method except [add_spares, cancel_spares] { @agreed == old @agreed }
   // Nobody loses credit.
   claim every method {
     every id: Int { @share_of(id).credited >= (old self).share_of(id).credited }
   }
 
 // Returns none if the shares break the rules above.
-pub fn Work.of(agreed: Size, take shares: Map<Int, Share>) -> Work? {
-  claim if result is some(work) { work.agreed == agreed and work.shares == old shares }
+pub fn Work.of(quantity: Size, agreed: Size, take shares: Map<Int, Share>) -> Work? {
+  claim if result is some(work) {
+    work.quantity == quantity and work.agreed == agreed and work.shares == old shares
+  }
 
   // Shares that keep the rules are never refused.
   claim if maps.sum(old shares, share => share.promised)
           + maps.sum(old shares, share => share.in_cash)
         == agreed
+      and agreed >= quantity
       and every _, share in old shares {
         min(share.good, share.promised) <= share.credited <= share.promised
       } {
@@ -49,9 +59,12 @@ pub fn Work.of(agreed: Size, take shares: Map<Int, Share>) -> Work? {
   }
 
   total = maps.sum(shares, share => share.promised) + maps.sum(shares, share => share.in_cash)
-  if total != agreed or not shares.all((_, share) => share.is_settled()) { return none }
-  Work { agreed, shares }
+  if total != agreed or agreed < quantity { return none }
+  if not shares.all((_, share) => share.is_settled()) { return none }
+  Work { quantity, agreed, shares }
 }
+
+pub fn Work.spares(self) -> Int { @agreed - @quantity }
 
 pub fn Work.share_of(self, institute: Int) -> Share {
   claim if @shares.has(institute) {
@@ -158,6 +171,29 @@ pub fn Work.add_spares(edit self, institute: Int, units: Size) {
   share.settle()
   @shares[institute] = share
   @agreed += units
+}
+
+// Lowers the agreed number and the institute's promise. Returns false if the stage doesn't have
+// that many spares, or the institute that many unfinished units.
+pub fn Work.cancel_spares(edit self, institute: Int, units: Size) -> Bool {
+  spec before = (old self).share_of(institute)
+  claim result == (units <= old @agreed - @quantity and units <= before.promised - before.credited)
+  claim result or identical(self, old self)
+  claim if result {
+    @agreed == old @agreed - units
+      and @share_of(institute) == Share { ..before, promised: before.promised - units }
+  }
+
+  claim every other: Int {
+    other == institute or @share_of(other) == (old self).share_of(other)
+  }
+
+  var share = @share_of(institute)
+  if units > @spares() or units > share.unfinished() { return false }
+  share.promised -= units
+  @shares[institute] = share
+  @agreed -= units
+  true
 }
 
 spec fn has_taken_on(before: Share, after: Share, units: Int) -> Bool {
