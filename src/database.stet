@@ -948,6 +948,48 @@ pub Migrations is db.Schema {
           having sum(change.units) <> 0)
         """,
     ),
+    // promise_follows_amendments already takes a cancellation's units off its institute's promise.
+    db.step(
+      "allow_cancellations",
+      """
+        alter table amendment
+          drop constraint amendment_makes_sense,
+          add constraint amendment_makes_sense check (
+            kind in ('transfer', 'cash', 'spares', 'cancel_spares')
+            and status in ('proposed', 'approved', 'rejected', 'withdrawn')
+            and to_institute_id <> institute_id and least(delivery, testing, installation) >= 0)
+        """,
+    )
+      .block_rollback(),  // An older build can't read a cancellation.
+    db_rules.always(
+      "agreed_follows_amendments",
+      "work",
+      """
+        agreed = (select quantity from component where component.id = work.component_id) + (
+          select coalesce(sum(case kind when 'spares' then 1 else -1 end * case work.stage
+            when 'delivery' then delivery when 'testing' then testing else installation end), 0)
+          from amendment
+          where amendment.component_id = work.component_id
+            and kind in ('spares', 'cancel_spares') and status = 'approved')
+        """,
+    ),
+    db_rules.drop("spares_are_approved"),
+    db_rules.always(
+      "agreed_covers_quantity",
+      "work",
+      "agreed >= (select quantity from component where component.id = work.component_id)",
+    ),
+    db_rules.on_insert(
+      "credit_follows_its_amendment",
+      "credit",
+      """
+        new.amendment_id is null or exists (select 1 from amendment
+          where amendment.id = new.amendment_id and status = 'approved'
+            and kind in ('transfer', 'spares') and amendment.component_id = new.component_id
+            and coalesce(to_institute_id, amendment.institute_id) = new.institute_id)
+        """,
+    ),
+    db_rules.drop("credit_names_its_amendment"),
   ]
 }
 

@@ -48,7 +48,7 @@ test "the database refuses a write that breaks a rule, whoever sends it" {
       with raised as (update work set agreed = 11 where stage = 'testing')
       update share set promised = 11 where stage = 'testing'
       """)
-      == "spares_are_approved"
+      == "promise_follows_amendments"
     expect refusal("update component set unit_value = 101") == "stages_add_up"
     expect refusal("update work set unit_value = 80 - unit_value where stage <> 'installation'")
       == "value_is_final"
@@ -61,6 +61,11 @@ test "the database refuses a write that breaks a rule, whoever sends it" {
     expect refusal("update amendment set status = 'withdrawn'") == "decision_is_final"
     expect refusal("update credit set amount = 0") == "credit_is_final"
     expect refusal("delete from credit") == "credit_is_on_the_statement"
+
+    // Bonn has no share yet, so only the agreed number shows that this wasn't carried out.
+    spares = created(team.bonn.post("/amendments", proposal("spares", bonn, [0, 1, 0])))
+    expect refusal("update amendment set {approved_by(4)} where id = {spares}")
+      == "agreed_follows_amendments"
   })
 }
 
@@ -333,7 +338,7 @@ test "a credit is for the units that were earned, at their stage's value, and na
     expect refusal(delivery_with_credit(2, 60, 99)) == "credit_is_earned"
     expect refusal(delivery_with_credit(1, 30, by_laboratory)) == "credit_names_its_acceptance"
     for id in approved + [open] {
-      expect refusal(delivery_with_credit(1, 30, none, id)) == "credit_names_its_amendment"
+      expect refusal(delivery_with_credit(1, 30, none, id)) == "credit_follows_its_amendment"
     }
 
     // Bonn gets a share of the tests by an amendment, and credit for them without any work.
@@ -348,6 +353,41 @@ test "a credit is for the units that were earned, at their stage's value, and na
       == "credit_starts_as_earned"
 
     expect refusal(delivery_with_credit(1, 30, 99)) is none
+  })
+}
+
+// Approves the amendment, and lowers the agreed deliveries and one institute's promise of them.
+fn cancelled(amendment: Int, institute_id: Int, units: Int) -> Sql {
+  """
+    with closed as (update amendment set {approved_by(4)} where id = {amendment}),
+      lowered as (update work set agreed = agreed - {units} where stage = 'delivery')
+    update share set promised = promised - {units}
+    where stage = 'delivery' and institute_id = {institute_id}
+    """
+}
+
+test "a cancellation takes just its own units, only from the spares, and earns no credit" {
+  with_server(() => {
+    team = set_up_team()
+    _ = add_modules(team)
+    _ = ship(team, pisa, "P1", 1)
+    spares = created(team.bonn.post("/amendments", proposal("spares", bonn, [2, 0, 0])))
+    expect decide(team, spares, "approve").status() == 200
+    scene.send_sql("""
+      insert into amendment (id, component_id, kind, institute_id, delivery, testing, installation,
+        value, reason, proposed_by)
+      values (2, 1, 'cancel_spares', 1, 2, 0, 0, 60, 'by hand', 2),
+        (3, 1, 'cancel_spares', 1, 3, 0, 0, 90, 'by hand', 2),
+        (4, 1, 'cancel_spares', 2, 0, 1, 0, 50, 'by hand', 2)
+      """)
+
+    expect refusal(cancelled(3, pisa, 3)) == "agreed_covers_quantity"
+    expect refusal(cancelled(2, bonn, 2)) == "promise_follows_amendments"
+    expect refusal(cancelled(2, pisa, 1)) == "promise_follows_amendments"
+    expect refusal("update amendment set {approved_by(4)} where id = 4")
+      == "agreed_follows_amendments"
+    expect refusal(cancelled(2, pisa, 2)) is none
+    expect refusal(delivery_with_credit(1, 30, none, 2)) == "credit_follows_its_amendment"
   })
 }
 
