@@ -25,7 +25,7 @@ pub fn add_routes(edit router: http.Router<Text>) {
   router.change("POST /amendments/:id/withdraw", withdraw)
 }
 
-pub type Kind = transfer | cash | spares
+pub type Kind = transfer | cash | spares | cancel_spares
 pub Kind is Json
 pub Kind is Row
 
@@ -35,7 +35,7 @@ pub Status is Row
 
 pub type Reason = Text where 1 <= it.char_count() <= 2000
 
-// `institute_id` is the one that gives up the units, or for spares, the one that supplies them.
+// `institute_id` is the one that gives up the units, or for new spares, their supplier.
 // `in_addition_to` asks for a second lot, by naming the latest approved amendment with these terms.
 data Proposal is Json {
   component_id: Int,
@@ -104,6 +104,7 @@ fn propose(proposer: Contributor, edit tx: Tx, new: Proposal) -> Created<Amendme
   check_is_no_repeat(twins_of(edit tx, new), new.in_addition_to)
 
   // Trying it out keeps an impossible amendment from reaching the board.
+  if new.kind == :cancel_spares { check_spares(edit tx, new.component_id, new.units) }
   var value: Money = 0
   for stage in Stage.all {
     entry = ledger.load(edit tx, new.component_id, stage)
@@ -166,6 +167,7 @@ pub fn change_of(kind: Kind, institute: Int, receiver: Int?) -> Change {
     (:transfer, some(to)) if to != institute => :transfer(institute, to)
     (:cash, none) => :cash(institute)
     (:spares, none) => :spares(institute)
+    (:cancel_spares, none) => :cancel_spares(institute)
     else => fail error.bad_request(
       "A transfer needs another institute as its to_institute_id, and no other kind may have one."
     )
@@ -177,6 +179,20 @@ spec fn Amendment.describes(self, change: Change) -> Bool {
     :transfer(from, to) => @kind == :transfer and @institute_id == from and @to_institute_id == to
     :cash(giver) => @kind == :cash and @institute_id == giver
     :spares(supplier) => @kind == :spares and @institute_id == supplier
+    :cancel_spares(giver) => @kind == :cancel_spares and @institute_id == giver
+  }
+}
+
+// The ledger would refuse these too, but a stage at a time, and as too few unfinished units.
+fn check_spares(edit tx: Tx, component_id: Int, cancelled: StageUnits) {
+  for stage in Stage.all {
+    spares = ledger.load(edit tx, component_id, stage).work.spares()
+    if cancelled.at(stage) > spares {
+      fail error.conflict(
+        "The component has fewer than {cancelled.at(stage)} spares at {stage}.",
+        code: "too_few_spares",
+      )
+    }
   }
 }
 
@@ -214,6 +230,10 @@ fn approve(member: Board, edit tx: Tx, id: Int) -> Amendment {
   component = tx.find<Component>(access.components(), amendment.component_id)
     else panic("an amendment refers to its component")
   change = change_of(amendment.kind, amendment.institute_id, amendment.to_institute_id)
+  if amendment.kind == :cancel_spares {
+    check_spares(edit tx, amendment.component_id, amendment.units)
+  }
+
   for stage in Stage.all {
     entry = ledger.load(edit tx, amendment.component_id, stage)
     after = ledger.amend(edit tx, entry, change, amendment.units.at(stage), id)

@@ -3,7 +3,7 @@ import tasks
 import server/scenarios { Reply }
 import server/test_db
 import ./scene {
-  add_modules, bonn, created, credited, decide, judge, pisa, proposal, set_up_team, ship,
+  Team, add_modules, bonn, created, credited, decide, judge, pisa, proposal, set_up_team, ship,
   with_server,
 }
 
@@ -289,5 +289,186 @@ test "of the second lots that arrive at once, and with the first one's approval,
     last = team.pisa.post("/amendments", four_tests("Once more", first)).status()
     expect statuses[..2] == [200, 409]
     expect [statuses[2], statuses[3], last].sorted() == [201, 409, 409]
+  })
+}
+
+// ## Cancelling spares
+
+// Pisa has pledged the deliveries, and Bonn the rest.
+fn set_up() -> Team {
+  team = set_up_team(infn_cash: 0)
+  _ = add_modules(team, scene.delivered_by_pisa)
+  team
+}
+
+// Proposes the amendment, and returns its id once the board has approved it.
+fn agree(team: Team, body: Str) -> Int {
+  id = created(team.coordinator.post("/amendments", body))
+  expect decide(team, id, "approve").status() == 200
+  id
+}
+
+fn spares(deliveries: Int) -> Text { proposal("spares", pisa, [deliveries, 0, 0]) }
+
+fn cancellation(deliveries: Int, in_addition_to: Int? = none) -> Text {
+  proposal("cancel_spares", pisa, [deliveries, 0, 0], in_addition_to: in_addition_to)
+}
+
+// Returns the id of the delivery's report.
+fn deliver(team: Team, reference: Str, units: Int) -> Int {
+  created(judge(team, ship(team, pisa, reference, units), "delivery", pisa, units))
+}
+
+// What INFN, BMBF and the whole project have committed.
+fn committed(team: Team) -> List<Text> {
+  balances = team.board.get("/balances")
+  total = team.board.get("/balances/total").json_at("committed")
+  [balances.json_at("items.0.committed"), balances.json_at("items.1.committed"), total]
+}
+
+// INFN's credit, and what it owes.
+fn standing(team: Team) -> List<Text> {
+  balances = team.board.get("/balances")
+  [balances.json_at("items.0.in_kind.credited"), balances.json_at("items.0.owed")]
+}
+
+fn awaited_deliveries(team: Team) -> Text {
+  team.board.get("/assemblies/1/hold-ups").json_at("items.0.shortfalls.0.awaited_from")
+}
+
+fn conflict(reply: Reply) -> Text {
+  expect reply.status() == 409
+  reply.text_at("code")
+}
+
+test "cancelled spares leave the total and the hold-ups, once the board approves" {
+  with_server(() => {
+    team = set_up()
+    added = team.board.get("/amendments/{agree(team, spares(2))}").body
+    proposed = team.pisa.post("/amendments", cancellation(2))
+    expect proposed.text_at("kind") == "cancel_spares" and proposed.json_at("value") == "60.00"
+    expect committed(team) == ["360.00", "700.00", "1060.00"]
+    expect awaited_deliveries(team) == `[{"institute_id":1,"unfinished":12,"replacements":0}]`
+
+    expect decide(team, created(proposed), "approve").json_at("value") == "60.00"
+    expect committed(team) == ["300.00", "700.00", "1000.00"]
+    expect standing(team) == ["0.00", "300.00"]
+    expect awaited_deliveries(team) == `[{"institute_id":1,"unfinished":10,"replacements":0}]`
+    listed = team.board.get("/amendments?status=approved")
+    expect listed.int_at("items.size") == 2 and listed.json_at("items.0") == added
+  })
+}
+
+test "cancelled spares are no longer owed, and earn nothing if they still arrive" {
+  with_server(() => {
+    team = set_up()
+    _ = deliver(team, "P1", 10)
+    _ = agree(team, spares(3))
+    expect standing(team) == ["300.00", "90.00"]
+    _ = agree(team, cancellation(3))
+    expect standing(team) == ["300.00", "0.00"]
+    _ = deliver(team, "P2", 3)
+    expect standing(team) == ["300.00", "0.00"]
+  })
+}
+
+test "each stage has its own spares to cancel" {
+  with_server(() => {
+    team = set_up()
+    one_test = proposal("cancel_spares", bonn, [0, 1, 0])
+    expect conflict(team.bonn.post("/amendments", one_test)) == "too_few_spares"
+
+    _ = agree(team, proposal("spares", bonn, [3, 3, 3]))
+    proposed = team.bonn.post("/amendments", proposal("cancel_spares", bonn, [1, 1, 2]))
+    expect proposed.json_at("value") == "120.00"
+    expect decide(team, created(proposed), "approve").status() == 200
+    expect committed(team) == ["300.00", "880.00", "1180.00"]
+    too_many = proposal("cancel_spares", bonn, [1, 3, 0])
+    expect conflict(team.bonn.post("/amendments", too_many)) == "too_few_spares"
+  })
+}
+
+test "a cancellation is checked again at its approval, and stays proposed if it's refused" {
+  with_server(() => {
+    team = set_up()
+    _ = agree(team, spares(3))
+    ids = [2, 3].map(units => created(team.pisa.post("/amendments", cancellation(units))))
+    expect decide(team, ids[0], "approve").status() == 200
+    expect conflict(decide(team, ids[1], "approve")) == "too_few_spares"
+    expect team.board.get("/amendments/{ids[1]}").text_at("status") == "proposed"
+    expect committed(team) == ["330.00", "700.00", "1030.00"]
+  })
+}
+
+test "spares that have changed hands are cancelled by whoever promises them now" {
+  with_server(() => {
+    team = set_up()
+    _ = agree(team, spares(2))
+    body = proposal("cancel_spares", bonn, [2, 0, 0])
+    expect conflict(team.bonn.post("/amendments", body)) == "not_unfinished"
+
+    // Too few spares come first, even at a later stage.
+    with_a_test = proposal("cancel_spares", bonn, [2, 1, 0])
+    expect conflict(team.bonn.post("/amendments", with_a_test)) == "too_few_spares"
+
+    _ = agree(team, proposal("transfer", pisa, [2, 0, 0], to: bonn))
+    expect decide(team, created(team.bonn.post("/amendments", body)), "approve").status() == 200
+    expect committed(team) == ["300.00", "700.00", "1000.00"]
+  })
+}
+
+test "a cancellation is proposed, closed and repeated as any other amendment is" {
+  with_server(() => {
+    team = set_up()
+    _ = agree(team, spares(4))
+    expect team.bonn.post("/amendments", cancellation(2)).status() == 403
+    for body in [proposal("cancel_spares", pisa, [2, 0, 0], to: bonn), cancellation(0)] {
+      expect team.pisa.post("/amendments", body).status() == 400
+    }
+
+    rejected = created(team.pisa.post("/amendments", cancellation(2)))
+    expect decide(team, rejected, "reject").text_at("status") == "rejected"
+    withdrawn = created(team.pisa.post("/amendments", cancellation(2)))
+    expect team.pisa.post("/amendments/{withdrawn}/withdraw", "").text_at("status") == "withdrawn"
+
+    first = agree(team, cancellation(2))
+    expect_repeat_of(first, team.pisa.post("/amendments", cancellation(2)))
+    second = agree(team, cancellation(2, in_addition_to: first))
+    expect committed(team) == ["300.00", "700.00", "1000.00"]
+    expect_repeat_of(second, team.pisa.post("/amendments", cancellation(2)))
+    expect_repeat_of(1, team.pisa.post("/amendments", spares(4)))
+  })
+}
+
+test "spares that have earned credit can't be cancelled, even if they were rejected later" {
+  with_server(() => {
+    team = set_up()
+    _ = agree(team, spares(3))
+    overtaken = created(team.pisa.post("/amendments", cancellation(3)))
+    _ = deliver(team, "P1", 11)
+    _ = created(judge(team, 1, "testing", bonn, 0, rejected: 4))
+    expect conflict(decide(team, overtaken, "approve")) == "not_unfinished"
+    expect standing(team) == ["330.00", "60.00"]
+
+    _ = agree(team, cancellation(2))
+    expect conflict(team.pisa.post("/amendments", cancellation(1))) == "not_unfinished"
+    expect standing(team) == ["330.00", "0.00"]
+    expect awaited_deliveries(team) == `[{"institute_id":1,"unfinished":0,"replacements":4}]`
+  })
+}
+
+test "a correction counts a cancellation, and is refused if those spares would have had credit" {
+  with_server(() => {
+    team = set_up()
+    report = deliver(team, "P1", 10)
+    _ = agree(team, spares(2))
+    id = agree(team, cancellation(2))
+    _ = scene.put_right(team, "report", report, `{"passed":8}`)
+    expect standing(team) == ["240.00", "60.00"]
+    expect committed(team) == ["300.00", "700.00", "1000.00"]
+
+    _ = scene.put_right(team, "shipment", 1, `{"units":11}`)
+    blocked = scene.propose_correction(team, "report", report, `{"passed":11}`)
+    expect conflict(blocked) == "does_not_fit" and blocked.contains("amendment {id} ")
   })
 }

@@ -111,21 +111,30 @@ spec fn only_moves_good(before: Work, after: Work, institute_id: Int, units: Int
 }
 
 // What an amendment does. Each number is an institute's id.
-pub type Change = transfer(from: Int, to: Int) | cash(Int) | spares(Int)
+pub type Change = transfer(from: Int, to: Int) | cash(Int) | spares(Int) | cancel_spares(Int)
 
 // 1 if the institute takes the units on, and -1 if it gives them up.
 pub spec fn Change.direction_for(self, id: Int) -> Int {
   match self {
     :transfer(from, to) => if id == from { -1 } else if id == to { 1 } else { 0 }
-    :cash(giver) => if id == giver { -1 } else { 0 }
+    :cash(giver) | :cancel_spares(giver) => if id == giver { -1 } else { 0 }
     :spares(supplier) => if id == supplier { 1 } else { 0 }
   }
 }
 
-// Returns false if that would take away finished units.
+// 1 if the units are added to the agreed number, and -1 if they come off it.
+pub spec fn Change.direction_of_total(self) -> Int {
+  match self {
+    :spares(_) => 1
+    :cancel_spares(_) => -1
+    :transfer(_, _) | :cash(_) => 0
+  }
+}
+
+// Returns false if that would take away finished units, or cancel more spares than there are.
 pub fn Change.apply(self, edit work: Work, units: Size) -> Bool {
   claim if result {
-    work.agreed == old work.agreed + if self is :spares(_) { units } else { 0 }
+    work.agreed == old work.agreed + @direction_of_total() * units
   }
 
   claim every id: Int {
@@ -143,21 +152,24 @@ pub fn Change.apply(self, edit work: Work, units: Size) -> Bool {
       work.add_spares(institute_id, units)
       true
     }
+    :cancel_spares(institute_id) => work.cancel_spares(institute_id, units)
   }
 }
 
 // Returns the work as the change would leave it, and saves nothing.
 pub fn Entry.amended(self, change: Change, units: Size) -> Work {
-  // It's refused exactly when it would take away finished units.
+  // It's refused exactly when it would take away finished units, or ones that the assembly needs.
   claim fails == match change {
     :transfer(giver, _) | :cash(giver) =>
       units > @work.share_of(giver).promised - @work.share_of(giver).credited
     :spares(_) => false
+    :cancel_spares(giver) => units > @work.share_of(giver).promised - @work.share_of(giver).credited
+      or units > @work.agreed - @work.quantity
   }
 
-  // Only spares change the total.
+  // Only adding or cancelling spares changes the total.
   claim if succeeds {
-    result.agreed == @work.agreed + if change is :spares(_) { units } else { 0 }
+    result.agreed == @work.agreed + change.direction_of_total() * units
   }
 
   // Each institute's promise and cash move by just what the change says, and nobody loses credit.

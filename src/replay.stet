@@ -28,8 +28,8 @@ pub data Replay { works: [Work; 3], shipments: Map<Int, Shipment> }
 // What an event adds to a stage's agreed units, and to an institute's promise and sum in cash
 // there.
 spec fn Event.spares(self, stage: Stage) -> Int {
-  if self is :approval(approval) and approval.change is :spares(_) {
-    approval.units.at(stage)
+  if self is :approval(approval) {
+    approval.change.direction_of_total() * approval.units.at(stage)
   } else {
     0
   }
