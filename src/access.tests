@@ -57,7 +57,9 @@ fn set_up_agency(name: Str) -> Customer {
     created(member.post("/amendments", amendment.replace(`"testing":1`, `"testing":` + "{tests}")))
   })
 
-  _ = created(member.post("/amendments", amendment.replace("cash", "spares")))
+  spares = created(member.post("/amendments", amendment.replace("cash", "spares")))
+  _ = board.post("/amendments/{spares}/approve", "")
+  _ = created(member.post("/amendments", amendment.replace("cash", "cancel_spares")))
   _ = board.post("/amendments/{ids[0]}/approve", "")
   second_lot = scene.proposal("cash", institute, [1, 1, 1], in_addition_to: ids[0])
     .replace(`"component_id":1`, `"component_id":` + "{component}")

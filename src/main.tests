@@ -89,6 +89,7 @@ fn requests_for(action: Action, number: Int, model: Model, sent: [Request]) -> L
       for stage in 0..3 {
         unfinished = state.promised[from][stage] - state.earned[from][stage]
         if kind != :spares { units[stage] = min(few[stage], unfinished) }
+        if kind == :cancel_spares { units[stage] = min(units[stage], state.spares(stage)) }
       }
 
       proposed = requests_for(:propose(component, kind, from, to, units), number, model, sent)
@@ -318,6 +319,15 @@ fn Credit.line(self) -> Text {
   "{json.quote(stage_names[@stage])} {@party} {@units} {money(@cents)}"
 }
 
+fn expect_same_values(team: Team, model: Model) {
+  shown = team.board.get("/amendments")
+  for at, amendment in model.amendments {
+    Terms { component, units, .. } = amendment.proposal.terms
+    cents = [0, 1, 2].sum(stage => units[stage] * model.components[component].stage_values[stage])
+    expect shown.json_at("items.{at}.value") == money(cents)
+  }
+}
+
 fn expect_same_corrections(team: Team, model: Model) {
   var shown = List<List<Text>>()
   for correction in json.parse(team.board.get("/corrections").body).at("items").items() {
@@ -539,6 +549,7 @@ fn expect_agreement(start: [Request], actions: [Action]) {
     }
 
     expect_same_money(team, model)
+    expect_same_values(team, model)
     expect_same_corrections(team, model)
     expect_same_stock(team, model)
     expect_each_repeat_was_meant(team)
@@ -573,5 +584,39 @@ test "it agrees through many corrections, and the work that follows them" (upset
     :put_right(mistake, pick) => Action.put_right(mistake, pick)
     :nudge(pick, passed, rejected) => Action.nudge(pick, passed, rejected)
     :work(pick, passed, rejected) => Action.work(pick, passed, rejected)
+  }))
+}
+
+// So that there's something to cancel: spares of both components, some of which have earned credit,
+// a cancellation that's approved, and two open ones that can't both be.
+const start_with_spares: List<Request> = head_start + [
+  :decide(2, :approve),
+  proposed(Terms { component: 0, kind: :spares, from: 2, units: [6, 5, 5] }),
+  :decide(3, :approve),
+  proposed(Terms { component: 0, kind: :cancel_spares, from: 2, units: [1, 1, 0] }),
+  :decide(4, :approve),
+  proposed(Terms { component: 0, kind: :cancel_spares, from: 1, units: [2, 2, 0] }),
+  proposed(Terms { component: 0, kind: :cancel_spares, from: 2, units: [1, 3, 1] }),
+]
+
+fn proposed(terms: Terms) -> Request { :propose(Proposal { terms, reason: -1 }) }
+
+type Cutback =
+  | cancel(ComponentNumber, Member, [Few; 3])
+  | propose(ComponentNumber, Member, [Few; 3])
+  | approve(Pick)
+  | nudge(Pick, Step, Step)
+  | other(Action)
+
+type Cutbacks = List<Cutback> where it.size <= 16
+
+test "it agrees through many cancellations, and whatever comes between them" (cutbacks: Cutbacks) {
+  set_time_limit(5m)
+  expect_agreement(start_with_spares, cutbacks.map(cutback => match cutback {
+    :cancel(component, from, few) => Action.amend(component, :cancel_spares, from, from, few)
+    :propose(component, from, few) => Action.propose(component, :cancel_spares, from, from, few)
+    :approve(pick) => Action.decide(pick, :approve)
+    :nudge(pick, passed, rejected) => Action.nudge(pick, passed, rejected)
+    :other(action) => action
   }))
 }

@@ -4,7 +4,7 @@
 // Party 0 is the laboratory. Agency 1 funds institutes 1 and 3, and agency 2 funds institute 2.
 pub const agency_of = [0, 1, 2, 1]
 
-pub type Kind = transfer | cash | spares
+pub type Kind = transfer | cash | spares | cancel_spares
 pub type Decision = approve | reject | withdraw
 
 // A component, an entry, an amendment or a correction is named by its position, which isn't its id.
@@ -59,8 +59,8 @@ pub data Correction {
 
 pub type Event = report(Int) | approval(Int)
 
-// `total` is the project's. It's kept apart from the agencies' sums, and only spares change it.
-// `pledged` has the components as they began.
+// `total` is the project's. It's kept apart from the agencies' sums, and only adding or cancelling
+// spares changes it. `pledged` has the components as they began.
 pub data Model {
   pledged: List<Component>,
   components: List<Component>,
@@ -157,6 +157,8 @@ fn Model.judge(edit self, new: Report) -> Bool {
 
 fn Model.is_possible(self, terms: Terms) -> Bool {
   component = @components[terms.component]
+  exceeds_spares = [0, 1, 2].any(stage => terms.units[stage] > component.spares(stage))
+  if terms.kind == :cancel_spares and exceeds_spares { return false }
   terms.kind == :spares or [0, 1, 2].all(stage => {
     terms.units[stage]
       <= component.promised[terms.from][stage] - component.earned[terms.from][stage]
@@ -200,6 +202,7 @@ fn Model.amend(edit self, terms: Terms) -> Bool {
     if terms.to is some(to) { component.promised[to][stage] += count }
     if terms.kind == :cash { component.in_cash[terms.from][stage] += count }
     if terms.kind == :spares { @total += count * component.stage_values[stage] }
+    if terms.kind == :cancel_spares { @total -= count * component.stage_values[stage] }
   }
 
   true
@@ -312,6 +315,10 @@ fn Model.rule_on(edit self, at: Int, decision: Decision) -> Int {
 
 pub fn Component.good(self, party: Int, stage: Int) -> Int {
   @units.count(unit => not unit.is_rejected and unit.done_by.get(stage) == party)
+}
+
+pub fn Component.spares(self, stage: Int) -> Int {
+  [0, 1, 2, 3].sum(party => @promised[party][stage] + @in_cash[party][stage]) - @quantity
 }
 
 pub fn Component.missing(self, stage: Int) -> Int {
