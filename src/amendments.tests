@@ -472,3 +472,55 @@ test "a correction counts a cancellation, and is refused if those spares would h
     expect conflict(blocked) == "does_not_fit" and blocked.contains("amendment {id} ")
   })
 }
+
+const lags = [-20ms, -10ms, -5ms, 0ms, 5ms, 10ms, 20ms]
+
+// Approves the amendment that long after the other request is sent, and returns both replies.
+fn race(team: Team, id: Int, lag: Duration, other: concurrent fn() -> Reply) -> List<Reply> {
+  tasks.map_index(2, i => {
+    _ = tasks.sleep(if i == 0 { max(lag, 0ms) } else { max(-lag, 0ms) })
+    if i == 0 { decide(team, id, "approve") } else { other() }
+  })
+}
+
+test "of two cancellations that want the same spares at once, only one is approved" {
+  lag = each(lags)
+  rival = each(pisa, bonn)
+  with_server(() => {
+    team = set_up()
+    _ = agree(team, proposal("spares", rival, [3, 0, 0]))
+    two = created(team.pisa.post("/amendments", cancellation(2)))
+    body = proposal("cancel_spares", rival, [3, 0, 0])
+    three = created(team.coordinator.post("/amendments", body))
+    replies = race(team, two, lag, () => decide(team, three, "approve"))
+    expect committed(team)[2] == if replies[0].status() == 200 { "1030.00" } else { "1000.00" }
+
+    by_status = replies.sorted_by(reply => reply.status())
+    expect by_status[0].status() == 200 and conflict(by_status[1]) == "too_few_spares"
+    expect team.board.get("/amendments?status=proposed").int_at("items.size") == 1
+  })
+}
+
+test "spares that are delivered during their cancellation are credited or cancelled, not both" {
+  lag = each(lags)
+  is_correction = each(false, true)
+  with_server(() => {
+    team = set_up()
+    _ = agree(team, spares(2))
+    batch = ship(team, pisa, "P1", 12)
+    report = created(judge(team, batch, "delivery", pisa, 10))
+    _ = created(scene.propose_correction(team, "report", report, `{"passed":12}`))
+    statuses = race(team, created(team.pisa.post("/amendments", cancellation(2))), lag, () => {
+      if is_correction { return scene.approve_correction(team, 1) }
+      judge(team, batch, "delivery", pisa, 2)
+    }).map(reply => reply.status())
+
+    if statuses[0] == 200 {
+      expect statuses[1] == if is_correction { 409 } else { 201 }
+      expect standing(team) == ["300.00", "0.00"]
+    } else {
+      expect statuses == [409, if is_correction { 200 } else { 201 }]
+      expect standing(team) == ["360.00", "0.00"]
+    }
+  })
+}

@@ -17,6 +17,7 @@ type Write =
   | failed_installation
   | transfer_to_bonn
   | transfer_to_pisa
+  | cancellation
   | proposal
   | payment
   | due_date
@@ -25,10 +26,10 @@ type Write =
   | correction
 
 fn Write.status(self) -> Int {
-  if self is :transfer_to_bonn | :transfer_to_pisa | :due_date | :corrected_test | :void_shipment {
-    200
-  } else {
-    201
+  match self {
+    :transfer_to_bonn | :transfer_to_pisa | :cancellation => 200
+    :due_date | :corrected_test | :void_shipment => 200
+    else => 201
   }
 }
 
@@ -53,6 +54,11 @@ fn prepare(team: Team, write: Write, number: Int) -> Int {
       (from, to) = if write == :transfer_to_bonn { (pisa, bonn) } else { (bonn, pisa) }
       created(team.pisa.post("/amendments", proposal("transfer", from, units_for(number), to)))
     }
+    :cancellation => {
+      spares = created(team.pisa.post("/amendments", proposal("spares", pisa, units_for(number))))
+      expect decide(team, spares, "approve").status() == 200
+      created(team.pisa.post("/amendments", proposal("cancel_spares", pisa, units_for(number))))
+    }
     :corrected_test => {
       batch = prepare(team, :failed_test, number)
       report = created(judge(team, batch, "testing", bonn, 3))
@@ -72,7 +78,7 @@ fn send(team: Team, write: Write, number: Int, id: Int) -> scenarios.Reply {
     :delivery => judge(team, id, "delivery", pisa, 2, rejected: 1)
     :failed_test => judge(team, id, "testing", pisa, 2, rejected: 1)
     :failed_installation => judge(team, id, "installation", pisa, 1, rejected: 2)
-    :transfer_to_bonn | :transfer_to_pisa => decide(team, id, "approve")
+    :transfer_to_bonn | :transfer_to_pisa | :cancellation => decide(team, id, "approve")
     :proposal => team.pisa.post("/amendments", proposal("cash", pisa, units_for(number)))
     :payment => team.coordinator.post(
       "/agencies/1/payments",

@@ -97,6 +97,13 @@ def propose(kind):
     return ok(coordinator, "/amendments", proposal)["id"]
 
 
+def add_and_cancel_spares():
+    proposal = {"component_id": 1, "institute_id": 1, "reason": next(references),
+                "units": dict.fromkeys(STAGES, 100 + next(more))}
+    for kind in ["spares", "cancel_spares"]:
+        ok(board, f"/amendments/{ok(coordinator, '/amendments', {**proposal, 'kind': kind})['id']}/approve", {})
+
+
 def pay():
     payment = {"reference": next(references), "amount": 1, "paid_on": "2027-03-01"}
     ok(coordinator, "/agencies/1/payments", payment)
@@ -143,6 +150,7 @@ requests = {
     "a proposal": lambda: propose("spares"),
     **{f"a decision to {verb}": lambda verb=verb: ok(board, f"/amendments/{waiting.pop()}/{verb}", {})
        for verb in ["approve", "reject"]},
+    "spares and their cancellation": add_and_cancel_spares,
     "a payment": pay,
     "a shipment's correction": lambda: correct(coordinator, "shipment", large, units=3 * LENGTH + next(more)),
     "a report's correction": lambda: correct(inspector, "report", first_test, passed=2 * REPEATS + next(more)),

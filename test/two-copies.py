@@ -212,6 +212,34 @@ def largest_corrections():
         *(("testing", tester, -1) for tester in testers), ("installation", 1, -2)], changes
 
 
+def propose(component, kind, institute, units):
+    proposal = {"component_id": component, "kind": kind, "institute_id": institute,
+                "units": dict.fromkeys(STAGES, units), "reason": "The plan has changed."}
+    return ok(coordinator, "/amendments", proposal)
+
+
+def race_cancellations():
+    """Of 700 institutes, 24 would each cancel a unit, but there are only 10 spares."""
+    component = add_component("Ladder", 100, dict.fromkeys(range(1, 701), 1))
+    before = ok(board, "/balances/total")["committed"]
+    ok(board, f"/amendments/{propose(component, 'spares', 700, 10)['id']}/approve", {})
+    ids = [propose(component, "cancel_spares", institute, 1)["id"] for institute in range(1, 25)]
+    with ThreadPoolExecutor(8) as pool:
+        replies = list(pool.map(lambda id: call(board, f"/amendments/{id}/approve", {}, id), ids))
+    outcomes = sorted((status, reply.get("code")) for status, reply in replies)
+    assert outcomes == [(200, None)] * 10 + [(409, "too_few_spares")] * 14, outcomes
+    assert ok(board, "/balances/total")["committed"] == before
+
+
+def largest_cancellation():
+    component = add_component("Wire", 1000, {1: 1})
+    before = ok(board, "/balances/total")["committed"]
+    for kind in ["spares", "cancel_spares"]:
+        amendment = ok(board, f"/amendments/{propose(component, kind, 1, 10**8 - 1)['id']}/approve", {})
+        assert amendment["value"] == 10**11 - 1000, amendment
+    assert ok(board, "/balances/total")["committed"] == before
+
+
 servers = [
     subprocess.Popen([os.environ["PROGRAM"]], stderr=open(f"{port}.log", "w"),
                      env={**os.environ, "PORT": str(port), "ADMIN_TOKEN": ADMIN})
@@ -229,6 +257,8 @@ try:
     race_repeats()
     race_corrections()
     largest_corrections()
+    race_cancellations()
+    largest_cancellation()
 finally:
     for server in servers:
         server.terminate()
