@@ -62,3 +62,55 @@ The tickets have settled these, and they work as written:
   took 1.1 s.
 
 I didn't try upgrading an earlier release's database, or restarting Postgres.
+
+## 2027-01-09, at 37a62ce
+A second look at the same code, where the first didn't go. I found no new bug in the program, and one
+wrong line in NOTES.md. The bug above is still open. Cases start as they do above.
+
+### A rule in NOTES.md promises more credit than is given
+**Input.** Pisa delivers twelve, Bonn's test rejects four, and the board approves two spares from Pisa,
+for delivery only.
+
+**What NOTES.md says.** Credit is "the most good units that it has had there at once, up to its
+promise". Pisa has had twelve and promises twelve, so that's 360.00.
+
+**What it did.** Pisa has 300.00, since the two extra units were rejected before they were promised.
+Case 8 of the corrections ticket asks for 300.00, so the program is right and the line is wrong.
+
+### For the owner to decide
+I saw each of these. None breaks a stated rule, but each could cost someone.
+
+1. **Putting a report's reference right can lower credit.** Pisa delivers six and then four, and Bonn's
+   test rejects two of the six. The second delivery's report is voided and entered again with the same
+   figures, as README.md advises. Pisa had 300.00, and now has 240.00 until it replaces the two.
+2. **An agency's cash pledge can't be put right, nor an institute's agency.** If BMBF is entered without
+   its `cash_pledge`, that's 0.00 for good. A payment gets 409 `overpaid`, and entering BMBF again gets
+   409 `name_taken`. "What stays final" in README.md doesn't plainly name either.
+3. **Cash can replace units that are on their way.** Pisa ships ten, the board replaces them with cash,
+   and then all ten pass. The laboratory has the modules, Pisa earns nothing, and INFN owes 300.00 in
+   cash, which no amendment can undo. It's the first review's point 1, but the agency pays twice.
+4. **The board can't see who proposed an amendment.** Pisa proposes taking over all of Bonn's work, worth
+   700.00. It shows `"proposed_by": 5`, and only the admin can look up account 5. Nothing says whether
+   Bonn agreed, and Bonn gets 403 for withdrawing it. Corrections show only an account's id too.
+5. **`/healthz` says `ok` while Postgres is down,** though `/balances` gets 503. README.md has it saying
+   "whether the server is ready", so someone may rely on it for alerts.
+6. **A payment dated in the future counts today.** One with `paid_on` 2072-01-01 lowers what's owed at once.
+
+### What I tried
+- Upgrades from each of the five earlier releases, alone and in chains, with 15 random histories that
+  those builds wrote. Balances, shares, hold-ups, statements and stock were unchanged. Correcting an old
+  report and then correcting it back restored the balances, hold-ups and stock. The release that was
+  upgraded from never started again.
+- Ten upgrades that were each killed six times on the way, and then finished by two copies at once. Nothing
+  was lost, and no index was left invalid. An `Idempotency-Key` and a cursor from the first release still
+  worked after an upgrade. So did the service after `pg_dump` and `pg_restore`.
+- Postgres cut its connections three times, crashed three times and was restarted once, while eight
+  callers retried on two copies. All 10,968 writes counted once, and the balances were exact.
+- 180 components, each written by twelve callers at once on two copies, by two earlier releases and this
+  one. Working each out afresh for a correction gave just the credit that was stored.
+- 18,000 reports on one batch, where a correction took 0.15 s at most. Also 2,000 components among 200
+  institutes from 24 callers, with no 503 and an exact total. The slowest request there took 2.8 s.
+- Stages worth 0.00, a payment corrected to the extreme amounts and dates, paging through hold-ups with
+  the same due date, a key used on another route or with a revoked token, and misspelt nested fields.
+
+I didn't try a pooler, a failover, or any Postgres but 15.
