@@ -524,3 +524,75 @@ test "spares that are delivered during their cancellation are credited or cancel
     }
   })
 }
+
+// ## Deliveries that are on their way
+
+fn cash(deliveries: Int) -> Text { proposal("cash", pisa, [deliveries, 0, 0]) }
+
+fn refusal(team: Team, body: Str) -> Text { conflict(team.coordinator.post("/amendments", body)) }
+
+test "shipped units can't be replaced with cash or transferred, until they're rejected" {
+  with_server(() => {
+    team = set_up()
+    batch = ship(team, pisa, "P1", 10)
+    for body in [cash(10), cash(1), proposal("transfer", pisa, [1, 0, 0], to: bonn)] {
+      refused = team.pisa.post("/amendments", body)
+      expect conflict(refused) == "units_in_transit" and refused.contains("10 in transit")
+    }
+
+    _ = created(team.pisa.post("/amendments", four_tests("We can help.")))
+    _ = created(judge(team, batch, "delivery", pisa, 7, rejected: 3))
+    _ = agree(team, cash(3))
+    expect standing(team) == ["210.00", "90.00"]
+  })
+}
+
+test "only an institute's own shipments count, and they're looked at again at the approval" {
+  with_server(() => {
+    team = set_up()
+    _ = ship(team, bonn, "B1", 10)
+    all_ten = created(team.pisa.post("/amendments", cash(10)))
+    batch = ship(team, pisa, "P1", 4)
+    before = team.board.get("/components/1").body
+    refused = decide(team, all_ten, "approve")
+    expect conflict(refused) == "units_in_transit" and refused.contains("4 in transit")
+    expect team.board.get("/amendments/{all_ten}").text_at("status") == "proposed"
+    expect team.board.get("/components/1").body == before
+
+    expect refusal(team, cash(11)) == "not_unfinished"
+    expect refusal(team, cash(7)) == "units_in_transit"
+    _ = agree(team, cash(6))
+
+    // That amendment stands, although it wouldn't have been approved with five on their way.
+    _ = scene.put_right(team, "shipment", batch, `{"units":5}`)
+    _ = created(judge(team, batch, "delivery", pisa, 5))
+    expect standing(team) == ["120.00", "180.00"]
+  })
+}
+
+test "replacements that are on their way hold back no amendment" {
+  with_server(() => {
+    team = set_up()
+    _ = deliver(team, "P1", 6)
+    _ = created(judge(team, 1, "testing", bonn, 0, rejected: 2))
+    batch = ship(team, pisa, "P2", 3)
+    expect refusal(team, cash(4)) == "units_in_transit"
+    _ = agree(team, cash(3))
+    _ = created(judge(team, batch, "delivery", pisa, 3))
+    expect standing(team) == ["210.00", "90.00"]
+    expect team.board.get("/balances").json_at("items.0.in_kind.replacements") == "0.00"
+  })
+}
+
+test "spares that are on their way can't be cancelled" {
+  with_server(() => {
+    team = set_up()
+    _ = agree(team, spares(2))
+    batch = ship(team, pisa, "P1", 11)
+    expect refusal(team, cancellation(3)) == "too_few_spares"
+    expect refusal(team, cancellation(2)) == "units_in_transit"
+    _ = agree(team, cancellation(1))
+    _ = created(judge(team, batch, "delivery", pisa, 11))
+    expect standing(team) == ["330.00", "0.00"]
+  })
+}
