@@ -500,7 +500,11 @@ fn set_up(team: Team) -> Model {
 // So that a short history can reach every stage, a batch that has two testers, amendments that the
 // work may overtake, a reference of each kind to retype, and a correction that waits for the board.
 const head_start: List<Request> = [
-  :ship(Shipment { component: 0, party: 1, reference: "first", units: 12 }),
+  :propose(Proposal {
+    terms: Terms { component: 0, kind: :transfer, from: 1, to: 2, units: [2, 2, 0] },
+    reason: -1,
+  }),
+  :ship(Shipment { component: 0, party: 1, reference: "first", units: 10 }),
   :ship(Shipment { component: 0, party: 2, reference: "first", units: 12 }),
   :ship(Shipment { component: 0, party: 0, reference: "first", units: 12 }),
   :ship(Shipment { component: 1, party: 3, reference: "first", units: 6 }),
@@ -510,10 +514,6 @@ const head_start: List<Request> = [
   :inspect(Report { batch: 0, stage: 1, party: 2, reference: "second", passed: 3, rejected: 0 }),
   :inspect(Report { batch: 3, stage: 0, party: 3, reference: "first", passed: 5, rejected: 0 }),
   :inspect(Report { batch: 3, stage: 1, party: 3, reference: "first", passed: 3, rejected: 0 }),
-  :propose(Proposal {
-    terms: Terms { component: 0, kind: :transfer, from: 1, to: 2, units: [2, 2, 0] },
-    reason: -1,
-  }),
   :propose(Proposal {
     terms: Terms { component: 0, kind: :cash, from: 2, units: [0, 2, 9] },
     reason: -1,
@@ -531,7 +531,7 @@ fn expect_agreement(start: [Request], actions: [Action]) {
     team = set_up_team()
     var model = set_up(team), ids = Ids {}, sent = copy start
     for request in start {
-      status = if request is :decide(_, _) { 200 } else { 201 }
+      status = if request is :decide(_, _) | :rule_on(_, _) { 200 } else { 201 }
       expect (send(team, edit ids, request), model.answer(request)) == (status, status)
     }
 
@@ -568,6 +568,8 @@ test "the server agrees with a model that follows each unit" (actions: Actions) 
 const eventful_start: List<Request> = head_start + [
   :inspect(Report { batch: 0, stage: 2, party: 2, reference: "first", passed: 1, rejected: 2 }),
   :decide(0, :approve),
+  :correct(:shipment(0), Figures { units: 12 }),
+  :rule_on(1, :approve),
   :inspect(Report { batch: 0, stage: 0, party: 1, reference: "second", passed: 2, rejected: 0 }),
   :inspect(Report { batch: 3, stage: 2, party: 1, reference: "first", passed: 1, rejected: 1 }),
   :decide(2, :approve),
@@ -588,8 +590,11 @@ test "it agrees through many corrections, and the work that follows them" (upset
 }
 
 // So that there's something to cancel: spares of both components, some of which have earned credit,
-// a cancellation that's approved, and two open ones that can't both be.
+// a cancellation that's approved, and two open ones that can't both be. No institute has modules in
+// transit.
 const start_with_spares: List<Request> = head_start + [
+  :inspect(Report { batch: 0, stage: 0, party: 1, reference: "lost", passed: 0, rejected: 2 }),
+  :inspect(Report { batch: 1, stage: 0, party: 2, reference: "lost", passed: 0, rejected: 8 }),
   :decide(2, :approve),
   proposed(Terms { component: 0, kind: :spares, from: 2, units: [6, 5, 5] }),
   :decide(3, :approve),
@@ -618,5 +623,28 @@ test "it agrees through many cancellations, and whatever comes between them" (cu
     :approve(pick) => Action.decide(pick, :approve)
     :nudge(pick, passed, rejected) => Action.nudge(pick, passed, rejected)
     :other(action) => action
+  }))
+}
+
+type Traffic =
+  | ship(ComponentNumber, Party, Few)
+  | work(Pick, Few, Few)
+  | amend(Kind, Member, to: Member, deliveries: Few)
+  | propose(Kind, Member, to: Member, deliveries: Few)
+  | approve(Pick)
+  | recount(shipment: Pick, Step?)
+
+type Traffics = List<Traffic> where it.size <= 16
+
+test "it agrees on which amendments would cost a shipper its credit" (traffic: Traffics) {
+  set_time_limit(5m)
+  on_its_way: Request = :ship(Shipment { component: 0, party: 1, reference: "second", units: 1 })
+  expect_agreement(start_with_spares + [on_its_way], traffic.map(step => match step {
+    :ship(component, party, units) => Action.ship(component, party, units)
+    :work(pick, passed, rejected) => Action.work(pick, passed, rejected)
+    :amend(kind, from, to, units) => Action.amend(0, kind, from, to, [units, 0, 0])
+    :propose(kind, from, to, units) => Action.propose(0, kind, from, to, [units, 0, 0])
+    :approve(pick) => Action.decide(pick, :approve)
+    :recount(pick, more) => Action.put_right(:shipment(more), pick)
   }))
 }

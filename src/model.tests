@@ -165,6 +165,25 @@ fn Model.is_possible(self, terms: Terms) -> Bool {
   })
 }
 
+// The deliveries that each party would have credit for, if all that has been shipped passed.
+fn Model.prospects(self, component: Int) -> List<Int> {
+  var later = copy self
+  for edit unit in later.components[component].units {
+    if unit.done_by.is_empty() { unit.done_by.push(@batches[unit.batch].party) }
+  }
+
+  later.grant_credit()
+  later.components[component].earned.map(by_stage => by_stage[0])
+}
+
+// Whether the board may approve these terms today. It's never asked again of an approved amendment.
+fn Model.may_approve(self, terms: Terms) -> Bool {
+  var amended = copy self
+  if not amended.amend(terms) { return false }
+  (before, after) = (@prospects(terms.component), amended.prospects(terms.component))
+  [1, 2, 3].all(party => after[party] >= before[party])
+}
+
 fn Model.propose(edit self, new: Proposal) -> Int {
   if new.terms.units.sum() == 0 or new.terms.to == new.terms.from { return 400 }
   if @amendments.any(earlier => earlier.proposal.terms == new.terms and earlier.decision is none) {
@@ -176,7 +195,7 @@ fn Model.propose(edit self, new: Proposal) -> Int {
   })
 
   if latest is none and new.in_addition_to is not none { return 400 }
-  if new.in_addition_to != latest or not @is_possible(new.terms) { return 409 }
+  if new.in_addition_to != latest or not @may_approve(new.terms) { return 409 }
   @amendments.push(Amendment { proposal: new })
   201
 }
@@ -185,7 +204,7 @@ fn Model.decide(edit self, amendment: Int, decision: Decision) -> Int {
   terms = @amendments[amendment].proposal.terms
   if @amendments[amendment].decision is not none { return 409 }
   if decision == :approve {
-    if not @amend(terms) { return 409 }
+    if not @may_approve(terms) or not @amend(terms) { return 409 }
     @events.push(:approval(amendment))
   }
 
