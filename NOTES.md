@@ -25,6 +25,7 @@
     approved at once.
 15. An approved cancellation lowers the project's total by exactly its value, and changes no other
     agency's commitment.
+16. No amendment takes away a delivery that's on its way and would earn credit by passing.
 
 ## Other rules
 - An agency's commitment follows the work. Work that moves to an institute of another agency lowers
@@ -40,7 +41,6 @@
   agencies have some.
 - An institute's credit at a stage is the most good units that it has had there at once, up to its
   promise. A good unit has passed that stage, and hasn't been rejected since.
-- Units that are shipped but not yet accepted are unfinished, so an amendment can move or cancel them.
 - If an institute has good units beyond its promise, an amendment that raises the promise credits
   them at once. That holds for a transfer as well as for spares.
 - Approved spares earn only the stages that their amendment lists, so they needn't be installed.

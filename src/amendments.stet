@@ -15,6 +15,7 @@ import ./fields { Paging }
 import ./ledger { Change }
 import ./money { Money }
 import ./stages { Stage, StageUnits, max_units }
+import ./work { Share }
 
 pub fn add_routes(edit router: http.Router<Text>) {
   router.query("GET /amendments", list_amendments)
@@ -113,6 +114,9 @@ fn propose(proposer: Contributor, edit tx: Tx, new: Proposal) -> Created<Amendme
     value += entry.unit_value * new.units.at(stage)
   }
 
+  deliveries = ledger.load(edit tx, new.component_id, :delivery)
+  check_shipments(edit tx, deliveries, change, new.units.delivery)
+
   Created(row.required(tx.execute_one<Amendment>("""
     insert into {access.amendments_for(proposer)} (component_id, kind, institute_id,
       to_institute_id, delivery, testing, installation, value, reason, in_addition_to, proposed_by)
@@ -203,6 +207,54 @@ fn check_size(component: Component, agreed: Size) {
   }
 }
 
+// This is no part of the ledger's rules, because a correction replays those, and an approved
+// amendment has to stand whatever turns out to have been shipped.
+fn check_shipments(edit tx: Tx, deliveries: ledger.Entry, change: Change, units: Size) {
+  // Whoever gives up deliveries is checked, against its own shipments of this component.
+  claim every id: Int {
+    if succeeds and change.direction_for(id) * units < 0 {
+      any units_in_transit(_, component_id, shipper) returned shipped {
+        component_id == deliveries.component_id
+          and shipper == id
+          and any check_promise(share, given_up, in_transit) returned _ {
+            share == deliveries.work.share_of(id) and given_up == units and in_transit == shipped
+          }
+      }
+    }
+  }
+
+  (:transfer(giver, _) | :cash(giver) | :cancel_spares(giver)) = change else return
+  if units == 0 { return }
+  in_transit = units_in_transit(edit tx, deliveries.component_id, giver)
+  check_promise(deliveries.work.share_of(giver), units, in_transit)
+}
+
+fn units_in_transit(edit tx: Tx, component_id: Int, institute_id: Int) -> Size {
+  row.required(tx.one<Size>("""
+    select coalesce(sum(in_transit), 0)::bigint from {access.batches()}
+    where component_id = {component_id} and institute_id = {institute_id}
+    """))
+}
+
+fn check_promise(share: Share, given_up: Size, in_transit: Size) {
+  claim fails == (share.promised - given_up < share.good + in_transit)
+
+  // However many of those in transit pass, they earn all that they would have.
+  claim every passed in 0..=in_transit {
+    if succeeds {
+      Share { ..share, promised: share.promised - given_up }.credited_with(passed)
+        == share.credited_with(passed)
+    }
+  }
+
+  if in_transit > share.promised - given_up - share.good {
+    fail error.conflict(
+      "The institute has {in_transit} in transit, and not all would then earn credit.",
+      code: "units_in_transit",
+    )
+  }
+}
+
 // The work may have gone on since the proposal, so this applies all of it or fails.
 fn approve(member: Board, edit tx: Tx, id: Int) -> Amendment {
   // The ledger is only changed as the amendment says, and once this member has approved it.
@@ -226,6 +278,16 @@ fn approve(member: Board, edit tx: Tx, id: Int) -> Amendment {
 
   claim ledger.amend.calls.size <= 3
 
+  // No approval skips the check of what's in transit.
+  claim if succeeds {
+    any check_shipments(_, entry, change, units) returned _ {
+      entry.component_id == result.component_id
+        and entry.stage == :delivery
+        and result.describes(change)
+        and units == result.units.delivery
+    }
+  }
+
   amendment = close(edit tx, access.amendments_to_decide(member), id, :approved, member.person.id)
   component = tx.find<Component>(access.components(), amendment.component_id)
     else panic("an amendment refers to its component")
@@ -234,12 +296,16 @@ fn approve(member: Board, edit tx: Tx, id: Int) -> Amendment {
     check_spares(edit tx, amendment.component_id, amendment.units)
   }
 
+  deliveries = ledger.load(edit tx, amendment.component_id, :delivery)
   for stage in Stage.all {
     entry = ledger.load(edit tx, amendment.component_id, stage)
     after = ledger.amend(edit tx, entry, change, amendment.units.at(stage), id)
     check_size(component, after.agreed)
   }
 
+  // The database would only refuse an earlier build's repeat at the commit, and that comes first.
+  tx.execute("set constraints all immediate")
+  check_shipments(edit tx, deliveries, change, amendment.units.delivery)
   amendment
 }
 

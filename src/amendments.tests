@@ -109,16 +109,17 @@ test "of two approvals and an acceptance that want the same units at once, only 
     team = set_up_team()
     _ = add_modules(team)
     batch = ship(team, pisa, "P1", 10)
-    _ = created(team.pisa.post("/amendments", proposal("transfer", pisa, [10, 0, 0], to: bonn)))
-    _ = created(team.pisa.post("/amendments", proposal("cash", pisa, [10, 0, 0])))
+    _ = created(judge(team, batch, "delivery", pisa, 10))
+    _ = created(team.pisa.post("/amendments", proposal("transfer", pisa, [0, 9, 0], to: bonn)))
+    _ = created(team.pisa.post("/amendments", proposal("cash", pisa, [0, 9, 0])))
     statuses = tasks.map_index(4, i => match i {
-      0 => judge(team, batch, "delivery", pisa, 10).status()
+      0 => judge(team, batch, "testing", pisa, 10).status()
       1 | 2 => decide(team, 1, "approve").status()
       else => decide(team, 2, "approve").status()
     })
 
     expect statuses[0] == 201 and statuses[1..].all(status => status is 200 | 409)
-    expect statuses.count(status => status == 200) * 10 + credited(team, pisa)[0] == 10
+    expect statuses.count(status => status == 200) * 9 + credited(team, pisa)[1] == 10
   })
 }
 
@@ -508,11 +509,11 @@ test "spares that are delivered during their cancellation are credited or cancel
     team = set_up()
     _ = agree(team, spares(2))
     batch = ship(team, pisa, "P1", 12)
-    report = created(judge(team, batch, "delivery", pisa, 10))
-    _ = created(scene.propose_correction(team, "report", report, `{"passed":12}`))
+    report = created(judge(team, batch, "delivery", pisa, 10, rejected: 2))
+    _ = created(scene.propose_correction(team, "report", report, `{"passed":12,"rejected":0}`))
     statuses = race(team, created(team.pisa.post("/amendments", cancellation(2))), lag, () => {
       if is_correction { return scene.approve_correction(team, 1) }
-      judge(team, batch, "delivery", pisa, 2)
+      judge(team, ship(team, pisa, "P2", 2), "delivery", pisa, 2)
     }).map(reply => reply.status())
 
     if statuses[0] == 200 {
@@ -594,5 +595,48 @@ test "spares that are on their way can't be cancelled" {
     _ = agree(team, cancellation(1))
     _ = created(judge(team, batch, "delivery", pisa, 11))
     expect standing(team) == ["330.00", "0.00"]
+  })
+}
+
+test "every other refusal comes before one for units in transit" {
+  with_server(() => {
+    team = set_up()
+    _ = agree(team, proposal("transfer", bonn, [0, 1, 0], to: pisa))
+    with_a_test = proposal("cash", pisa, [1, 1, 0])
+    open = created(team.pisa.post("/amendments", with_a_test))
+
+    // Only an earlier build could leave a repeat open.
+    first = created(team.pisa.post("/amendments", cash(1)))
+    scene.send_sql("""
+      insert into amendment (component_id, kind, institute_id, delivery, testing, installation,
+        value, reason, proposed_by) values (1, 'cash', 1, 1, 0, 0, 30, 'Again.', 2)
+      """)
+    expect decide(team, first, "approve").status() == 200
+    as_a_repeat = decide(team, first + 1, "approve")
+    expect as_a_repeat.status() == 409
+
+    batch = ship(team, pisa, "P1", 10)
+    _ = created(judge(team, batch, "delivery", pisa, 1))
+    _ = created(judge(team, batch, "testing", pisa, 1))
+    expect refusal(team, with_a_test) == "already_proposed"
+    expect refusal(team, proposal("cash", pisa, [1, 0, 1])) == "not_unfinished"
+    expect refusal(team, cancellation(1)) == "too_few_spares"
+    expect conflict(decide(team, open, "approve")) == "not_unfinished"
+    expect decide(team, first + 1, "approve").body == as_a_repeat.body
+  })
+}
+
+test "void shipments and other components' don't count, and nor do tests or installations" {
+  with_server(() => {
+    team = set_up()
+    cables = scene.modules_body(scene.delivered_by_pisa).replace("Module", "Cable")
+    _ = created(team.coordinator.post("/components", cables))
+    shipment = `{"component_id":2,"institute_id":1,"reference":"C1","units":10}`
+    _ = created(team.pisa.post("/batches", shipment))
+    _ = scene.put_right(team, "shipment", ship(team, pisa, "P1", 10))
+    _ = agree(team, cash(10))
+
+    _ = ship(team, bonn, "B1", 10)
+    _ = agree(team, proposal("cash", bonn, [0, 10, 10]))
   })
 }

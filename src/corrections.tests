@@ -219,10 +219,10 @@ test "a void shipment stays listed, has no stock and frees its reference" {
 test "a shipment can't be corrected to fewer units than its reports have judged" {
   with_server(() => {
     team = set_up()
-    batch = ship(team, pisa, "P1", 10)
-    report = created(judge(team, batch, "delivery", pisa, 6))
     cash = created(team.pisa.post("/amendments", proposal("cash", pisa, [4, 0, 0])))
     expect decide(team, cash, "approve").status() == 200
+    batch = ship(team, pisa, "P1", 10)
+    report = created(judge(team, batch, "delivery", pisa, 6))
 
     expect_misfit(propose_correction(team, "shipment", batch), "report {report}")
     expect_misfit(propose_correction(team, "shipment", batch, `{"units":5}`), "report {report}")
@@ -394,9 +394,11 @@ test "a correction that doesn't fit leaves the proposal open, until what's in th
 test "a report's correction has to fit a new report's limits, and the amendments that followed" {
   with_server(() => {
     team = set_up()
-    report = created(judge(team, ship(team, pisa, "P1", 10), "delivery", pisa, 6))
+    batch = ship(team, pisa, "P1", 6)
+    report = created(judge(team, batch, "delivery", pisa, 6))
     cash = created(team.pisa.post("/amendments", proposal("cash", pisa, [4, 0, 0])))
     expect decide(team, cash, "approve").status() == 200
+    _ = put_right(team, "shipment", batch, `{"units":10}`)
 
     expect_misfit(propose_correction(team, "report", report, `{"passed":7}`), "amendment {cash}")
     for to in [`{"rejected":5}`, `{"institute_id":2}`, `{"institute_id":99}`] {
@@ -520,13 +522,13 @@ test "of an approval and a write that can't both stand, just one is saved" {
     team = set_up_team()
     _ = scene.add_modules(team, scene.delivered_by_pisa)
     batch = ship(team, pisa, "P1", 10)
-    report = created(judge(team, batch, "delivery", pisa, 6))
-    cash = created(team.pisa.post("/amendments", proposal("cash", pisa, [4, 0, 0])))
+    report = created(judge(team, batch, "delivery", pisa, 6, rejected: 1))
+    cash = created(team.pisa.post("/amendments", proposal("cash", pisa, [1, 0, 0])))
     payment = created(send_payment(team, "1", 100))
     _ = created(match rival {
-      :report_on_shipment => propose_correction(team, "shipment", batch, `{"units":6}`)
+      :report_on_shipment => propose_correction(team, "shipment", batch, `{"units":7}`)
       :report_on_report => propose_correction(team, "report", report)
-      :amendment => propose_correction(team, "report", report, `{"passed":7}`)
+      :amendment => propose_correction(team, "report", report, `{"passed":10,"rejected":0}`)
       :payment => propose_correction(team, "payment", payment, `{"amount":500}`)
     })
 

@@ -16,6 +16,11 @@ pub fn Share.unfinished(self) -> Int { @promised - @credited }
 // earns nothing, and nor does a unit that only replaces a rejected one.
 fn Share.settle(edit self) { @credited = max(@credited, min(@promised, @good)) }
 
+// The credit that it would have if this many more units were accepted.
+pub spec fn Share.credited_with(self, units: Int) -> Int {
+  max(@credited, min(@promised, @good + units))
+}
+
 fn Share.is_settled(self) -> Bool { min(@promised, @good) <= @credited <= @promised }
 
 // `quantity` is what the assembly needs, and `agreed` includes spares. `shares` is by institute id.
@@ -80,8 +85,7 @@ pub fn Work.share_of(self, institute: Int) -> Share {
 pub fn Work.accept(edit self, institute: Int, units: Size) {
   spec before = (old self).share_of(institute)
   claim @share_of(institute).good == before.good + units
-  claim @share_of(institute).credited
-    == max(before.credited, min(before.promised, before.good + units))
+  claim @share_of(institute).credited == before.credited_with(units)
   claim @share_of(institute).promised == before.promised
   claim @share_of(institute).in_cash == before.in_cash
   claim every other: Int {
