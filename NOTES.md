@@ -1,9 +1,7 @@
 # Notes
 
 ## Open questions about the spec
-- Should the board be able to cancel spares that have already earned credit? The ticket only refuses
-  more than the institute promises, and a promise includes finished units. Cancelling those would
-  break rule 3, so it gets 409 `not_unfinished`, even if the units were rejected at a later stage.
+None.
 
 ## Rules that must always hold
 1. A component earns its agreed value only once, however many institutes share its stages.
@@ -39,14 +37,15 @@
 - An agency's cash pledge, its payments and their corrections are shown only to the board, the
   coordinator and its own institutes. Gaps in the ids of payments and corrections may show that other
   agencies have some.
-- An institute's credit at a stage is the most good units that it has had there at once, up to its
-  promise. A good unit has passed that stage, and hasn't been rejected since.
+- An institute's credit at a stage is the most good units that it has had there at once, up to what it
+  promised at that time. A good unit has passed that stage, and hasn't been rejected since.
 - If an institute has good units beyond its promise, an amendment that raises the promise credits
   them at once. That holds for a transfer as well as for spares.
 - Approved spares earn only the stages that their amendment lists, so they needn't be installed.
   They don't raise what the assembly needs.
 - A cancellation with too few spares at any stage gets `too_few_spares`, even if the institute also
   has too few unfinished units.
+- Spares that have earned credit can't be cancelled, even if they were rejected later.
 - Spares that were cancelled still count as approved terms, so asking for them again is a second lot.
 - Work that cash has replaced earns no credit, whoever does it, and can't be turned back into work or
   cancelled.
