@@ -1,15 +1,31 @@
 import json
 import keys
+import unicode
 import server/scenarios
 import ./scene { add_modules, created, pisa, send_payment, set_up_team, ship, with_server }
 
 with scenarios
 with Keys, keys.KeyChecks = scene.test_keys()
 
+// The first and last code point of each range that Unicode gives this category or property.
+fn ranges_of(name: Str) -> List<Int> {
+  unicode.property_ranges(name) else panic("Unicode has that")
+}
+
+// Controls, line breaks, what's ignored in drawing, and the other characters that draw nothing.
+fn hidden_ranges() -> List<Int> {
+  ["Cc", "Zl", "Zp", "Default_Ignorable_Code_Point"].flat_map(name => ranges_of(name))
+    + [0x2800, 0x2800, 0xfff9, 0xfffc, 0x13430, 0x1343f, 0x1d159, 0x1d159]
+}
+
+fn as_text(code: Int) -> Text { "{Char.of(u32(code)) else panic("that's no surrogate")}" }
+
 // What copying from a spreadsheet, a mail or a file's first line can leave around a word.
 const unseen: List<Text> = [" ", "\t", "\n", "\r\n", "\u{a0}", "\u{200b}", "\u{200e}", "\u{feff}"]
 
-test "nothing is added twice because of unseen characters around its name or reference" {
+test "nothing is added twice because of unseen characters in a reference, or around a name" {
+  hidden = hidden_ranges().map(code => as_text(code))
+  spaces = ranges_of("Zs").map(code => as_text(code))
   with_server(() => {
     team = set_up_team()
     _ = add_modules(team)
@@ -28,19 +44,27 @@ test "nothing is added twice because of unseen characters around its name or ref
     ]
 
     name = "Liège 7/B"
-    var doubled = List<Text>()
+    var wrong = List<Text>()
     for (path, body) in writes {
+      var cases: List<(Text, Int)> = [(name, 201), ("Liège\u{a0}7/B", 201)]
+      for extra in unseen + hidden + spaces {
+        cases += [("{extra}{name}", 400), ("{name}{extra}", 400)]
+      }
+
+      // Postgres can't store a NUL, even inside a name.
+      for extra in Set.of(hidden) {
+        is_allowed = not body.contains("reference") and extra != "\u{0}"
+        cases.push(("Liège 7{extra}/B", if is_allowed { 201 } else { 400 }))
+      }
+
       sender = if path.ends_with("acceptances") { team.inspector } else { team.coordinator }
-      _ = created(sender.post(path, body.replace("NAME", json.quote(name))))
-      for extra in unseen {
-        for padded in ["{extra}{name}", "{name}{extra}"] {
-          reply = sender.post(path, body.replace("NAME", json.quote(padded)))
-          if reply.status() != 400 { doubled.push_unique(path) }
-        }
+      for (text, status) in cases {
+        reply = sender.post(path, body.replace("NAME", json.quote(text)))
+        if reply.status() != status { wrong.push_unique(path) }
       }
     }
 
-    expect doubled == []
+    expect wrong == []
   })
 }
 
