@@ -24,6 +24,7 @@ None.
 15. An approved cancellation lowers the project's total by exactly its value, and changes no other
     agency's commitment.
 16. No amendment takes away a delivery that's on its way and would earn credit by passing.
+17. No payment, shipment or report counts again because a new reference has a hidden character.
 
 ## Other rules
 - An agency's commitment follows the work. Work that moves to an institute of another agency lowers
@@ -65,7 +66,9 @@ None.
 - A shipment's reference is unique for its institute and component, a report's for its batch and
   stage, and a payment's for its agency. Void entries don't count for that. If an earlier build stored
   one in two cases, both count.
-- A name or a reference is refused if it begins or ends with a space or an invisible character.
+- A hidden character is a control character (even a tab), a line or paragraph separator, one that
+  Unicode calls default-ignorable, or one of a few others that draw nothing, such as the blank Braille
+  pattern. A space of any width, even a no-break one, isn't hidden.
 - Terms may be proposed again once their amendment is rejected or withdrawn.
 - Repeats that an earlier build approved stand, and the latest of them is the one with the highest id.
 - A repeat that an earlier build left open can't be approved once another with its terms is. It has

@@ -8,7 +8,7 @@ import server/row_ids { Id }
 import server/verbs { Verbs }
 import ./access { Acceptances, Inspector }
 import ./batches { Batch }
-import ./fields { Name, Paging }
+import ./fields { Paging, Reference }
 import ./ledger
 import ./replay
 import ./stages { Stage, Units }
@@ -48,7 +48,7 @@ fn list_acceptances(
 data Verdict is Json {
   stage: Stage,
   institute_id: Int,
-  reference: Name,
+  reference: Reference,
   passed: Units = 0,
   rejected: Units = 0,
 } where passed + rejected > 0, "must pass or reject at least one unit"

@@ -10,7 +10,7 @@ import server/row
 import server/row_ids { Id }
 import server/verbs { Verbs }
 import ./access { Coordinator, Payments, Stakeholder }
-import ./fields { Name, Paging }
+import ./fields { Paging, Reference }
 import ./hold_ups
 import ./money { Amount, Money }
 
@@ -127,7 +127,7 @@ fn show_total(reader: Stakeholder, edit tx: Tx) -> Balance {
 pub type Paid = Amount where it > 0
 
 // `reference` is the bank's or the invoice's.
-data NewPayment is Json { reference: Name, amount: Paid, paid_on: Date }
+data NewPayment is Json { reference: Reference, amount: Paid, paid_on: Date }
 
 pub data Payment is Json, Row {
   id: Id<Payments>,

@@ -9,7 +9,7 @@ import server/verbs { Verbs }
 import ./access { Batches, Contributor }
 import ./collaboration { laboratory_id }
 import ./components
-import ./fields { Name, Paging }
+import ./fields { Paging, Reference }
 import ./ledger
 import ./stages { Quantity, Stage }
 import ./stock { Stock }
@@ -46,7 +46,12 @@ fn show_batch(_: SignedIn<Text>, edit tx: Tx, id: Int) -> Batch {
   error.found(tx.find<Batch>(access.batches(), id))
 }
 
-data Shipment is Json { component_id: Int, institute_id: Int, reference: Name, units: Quantity }
+data Shipment is Json {
+  component_id: Int,
+  institute_id: Int,
+  reference: Reference,
+  units: Quantity,
+}
 
 fn ship(sender: Contributor, edit tx: Tx, new: Shipment) -> Created<Batch> {
   if not sender.acts_for(new.institute_id) {

@@ -68,6 +68,18 @@ test "nothing is added twice because of unseen characters in a reference, or aro
   })
 }
 
+test "every character that isn't hidden is allowed inside a reference" {
+  var expected = Set<Int>()
+  for range in hidden_ranges().chunks(2) {
+    for code in range[0]..=range[1] { expected.add(code) }
+  }
+
+  for code in 0..=0x10ffff {
+    c = Char.of(u32(code)) else continue
+    expect (code, Reference.of("A{c}1") is none) == (code, expected.has(code))
+  }
+}
+
 test "a reference with a hidden character anywhere doesn't count again" {
   with_server(() => {
     team = set_up_team()
