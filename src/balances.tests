@@ -1,3 +1,4 @@
+import json
 import keys
 import tasks
 import server/scenarios
@@ -152,6 +153,21 @@ test "a payment counts once, and payments that arrive at once can't overpay" {
     expect send_payment(team, "last", 200).status() == 201
     expect send_payment(team, "last", 200).text_at("code") == "reference_taken"
     expect team.board.get("/balances").json_at("items.0.cash.owed") == "0.00"
+  })
+}
+
+fn redate(team: Team, payment: Int, paid_on: Str) -> scenarios.Reply {
+  scene.propose_correction(team, "payment", payment, json.object().put("paid_on", paid_on).finish())
+}
+
+test "a payment can't be dated later than tomorrow, even by a correction" {
+  with_server(() => {
+    team = set_up_team()
+    dates = ["2027-03-01", "2027-03-02", "2027-03-03", "2072-01-01"]
+    expect dates.map(date => send_payment(team, date, 100, date).status()) == [201, 201, 400, 400]
+    expect team.board.get("/balances").json_at("items.0.cash.paid") == "200.00"
+    expect redate(team, 1, "2072-01-01").status() == 400
+    expect redate(team, 1, "2027-02-28").status() == 201
   })
 }
 
