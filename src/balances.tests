@@ -1,6 +1,7 @@
 import json
 import keys
 import tasks
+import time
 import server/scenarios
 import server/two_worlds
 import ./scene {
@@ -168,6 +169,29 @@ test "a payment can't be dated later than tomorrow, even by a correction" {
     expect team.board.get("/balances").json_at("items.0.cash.paid") == "200.00"
     expect redate(team, 1, "2072-01-01").status() == 400
     expect redate(team, 1, "2027-02-28").status() == 201
+  })
+}
+
+type Day = Int where 0 <= it <= 800
+type DaysAhead = Int where -10_000 <= it <= 2_000_000
+
+test "at any time, a payment's date is taken just if that day begins within 24 hours" (
+  day: Day,
+  other: DaysAhead,
+) {
+  // The scene begins at 09:00, so these are near each end of a day in UTC, and in between.
+  later = each(0s, 14h + 59m, 15h + 1m)
+  with_server(() => {
+    team = set_up_team()
+    scenarios.move_clock(24h * day + later)
+    now = Clock.now()
+    for ahead in Set.of([-1, 0, 1, 2, 3, other]) {
+      date = time.date(now + 24h * ahead)
+      status = if date.start_of_day() <= now + 24h { 201 } else { 400 }
+      expect send_payment(team, "new {date}", 1, "{date}").status() == status
+      earlier = created(send_payment(team, "old {date}", 1, "1990-01-01"))
+      expect redate(team, earlier, "{date}").status() == status
+    }
   })
 }
 
