@@ -74,6 +74,8 @@ None.
 - A repeat that an earlier build left open can't be approved once another with its terms is. It has
   to be rejected or withdrawn before a second lot can be proposed.
 - A payment can't exceed what the agency owes in cash.
+- A payment's date is only checked as it's sent. So an open correction that an earlier build stored with
+  a future date can still be approved, but a new `to` that repeats a stored future date gets 400.
 - A correction is worked out from the component's reports and approvals of amendments, in the order
   that they were saved. An entry that's voided and entered again takes a new place at the end.
 - Those that an earlier build stored go by their times, and a report comes before an approval with

@@ -126,6 +126,14 @@ fn show_total(reader: Stakeholder, edit tx: Tx) -> Balance {
 
 pub type Paid = Amount where it > 0
 
+// It may be tomorrow already where the payment was made. This isn't in a type, since a stored date
+// has to stay readable.
+pub fn check_has_happened(field: Str, paid_on: Date) {
+  if paid_on > time.date(Clock.now() + 24h) {
+    fail error.with_field(error.bad_request("can't be later than tomorrow, in UTC"), field)
+  }
+}
+
 // `reference` is the bank's or the invoice's.
 data NewPayment is Json { reference: Reference, amount: Paid, paid_on: Date }
 
@@ -164,6 +172,7 @@ fn add_payment(
   agency_id: Int,
   new: NewPayment,
 ) -> Created<Payment> {
+  check_has_happened("paid_on", new.paid_on)
   payments = access.payments_for(coordinator)
   owed = cash_owed(edit tx, payments.read_only(), agency_id)
 

@@ -828,3 +828,52 @@ test "credit falls only as an approved correction lists, and only once" {
     expect refusal(credit_taken(1, id)) == "credit_is_corrected_once"
   })
 }
+
+// Payments 1 and 2, the second with a hidden character and a date in the future.
+const unchecked_payments: Sql = """
+  insert into payment (agency_id, reference, amount, paid_on, recorded_by)
+  values (1, 'INV-1', 100, '2027-01-01', 2), (1, 'INV-1' || chr(29), 100, '2072-01-01', 2)
+  """
+
+// INFN's credit, what it has paid, and what it owes.
+fn standing(team: Team) -> List<Text> {
+  balances = team.board.get("/balances")
+  ["in_kind.credited", "cash.paid", "owed"].map(field => balances.json_at("items.0.{field}"))
+}
+
+test "what only an earlier build would have stored still counts, and can be corrected" {
+  with_server(() => {
+    team = set_up_team()
+    _ = add_modules(team, scene.delivered_by_pisa)
+    scene.send_sql(unchecked_payments)
+    _ = created(team.pisa.post("/amendments", proposal("cash", pisa, [10, 0, 0])))
+    batch = ship(team, pisa, "P1", 10)
+    scene.send_sql("""
+      with closed as (update amendment set {approved_by(4)}, closed_at = now())
+      update share set promised = 0, in_cash = 10 where stage = 'delivery'
+      """)
+    report = created(judge(team, batch, "delivery", pisa, 10))
+
+    listed = team.board.get("/agencies/1/payments")
+    expect [0, 1].map(at => listed.text_at("items.{at}.reference")) == ["INV-1", "INV-1\u{1d}"]
+    expect [0, 1].map(at => listed.text_at("items.{at}.paid_on")) == ["2027-01-01", "2072-01-01"]
+    expect standing(team) == ["0.00", "200.00", "600.00"]
+
+    _ = put_right(team, "report", report, `{"passed":9}`)
+    _ = put_right(team, "payment", 2, `{"amount":50}`)
+    expect standing(team) == ["0.00", "150.00", "650.00"]
+    _ = put_right(team, "payment", 2)
+    expect standing(team) == ["0.00", "100.00", "700.00"]
+  })
+}
+
+test "a correction to a future date that an earlier build left open can still be approved" {
+  with_server(() => {
+    team = set_up_team()
+    scene.send_sql(unchecked_payments)
+    before = `{"amount":100.00,"paid_on":"2027-01-01"}`
+    scene.send_sql(add_correction("payment", 1, before, before.replace("2027", "2072")))
+    expect scene.approve_correction(team, 1).status() == 200
+    expect team.board.get("/agencies/1/payments").text_at("items.0.paid_on") == "2072-01-01"
+  })
+}

@@ -182,7 +182,12 @@ pub fn decide(team: Team, amendment: Int, decision: Str) -> Reply {
 }
 
 // A scene begins on 2027-03-01.
-pub fn send_payment(team: Team, reference: Str, amount: Money, paid_on: Str = "2027-03-01") -> Reply {
+pub fn send_payment(
+  team: Team,
+  reference: Str,
+  amount: Money,
+  paid_on: Str = "2027-03-01",
+) -> Reply {
   body = json.object().put("reference", reference).put("amount", amount).put("paid_on", paid_on)
   team.coordinator.post("/agencies/1/payments", body.finish())
 }

@@ -105,7 +105,7 @@ def add_and_cancel_spares():
 
 
 def pay():
-    payment = {"reference": next(references), "amount": 1, "paid_on": "2027-03-01"}
+    payment = {"reference": next(references), "amount": 1, "paid_on": "2026-03-01"}
     ok(coordinator, "/agencies/1/payments", payment)
 
 

@@ -138,7 +138,7 @@ def race_repeats():
             for earlier in amendments])
         once_each(board, [[(f"/amendments/{each['id']}/approve", {})] * 2 for each in amendments])
     once_each(coordinator, [
-        [("/agencies/1/payments", {"reference": f"{prefix}-{number}", "amount": 100, "paid_on": "2027-03-01"})
+        [("/agencies/1/payments", {"reference": f"{prefix}-{number}", "amount": 100, "paid_on": "2026-03-01"})
          for prefix in ["INV", "inv" if number % 2 else "INV"]]
         for number in range(20)])
     once_each(coordinator, [
