@@ -25,6 +25,7 @@ None.
     agency's commitment.
 16. No amendment takes away a delivery that's on its way and would earn credit by passing.
 17. No payment, shipment or report counts again because a new reference has a hidden character.
+18. No filter that a caller sends is silently ignored.
 
 ## Other rules
 - An agency's commitment follows the work. Work that moves to an institute of another agency lowers
@@ -87,5 +88,7 @@ None.
 - In a correction's `to`, a null figure gets 400. `"void": false` is the same as leaving it out.
 - If the laboratory's work is corrected away, its component still lists it, with an empty share.
 - Someone whose role can't record that kind of entry gets 403, whether or not the entry exists.
+- A GET's unknown parameter or empty filter gets 400 even if the caller's role may not use the route,
+  or the row doesn't exist. A write has no filters, and ignores its query.
 - There's one currency, with two decimal places. No amount, and no component with its spares, is
   worth more than 100,000,000,000. No batch or stage has more than 100,000,000 units.

@@ -22,6 +22,7 @@ import ./database
 import ./entries
 import ./hold_ups
 import ./ledger
+import ./queries
 
 // Only these handlers change the ledger, so their claims cover any route that's added later.
 claim never uses ledger.accept except [acceptances.inspect]
@@ -85,6 +86,7 @@ pub fn main() {
         request => access.sign_in(request, admin_token),
         http.json_errors,
         add_routes,
+        order: queries.Strict {},
       )
     }
   })

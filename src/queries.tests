@@ -109,12 +109,12 @@ fn Route.mistakes(self, reader: scenarios.TestClient) -> List<Text> {
     }
   }
 
-  for query in ["=1", "%FF=1"] {
+  for query in ["=1", "%FF=1", "limit="] {
     if reader.get("{@path}?{query}").status() != 400 { wrong.push(query) }
   }
 
   if reader.call("HEAD", "{@path}?x=1", "").status() != 400 { wrong.push("HEAD") }
-  for query in if @is_list { ["", "limit=100", "after=&limit="] } else { ["", "&", "&&"] } {
+  for query in if @is_list { ["", "limit=100", "after="] } else { ["", "&", "&&"] } {
     if reader.get("{@path}?{query}").body != whole.body { wrong.push(query) }
   }
 
