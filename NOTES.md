@@ -90,5 +90,6 @@ None.
 - Someone whose role can't record that kind of entry gets 403, whether or not the entry exists.
 - A GET's unknown parameter or empty filter gets 400 even if the caller's role may not use the route,
   or the row doesn't exist. A write has no filters, and ignores its query.
+- `/healthz` takes a database that hasn't answered in three seconds to be unreachable.
 - There's one currency, with two decimal places. No amount, and no component with its spares, is
   worth more than 100,000,000,000. No batch or stage has more than 100,000,000 units.

@@ -5,6 +5,7 @@ import cores
 import keys
 import settings
 import system
+import tasks
 import server/config
 import server/db { Db, Tx }
 import server/http
@@ -51,7 +52,13 @@ fn add_routes(edit router: http.Router<Text>) {
   corrections.add_routes(edit router)
   credits.add_routes(edit router)
   hold_ups.add_routes(edit router)
-  router.health("/healthz", () => true)
+  router.health("/healthz", can_reach_database)
+}
+
+// A database that has gone silent would otherwise keep the check waiting.
+fn can_reach_database() -> Bool {
+  _ = tasks.limit_waits(3s, () => db.one<Int>("select 1")) catch _ { return false }
+  true
 }
 
 // HOSTS lists the names that the server answers to, and DATABASE_URL names the database.
