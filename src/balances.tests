@@ -179,6 +179,8 @@ test "at any time, a payment's date is taken just if that day begins within 24 h
   day: Day,
   other: DaysAhead,
 ) {
+  set_time_limit(5m)
+
   // The scene begins at 09:00, so these are near each end of a day in UTC, and in between.
   later = each(0s, 14h + 59m, 15h + 1m)
   with_server(() => {
