@@ -5,27 +5,26 @@ None.
 
 ## Rules that must always hold
 1. A component earns its agreed value only once, however many institutes share its stages.
-2. Moving unfinished work, or replacing it with cash, never changes the project's total.
+2. Moving unfinished work, replacing it with cash or correcting an entry never changes the project's
+   total. An approved cancellation lowers it by exactly its value, and changes no other agency's
+   commitment.
 3. Nobody loses credit for work that was accepted, except by a correction that the board has approved.
 4. Spares earn nothing without an amendment that the board has approved.
 5. Credit comes only from units that the laboratory accepted, stage by stage, in order.
-6. No shipment, acceptance, amendment or payment counts twice, even if it's sent twice or at once.
+6. No shipment, report, amendment or payment counts twice, even if it's sent twice or at once, or its
+   reference is retyped in another case or with a hidden character. So no amendment is approved with
+   an approved one's terms, unless it said that it's in addition.
 7. An agency owes exactly what it committed to, less its institutes' credit and the cash it has paid.
-8. No amendment is approved with an approved one's terms, unless it said that it's in addition, even
-   if they're sent at once.
-9. No payment, shipment or report counts again because its reference was retyped in another case.
-10. A balance's replacements always agree with the hold-ups, and never change what's owed or credited.
-11. After any corrections, even ones approved while other entries arrive, credit, stock, balances and
-    hold-ups are what the right entries would have given. No correction changes the project's total.
-12. An institute's statement always adds up to its credit, and its old lines never change.
-13. Nothing is erased. What was first entered, and who changed it and why, can always be read.
-14. No stage's agreed number ever falls below the component's quantity, even if cancellations are
+   Its replacements always agree with the hold-ups, and never change what's owed or credited.
+8. After any corrections, even ones approved while other entries arrive, credit, stock, balances and
+   hold-ups are what the right entries would have given.
+9. An institute's statement always adds up to its credit.
+10. Nothing is erased, and a statement's old lines never change. What was first entered, and who
+    changed it and why, can always be read.
+11. No stage's agreed number ever falls below the component's quantity, even if cancellations are
     approved at once.
-15. An approved cancellation lowers the project's total by exactly its value, and changes no other
-    agency's commitment.
-16. No amendment takes away a delivery that's on its way and would earn credit by passing.
-17. No payment, shipment or report counts again because a new reference has a hidden character.
-18. No filter that a caller sends is silently ignored.
+12. No amendment takes away a delivery that's on its way and would earn credit by passing.
+13. No filter that a caller sends is silently ignored.
 
 ## Other rules
 - An agency's commitment follows the work. Work that moves to an institute of another agency lowers
