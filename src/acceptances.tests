@@ -1,7 +1,9 @@
 import keys
 import tasks
 import server/scenarios
-import ./scene { add_modules, bonn, created, credited, judge, pisa, set_up_team, ship, with_server }
+import ./scene {
+  add_modules, bonn, created, deliver, credited, judge, pisa, set_up_team, ship, with_server,
+}
 
 with scenarios
 with Keys, keys.KeyChecks = scene.test_keys()
@@ -48,8 +50,7 @@ test "units that are rejected at installation are traced to their testers in ord
   with_server(() => {
     team = set_up_team()
     _ = add_modules(team, scene.shared_by_both)
-    batch = ship(team, pisa, "P1", 10)
-    _ = judge(team, batch, "delivery", pisa, 10)
+    batch = deliver(team, pisa, "P1", 10).batch
     _ = judge(team, batch, "testing", pisa, 4)
     _ = judge(team, batch, "testing", bonn, 6)
     _ = judge(team, batch, "installation", bonn, 1)
@@ -93,8 +94,7 @@ test "a tester loses its units from each of its reports that a rejection reaches
   with_server(() => {
     team = set_up_team()
     _ = add_modules(team, scene.shared_by_both)
-    batch = ship(team, pisa, "P1", 10)
-    _ = created(judge(team, batch, "delivery", pisa, 10))
+    batch = deliver(team, pisa, "P1", 10).batch
     for (tester, units) in [(pisa, 2), (bonn, 1), (pisa, 3)] {
       _ = created(judge(team, batch, "testing", tester, units))
     }

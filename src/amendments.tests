@@ -3,8 +3,8 @@ import tasks
 import server/scenarios { Reply }
 import server/test_db
 import ./scene {
-  Team, add_modules, bonn, created, credited, decide, judge, pisa, proposal, set_up_team, ship,
-  with_server,
+  Team, add_modules, bonn, conflict, created, credited, decide, deliver, infn, judge, lags, pisa,
+  proposal, race, set_up_split_work, set_up_team, ship, standing, with_server,
 }
 
 with scenarios
@@ -14,8 +14,7 @@ test "an institute takes over another's tests, and each keeps the credit for its
   with_server(() => {
     team = set_up_team()
     _ = add_modules(team)
-    batch = ship(team, pisa, "P1", 10)
-    _ = judge(team, batch, "delivery", pisa, 10)
+    batch = deliver(team, pisa, "P1", 10).batch
     _ = judge(team, batch, "testing", pisa, 4)
 
     too_many = team.bonn.post("/amendments", proposal("transfer", pisa, [0, 7, 0], to: bonn))
@@ -108,8 +107,7 @@ test "of two approvals and an acceptance that want the same units at once, only 
   with_server(() => {
     team = set_up_team()
     _ = add_modules(team)
-    batch = ship(team, pisa, "P1", 10)
-    _ = created(judge(team, batch, "delivery", pisa, 10))
+    batch = deliver(team, pisa, "P1", 10).batch
     _ = created(team.pisa.post("/amendments", proposal("transfer", pisa, [0, 9, 0], to: bonn)))
     _ = created(team.pisa.post("/amendments", proposal("cash", pisa, [0, 9, 0])))
     statuses = tasks.map_index(4, i => match i {
@@ -124,7 +122,7 @@ test "of two approvals and an acceptance that want the same units at once, only 
 }
 
 fn expect_repeat_of(id: Int, reply: Reply) {
-  expect reply.status() == 409 and reply.text_at("code") == "already_proposed"
+  expect conflict(reply) == "already_proposed"
   expect reply.contains("amendment {id}.")
 }
 
@@ -212,8 +210,7 @@ fn tests_promised() -> List<Text> {
 
 test "a transfer moves the work once, even if both institutes propose it in their own words" {
   with_server(() => {
-    team = set_up_team()
-    _ = add_modules(team, scene.delivered_by_pisa)
+    team = set_up_split_work()
     _ = team.bonn.post("/amendments", proposal("transfer", bonn, [0, 4, 0], pisa, "We're late."))
     _ = team.pisa.post("/amendments", proposal("transfer", bonn, [0, 4, 0], pisa, "We can help."))
     for id in [1, 2] { _ = decide(team, id, "approve") }
@@ -227,8 +224,7 @@ fn four_tests(reason: Str, in_addition_to: Int? = none) -> Text {
 
 test "a second lot has to name the latest approved amendment with its terms" {
   with_server(() => {
-    team = set_up_team()
-    _ = add_modules(team, scene.delivered_by_pisa)
+    team = set_up_split_work()
     first = created(team.bonn.post("/amendments", four_tests("We're late.")))
     expect_repeat_of(first, team.pisa.post("/amendments", four_tests("We can help.")))
     expect_repeat_of(first, team.pisa.post("/amendments", four_tests("We can help.", first)))
@@ -256,8 +252,7 @@ test "a second lot has to name the latest approved amendment with its terms" {
 
 test "nothing is in addition to a withdrawn amendment, and of two wordings at once, one is saved" {
   with_server(() => {
-    team = set_up_team()
-    _ = add_modules(team, scene.delivered_by_pisa)
+    team = set_up_split_work()
     first = created(team.bonn.post("/amendments", four_tests("We're late.")))
     expect team.bonn.post("/amendments/{first}/withdraw", "").status() == 200
     expect team.bonn.post("/amendments", four_tests("We're late.", first)).status() == 400
@@ -276,8 +271,7 @@ test "nothing is in addition to a withdrawn amendment, and of two wordings at on
 test "of the second lots that arrive at once, and with the first one's approval, one is saved" {
   lag = each(0ms, 5ms, 10ms, 20ms, 1s)
   with_server(() => {
-    team = set_up_team()
-    _ = add_modules(team, scene.delivered_by_pisa)
+    team = set_up_split_work()
     first = created(team.bonn.post("/amendments", four_tests("We're late.")))
     statuses = tasks.map_index(4, i => {
       if i == 0 { return decide(team, first, "approve").status() }
@@ -295,13 +289,6 @@ test "of the second lots that arrive at once, and with the first one's approval,
 
 // ## Cancelling spares
 
-// Pisa has pledged the deliveries, and Bonn the rest.
-fn set_up() -> Team {
-  team = set_up_team(infn_cash: 0)
-  _ = add_modules(team, scene.delivered_by_pisa)
-  team
-}
-
 // Proposes the amendment, and returns its id once the board has approved it.
 fn agree(team: Team, body: Str) -> Int {
   id = created(team.coordinator.post("/amendments", body))
@@ -315,11 +302,6 @@ fn cancellation(deliveries: Int, in_addition_to: Int? = none) -> Text {
   proposal("cancel_spares", pisa, [deliveries, 0, 0], in_addition_to: in_addition_to)
 }
 
-// Returns the id of the delivery's report.
-fn deliver(team: Team, reference: Str, units: Int) -> Int {
-  created(judge(team, ship(team, pisa, reference, units), "delivery", pisa, units))
-}
-
 // What INFN, BMBF and the whole project have committed.
 fn committed(team: Team) -> List<Text> {
   balances = team.board.get("/balances")
@@ -327,24 +309,13 @@ fn committed(team: Team) -> List<Text> {
   [balances.json_at("items.0.committed"), balances.json_at("items.1.committed"), total]
 }
 
-// INFN's credit, and what it owes.
-fn standing(team: Team) -> List<Text> {
-  balances = team.board.get("/balances")
-  [balances.json_at("items.0.in_kind.credited"), balances.json_at("items.0.owed")]
-}
-
 fn awaited_deliveries(team: Team) -> Text {
   team.board.get("/assemblies/1/hold-ups").json_at("items.0.shortfalls.0.awaited_from")
 }
 
-fn conflict(reply: Reply) -> Text {
-  expect reply.status() == 409
-  reply.text_at("code")
-}
-
 test "cancelled spares leave the total and the hold-ups, once the board approves" {
   with_server(() => {
-    team = set_up()
+    team = set_up_split_work()
     added = team.board.get("/amendments/{agree(team, spares(2))}").body
     proposed = team.pisa.post("/amendments", cancellation(2))
     expect proposed.text_at("kind") == "cancel_spares" and proposed.json_at("value") == "60.00"
@@ -353,7 +324,7 @@ test "cancelled spares leave the total and the hold-ups, once the board approves
 
     expect decide(team, created(proposed), "approve").json_at("value") == "60.00"
     expect committed(team) == ["300.00", "700.00", "1000.00"]
-    expect standing(team) == ["0.00", "300.00"]
+    expect standing(team, infn) == ["0.00", "300.00", "0.00"]
     expect awaited_deliveries(team) == `[{"institute_id":1,"unfinished":10,"replacements":0}]`
     listed = team.board.get("/amendments?status=approved")
     expect listed.int_at("items.size") == 2 and listed.json_at("items.0") == added
@@ -362,20 +333,20 @@ test "cancelled spares leave the total and the hold-ups, once the board approves
 
 test "cancelled spares are no longer owed, and earn nothing if they still arrive" {
   with_server(() => {
-    team = set_up()
-    _ = deliver(team, "P1", 10)
+    team = set_up_split_work()
+    _ = deliver(team, pisa, "P1", 10)
     _ = agree(team, spares(3))
-    expect standing(team) == ["300.00", "90.00"]
+    expect standing(team, infn) == ["300.00", "90.00", "0.00"]
     _ = agree(team, cancellation(3))
-    expect standing(team) == ["300.00", "0.00"]
-    _ = deliver(team, "P2", 3)
-    expect standing(team) == ["300.00", "0.00"]
+    expect standing(team, infn) == ["300.00", "0.00", "0.00"]
+    _ = deliver(team, pisa, "P2", 3)
+    expect standing(team, infn) == ["300.00", "0.00", "0.00"]
   })
 }
 
 test "each stage has its own spares to cancel" {
   with_server(() => {
-    team = set_up()
+    team = set_up_split_work()
     one_test = proposal("cancel_spares", bonn, [0, 1, 0])
     expect conflict(team.bonn.post("/amendments", one_test)) == "too_few_spares"
 
@@ -391,7 +362,7 @@ test "each stage has its own spares to cancel" {
 
 test "a cancellation is checked again at its approval, and stays proposed if it's refused" {
   with_server(() => {
-    team = set_up()
+    team = set_up_split_work()
     _ = agree(team, spares(3))
     ids = [2, 3].map(units => created(team.pisa.post("/amendments", cancellation(units))))
     expect decide(team, ids[0], "approve").status() == 200
@@ -403,7 +374,7 @@ test "a cancellation is checked again at its approval, and stays proposed if it'
 
 test "spares that have changed hands are cancelled by whoever promises them now" {
   with_server(() => {
-    team = set_up()
+    team = set_up_split_work()
     _ = agree(team, spares(2))
     body = proposal("cancel_spares", bonn, [2, 0, 0])
     expect conflict(team.bonn.post("/amendments", body)) == "not_unfinished"
@@ -420,7 +391,7 @@ test "spares that have changed hands are cancelled by whoever promises them now"
 
 test "a cancellation is proposed, closed and repeated as any other amendment is" {
   with_server(() => {
-    team = set_up()
+    team = set_up_split_work()
     _ = agree(team, spares(4))
     expect team.bonn.post("/amendments", cancellation(2)).status() == 403
     for body in [proposal("cancel_spares", pisa, [2, 0, 0], to: bonn), cancellation(0)] {
@@ -443,29 +414,29 @@ test "a cancellation is proposed, closed and repeated as any other amendment is"
 
 test "spares that have earned credit can't be cancelled, even if they were rejected later" {
   with_server(() => {
-    team = set_up()
+    team = set_up_split_work()
     _ = agree(team, spares(3))
     overtaken = created(team.pisa.post("/amendments", cancellation(3)))
-    _ = deliver(team, "P1", 11)
+    _ = deliver(team, pisa, "P1", 11)
     _ = created(judge(team, 1, "testing", bonn, 0, rejected: 4))
     expect conflict(decide(team, overtaken, "approve")) == "not_unfinished"
-    expect standing(team) == ["330.00", "60.00"]
+    expect standing(team, infn) == ["330.00", "60.00", "90.00"]
 
     _ = agree(team, cancellation(2))
     expect conflict(team.pisa.post("/amendments", cancellation(1))) == "not_unfinished"
-    expect standing(team) == ["330.00", "0.00"]
+    expect standing(team, infn) == ["330.00", "0.00", "90.00"]
     expect awaited_deliveries(team) == `[{"institute_id":1,"unfinished":0,"replacements":4}]`
   })
 }
 
 test "a correction counts a cancellation, and is refused if those spares would have had credit" {
   with_server(() => {
-    team = set_up()
-    report = deliver(team, "P1", 10)
+    team = set_up_split_work()
+    report = deliver(team, pisa, "P1", 10).report
     _ = agree(team, spares(2))
     id = agree(team, cancellation(2))
     _ = scene.put_right(team, "report", report, `{"passed":8}`)
-    expect standing(team) == ["240.00", "60.00"]
+    expect standing(team, infn) == ["240.00", "60.00", "0.00"]
     expect committed(team) == ["300.00", "700.00", "1000.00"]
 
     _ = scene.put_right(team, "shipment", 1, `{"units":11}`)
@@ -474,26 +445,16 @@ test "a correction counts a cancellation, and is refused if those spares would h
   })
 }
 
-const lags = [-20ms, -10ms, -5ms, 0ms, 5ms, 10ms, 20ms]
-
-// Approves the amendment that long after the other request is sent, and returns both replies.
-fn race(team: Team, id: Int, lag: Duration, other: concurrent fn() -> Reply) -> List<Reply> {
-  tasks.map_index(2, i => {
-    _ = tasks.sleep(if i == 0 { max(lag, 0ms) } else { max(-lag, 0ms) })
-    if i == 0 { decide(team, id, "approve") } else { other() }
-  })
-}
-
 test "of two cancellations that want the same spares at once, only one is approved" {
   lag = each(lags)
   rival = each(pisa, bonn)
   with_server(() => {
-    team = set_up()
+    team = set_up_split_work()
     _ = agree(team, proposal("spares", rival, [3, 0, 0]))
     two = created(team.pisa.post("/amendments", cancellation(2)))
     body = proposal("cancel_spares", rival, [3, 0, 0])
     three = created(team.coordinator.post("/amendments", body))
-    replies = race(team, two, lag, () => decide(team, three, "approve"))
+    replies = race(lag, () => decide(team, two, "approve"), () => decide(team, three, "approve"))
     expect committed(team)[2] == if replies[0].status() == 200 { "1030.00" } else { "1000.00" }
 
     by_status = replies.sorted_by(reply => reply.status())
@@ -506,22 +467,27 @@ test "spares that are delivered during their cancellation are credited or cancel
   lag = each(lags)
   is_correction = each(false, true)
   with_server(() => {
-    team = set_up()
+    team = set_up_split_work()
     _ = agree(team, spares(2))
     batch = ship(team, pisa, "P1", 12)
     report = created(judge(team, batch, "delivery", pisa, 10, rejected: 2))
     _ = created(scene.propose_correction(team, "report", report, `{"passed":12,"rejected":0}`))
-    statuses = race(team, created(team.pisa.post("/amendments", cancellation(2))), lag, () => {
-      if is_correction { return scene.approve_correction(team, 1) }
-      judge(team, ship(team, pisa, "P2", 2), "delivery", pisa, 2)
-    }).map(reply => reply.status())
+    id = created(team.pisa.post("/amendments", cancellation(2)))
+    statuses = race(
+      lag,
+      () => decide(team, id, "approve"),
+      () => {
+        if is_correction { return scene.approve_correction(team, 1) }
+        judge(team, ship(team, pisa, "P2", 2), "delivery", pisa, 2)
+      },
+    ).map(reply => reply.status())
 
     if statuses[0] == 200 {
       expect statuses[1] == if is_correction { 409 } else { 201 }
-      expect standing(team) == ["300.00", "0.00"]
+      expect standing(team, infn) == ["300.00", "0.00", "0.00"]
     } else {
       expect statuses == [409, if is_correction { 200 } else { 201 }]
-      expect standing(team) == ["360.00", "0.00"]
+      expect standing(team, infn) == ["360.00", "0.00", "0.00"]
     }
   })
 }
@@ -534,7 +500,7 @@ fn refusal(team: Team, body: Str) -> Text { conflict(team.coordinator.post("/ame
 
 test "shipped units can't be replaced with cash or transferred, until they're rejected" {
   with_server(() => {
-    team = set_up()
+    team = set_up_split_work()
     batch = ship(team, pisa, "P1", 10)
     for body in [cash(10), cash(1), proposal("transfer", pisa, [1, 0, 0], to: bonn)] {
       refused = team.pisa.post("/amendments", body)
@@ -544,13 +510,13 @@ test "shipped units can't be replaced with cash or transferred, until they're re
     _ = created(team.pisa.post("/amendments", four_tests("We can help.")))
     _ = created(judge(team, batch, "delivery", pisa, 7, rejected: 3))
     _ = agree(team, cash(3))
-    expect standing(team) == ["210.00", "90.00"]
+    expect standing(team, infn) == ["210.00", "90.00", "0.00"]
   })
 }
 
 test "only an institute's own shipments count, and they're looked at again at the approval" {
   with_server(() => {
-    team = set_up()
+    team = set_up_split_work()
     _ = ship(team, bonn, "B1", 10)
     all_ten = created(team.pisa.post("/amendments", cash(10)))
     batch = ship(team, pisa, "P1", 4)
@@ -567,40 +533,39 @@ test "only an institute's own shipments count, and they're looked at again at th
     // That amendment stands, although it wouldn't have been approved with five on their way.
     _ = scene.put_right(team, "shipment", batch, `{"units":5}`)
     _ = created(judge(team, batch, "delivery", pisa, 5))
-    expect standing(team) == ["120.00", "180.00"]
+    expect standing(team, infn) == ["120.00", "180.00", "0.00"]
   })
 }
 
 test "replacements that are on their way hold back no amendment" {
   with_server(() => {
-    team = set_up()
-    _ = deliver(team, "P1", 6)
+    team = set_up_split_work()
+    _ = deliver(team, pisa, "P1", 6)
     _ = created(judge(team, 1, "testing", bonn, 0, rejected: 2))
     batch = ship(team, pisa, "P2", 3)
     expect refusal(team, cash(4)) == "units_in_transit"
     _ = agree(team, cash(3))
     _ = created(judge(team, batch, "delivery", pisa, 3))
-    expect standing(team) == ["210.00", "90.00"]
-    expect team.board.get("/balances").json_at("items.0.in_kind.replacements") == "0.00"
+    expect standing(team, infn) == ["210.00", "90.00", "0.00"]
   })
 }
 
 test "spares that are on their way can't be cancelled" {
   with_server(() => {
-    team = set_up()
+    team = set_up_split_work()
     _ = agree(team, spares(2))
     batch = ship(team, pisa, "P1", 11)
     expect refusal(team, cancellation(3)) == "too_few_spares"
     expect refusal(team, cancellation(2)) == "units_in_transit"
     _ = agree(team, cancellation(1))
     _ = created(judge(team, batch, "delivery", pisa, 11))
-    expect standing(team) == ["330.00", "0.00"]
+    expect standing(team, infn) == ["330.00", "0.00", "0.00"]
   })
 }
 
 test "every other refusal comes before one for units in transit" {
   with_server(() => {
-    team = set_up()
+    team = set_up_split_work()
     _ = agree(team, proposal("transfer", bonn, [0, 1, 0], to: pisa))
     with_a_test = proposal("cash", pisa, [1, 1, 0])
     open = created(team.pisa.post("/amendments", with_a_test))
@@ -628,7 +593,7 @@ test "every other refusal comes before one for units in transit" {
 
 test "void shipments and other components' don't count, and nor do tests or installations" {
   with_server(() => {
-    team = set_up()
+    team = set_up_split_work()
     cables = scene.modules_body(scene.delivered_by_pisa).replace("Module", "Cable")
     _ = created(team.coordinator.post("/components", cables))
     shipment = `{"component_id":2,"institute_id":1,"reference":"C1","units":10}`

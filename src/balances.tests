@@ -5,8 +5,8 @@ import time
 import server/scenarios
 import server/two_worlds
 import ./scene {
-  Team, add_modules, bonn, created, decide, judge, pisa, proposal, send_payment, set_up_team, ship,
-  with_server,
+  Team, add_modules, bonn, created, deliver, decide, judge, pisa, proposal, send_payment,
+  set_up_team, ship, with_server,
 }
 
 with scenarios
@@ -25,7 +25,7 @@ test "what's owed follows credit, amendments and payments, and only spares chang
     _ = add_modules(team)
     expect owed_and_total(team) == ["1500.00", "0.00", "1500.00"]
 
-    _ = judge(team, ship(team, pisa, "P1", 4), "delivery", pisa, 4)
+    _ = deliver(team, pisa, "P1", 4)
     expect owed_and_total(team) == ["1380.00", "0.00", "1500.00"]
 
     for body in [
@@ -36,7 +36,7 @@ test "what's owed follows credit, amendments and payments, and only spares chang
       expect owed_and_total(team) == ["980.00", "400.00", "1500.00"]
     }
 
-    _ = judge(team, ship(team, 0, "L1", 2), "delivery", 0, 2)
+    _ = deliver(team, 0, "L1", 2)
     expect send_payment(team, "1", 650.5).status() == 201
     expect owed_and_total(team) == ["329.50", "400.00", "1500.00"]
     balances = team.board.get("/balances")
@@ -64,10 +64,8 @@ fn in_kind(team: Team, field: Str) -> List<Text> {
 
 // Pisa delivers ten, and Bonn tests them.
 fn deliver_and_test(passed: Int) -> Team {
-  team = set_up_team(infn_cash: 0)
-  _ = add_modules(team, scene.delivered_by_pisa)
-  batch = ship(team, pisa, "P1", 10)
-  _ = created(judge(team, batch, "delivery", pisa, 10))
+  team = scene.set_up_split_work()
+  batch = deliver(team, pisa, "P1", 10).batch
   _ = created(judge(team, batch, "testing", bonn, passed, rejected: 10 - passed))
   team
 }
@@ -119,7 +117,7 @@ test "replacements count only as far as units are missing" {
     expect team.board.get("/balances/total").json_at("committed") == "1300.00"
 
     // One more than the assembly needs doesn't make them negative.
-    _ = created(judge(team, ship(team, bonn, "B2", 1), "delivery", bonn, 1))
+    _ = deliver(team, bonn, "B2", 1)
     expect in_kind(team, "replacements") == ["0.00", "0.00", "0.00"]
   })
 }
@@ -132,13 +130,12 @@ test "each of an agency's institutes counts up to what's missing, which the labo
     half = created(team.pisa.post("/amendments", proposal("transfer", pisa, [5, 0, 0], to: bari)))
     expect decide(team, half, "approve").status() == 200
     for shipper in [pisa, bari] {
-      batch = ship(team, shipper, "1", 5)
-      _ = created(judge(team, batch, "delivery", shipper, 5))
+      batch = deliver(team, shipper, "1", 5).batch
       _ = created(judge(team, batch, "testing", bonn, 0, rejected: 5))
     }
 
     expect in_kind(team, "replacements") == ["300.00", "0.00", "300.00"]
-    _ = created(judge(team, ship(team, 0, "L1", 8), "delivery", 0, 8))
+    _ = deliver(team, 0, "L1", 8)
     expect in_kind(team, "replacements") == ["120.00", "0.00", "120.00"]
   })
 }
@@ -214,7 +211,7 @@ test "an institute sees only its own agency's money" {
 // Writes by the outsiders that two_worlds can't make up.
 fn work_as_outsiders(team: Team) {
   _ = created(scene.send_batch(team.bonn, bonn, "B1", 2))
-  _ = created(judge(team, ship(team, pisa, "P1", 2), "delivery", pisa, 2))
+  _ = deliver(team, pisa, "P1", 2)
   _ = created(team.bonn.post("/amendments", proposal("transfer", pisa, [1, 1, 0], to: bonn)))
   expect team.bonn.post("/amendments", proposal("cash", pisa, [1, 1, 0])).status() == 403
 

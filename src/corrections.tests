@@ -2,8 +2,9 @@ import keys
 import tasks
 import server/scenarios { Reply }
 import ./scene {
-  Team, approve_correction, bonn, correction, created, decide, judge, pisa, proposal, ship,
-  propose_correction, put_right, send_payment, set_up_team, with_server,
+  Team, approve_correction, bmbf, bonn, conflict, correction, created, decide, deliver, infn, judge,
+  lags, pisa, proposal, propose_correction, put_right, race, send_payment, set_up_split_work,
+  set_up_team, ship, standing, with_server,
 }
 
 with scenarios
@@ -76,8 +77,7 @@ test "a correction needs a known entry, a reason, and either a void or figures t
       (`{"amount":400,"paid_on":"2027-03-01"}`, "nothing_to_correct"),
       (`{"amount":500.01}`, "does_not_fit"),
     ] {
-      refused = team.coordinator.post("/corrections", correction("payment", 1, to))
-      expect refused.status() == 409 and refused.text_at("code") == code
+      expect conflict(propose_correction(team, "payment", 1, to)) == code
     }
 
     _ = created(team.coordinator.post("/corrections", correction("payment", 1, `{"amount":500}`)))
@@ -112,11 +112,6 @@ test "a payment's corrections are shown only to those who may see the payment" {
 
     expect withdrawals == [403, 403, 404, 404]
   })
-}
-
-fn conflict(reply: Reply) -> Text {
-  expect reply.status() == 409
-  reply.text_at("code")
 }
 
 test "a corrected payment counts at its new amount, and a void one frees its reference" {
@@ -170,20 +165,13 @@ test "a payment's correction is checked again at approval, against the cash that
   })
 }
 
-// Pisa has pledged the ten deliveries, and Bonn the tests and the installations.
-fn set_up() -> Team {
-  team = set_up_team(infn_cash: 0)
-  _ = scene.add_modules(team, scene.delivered_by_pisa)
-  team
-}
-
 fn expect_misfit(reply: Reply, named: Str) {
   expect conflict(reply) == "does_not_fit" and reply.contains(" {named} would have been refused")
 }
 
 test "a void shipment stays listed, has no stock and frees its reference" {
   with_server(() => {
-    team = set_up()
+    team = set_up_split_work()
     batch = created(scene.send_batch(team.pisa, pisa, "P1", 10))
     void = correction("shipment", batch)
     for other in [team.bonn, team.inspector] {
@@ -218,7 +206,7 @@ test "a void shipment stays listed, has no stock and frees its reference" {
 
 test "a shipment can't be corrected to fewer units than its reports have judged" {
   with_server(() => {
-    team = set_up()
+    team = set_up_split_work()
     cash = created(team.pisa.post("/amendments", proposal("cash", pisa, [4, 0, 0])))
     expect decide(team, cash, "approve").status() == 200
     batch = ship(team, pisa, "P1", 10)
@@ -240,7 +228,7 @@ test "a shipment can't be corrected to fewer units than its reports have judged"
 
 test "only its proposer or the coordinator withdraws a correction" {
   with_server(() => {
-    team = set_up()
+    team = set_up_split_work()
     void = correction("shipment", ship(team, pisa, "P1", 10))
     colleague = scene.sign_up("colleague", "institute", pisa)
     for closer in [team.pisa, team.coordinator] {
@@ -251,21 +239,6 @@ test "only its proposer or the coordinator withdraws a correction" {
 
       expect closer.post(path, "").text_at("status") == "withdrawn"
     }
-  })
-}
-
-// Ships a batch, all of which passes delivery, and returns its id.
-fn deliver(team: Team, reference: Str, units: Int) -> Int {
-  batch = ship(team, pisa, reference, units)
-  _ = created(judge(team, batch, "delivery", pisa, units))
-  batch
-}
-
-// An agency's credit, what it owes, and its replacements.
-fn standing(team: Team, agency_id: Int) -> List<Text> {
-  balances = team.board.get("/balances")
-  ["in_kind.credited", "owed", "in_kind.replacements"].map(field => {
-    balances.json_at("items.{agency_id - 1}.{field}")
   })
 }
 
@@ -284,8 +257,8 @@ fn credit_changes(shown: Reply) -> List<Text> {
 
 test "a report of too many units loses their credit, once the board approves its correction" {
   with_server(() => {
-    team = set_up()
-    batch = deliver(team, "P1", 10)
+    team = set_up_split_work()
+    batch = deliver(team, pisa, "P1", 10).batch
     report = created(judge(team, batch, "testing", bonn, 10))
     _ = created(judge(team, batch, "installation", bonn, 1))
     old_lines = team.board.get("/credits")
@@ -296,11 +269,11 @@ test "a report of too many units loses their credit, once the board approves its
     expect proposed.json_at("after") == `{"passed":1,"rejected":0,"institute_id":2}`
     expect proposed.json_at("credit_changes")
       == `[{"institute_id":2,"stage":"testing","units":-9,"amount":-450.00}]`
-    expect standing(team, 2) == ["520.00", "180.00", "0.00"]
+    expect standing(team, bmbf) == ["520.00", "180.00", "0.00"]
     expect conflict(propose_correction(team, "report", report)) == "already_proposed"
 
     expect approve_correction(team, id).status() == 200
-    expect standing(team, 2) == ["70.00", "630.00", "0.00"]
+    expect standing(team, bmbf) == ["70.00", "630.00", "0.00"]
     expect team.board.get("/batches/{batch}").json_at("stock")
       == `{"in_transit":0,"awaiting_test":9,"awaiting_installation":0,"installed":1,"rejected":0}`
     expect team.board.get("/batches/{batch}/acceptances").int_at("items.1.passed") == 1
@@ -322,53 +295,53 @@ test "a report of too many units loses their credit, once the board approves its
 test "a corrected report keeps its place among the others" {
   is_delivered_first = each(false, true)
   with_server(() => {
-    team = set_up()
-    batch = deliver(team, "P1", 6)
-    if is_delivered_first { _ = deliver(team, "P2", 4) }
+    team = set_up_split_work()
+    batch = deliver(team, pisa, "P1", 6).batch
+    if is_delivered_first { _ = deliver(team, pisa, "P2", 4) }
     report = created(judge(team, batch, "testing", bonn, 6))
-    if not is_delivered_first { _ = deliver(team, "P2", 4) }
+    if not is_delivered_first { _ = deliver(team, pisa, "P2", 4) }
 
     approved = put_right(team, "report", report, `{"passed":4,"rejected":2}`)
     if is_delivered_first {
       expect credit_changes(approved) == ["2 testing -2 -100.00"]
-      expect standing(team, 1) == ["300.00", "0.00", "60.00"]
+      expect standing(team, infn) == ["300.00", "0.00", "60.00"]
     } else {
       expect credit_changes(approved) == ["1 delivery -2 -60.00", "2 testing -2 -100.00"]
-      expect standing(team, 1) == ["240.00", "60.00", "0.00"]
+      expect standing(team, infn) == ["240.00", "60.00", "0.00"]
     }
   })
 }
 
 test "a test that's put down to the right institute takes its later rejections along" {
   with_server(() => {
-    team = set_up()
+    team = set_up_split_work()
     four = created(team.pisa.post("/amendments", proposal("transfer", bonn, [0, 4, 0], to: pisa)))
     expect decide(team, four, "approve").status() == 200
-    batch = deliver(team, "P1", 10)
+    batch = deliver(team, pisa, "P1", 10).batch
     report = created(judge(team, batch, "testing", bonn, 4))
     _ = created(judge(team, batch, "installation", bonn, 3, rejected: 1))
 
     approved = put_right(team, "report", report, `{"institute_id":1}`)
     expect credit_changes(approved) == ["1 testing 4 200.00", "2 testing -4 -200.00"]
-    expect standing(team, 1) == ["500.00", "0.00", "80.00"]
-    expect standing(team, 2) == ["60.00", "440.00", "0.00"]
+    expect standing(team, infn) == ["500.00", "0.00", "80.00"]
+    expect standing(team, bmbf) == ["60.00", "440.00", "0.00"]
   })
 }
 
 test "a void test loses no units to a later rejection" {
   with_server(() => {
-    team = set_up()
-    batch = deliver(team, "P1", 10)
+    team = set_up_split_work()
+    batch = deliver(team, pisa, "P1", 10).batch
     _ = created(judge(team, batch, "testing", bonn, 2))
     _ = put_right(team, "report", created(judge(team, batch, "testing", 0, 3)))
     _ = created(judge(team, batch, "installation", bonn, 0, rejected: 2))
-    expect standing(team, 2) == ["100.00", "600.00", "100.00"]
+    expect standing(team, bmbf) == ["100.00", "600.00", "100.00"]
   })
 }
 
 test "a correction that doesn't fit leaves the proposal open, until what's in the way is void" {
   with_server(() => {
-    team = set_up()
+    team = set_up_split_work()
     batch = ship(team, pisa, "P1", 10)
     verdict = `{"stage":"delivery","institute_id":1,"reference":"R1","passed":10}`
     delivery = created(team.inspector.post("/batches/{batch}/acceptances", verdict))
@@ -393,7 +366,7 @@ test "a correction that doesn't fit leaves the proposal open, until what's in th
 
 test "a report's correction has to fit a new report's limits, and the amendments that followed" {
   with_server(() => {
-    team = set_up()
+    team = set_up_split_work()
     batch = ship(team, pisa, "P1", 6)
     report = created(judge(team, batch, "delivery", pisa, 6))
     cash = created(team.pisa.post("/amendments", proposal("cash", pisa, [4, 0, 0])))
@@ -421,11 +394,11 @@ test "a report's correction has to fit a new report's limits, and the amendments
 
 test "credit changes are worked out afresh at approval" {
   with_server(() => {
-    team = set_up()
-    report = created(judge(team, ship(team, pisa, "P1", 10), "delivery", pisa, 10))
+    team = set_up_split_work()
+    report = deliver(team, pisa, "P1", 10).report
     proposed = propose_correction(team, "report", report, `{"passed":4}`)
     expect credit_changes(proposed) == ["1 delivery -6 -180.00"]
-    _ = deliver(team, "P2", 5)
+    _ = deliver(team, pisa, "P2", 5)
     expect credit_changes(approve_correction(team, created(proposed))) == ["1 delivery -1 -30.00"]
     expect credit_changes(team.bonn.get("/corrections/1")) == ["1 delivery -1 -30.00"]
   })
@@ -486,30 +459,19 @@ test "a report that an earlier build stored keeps its place before an approval" 
   })
 }
 
-const lags = [-40ms, -20ms, -10ms, -5ms, 0ms, 5ms, 10ms, 20ms, 40ms]
-
-// Approves correction 1 that long after the other request is sent, and returns both statuses.
-fn race(team: Team, lag: Duration, other: concurrent fn() -> Reply) -> List<Int> {
-  since = scenarios.checkpoint()
-  statuses = tasks.map_index(2, i => {
-    _ = tasks.sleep(if i == 0 { max(lag, 0ms) } else { max(-lag, 0ms) })
-    if i == 0 { approve_correction(team, 1).status() } else { other().status() }
-  })
-
-  expect not since.was_logged("deadlock")
-  statuses
-}
-
 test "a delivery that arrives during an approval earns what it would after the right report" {
   lag = each(lags)
   with_server(() => {
-    team = set_up()
-    report = created(judge(team, deliver(team, "P1", 6), "testing", bonn, 6))
+    team = set_up_split_work()
+    report = created(judge(team, deliver(team, pisa, "P1", 6).batch, "testing", bonn, 6))
     second = ship(team, pisa, "P2", 4)
-    _ = created(propose_correction(team, "report", report, `{"passed":4,"rejected":2}`))
-    expect race(team, lag, () => judge(team, second, "delivery", pisa, 4)) == [200, 201]
-    expect standing(team, 1) == ["240.00", "60.00", "0.00"]
-    expect standing(team, 2) == ["200.00", "500.00", "0.00"]
+    id = created(propose_correction(team, "report", report, `{"passed":4,"rejected":2}`))
+    replies =
+      race(lag, () => approve_correction(team, id), () => judge(team, second, "delivery", pisa, 4))
+
+    expect replies.map(reply => reply.status()) == [200, 201]
+    expect standing(team, infn) == ["240.00", "60.00", "0.00"]
+    expect standing(team, bmbf) == ["200.00", "500.00", "0.00"]
   })
 }
 
@@ -519,25 +481,28 @@ test "of an approval and a write that can't both stand, just one is saved" {
   lag = each(lags)
   rival = each(Rival.all)
   with_server(() => {
-    team = set_up_team()
-    _ = scene.add_modules(team, scene.delivered_by_pisa)
+    team = set_up_split_work(infn_cash: 500)
     batch = ship(team, pisa, "P1", 10)
     report = created(judge(team, batch, "delivery", pisa, 6, rejected: 1))
     cash = created(team.pisa.post("/amendments", proposal("cash", pisa, [1, 0, 0])))
     payment = created(send_payment(team, "1", 100))
-    _ = created(match rival {
+    id = created(match rival {
       :report_on_shipment => propose_correction(team, "shipment", batch, `{"units":7}`)
       :report_on_report => propose_correction(team, "report", report)
       :amendment => propose_correction(team, "report", report, `{"passed":10,"rejected":0}`)
       :payment => propose_correction(team, "payment", payment, `{"amount":500}`)
     })
 
-    statuses = race(team, lag, () => match rival {
-      :report_on_shipment => judge(team, batch, "delivery", pisa, 1)
-      :report_on_report => judge(team, batch, "testing", bonn, 1)
-      :amendment => decide(team, cash, "approve")
-      :payment => send_payment(team, "2", 1)
-    })
+    statuses = race(
+      lag,
+      () => approve_correction(team, id),
+      () => match rival {
+        :report_on_shipment => judge(team, batch, "delivery", pisa, 1)
+        :report_on_report => judge(team, batch, "testing", bonn, 1)
+        :amendment => decide(team, cash, "approve")
+        :payment => send_payment(team, "2", 1)
+      },
+    ).map(reply => reply.status())
 
     expect statuses == [200, 409] or statuses == [409, if rival == :amendment { 200 } else { 201 }]
   })

@@ -7,7 +7,7 @@ import server/test_db
 import ./main
 import ./money { Money }
 import ./scene {
-  Team, add_modules, bonn, correction, created, decide, judge, pisa, proposal, put_right,
+  Team, add_modules, bonn, correction, created, decide, deliver, judge, pisa, proposal, put_right,
   set_up_team, ship, with_server,
 }
 
@@ -28,7 +28,7 @@ test "the database refuses a write that breaks a rule, whoever sends it" {
   with_server(() => {
     team = set_up_team()
     _ = add_modules(team)
-    _ = judge(team, ship(team, pisa, "P1", 12), "delivery", pisa, 12)
+    _ = deliver(team, pisa, "P1", 12)
     _ = decide(
       team,
       created(team.pisa.post("/amendments", proposal("spares", pisa, [1, 0, 0]))),
@@ -138,8 +138,7 @@ fn installation_with(movements: [(Str, Int, Int)]) -> Sql {
 fn test_in_turns() -> Team {
   team = set_up_team()
   _ = add_modules(team, scene.shared_by_both)
-  batch = ship(team, pisa, "P1", 10)
-  _ = created(judge(team, batch, "delivery", pisa, 10))
+  batch = deliver(team, pisa, "P1", 10).batch
   _ = created(judge(team, batch, "testing", pisa, 3))
   _ = created(judge(team, batch, "testing", bonn, 6))
   _ = created(judge(team, batch, "installation", bonn, 1))
@@ -323,7 +322,7 @@ test "a credit is for the units that were earned, at their stage's value, and na
     team = set_up_team()
     _ = add_modules(team)
     _ = ship(team, pisa, "P1", 1)
-    by_laboratory = created(judge(team, ship(team, 0, "L1", 1), "delivery", 0, 1))
+    by_laboratory = deliver(team, 0, "L1", 1).report
     open = created(team.pisa.post("/amendments", proposal("spares", pisa, [1, 0, 0])))
     approved = [
       proposal("cash", pisa, [1, 0, 0]),
@@ -630,7 +629,7 @@ test "references that the second release stored in two cases both count, and a t
       scene.send_batch(coordinator, pisa, "Pi-1", 5),
       inspector.post("/batches/1/acceptances", verdict),
     ] {
-      expect reply.status() == 409 and reply.text_at("code") == "reference_taken"
+      expect scene.conflict(reply) == "reference_taken"
     }
 
     for batch in [1, 2] {
@@ -835,16 +834,9 @@ const unchecked_payments: Sql = """
   values (1, 'INV-1', 100, '2027-01-01', 2), (1, 'INV-1' || chr(29), 100, '2072-01-01', 2)
   """
 
-// INFN's credit, what it has paid, and what it owes.
-fn standing(team: Team) -> List<Text> {
-  balances = team.board.get("/balances")
-  ["in_kind.credited", "cash.paid", "owed"].map(field => balances.json_at("items.0.{field}"))
-}
-
 test "what only an earlier build would have stored still counts, and can be corrected" {
   with_server(() => {
-    team = set_up_team()
-    _ = add_modules(team, scene.delivered_by_pisa)
+    team = scene.set_up_split_work(infn_cash: 500)
     scene.send_sql(unchecked_payments)
     _ = created(team.pisa.post("/amendments", proposal("cash", pisa, [10, 0, 0])))
     batch = ship(team, pisa, "P1", 10)
@@ -857,13 +849,16 @@ test "what only an earlier build would have stored still counts, and can be corr
     listed = team.board.get("/agencies/1/payments")
     expect [0, 1].map(at => listed.text_at("items.{at}.reference")) == ["INV-1", "INV-1\u{1d}"]
     expect [0, 1].map(at => listed.text_at("items.{at}.paid_on")) == ["2027-01-01", "2072-01-01"]
-    expect standing(team) == ["0.00", "200.00", "600.00"]
+    expect scene.standing(team, scene.infn) == ["0.00", "600.00", "0.00"]
+    expect team.board.get("/balances").json_at("items.0.cash.paid") == "200.00"
 
     _ = put_right(team, "report", report, `{"passed":9}`)
     _ = put_right(team, "payment", 2, `{"amount":50}`)
-    expect standing(team) == ["0.00", "150.00", "650.00"]
+    expect scene.standing(team, scene.infn) == ["0.00", "650.00", "0.00"]
+    expect team.board.get("/balances").json_at("items.0.cash.paid") == "150.00"
     _ = put_right(team, "payment", 2)
-    expect standing(team) == ["0.00", "100.00", "700.00"]
+    expect scene.standing(team, scene.infn) == ["0.00", "700.00", "0.00"]
+    expect team.board.get("/balances").json_at("items.0.cash.paid") == "100.00"
   })
 }
 

@@ -82,8 +82,7 @@ test "every character that isn't hidden is allowed inside a reference" {
 
 test "a reference with a hidden character anywhere doesn't count again" {
   with_server(() => {
-    team = set_up_team()
-    _ = add_modules(team, scene.delivered_by_pisa)
+    team = scene.set_up_split_work(infn_cash: 500)
     _ = created(send_payment(team, "INV-1", 100))
     for reference in [
       "INV-1\u{1d}",

@@ -473,7 +473,7 @@ const cables: Str = `
   {"institute_id":3,"units":{"delivery":2,"testing":3}}]}
   `
 
-fn set_up(team: Team) -> Model {
+fn add_components(team: Team) -> Model {
   expect created(team.coordinator.post("/institutes", `{"name":"Bari","agency_id":1}`)) == 3
   expect scene.add_modules(team, scene.shared_by_both) == 1
   expect created(team.coordinator.post("/components", cables)) == 2
@@ -529,7 +529,7 @@ const head_start: List<Request> = [
 fn expect_agreement(start: [Request], actions: [Action]) {
   with_server(() => {
     team = set_up_team()
-    var model = set_up(team), ids = Ids {}, sent = copy start
+    var model = add_components(team), ids = Ids {}, sent = copy start
     for request in start {
       status = if request is :decide(_, _) | :rule_on(_, _) { 200 } else { 201 }
       expect (send(team, edit ids, request), model.answer(request)) == (status, status)

@@ -1,16 +1,14 @@
 import keys
 import server/scenarios { Reply }
-import ./scene { Team, bonn, created, judge, pisa, set_up_team, ship, with_server }
+import ./scene { Team, bonn, created, deliver, judge, pisa, with_server }
 
 with scenarios
 with Keys, keys.KeyChecks = scene.test_keys()
 
 // Pisa delivers ten, and Bonn's test passes them.
-fn set_up() -> Team {
-  team = set_up_team()
-  _ = scene.add_modules(team, scene.delivered_by_pisa)
-  batch = ship(team, pisa, "P1", 10)
-  _ = created(judge(team, batch, "delivery", pisa, 10))
+fn set_up_tested_modules() -> Team {
+  team = scene.set_up_split_work(infn_cash: 500)
+  batch = deliver(team, pisa, "P1", 10).batch
   _ = created(judge(team, batch, "testing", bonn, 10))
   team
 }
@@ -23,7 +21,7 @@ fn refuses(reply: Reply, parameter: Str) -> Bool {
 
 test "a mistyped or empty filter is refused, and doesn't give everyone's figures" {
   with_server(() => {
-    team = set_up()
+    team = set_up_tested_modules()
     for path in ["/credits?institute_id=1", "/credits?institute_id=1&limit=1"] {
       expect team.board.get(path).int_at("items.size") == 1
     }
@@ -123,7 +121,7 @@ fn Route.mistakes(self, reader: scenarios.TestClient) -> List<Text> {
 
 test "each parameter that a GET is sent either takes effect or is refused" {
   with_server(() => {
-    team = set_up()
+    team = set_up_tested_modules()
     _ = created(team.pisa.post("/amendments", scene.proposal("spares", pisa, [1, 0, 0])))
     _ = created(scene.propose_correction(team, "report", 2))
     var wrong = List<(Text, List<Text>)>()

@@ -4,7 +4,8 @@ import keys
 import tasks
 import server/scenarios { checkpoint }
 import ./scene {
-  Team, add_modules, bonn, created, decide, judge, pisa, proposal, set_up_team, ship, with_server,
+  Team, add_modules, bonn, created, deliver, decide, judge, pisa, proposal, set_up_team, ship,
+  with_server,
 }
 
 with scenarios
@@ -67,7 +68,7 @@ fn prepare(team: Team, write: Write, number: Int) -> Int {
     }
     :void_shipment =>
       created(scene.propose_correction(team, "shipment", ship(team, pisa, "{number}", 3)))
-    :correction => created(judge(team, ship(team, pisa, "{number}", 3), "delivery", pisa, 3))
+    :correction => deliver(team, pisa, "{number}", 3).report
     :shipment | :proposal | :payment | :due_date => 0
   }
 }

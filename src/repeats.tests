@@ -6,7 +6,9 @@ import tasks
 import unicode
 import server/scenarios { TestClient, day, kill, start, wait }
 import server/test_db
-import ./scene { Team, add_modules, created, pisa, proposal, set_up_team, ship, with_server }
+import ./scene {
+  Team, add_modules, created, deliver, pisa, proposal, set_up_team, ship, with_server,
+}
 
 with scenarios
 with Keys, keys.KeyChecks = scene.test_keys()
@@ -61,7 +63,7 @@ fn prepare(team: Team, write: Write) -> Sample {
       code: "already_proposed",
     }
     :restatement => {
-      report = created(scene.judge(team, ship(team, pisa, "P1", 10), "delivery", pisa, 10))
+      report = deliver(team, pisa, "P1", 10).report
       id = created(scene.propose_correction(team, "report", report, `{"passed":7}`))
       Sample {
         sender: team.board,
@@ -171,8 +173,7 @@ test "a payment counts once, even if its reference is typed again in lower case"
 
 test "a retyped reference is refused, and is still free for another stage" {
   with_server(() => {
-    team = set_up_team()
-    _ = add_modules(team, scene.delivered_by_pisa)
+    team = scene.set_up_split_work(infn_cash: 500)
     payment = `{"reference":"INV-1","amount":100,"paid_on":"2027-03-01"}`
     _ = created(team.coordinator.post("/agencies/1/payments", payment))
     expect_taken(team.coordinator.post("/agencies/1/payments", payment.lower_ascii()))
@@ -193,9 +194,7 @@ test "a retyped reference is refused, and is still free for another stage" {
   })
 }
 
-fn expect_taken(reply: scenarios.Reply) {
-  expect reply.status() == 409 and reply.text_at("code") == "reference_taken"
-}
+fn expect_taken(reply: scenarios.Reply) { expect scene.conflict(reply) == "reference_taken" }
 
 test "of a reference's spellings that arrive at once, one counts" {
   write: Write = each(:shipment, :acceptance, :payment)

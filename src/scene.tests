@@ -2,6 +2,7 @@
 import json
 import keys { FakeKeys }
 import sql
+import tasks
 import server/db { Db, Schema }
 import server/scenarios { Reply, TestClient, as_user }
 import server/test_db
@@ -50,13 +51,19 @@ pub fn created(reply: Reply) -> Int {
   reply.int_at("id")
 }
 
+// The code of a refusal, which has to be a 409.
+pub fn conflict(reply: Reply) -> Text {
+  expect reply.status() == 409
+  reply.text_at("code")
+}
+
 pub fn sign_up(name: Str, role: Str, institute_id: Int? = none) -> TestClient {
   body = json.object().put("name", name).put("role", role).put("institute_id", institute_id)
   id = created(admin().post("/accounts", body.finish()))
   with_token(name, admin().post("/accounts/{id}/token", "").text_at("token"))
 }
 
-// Pisa is institute 1, and agency 1 funds it. Bonn is institute 2, and agency 2 funds it.
+// INFN funds the institute Pisa, and BMBF funds Bonn.
 pub data Team {
   coordinator: TestClient,
   inspector: TestClient,
@@ -65,14 +72,16 @@ pub data Team {
   bonn: TestClient,
 }
 
+pub const infn = 1
+pub const bmbf = 2
 pub const pisa = 1
 pub const bonn = 2
 
 pub fn set_up_team(infn_cash: Int = 500) -> Team {
   coordinator = sign_up("coordinator", "coordinator")
-  infn = json.object().put("name", "INFN").put("cash_pledge", infn_cash)
-  _ = created(coordinator.post("/agencies", infn.finish()))
-  _ = created(coordinator.post("/agencies", `{"name":"BMBF"}`))
+  with_cash = json.object().put("name", "INFN").put("cash_pledge", infn_cash)
+  expect created(coordinator.post("/agencies", with_cash.finish())) == infn
+  expect created(coordinator.post("/agencies", `{"name":"BMBF"}`)) == bmbf
   expect created(coordinator.post("/institutes", `{"name":"Pisa","agency_id":1}`)) == pisa
   expect created(coordinator.post("/institutes", `{"name":"Bonn","agency_id":2}`)) == bonn
 
@@ -113,6 +122,13 @@ pub fn add_modules(team: Team, pledges: Str = all_by_pisa) -> Int {
   created(team.coordinator.post("/components", modules_body(pledges)))
 }
 
+// Pisa has pledged the ten modules' deliveries, and Bonn their tests and installations.
+pub fn set_up_split_work(infn_cash: Int = 0) -> Team {
+  team = set_up_team(infn_cash)
+  _ = add_modules(team, delivered_by_pisa)
+  team
+}
+
 pub fn send_batch(sender: TestClient, institute_id: Int, reference: Str, units: Int) -> Reply {
   body = json.object().put("component_id", 1).put("institute_id", institute_id)
   sender.post("/batches", body.put("reference", reference).put("units", units).finish())
@@ -138,6 +154,23 @@ pub fn judge(
     .put("passed", passed)
     .put("rejected", rejected)
   team.inspector.post("/batches/{batch}/acceptances", body.finish())
+}
+
+// The ids of a batch and of the report on its delivery.
+pub data Delivery { batch: Int, report: Int }
+
+// Ships a batch, all of which passes delivery.
+pub fn deliver(team: Team, shipper: Int, reference: Str, units: Int) -> Delivery {
+  batch = ship(team, shipper, reference, units)
+  Delivery { batch, report: created(judge(team, batch, "delivery", shipper, units)) }
+}
+
+// An agency's credit, what it owes, and its replacements.
+pub fn standing(team: Team, agency_id: Int) -> List<Text> {
+  balances = team.board.get("/balances")
+  ["in_kind.credited", "owed", "in_kind.replacements"].map(field => {
+    balances.json_at("items.{agency_id - 1}.{field}")
+  })
 }
 
 // The units of component 1 that the institute has been credited for at each stage.
@@ -214,4 +247,24 @@ pub fn put_right(team: Team, kind: Str, entry_id: Int, to: Str? = none) -> Reply
   approved = approve_correction(team, created(propose_correction(team, kind, entry_id, to)))
   expect approved.status() == 200
   approved
+}
+
+// How long after a rival request to send one, so that the two meet at each point.
+pub const lags = [-40ms, -20ms, -10ms, -5ms, 0ms, 5ms, 10ms, 20ms, 40ms]
+
+// Sends a request that long after its rival, and returns its reply and then the rival's. They
+// mustn't deadlock.
+pub fn race(
+  lag: Duration,
+  request: concurrent fn() -> Reply,
+  rival: concurrent fn() -> Reply,
+) -> List<Reply> {
+  since = scenarios.checkpoint()
+  replies = tasks.map_index(2, i => {
+    _ = tasks.sleep(if i == 0 { max(lag, 0ms) } else { max(-lag, 0ms) })
+    if i == 0 { request() } else { rival() }
+  })
+
+  expect not since.was_logged("deadlock")
+  replies
 }
