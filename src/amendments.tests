@@ -3,8 +3,9 @@ import tasks
 import server/scenarios { Reply }
 import server/test_db
 import ./scene {
-  Team, add_modules, bonn, conflict, created, credited, decide, deliver, infn, judge, lags, pisa,
-  proposal, race, set_up_split_work, set_up_team, ship, standing, with_server,
+  Team, add_modules, agree, bonn, conflict, created, credited, decide, deliver, infn, judge, lags,
+  pisa, proposal, propose_amendment, race, set_up_split_work, set_up_team, ship, standing,
+  with_server,
 }
 
 with scenarios
@@ -83,7 +84,7 @@ test "a proposal has to make sense, and come from one of its parties" {
       proposal("cash", pisa, [-1, 1, 1]),
       proposal("spares", 9, [1, 1, 1]),
     ] {
-      expect team.coordinator.post("/amendments", body).status() == 400
+      expect propose_amendment(team, body).status() == 400
     }
 
     expect team.bonn.post("/amendments", proposal("cash", pisa, [1, 1, 1])).status() == 403
@@ -133,7 +134,7 @@ test "a proposal that's sent again is refused, unless the first was rejected or 
     body = proposal("spares", pisa, [2, 2, 0])
     first = created(team.pisa.post("/amendments", body))
     expect team.pisa.post("/amendments", body).text_at("code") == "already_proposed"
-    expect team.coordinator.post("/amendments", body).text_at("code") == "already_proposed"
+    expect propose_amendment(team, body).text_at("code") == "already_proposed"
 
     expect decide(team, first, "reject").status() == 200
     second = created(team.pisa.post("/amendments", body))
@@ -164,10 +165,9 @@ test "a proposal that differs in any one of its terms is a new amendment" {
       proposal("transfer", pisa, [0, 1, 0], to: bonn),
       proposal("transfer", pisa, [0, 1, 0], to: 3),
     ] {
-      id = created(team.coordinator.post("/amendments", body))
-      expect decide(team, id, "approve").status() == 200
-      expect team.coordinator.post("/amendments", body).text_at("code") == "already_proposed"
-      expect_repeat_of(id, team.coordinator.post("/amendments", body.replace("closed", "shut")))
+      id = agree(team, body)
+      expect propose_amendment(team, body).text_at("code") == "already_proposed"
+      expect_repeat_of(id, propose_amendment(team, body.replace("closed", "shut")))
     }
   })
 }
@@ -288,13 +288,6 @@ test "of the second lots that arrive at once, and with the first one's approval,
 }
 
 // ## Cancelling spares
-
-// Proposes the amendment, and returns its id once the board has approved it.
-fn agree(team: Team, body: Str) -> Int {
-  id = created(team.coordinator.post("/amendments", body))
-  expect decide(team, id, "approve").status() == 200
-  id
-}
 
 fn spares(deliveries: Int) -> Text { proposal("spares", pisa, [deliveries, 0, 0]) }
 
@@ -453,7 +446,7 @@ test "of two cancellations that want the same spares at once, only one is approv
     _ = agree(team, proposal("spares", rival, [3, 0, 0]))
     two = created(team.pisa.post("/amendments", cancellation(2)))
     body = proposal("cancel_spares", rival, [3, 0, 0])
-    three = created(team.coordinator.post("/amendments", body))
+    three = created(propose_amendment(team, body))
     replies = race(lag, () => decide(team, two, "approve"), () => decide(team, three, "approve"))
     expect committed(team)[2] == if replies[0].status() == 200 { "1030.00" } else { "1000.00" }
 
@@ -496,8 +489,6 @@ test "spares that are delivered during their cancellation are credited or cancel
 
 fn cash(deliveries: Int) -> Text { proposal("cash", pisa, [deliveries, 0, 0]) }
 
-fn refusal(team: Team, body: Str) -> Text { conflict(team.coordinator.post("/amendments", body)) }
-
 test "shipped units can't be replaced with cash or transferred, until they're rejected" {
   with_server(() => {
     team = set_up_split_work()
@@ -526,8 +517,8 @@ test "only an institute's own shipments count, and they're looked at again at th
     expect team.board.get("/amendments/{all_ten}").text_at("status") == "proposed"
     expect team.board.get("/components/1").body == before
 
-    expect refusal(team, cash(11)) == "not_unfinished"
-    expect refusal(team, cash(7)) == "units_in_transit"
+    expect conflict(propose_amendment(team, cash(11))) == "not_unfinished"
+    expect conflict(propose_amendment(team, cash(7))) == "units_in_transit"
     _ = agree(team, cash(6))
 
     // That amendment stands, although it wouldn't have been approved with five on their way.
@@ -543,7 +534,7 @@ test "replacements that are on their way hold back no amendment" {
     _ = deliver(team, pisa, "P1", 6)
     _ = created(judge(team, 1, "testing", bonn, 0, rejected: 2))
     batch = ship(team, pisa, "P2", 3)
-    expect refusal(team, cash(4)) == "units_in_transit"
+    expect conflict(propose_amendment(team, cash(4))) == "units_in_transit"
     _ = agree(team, cash(3))
     _ = created(judge(team, batch, "delivery", pisa, 3))
     expect standing(team, infn) == ["210.00", "90.00", "0.00"]
@@ -555,8 +546,8 @@ test "spares that are on their way can't be cancelled" {
     team = set_up_split_work()
     _ = agree(team, spares(2))
     batch = ship(team, pisa, "P1", 11)
-    expect refusal(team, cancellation(3)) == "too_few_spares"
-    expect refusal(team, cancellation(2)) == "units_in_transit"
+    expect conflict(propose_amendment(team, cancellation(3))) == "too_few_spares"
+    expect conflict(propose_amendment(team, cancellation(2))) == "units_in_transit"
     _ = agree(team, cancellation(1))
     _ = created(judge(team, batch, "delivery", pisa, 11))
     expect standing(team, infn) == ["330.00", "0.00", "0.00"]
@@ -583,9 +574,9 @@ test "every other refusal comes before one for units in transit" {
     batch = ship(team, pisa, "P1", 10)
     _ = created(judge(team, batch, "delivery", pisa, 1))
     _ = created(judge(team, batch, "testing", pisa, 1))
-    expect refusal(team, with_a_test) == "already_proposed"
-    expect refusal(team, proposal("cash", pisa, [1, 0, 1])) == "not_unfinished"
-    expect refusal(team, cancellation(1)) == "too_few_spares"
+    expect conflict(propose_amendment(team, with_a_test)) == "already_proposed"
+    expect conflict(propose_amendment(team, proposal("cash", pisa, [1, 0, 1]))) == "not_unfinished"
+    expect conflict(propose_amendment(team, cancellation(1))) == "too_few_spares"
     expect conflict(decide(team, open, "approve")) == "not_unfinished"
     expect decide(team, first + 1, "approve").body == as_a_repeat.body
   })

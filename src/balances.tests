@@ -5,7 +5,7 @@ import time
 import server/scenarios
 import server/two_worlds
 import ./scene {
-  Team, add_modules, bonn, created, deliver, decide, judge, pisa, proposal, send_payment,
+  Team, add_modules, agree, bonn, created, deliver, judge, pisa, proposal, send_payment,
   set_up_team, ship, with_server,
 }
 
@@ -32,7 +32,7 @@ test "what's owed follows credit, amendments and payments, and only spares chang
       proposal("transfer", pisa, [4, 4, 4], to: bonn),
       proposal("cash", pisa, [2, 2, 2]),
     ] {
-      _ = decide(team, created(team.pisa.post("/amendments", body)), "approve")
+      _ = agree(team, body)
       expect owed_and_total(team) == ["980.00", "400.00", "1500.00"]
     }
 
@@ -45,11 +45,7 @@ test "what's owed follows credit, amendments and payments, and only spares chang
     expect balances.json_at("items.0.cash")
       == `{"pledged":500.00,"replacing_work":200.00,"paid":650.50,"owed":49.50}`
 
-    _ = decide(
-      team,
-      created(team.bonn.post("/amendments", proposal("spares", bonn, [1, 1, 0]))),
-      "approve",
-    )
+    _ = agree(team, proposal("spares", bonn, [1, 1, 0]))
     expect owed_and_total(team) == ["329.50", "480.00", "1580.00"]
     expect team.board.get("/balances/total").json_at("owed") == "809.50"
   })
@@ -100,8 +96,7 @@ test "a rejection at installation leaves each earlier stage to be done again" {
 test "replacements count only as far as units are missing" {
   with_server(() => {
     team = deliver_and_test(passed: 0)
-    spares = created(team.bonn.post("/amendments", proposal("spares", bonn, [10, 0, 0])))
-    expect decide(team, spares, "approve").status() == 200
+    _ = agree(team, proposal("spares", bonn, [10, 0, 0]))
     batch = ship(team, bonn, "B1", 10)
     _ = created(judge(team, batch, "delivery", bonn, 9))
     hold_ups = team.board.get("/assemblies/1/hold-ups")
@@ -127,8 +122,7 @@ test "each of an agency's institutes counts up to what's missing, which the labo
     team = set_up_team()
     bari = created(team.coordinator.post("/institutes", `{"name":"Bari","agency_id":1}`))
     _ = add_modules(team, scene.delivered_by_pisa)
-    half = created(team.pisa.post("/amendments", proposal("transfer", pisa, [5, 0, 0], to: bari)))
-    expect decide(team, half, "approve").status() == 200
+    _ = agree(team, proposal("transfer", pisa, [5, 0, 0], to: bari))
     for shipper in [pisa, bari] {
       batch = deliver(team, shipper, "1", 5).batch
       _ = created(judge(team, batch, "testing", bonn, 0, rejected: 5))

@@ -2,8 +2,8 @@ import keys
 import tasks
 import server/scenarios { Reply }
 import ./scene {
-  Team, approve_correction, bmbf, bonn, conflict, correction, created, decide, deliver, infn, judge,
-  lags, pisa, proposal, propose_correction, put_right, race, send_payment, set_up_split_work,
+  Team, agree, approve_correction, bmbf, bonn, conflict, correction, created, decide, deliver, infn,
+  judge, lags, pisa, proposal, propose_correction, put_right, race, send_payment, set_up_split_work,
   set_up_team, ship, standing, with_server,
 }
 
@@ -158,8 +158,7 @@ test "a payment's correction is checked again at approval, against the cash that
     expect conflict(approve_correction(team, id)) == "does_not_fit"
     expect team.board.get("/corrections/{id}").text_at("status") == "proposed"
 
-    cash = created(team.pisa.post("/amendments", proposal("cash", pisa, [1, 0, 0])))
-    expect decide(team, cash, "approve").status() == 200
+    _ = agree(team, proposal("cash", pisa, [1, 0, 0]))
     expect approve_correction(team, id).status() == 200
     expect team.board.get("/balances").json_at("items.0.cash.owed") == "0.00"
   })
@@ -207,8 +206,7 @@ test "a void shipment stays listed, has no stock and frees its reference" {
 test "a shipment can't be corrected to fewer units than its reports have judged" {
   with_server(() => {
     team = set_up_split_work()
-    cash = created(team.pisa.post("/amendments", proposal("cash", pisa, [4, 0, 0])))
-    expect decide(team, cash, "approve").status() == 200
+    _ = agree(team, proposal("cash", pisa, [4, 0, 0]))
     batch = ship(team, pisa, "P1", 10)
     report = created(judge(team, batch, "delivery", pisa, 6))
 
@@ -315,8 +313,7 @@ test "a corrected report keeps its place among the others" {
 test "a test that's put down to the right institute takes its later rejections along" {
   with_server(() => {
     team = set_up_split_work()
-    four = created(team.pisa.post("/amendments", proposal("transfer", bonn, [0, 4, 0], to: pisa)))
-    expect decide(team, four, "approve").status() == 200
+    _ = agree(team, proposal("transfer", bonn, [0, 4, 0], to: pisa))
     batch = deliver(team, pisa, "P1", 10).batch
     report = created(judge(team, batch, "testing", bonn, 4))
     _ = created(judge(team, batch, "installation", bonn, 3, rejected: 1))
@@ -369,8 +366,7 @@ test "a report's correction has to fit a new report's limits, and the amendments
     team = set_up_split_work()
     batch = ship(team, pisa, "P1", 6)
     report = created(judge(team, batch, "delivery", pisa, 6))
-    cash = created(team.pisa.post("/amendments", proposal("cash", pisa, [4, 0, 0])))
-    expect decide(team, cash, "approve").status() == 200
+    cash = agree(team, proposal("cash", pisa, [4, 0, 0]))
     _ = put_right(team, "shipment", batch, `{"units":10}`)
 
     expect_misfit(propose_correction(team, "report", report, `{"passed":7}`), "amendment {cash}")

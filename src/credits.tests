@@ -1,7 +1,7 @@
 import keys
 import server/scenarios
 import ./scene {
-  add_modules, created, decide, judge, pisa, proposal, set_up_team, ship, with_server,
+  add_modules, agree, created, judge, pisa, proposal, set_up_team, ship, with_server,
 }
 
 with scenarios
@@ -14,8 +14,7 @@ test "each credit names the acceptance or the amendment that granted it" {
     batch = ship(team, pisa, "P1", 14)
     first = created(judge(team, batch, "delivery", pisa, 11))
     _ = created(judge(team, batch, "delivery", pisa, 3))
-    spares = created(team.pisa.post("/amendments", proposal("spares", pisa, [2, 2, 0])))
-    _ = decide(team, spares, "approve")
+    spares = agree(team, proposal("spares", pisa, [2, 2, 0]))
 
     listed = team.pisa.get("/credits?institute_id=1&component_id=1")
     expect listed.int_at("items.size") == 2

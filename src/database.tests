@@ -7,8 +7,8 @@ import server/test_db
 import ./main
 import ./money { Money }
 import ./scene {
-  Team, add_modules, bonn, correction, created, decide, deliver, judge, pisa, proposal, put_right,
-  set_up_team, ship, with_server,
+  Team, add_modules, agree, bonn, correction, created, decide, deliver, judge, pisa, proposal,
+  put_right, set_up_team, ship, with_server,
 }
 
 with scenarios
@@ -70,7 +70,13 @@ test "the database refuses a write that breaks a rule, whoever sends it" {
 }
 
 // Adds acceptance 99, by the scene's inspector.
-fn report(batch: Int, stage: Str, institute_id: Int, passed: Int, rejected: Int = 0) -> Sql {
+fn report_by_hand(
+  batch: Int,
+  stage: Str,
+  institute_id: Int,
+  passed: Int,
+  rejected: Int = 0,
+) -> Sql {
   """
     insert into acceptance
       (id, batch_id, stage, institute_id, reference, passed, rejected, inspector_id)
@@ -97,16 +103,16 @@ test "a batch's stock is what its shipment and its acceptances say" {
         insert into batch (component_id, institute_id, reference, units, in_transit, installed)
         values (1, 1, 'P3', 1, 0, 1)
         """,
-      report(empty, "delivery", pisa, 0, rejected: 1),
+      report_by_hand(empty, "delivery", pisa, 0, rejected: 1),
       """
-        with reported as ({report(empty, "testing", pisa, 1)}),
+        with reported as ({report_by_hand(empty, "testing", pisa, 1)}),
           moved as (insert into movement values (99, {empty}, 1, 'testing', 1, 1))
         update share set good = good + 1 where stage = 'testing'
         """,
     ]
     for statement in unreported { expect refusal(statement) == "stock_follows_reports" }
 
-    expect refusal(report(empty, "polishing", pisa, 1)) == "acceptance_has_a_stage"
+    expect refusal(report_by_hand(empty, "polishing", pisa, 1)) == "acceptance_has_a_stage"
     expect refusal("update batch set units = 2, in_transit = 2 where id = 2")
       == "shipment_changes_as_corrected"
     expect refusal("update batch set institute_id = 2") == "shipment_changes_as_corrected"
@@ -120,7 +126,7 @@ test "a batch's stock is what its shipment and its acceptances say" {
 // an institute and its units. The batch and the shares are made to agree with them.
 fn installation_with(movements: [(Str, Int, Int)]) -> Sql {
   """
-    with reported as ({report(1, "installation", bonn, 1, rejected: 3)}),
+    with reported as ({report_by_hand(1, "installation", bonn, 1, rejected: 3)}),
       counted as (
         update batch set awaiting_installation = awaiting_installation - 4,
           installed = installed + 1, rejected = rejected + 3
@@ -291,7 +297,7 @@ test "the database approves a repeat only in addition to the latest amendment wi
       proposal("spares", pisa, [1, 0, 0], in_addition_to: 1),
       proposal("spares", pisa, [2, 0, 0]),
     ] {
-      expect decide(team, created(team.pisa.post("/amendments", body)), "approve").status() == 200
+      _ = agree(team, body)
     }
 
     scene.send_sql("""
@@ -306,7 +312,7 @@ test "the database approves a repeat only in addition to the latest amendment wi
 // Accepts the one unit of batch 1 for Pisa, and grants credit for it, with the cause that's given.
 fn delivery_with_credit(units: Int, amount: Int, acceptance: Int?, amendment: Int? = none) -> Sql {
   """
-    with reported as ({report(1, "delivery", pisa, 1)}),
+    with reported as ({report_by_hand(1, "delivery", pisa, 1)}),
       counted as (update batch set in_transit = 0, awaiting_test = 1 where id = 1),
       moved as (insert into movement values (99, 1, 1, 'delivery', 1, 1)),
       granted as (
@@ -327,9 +333,7 @@ test "a credit is for the units that were earned, at their stage's value, and na
     approved = [
       proposal("cash", pisa, [1, 0, 0]),
       proposal("transfer", pisa, [1, 0, 0], to: bonn),
-    ].map(
-      body => decide(team, created(team.pisa.post("/amendments", body)), "approve").int_at("id")
-    )
+    ].map(body => agree(team, body))
 
     expect refusal(delivery_with_credit(1, 31, 99)) == "credit_has_its_stages_value"
     expect refusal(delivery_with_credit(1, 29, 99)) == "credit_has_its_stages_value"
@@ -370,8 +374,7 @@ test "a cancellation takes just its own units, only from the spares, and earns n
     team = set_up_team()
     _ = add_modules(team)
     _ = ship(team, pisa, "P1", 1)
-    spares = created(team.bonn.post("/amendments", proposal("spares", bonn, [2, 0, 0])))
-    expect decide(team, spares, "approve").status() == 200
+    _ = agree(team, proposal("spares", bonn, [2, 0, 0]))
     scene.send_sql("""
       insert into amendment (id, component_id, kind, institute_id, delivery, testing, installation,
         value, reason, proposed_by)
@@ -394,8 +397,7 @@ test "good units that are gone again by the commit earn no credit" {
   with_server(() => {
     team = set_up_team()
     _ = add_modules(team)
-    spares = created(team.pisa.post("/amendments", proposal("spares", pisa, [1, 0, 0])))
-    expect decide(team, spares, "approve").status() == 200
+    _ = agree(team, proposal("spares", pisa, [1, 0, 0]))
     expect refusal("""
       do $$ begin
       update share set good = 11, credited = 11 where stage = 'delivery';
@@ -420,8 +422,7 @@ test "what an agency committed to and has paid is final, and it can't overpay" {
     team = set_up_team()
     _ = add_modules(team)
     _ = created(team.coordinator.post("/agencies", `{"name":"CNRS","cash_pledge":1}`))
-    cash = created(team.pisa.post("/amendments", proposal("cash", pisa, [1, 0, 0])))
-    expect decide(team, cash, "approve").status() == 200
+    _ = agree(team, proposal("cash", pisa, [1, 0, 0]))
 
     expect refusal(payment(1, 500)) is none
     expect refusal(payment(1, 30.01)) == "new_payment_is_owed"
@@ -732,7 +733,8 @@ test "a shipment changes only as its latest approved correction says" {
     expect refusal("update batch set in_transit = 10") == "every_unit_is_somewhere"
     expect refusal("update batch set in_transit = 10, is_void = false")
       == "shipment_changes_as_corrected"
-    expect refusal(report(batch, "delivery", pisa, 0, rejected: 1)) == "stock_follows_reports"
+    expect refusal(report_by_hand(batch, "delivery", pisa, 0, rejected: 1))
+      == "stock_follows_reports"
   })
 }
 
@@ -812,8 +814,7 @@ test "credit falls only as an approved correction lists, and only once" {
     batch = ship(team, pisa, "P1", 10)
     delivery = created(judge(team, batch, "delivery", pisa, 10))
     _ = created(judge(team, batch, "testing", pisa, 0, rejected: 5))
-    spares = created(team.pisa.post("/amendments", proposal("spares", pisa, [1, 0, 0])))
-    expect decide(team, spares, "approve").status() == 200
+    spares = agree(team, proposal("spares", pisa, [1, 0, 0]))
     unrelated = put_right(team, "shipment", batch, `{"units":11}`).int_at("id")
     id = created(scene.propose_correction(team, "report", delivery, `{"passed":9}`))
 

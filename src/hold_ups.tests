@@ -1,7 +1,7 @@
 import keys
 import server/scenarios { Reply, day, kill, start, wait }
 import ./scene {
-  Team, add_modules, bonn, created, decide, judge, pisa, proposal, set_up_team, ship, with_server,
+  Team, add_modules, agree, bonn, created, judge, pisa, proposal, set_up_team, ship, with_server,
 }
 
 with scenarios
@@ -22,7 +22,7 @@ test "missing deliveries are shown with whoever owes them, until the units are t
       proposal("transfer", pisa, [3, 3, 3], to: bonn),
       proposal("cash", pisa, [2, 2, 2]),
     ] {
-      _ = decide(team, created(team.pisa.post("/amendments", body)), "approve")
+      _ = agree(team, body)
     }
 
     shown = short_at(team, "delivery")

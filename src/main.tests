@@ -211,7 +211,7 @@ fn Figures.body(self) -> Text {
   "\{{members.join(",")}}"
 }
 
-fn send(team: Team, edit ids: Ids, request: Request) -> Int {
+fn send_request(team: Team, edit ids: Ids, request: Request) -> Int {
   reply = match request {
     :ship(new) => {
       body = json.object()
@@ -532,7 +532,7 @@ fn expect_agreement(start: [Request], actions: [Action]) {
     var model = add_components(team), ids = Ids {}, sent = copy start
     for request in start {
       status = if request is :decide(_, _) | :rule_on(_, _) { 200 } else { 201 }
-      expect (send(team, edit ids, request), model.answer(request)) == (status, status)
+      expect (send_request(team, edit ids, request), model.answer(request)) == (status, status)
     }
 
     for number, action in actions {
@@ -540,7 +540,7 @@ fn expect_agreement(start: [Request], actions: [Action]) {
         // The proposal that this would decide on was refused.
         if request is :decide(amendment, _) and amendment == model.amendments.size { continue }
         if request is :rule_on(correction, _) and correction == model.corrections.size { continue }
-        expect send(team, edit ids, request) == model.answer(request)
+        expect send_request(team, edit ids, request) == model.answer(request)
         sent.push(request)
       }
 

@@ -4,14 +4,14 @@ import keys
 import tasks
 import server/scenarios { checkpoint }
 import ./scene {
-  Team, add_modules, bonn, created, deliver, decide, judge, pisa, proposal, set_up_team, ship,
-  with_server,
+  Team, add_modules, agree, bonn, created, deliver, decide, judge, pisa, proposal, set_up_team,
+  ship, with_server,
 }
 
 with scenarios
 with Keys, keys.KeyChecks = scene.test_keys()
 
-type Write =
+type ComponentWrite =
   | shipment
   | delivery
   | failed_test
@@ -26,7 +26,7 @@ type Write =
   | void_shipment
   | correction
 
-fn Write.status(self) -> Int {
+fn ComponentWrite.status(self) -> Int {
   match self {
     :transfer_to_bonn | :transfer_to_pisa | :cancellation => 200
     :due_date | :corrected_test | :void_shipment => 200
@@ -39,7 +39,7 @@ fn units_for(number: Int) -> [Int; 3] { [1 + number % 5, 1 + number / 5 % 5, 1 +
 
 // Returns the id of the entry, amendment or correction that the write needs, if any. `number` is
 // unique.
-fn prepare(team: Team, write: Write, number: Int) -> Int {
+fn prepare(team: Team, write: ComponentWrite, number: Int) -> Int {
   match write {
     :delivery | :failed_test | :failed_installation => {
       batch = ship(team, pisa, "{number}", 3)
@@ -56,8 +56,7 @@ fn prepare(team: Team, write: Write, number: Int) -> Int {
       created(team.pisa.post("/amendments", proposal("transfer", from, units_for(number), to)))
     }
     :cancellation => {
-      spares = created(team.pisa.post("/amendments", proposal("spares", pisa, units_for(number))))
-      expect decide(team, spares, "approve").status() == 200
+      _ = agree(team, proposal("spares", pisa, units_for(number)))
       created(team.pisa.post("/amendments", proposal("cancel_spares", pisa, units_for(number))))
     }
     :corrected_test => {
@@ -73,7 +72,7 @@ fn prepare(team: Team, write: Write, number: Int) -> Int {
   }
 }
 
-fn send(team: Team, write: Write, number: Int, id: Int) -> scenarios.Reply {
+fn send(team: Team, write: ComponentWrite, number: Int, id: Int) -> scenarios.Reply {
   match write {
     :shipment => scene.send_batch(team.pisa, pisa, "{number}", 1)
     :delivery => judge(team, id, "delivery", pisa, 2, rejected: 1)
@@ -98,15 +97,15 @@ const shared_evenly: Str = `
 
 test "any two writes that overlap are both saved, without a deadlock" {
   set_time_limit(5m)
-  first = each(Write.all)
+  first = each(ComponentWrite.all)
   with_server(() => {
     team = set_up_team()
     _ = created(team.coordinator.post("/assemblies", `{"name":"Tracker"}`))
     body = scene.modules_body(shared_evenly).replace(`"quantity":10`, `"quantity":1000`)
     _ = created(team.coordinator.post("/components", body))
 
-    var deadlocked = List<Write>(), sent = 0
-    for second in Write.all {
+    var deadlocked = List<ComponentWrite>(), sent = 0
+    for second in ComponentWrite.all {
       for lag in [0ms, 5ms, 10ms, 20ms] {
         writes = [(first, sent, 0ms), (second, sent + 1, lag)]
         sent += 2

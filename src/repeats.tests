@@ -19,7 +19,7 @@ type Write = shipment | acceptance | amendment | approval | payment | correction
 data Sample { sender: TestClient, path: Text, body: Text, status: Int = 201, code: Text }
 
 // Sets the scene for the write, and doesn't send it.
-fn prepare(team: Team, write: Write) -> Sample {
+fn sample_of(team: Team, write: Write) -> Sample {
   _ = add_modules(team)
   match write {
     :shipment => Sample {
@@ -98,7 +98,7 @@ fn expect_counted_once(write: Write) {
 test "a repeat with the same key gets the first reply, and any other repeat is refused" {
   write = each(Write.all)
   with_server(() => {
-    sample = prepare(set_up_team(), write)
+    sample = sample_of(set_up_team(), write)
     first = sample.send("key 1")
     expect first.status() == sample.status
 
@@ -122,7 +122,7 @@ test "of repeats that arrive at once, one counts, and those with its key get its
   write = each(Write.all)
   key: Str? = each(none, "key 1")
   with_server(() => {
-    sample = prepare(set_up_team(), write)
+    sample = sample_of(set_up_team(), write)
     statuses = tasks.map_index(3, _ => sample.send(key).status())
     others = if key is none { 409 } else { sample.status }
     expect statuses.sorted() == [sample.status, others, others]
@@ -134,7 +134,7 @@ test "a write counts once if its reply is lost and it's sent again" {
   set_time_limit(5m)
   write = each(Write.all)
   with_server(() => {
-    sample = prepare(set_up_team(), write)
+    sample = sample_of(set_up_team(), write)
     _ = simulate(only: [:lost_reply], () => sample.send("key 1"))
     expect sample.send("key 1").status() == sample.status
     expect_counted_once(write)
@@ -143,7 +143,7 @@ test "a write counts once if its reply is lost and it's sent again" {
 
 test "a key can't be used for another request" {
   with_server(() => {
-    sample = prepare(set_up_team(), :payment)
+    sample = sample_of(set_up_team(), :payment)
     expect sample.send("key 1").status() == 201
     other = Sample { ..copy sample, body: sample.body.replace(`"1"`, `"2"`) }
     expect other.send("key 1").text_at("code") == "key_reused"
@@ -153,7 +153,7 @@ test "a key can't be used for another request" {
 
 test "a payment counts once, even if its reference is pasted again with a space after it" {
   with_server(() => {
-    sample = prepare(set_up_team(), :payment)
+    sample = sample_of(set_up_team(), :payment)
     expect sample.send().status() == 201
     _ = sample.sender.post(sample.path, sample.body.replace(`"1"`, `"1 "`))
     expect_counted_once(:payment)
@@ -162,7 +162,7 @@ test "a payment counts once, even if its reference is pasted again with a space 
 
 test "a payment counts once, even if its reference is typed again in lower case" {
   with_server(() => {
-    sample = prepare(set_up_team(), :payment)
+    sample = sample_of(set_up_team(), :payment)
     for reference in [`"INV-1"`, `"inv-1"`] {
       _ = sample.sender.post(sample.path, sample.body.replace(`"1"`, reference))
     }
@@ -199,7 +199,7 @@ fn expect_taken(reply: scenarios.Reply) { expect scene.conflict(reply) == "refer
 test "of a reference's spellings that arrive at once, one counts" {
   write: Write = each(:shipment, :acceptance, :payment)
   with_server(() => {
-    sample = prepare(set_up_team(), write)
+    sample = sample_of(set_up_team(), write)
     reference = json.parse(sample.body).at("reference").json()
     replies = tasks.map([`"AB"`, `"Ab"`, `"ab"`], spelling => {
       sample.sender.post(sample.path, sample.body.replace(reference, spelling))

@@ -210,8 +210,20 @@ pub fn proposal(
   if in_addition_to is some(id) { body.put("in_addition_to", id).finish() } else { body.finish() }
 }
 
+// It's sent by the coordinator, who may propose any amendment.
+pub fn propose_amendment(team: Team, body: Str) -> Reply {
+  team.coordinator.post("/amendments", body)
+}
+
 pub fn decide(team: Team, amendment: Int, decision: Str) -> Reply {
   team.board.post("/amendments/{amendment}/{decision}", "")
+}
+
+// Proposes an amendment, and returns its id once the board has approved it.
+pub fn agree(team: Team, body: Str) -> Int {
+  id = created(propose_amendment(team, body))
+  expect decide(team, id, "approve").status() == 200
+  id
 }
 
 // A scene begins on 2027-03-01.
