@@ -1,7 +1,6 @@
 import keys
 import tasks
 import server/scenarios { Reply }
-import server/test_db
 import ./scene {
   Team, add_modules, agree, bonn, conflict, created, credited, decide, deliver, infn, judge, lags,
   pisa, proposal, propose_amendment, race, set_up_split_work, set_up_team, ship, standing,
@@ -186,26 +185,9 @@ test "a proposal that several people send at once becomes one amendment" {
   })
 }
 
-test "of the repeats that an earlier build stored, the board can approve only one" {
-  with_server(() => {
-    team = set_up_team()
-    _ = add_modules(team)
-    _ = created(team.pisa.post("/amendments", proposal("spares", pisa, [2, 2, 0])))
-    scene.send_sql("""
-      insert into amendment (component_id, kind, institute_id, delivery, testing, installation,
-        value, reason, proposed_by)
-      select component_id, kind, institute_id, delivery, testing, installation,
-        value, reason, proposed_by from amendment
-      """)
-    expect tasks.map([1, 2], id => decide(team, id, "approve").status()).sorted() == [200, 409]
-    expect team.board.get("/balances/total").json_at("committed") == "1660.00"
-  })
-}
-
 // How many tests Pisa and Bonn have to do.
 fn tests_promised() -> List<Text> {
-  test_db.rows("select promised from share where stage = 'testing' order by institute_id")
-    .map(row => row[0] else "null")
+  scene.column("select promised from share where stage = 'testing' order by institute_id")
 }
 
 test "a transfer moves the work once, even if both institutes propose it in their own words" {

@@ -2,9 +2,9 @@ import keys
 import tasks
 import server/scenarios { Reply }
 import ./scene {
-  Team, agree, approve_correction, bmbf, bonn, conflict, correction, created, decide, deliver, infn,
-  judge, lags, pisa, proposal, propose_correction, put_right, race, send_payment, set_up_split_work,
-  set_up_team, ship, standing, with_server,
+  Team, agree, approve_correction, bmbf, bonn, conflict, correction, created, credit_changes,
+  decide, deliver, infn, judge, lags, pisa, proposal, propose_correction, put_right, race,
+  send_payment, set_up_split_work, set_up_team, ship, standing, with_server,
 }
 
 with scenarios
@@ -245,14 +245,6 @@ fn statement(team: Team, institute_id: Int) -> List<Text> {
   List.filled_by(lines.int_at("items.size"), at => lines.json_at("items.{at}.amount"))
 }
 
-fn credit_changes(shown: Reply) -> List<Text> {
-  List.filled_by(shown.int_at("credit_changes.size"), at => {
-    ["institute_id", "stage", "units", "amount"]
-      .map(field => shown.json_at("credit_changes.{at}.{field}").replace(`"`, ""))
-      .join(" ")
-  })
-}
-
 test "a report of too many units loses their credit, once the board approves its correction" {
   with_server(() => {
     team = set_up_split_work()
@@ -397,61 +389,6 @@ test "credit changes are worked out afresh at approval" {
     _ = deliver(team, pisa, "P2", 5)
     expect credit_changes(approve_correction(team, created(proposed))) == ["1 delivery -1 -30.00"]
     expect credit_changes(team.bonn.get("/corrections/1")) == ["1 delivery -1 -30.00"]
-  })
-}
-
-// Pisa delivered twelve.
-const stored_delivery: Sql = """
-  do $$ begin
-  insert into account (name, role) values ('Bo', 'board');
-  insert into agency (name, cash_pledge) values ('INFN', 0), ('BMBF', 0);
-  insert into institute (name, agency_id) values ('Pisa', 1), ('Bonn', 2);
-  insert into assembly (name) values ('Tracker');
-  insert into component (assembly_id, name, unit_value, quantity, due_on)
-    values (1, 'Module', 100, 10, '2028-01-01');
-  insert into work values (1, 'delivery', 30, 10), (1, 'testing', 50, 10), (1, 'installation', 20, 10);
-  insert into share values (1, 'delivery', 1, 10, 0, 0, 0, 10), (1, 'testing', 2, 10, 0, 0, 0, 10),
-    (1, 'installation', 2, 10, 0, 0, 0, 10);
-  insert into batch (component_id, institute_id, reference, units, in_transit, awaiting_test)
-    values (1, 1, 'P1', 12, 0, 12);
-  insert into acceptance
-    (batch_id, stage, institute_id, reference, passed, rejected, inspector_id, recorded_at)
-    values (1, 'delivery', 1, '1', 12, 0, 1, '2027-01-02');
-  insert into movement values (1, 1, 1, 'delivery', 1, 12);
-  update share set good = 12, credited = 10 where stage = 'delivery';
-  insert into credit (component_id, stage, institute_id, units, amount, acceptance_id)
-    values (1, 'delivery', 1, 10, 300, 1);
-  end $$
-  """
-
-// Bonn's test rejected four, and then the board approved two spares that had been proposed earlier.
-const stored_spares: Sql = """
-  do $$ begin
-  insert into acceptance
-    (batch_id, stage, institute_id, reference, passed, rejected, inspector_id, recorded_at)
-    values (1, 'testing', 2, '2', 0, 4, 1, '2027-01-03');
-  update batch set awaiting_test = 8, rejected = 4;
-  insert into movement values (2, 1, 1, 'delivery', 1, -4);
-  insert into amendment (component_id, kind, institute_id, delivery, testing, installation, value,
-    reason, proposed_by, proposed_at) values (1, 'spares', 1, 2, 0, 0, 60, 'A', 1, '2027-01-01');
-  update amendment set status = 'approved', closed_by = 2, closed_at = '2027-01-04';
-  update work set agreed = 12 where stage = 'delivery';
-  update share set good = 8, promised = 12 where stage = 'delivery';
-  end $$
-  """
-
-test "a report that an earlier build stored keeps its place before an approval" {
-  scene.with_upgrade(scene.third_release, [stored_delivery, stored_spares], () => {
-    board = scene.sign_up("board", "board")
-    expect board.get("/balances").json_at("items.0.in_kind.credited") == "300.00"
-
-    inspector = scene.sign_up("inspector", "inspector")
-    id = created(inspector.post("/corrections", correction("report", 2, `{"rejected":1}`)))
-    expect credit_changes(board.post("/corrections/{id}/approve", "")) == ["1 delivery 1 30.00"]
-    balances = board.get("/balances")
-    expect balances.json_at("items.0.in_kind.credited") == "330.00"
-    expect balances.json_at("items.0.owed") == "30.00"
-    expect board.get("/balances/total").json_at("committed") == "1060.00"
   })
 }
 

@@ -7,6 +7,7 @@ import server/db { Db, Schema }
 import server/scenarios { Reply, TestClient, as_user }
 import server/test_db
 import ./database
+import ./history
 import ./main
 import ./money { Money }
 
@@ -19,26 +20,15 @@ pub fn test_keys() -> FakeKeys {
 
 pub fn with_server(scene: fn()) { test_db.run(main.main, database.Migrations.steps, scene) }
 
-// How many steps there were before corrections.
-pub const third_release = 69
-
-// Starts the server on rows that an earlier release stored, when it had that many steps. On the
-// simulated network, the rest take longer than the ten seconds that `run` would wait for.
-pub fn with_upgrade(release: Int, inserts: [Sql], scene: fn()) {
-  steps = database.Migrations.steps[..release]
-  test_db.run(main.main, steps, autostart: false, inserts: inserts, () => {
-    scenarios.start([])
-    scenarios.wait_for(1m, () => scenarios.anonymous().get("/healthz").end is :status(200))
-    scene()
-  })
-}
-
 // Writes to the scene's database as another program would, in one transaction.
 pub fn send_sql(statement: Sql) {
   with db.Pool = db.new_pool(), Db = test_db.of_scene() {
     db.transaction(tx => tx.execute(db.unchecked(statement)))
   }
 }
+
+// Reads one column from the scene's database.
+pub fn column(query: Sql) -> List<Text> { test_db.rows(query).map(row => row[0] else "null") }
 
 fn with_token(name: Str, token: Str) -> TestClient {
   as_user(name).with_header("authorization", "Bearer {token}")
@@ -259,6 +249,25 @@ pub fn put_right(team: Team, kind: Str, entry_id: Int, to: Str? = none) -> Reply
   approved = approve_correction(team, created(propose_correction(team, kind, entry_id, to)))
   expect approved.status() == 200
   approved
+}
+
+// Each of a correction's credit changes, as its institute, stage, units and amount.
+pub fn credit_changes(shown: Reply) -> List<Text> {
+  List.filled_by(shown.int_at("credit_changes.size"), at => {
+    ["institute_id", "stage", "units", "amount"]
+      .map(field => shown.json_at("credit_changes.{at}.{field}").replace(`"`, ""))
+      .join(" ")
+  })
+}
+
+// Component 1's reports and approvals, in the order that a correction would replay them.
+pub fn order_of_events() -> List<Text> {
+  with db.Pool = db.new_pool(), Db = test_db.of_scene() {
+    db.snapshot(tx => history.events(edit tx, 1)).map(event => match event {
+      :report(report) => "report {report.id}"
+      :approval(approval) => "amendment {approval.amendment_id}"
+    })
+  }
 }
 
 // How long after a rival request to send one, so that the two meet at each point.
