@@ -1,3 +1,4 @@
+import json
 import keys
 import tasks
 import server/scenarios
@@ -26,6 +27,25 @@ test "units earn credit stage by stage, for whoever did each" {
     expect judge(team, batch, "installation", bonn, 10).status() == 201
     expect credited(team, pisa) == [10, 4, 0] and credited(team, bonn) == [0, 6, 10]
     expect team.pisa.get("/batches/{batch}/acceptances").int_at("items.size") == 4
+  })
+}
+
+test "a report is refused for its institute, then for its reference, and then for its units" {
+  with_server(() => {
+    team = scene.set_up_split_work()
+    path = "/batches/{ship(team, pisa, "P1", 10)}/acceptances"
+    first = `{"stage":"delivery","institute_id":1,"reference":"R1","passed":3}`
+    _ = created(team.inspector.post(path, first))
+
+    refused = [("r1", bonn), ("r1", pisa), ("R2", pisa)].map(((reference, institute_id)) => {
+      body = json.object().put("stage", "delivery").put("institute_id", institute_id)
+      team.inspector.post(path, body.put("reference", reference).put("passed", 11).finish())
+    })
+
+    expect refused.map(reply => scene.conflict(reply))
+      == ["not_the_shipper", "reference_taken", "too_few_units"]
+    expect refused[2].text_at("error") == "Only 7 of the batch's units await delivery."
+    expect scene.standing(team, scene.infn) == ["90.00", "210.00", "0.00"]
   })
 }
 

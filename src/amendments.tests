@@ -2,8 +2,8 @@ import keys
 import tasks
 import server/scenarios { Reply }
 import ./scene {
-  Team, add_modules, agree, bonn, conflict, created, credited, decide, deliver, infn, judge, lags,
-  pisa, proposal, propose_amendment, race, set_up_split_work, set_up_team, ship, standing,
+  Team, add_modules, agree, bmbf, bonn, conflict, created, credited, decide, deliver, infn, judge,
+  lags, pisa, proposal, propose_amendment, race, set_up_split_work, set_up_team, ship, standing,
   with_server,
 }
 
@@ -332,6 +332,38 @@ test "each stage has its own spares to cancel" {
     expect committed(team) == ["300.00", "880.00", "1180.00"]
     too_many = proposal("cancel_spares", bonn, [1, 3, 0])
     expect conflict(team.bonn.post("/amendments", too_many)) == "too_few_spares"
+  })
+}
+
+test "cancelling only a spare's delivery leaves its later stages owed, until they're cancelled too" {
+  with_server(() => {
+    team = set_up_split_work()
+    _ = agree(team, spares(2))
+    _ = agree(team, proposal("spares", bonn, [0, 2, 2]))
+    _ = agree(team, cancellation(2))
+    batch = deliver(team, pisa, "P1", 10).batch
+    for stage in ["testing", "installation"] { _ = created(judge(team, batch, stage, bonn, 10)) }
+    expect standing(team, infn) == ["300.00", "0.00", "0.00"]
+    expect standing(team, bmbf) == ["700.00", "140.00", "0.00"]
+    expect team.board.get("/assemblies/1/hold-ups").int_at("items.size") == 0
+
+    _ = agree(team, proposal("cancel_spares", bonn, [0, 2, 2]))
+    expect standing(team, bmbf) == ["700.00", "0.00", "0.00"]
+  })
+}
+
+test "an outsider is refused first, and spares that cash has replaced can't be cancelled" {
+  with_server(() => {
+    team = set_up_split_work()
+    expect team.bonn.post("/amendments", cash(0)).status() == 403
+    expect team.pisa.post("/amendments", cash(0)).status() == 400
+
+    _ = agree(team, spares(2))
+    _ = agree(team, cash(2))
+    _ = deliver(team, pisa, "P1", 10)
+    expect conflict(propose_amendment(team, cancellation(2))) == "not_unfinished"
+    expect conflict(propose_amendment(team, cancellation(3))) == "too_few_spares"
+    expect team.board.get("/balances").json_at("items.0.cash.owed") == "60.00"
   })
 }
 

@@ -148,6 +148,24 @@ test "a payment counts once, and payments that arrive at once can't overpay" {
   })
 }
 
+test "a payment's date is checked before its agency, and payments are listed a page at a time" {
+  with_server(() => {
+    team = set_up_team()
+    body = `{"reference":"A","amount":100,"paid_on":"2027-01-01"}`
+    expect team.coordinator.post("/agencies/9/payments", body).status() == 404
+    expect team.coordinator.post("/agencies/9/payments", body.replace("2027", "2072")).status()
+      == 400
+
+    for reference in ["A", "B", "C"] { _ = created(send_payment(team, reference, 100)) }
+    first = team.board.get("/agencies/1/payments?limit=2")
+    expect first.int_at("items.size") == 2
+    expect [0, 1].map(at => first.text_at("items.{at}.reference")) == ["A", "B"]
+    last = team.board.get("/agencies/1/payments?limit=2&after={first.text_at("next")}")
+    expect last.int_at("items.size") == 1 and last.text_at("items.0.reference") == "C"
+    expect json.parse(last.body).at("next").opt_text() is none
+  })
+}
+
 fn redate(team: Team, payment: Int, paid_on: Str) -> scenarios.Reply {
   scene.propose_correction(team, "payment", payment, json.object().put("paid_on", paid_on).finish())
 }

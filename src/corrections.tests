@@ -302,6 +302,58 @@ test "a corrected report keeps its place among the others" {
   })
 }
 
+test "a report that's voided and entered again goes to the end, which can lower credit" {
+  with_server(() => {
+    team = set_up_split_work()
+    six = deliver(team, pisa, "P1", 6)
+    four = deliver(team, pisa, "P2", 4)
+    _ = created(judge(team, six.batch, "testing", bonn, 0, rejected: 2))
+    expect standing(team, infn) == ["300.00", "0.00", "60.00"]
+
+    _ = put_right(team, "report", four.report)
+    _ = created(judge(team, four.batch, "delivery", pisa, 4))
+    expect statement(team, pisa) == ["180.00", "120.00", "-120.00", "60.00"]
+    expect standing(team, infn) == ["240.00", "60.00", "0.00"]
+  })
+}
+
+test "a correction takes back credit that an amendment granted" {
+  with_server(() => {
+    team = set_up_split_work()
+    four = deliver(team, bonn, "B1", 4)
+    expect statement(team, bonn) == []
+    transfer = agree(team, proposal("transfer", pisa, [3, 0, 0], to: bonn))
+    expect statement(team, bonn) == ["90.00"]
+    expect team.board.get("/credits?institute_id=2").int_at("items.0.amendment_id") == transfer
+
+    proposed = propose_correction(team, "report", four.report, `{"passed":2}`)
+    expect credit_changes(proposed) == ["2 delivery -1 -30.00"]
+    expect standing(team, bmbf)[0] == "90.00"
+    expect approve_correction(team, created(proposed)).status() == 200
+    expect standing(team, bmbf)[0] == "60.00"
+    expect team.board.get("/batches/{four.batch}").int_at("stock.in_transit") == 2
+  })
+}
+
+test "an installation costs the same testers their units, whether it's new or corrected" {
+  with_server(() => {
+    team = set_up_split_work()
+    _ = agree(team, proposal("transfer", bonn, [0, 4, 0], to: pisa))
+    batch = deliver(team, pisa, "P1", 10).batch
+    _ = created(judge(team, batch, "testing", bonn, 3))
+    _ = created(judge(team, batch, "testing", pisa, 4))
+    again = `{"stage":"testing","institute_id":2,"reference":"again","passed":3}`
+    _ = created(team.inspector.post("/batches/{batch}/acceptances", again))
+    report = created(judge(team, batch, "installation", bonn, 2, rejected: 6))
+    expect [infn, bmbf].map(agency => standing(team, agency)[2]) == ["380.00", "100.00"]
+
+    _ = put_right(team, "report", report, `{"passed":4,"rejected":2}`)
+    expect [infn, bmbf].map(agency => standing(team, agency)[2]) == ["160.00", "0.00"]
+    _ = put_right(team, "report", report, `{"passed":2,"rejected":6}`)
+    expect [infn, bmbf].map(agency => standing(team, agency)[2]) == ["380.00", "100.00"]
+  })
+}
+
 test "a test that's put down to the right institute takes its later rejections along" {
   with_server(() => {
     team = set_up_split_work()

@@ -1,4 +1,5 @@
 // What earlier releases stored still opens, counts and can be worked on.
+import json
 import keys
 import sql
 import tasks
@@ -283,6 +284,31 @@ test "of the repeats that an earlier build stored, the board can approve only on
       """)
     expect tasks.map([1, 2], id => decide(team, id, "approve").status()).sorted() == [200, 409]
     expect team.board.get("/balances/total").json_at("committed") == "1660.00"
+  })
+}
+
+test "approving a stored repeat is refused as one, unless it's impossible anyway" {
+  (kind, units, code): (Str, Int, Str?) = each(
+    ("spares", 1, none),
+    ("cancel_spares", 2, "too_few_spares"),
+    ("cash", 7, "not_unfinished"),
+    ("spares", 60_000_000, "too_large"),
+  )
+  with_server(() => {
+    team = set_up_split_work()
+    _ = scene.agree(team, proposal("spares", pisa, [3, 0, 0]))
+    first = scene.agree(team, proposal(kind, pisa, [units, 0, 0]))
+    send_sql("""
+      insert into amendment (component_id, kind, institute_id, delivery, testing, installation,
+        value, reason, proposed_by)
+      select component_id, kind, institute_id, delivery, testing, installation,
+        value, reason, proposed_by from amendment where id = {first}
+      """)
+    refused = decide(team, first + 1, "approve")
+    expect refused.status() == 409 and json.parse(refused.body).at("code").opt_text() == code
+    if code is none {
+      expect refused.text_at("error") == "That repeats an amendment that's already approved."
+    }
   })
 }
 
