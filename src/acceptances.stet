@@ -61,13 +61,13 @@ fn inspect(
 ) -> Created<Acceptance> {
   // The ledger only gets the units that the verdict passed, for the batch's component and the stage
   // and the institute that it names, and once that batch was found to have them waiting.
-  claim before ledger.accept(_, entry, institute_id, units, _) {
-    entry.stage == verdict.stage
+  claim before ledger.accept(_, loaded, institute_id, units, _) {
+    loaded.stage == verdict.stage
       and institute_id == verdict.institute_id
       and units == verdict.passed
-      and any Tx.find_for_update<Batch>(_, _, _) returned some(loaded) {
-        entry.component_id == loaded.component_id
-          and units + verdict.rejected <= loaded.stock.awaiting(verdict.stage)
+      and any Tx.find_for_update<Batch>(_, _, _) returned some(locked) {
+        loaded.component_id == locked.component_id
+          and units + verdict.rejected <= locked.stock.awaiting(verdict.stage)
       }
   }
 
@@ -80,8 +80,8 @@ fn inspect(
     fail error.conflict("That batch is void.", code: "batch_is_void")
   }
 
-  entry = ledger.load(edit tx, batch.component_id, verdict.stage)
-  check_worker(entry.work, batch, verdict)
+  loaded = ledger.load(edit tx, batch.component_id, verdict.stage)
+  check_worker(loaded.work, batch, verdict)
 
   acceptance = tx.execute_one<Acceptance>("""
     insert into {access.acceptances_for(inspector)}
@@ -102,7 +102,7 @@ fn inspect(
     )
   tx.save(batch_rows, batch, Batch { ..batch, stock: after })
 
-  ledger.accept(edit tx, entry, verdict.institute_id, verdict.passed, acceptance.id.value)
+  ledger.accept(edit tx, loaded, verdict.institute_id, verdict.passed, acceptance.id.value)
   if verdict.rejected > 0 { write_off(edit tx, batch, verdict, acceptance.id.value) }
   Created(acceptance)
 }

@@ -108,10 +108,10 @@ fn propose(proposer: Contributor, edit tx: Tx, new: Proposal) -> Created<Amendme
   if new.kind == :cancel_spares { check_spares(edit tx, new.component_id, new.units) }
   var value: Money = 0
   for stage in Stage.all {
-    entry = ledger.load(edit tx, new.component_id, stage)
-    after = entry.amended(change, new.units.at(stage))
+    loaded = ledger.load(edit tx, new.component_id, stage)
+    after = loaded.amended(change, new.units.at(stage))
     check_size(component, after.agreed)
-    value += entry.unit_value * new.units.at(stage)
+    value += loaded.unit_value * new.units.at(stage)
   }
 
   deliveries = ledger.load(edit tx, new.component_id, :delivery)
@@ -209,7 +209,7 @@ fn check_size(component: Component, agreed: Size) {
 
 // This is no part of the ledger's rules, because a correction replays those, and an approved
 // amendment has to stand whatever turns out to have been shipped.
-fn check_shipments(edit tx: Tx, deliveries: ledger.Entry, change: Change, units: Size) {
+fn check_shipments(edit tx: Tx, deliveries: ledger.LoadedStage, change: Change, units: Size) {
   // Whoever gives up deliveries is checked, against its own shipments of this component.
   claim every id: Int {
     if succeeds and change.direction_for(id) * units < 0 {
@@ -258,21 +258,21 @@ fn check_promise(share: Share, given_up: Size, in_transit: Size) {
 // The work may have gone on since the proposal, so this applies all of it or fails.
 fn approve(member: Board, edit tx: Tx, id: Int) -> Amendment {
   // The ledger is only changed as the amendment says, and once this member has approved it.
-  claim before ledger.amend(_, entry, change, units, cause) {
+  claim before ledger.amend(_, loaded, change, units, cause) {
     cause == id and any close(_, _, closed, status, by) returned approved {
       closed == id
         and status == :approved
         and by == member.person.id
         and approved.describes(change)
-        and entry.component_id == approved.component_id
-        and units == approved.units.at(entry.stage)
+        and loaded.component_id == approved.component_id
+        and units == approved.units.at(loaded.stage)
     }
   }
 
   // No stage is left out, or changed twice.
   claim every stage: Stage {
     if succeeds {
-      any ledger.amend(_, entry, _, _, _) returned _ { entry.stage == stage }
+      any ledger.amend(_, loaded, _, _, _) returned _ { loaded.stage == stage }
     }
   }
 
@@ -280,9 +280,9 @@ fn approve(member: Board, edit tx: Tx, id: Int) -> Amendment {
 
   // No approval skips the check of what's in transit.
   claim if succeeds {
-    any check_shipments(_, entry, change, units) returned _ {
-      entry.component_id == result.component_id
-        and entry.stage == :delivery
+    any check_shipments(_, loaded, change, units) returned _ {
+      loaded.component_id == result.component_id
+        and loaded.stage == :delivery
         and result.describes(change)
         and units == result.units.delivery
     }
@@ -298,8 +298,8 @@ fn approve(member: Board, edit tx: Tx, id: Int) -> Amendment {
 
   deliveries = ledger.load(edit tx, amendment.component_id, :delivery)
   for stage in Stage.all {
-    entry = ledger.load(edit tx, amendment.component_id, stage)
-    after = ledger.amend(edit tx, entry, change, amendment.units.at(stage), id)
+    loaded = ledger.load(edit tx, amendment.component_id, stage)
+    after = ledger.amend(edit tx, loaded, change, amendment.units.at(stage), id)
     check_size(component, after.agreed)
   }
 
@@ -331,7 +331,7 @@ fn close(
   account_id: Int,
 ) -> Amendment {
   claim if succeeds {
-    any Tx.find_for_update<Amendment>(_, _, _) returned some(loaded) { loaded.status == :proposed }
+    any Tx.find_for_update<Amendment>(_, _, _) returned some(locked) { locked.status == :proposed }
   }
 
   amendment = error.found(tx.find_for_update<Amendment>(rows, id))

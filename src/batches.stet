@@ -46,14 +46,14 @@ fn show_batch(_: SignedIn<Text>, edit tx: Tx, id: Int) -> Batch {
   error.found(tx.find<Batch>(access.batches(), id))
 }
 
-data Shipment is Json {
+data NewBatch is Json {
   component_id: Int,
   institute_id: Int,
   reference: Reference,
   units: Quantity,
 }
 
-fn ship(sender: Contributor, edit tx: Tx, new: Shipment) -> Created<Batch> {
+fn ship(sender: Contributor, edit tx: Tx, new: NewBatch) -> Created<Batch> {
   if not sender.acts_for(new.institute_id) {
     fail error.forbidden("You may only record your own institute's shipments.")
   }

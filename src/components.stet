@@ -78,12 +78,12 @@ data ComponentView is Json { component: format.Flat<Component>, stages: List<Sta
 fn show_component(_: SignedIn<Text>, edit tx: Tx, id: Int) -> ComponentView {
   component = error.found(tx.find<Component>(access.components(), id))
   views = Stage.all.map(stage => {
-    entry = ledger.load(edit tx, id, stage)
-    shares = entry.work.shares.map((institute_id, share) => {
+    loaded = ledger.load(edit tx, id, stage)
+    shares = loaded.work.shares.map((institute_id, share) => {
       ShareView { institute_id, share: format.Flat(share) }
     })
 
-    StageView { stage, unit_value: entry.unit_value, agreed: entry.work.agreed, shares }
+    StageView { stage, unit_value: loaded.unit_value, agreed: loaded.work.agreed, shares }
   })
 
   ComponentView { component: format.Flat(component), stages: views }

@@ -135,7 +135,7 @@ pub fn Entry.correct(
       corrected = corrected_report(report, after)
       replay = replay_with(edit tx, batch.component_id, corrected)
       tx.save(access.acceptances_to_correct(member), report, corrected)
-      tx.save(batches, batch, Batch { ..batch, stock: replay.shipments[report.batch_id].stock })
+      tx.save(batches, batch, Batch { ..batch, stock: replay.batches[report.batch_id].stock })
       for stage in Stage.all {
         stored = ledger.load(edit tx, batch.component_id, stage)
         changes += stored.credit_changes(replay.works[Int(stage)])
@@ -155,17 +155,10 @@ pub fn Entry.correct(
 fn corrected_shipment(edit tx: Tx, batch: Batch, after: Figures?) -> Batch {
   units = after?.units else batch.units
   var replay = history.start(edit tx, batch.component_id)
-  replay.shipments[batch.id.value].stock = Stock {
-    in_transit: if after is none { 0 } else { units },
-  }
+  replay.batches[batch.id.value].stock = Stock { in_transit: if after is none { 0 } else { units } }
 
   run(edit replay, history.events(edit tx, batch.component_id))
-  Batch {
-    ..copy batch,
-    units,
-    stock: replay.shipments[batch.id.value].stock,
-    is_void: after is none,
-  }
+  Batch { ..copy batch, units, stock: replay.batches[batch.id.value].stock, is_void: after is none }
 }
 
 fn corrected_report(report: Acceptance, after: Figures?) -> Acceptance {

@@ -4,7 +4,7 @@ import server/db { Tx }
 import ./access
 import ./amendments { Kind }
 import ./ledger
-import ./replay { Approval, Event, Replay, Report, Shipment }
+import ./replay { Approval, Event, Replay, Report, BatchState }
 import ./stages { Stage, StageUnits }
 import ./stock { Stock }
 
@@ -22,9 +22,9 @@ pub fn start(edit tx: Tx, component_id: Int) -> Replay {
       ledger.as_pledged(edit tx, component_id, :testing),
       ledger.as_pledged(edit tx, component_id, :installation),
     ],
-    shipments: Map.of(batches, batch => {
+    batches: Map.of(batches, batch => {
       stock = Stock { in_transit: batch.in_transit }
-      (batch.id, Shipment { shipper_id: batch.institute_id, stock })
+      (batch.id, BatchState { shipper_id: batch.institute_id, stock })
     }),
   }
 }

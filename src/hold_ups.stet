@@ -81,8 +81,8 @@ fn hold_up(edit tx: Tx, component: Component, today: time.Date) -> HoldUp {
   for stage in Stage.all {
     missing = component.quantity - all_batches.past(stage)
     if missing <= 0 { continue }
-    entry = ledger.load(edit tx, component.id.value, stage)
-    shortfalls.push(Shortfall { stage, missing, awaited_from: awaited_from(entry.work) })
+    loaded = ledger.load(edit tx, component.id.value, stage)
+    shortfalls.push(Shortfall { stage, missing, awaited_from: awaited_from(loaded.work) })
   }
 
   HoldUp {

@@ -11,7 +11,7 @@ import ./work { Share, Work }
 
 // One stage of a component, as it was loaded. It's stale after a change, so load it again for the
 // next. `unit_value` is what one unit earns at this stage.
-pub type Entry {
+pub type LoadedStage {
   pub readonly component_id: Int,
   pub readonly stage: Stage,
   pub readonly unit_value: Amount,
@@ -38,7 +38,7 @@ pub fn open(edit tx: Tx, component_id: Int, stage: Stage, unit_value: Amount, wo
 }
 
 // The component has to exist.
-pub fn load(edit tx: Tx, component_id: Int, stage: Stage) -> Entry {
+pub fn load(edit tx: Tx, component_id: Int, stage: Stage) -> LoadedStage {
   claim if succeeds {
     result.component_id == component_id and result.stage == stage
   }
@@ -54,9 +54,9 @@ pub fn load(edit tx: Tx, component_id: Int, stage: Stage) -> Entry {
     where component_id = {component_id} and stage = {stage} order by institute_id
     """)
   by_institute = Map.of(shares, each => (each.institute_id, each.share))
-  loaded = Work.of(row.quantity, row.agreed, by_institute)
+  work = Work.of(row.quantity, row.agreed, by_institute)
     else panic("the database refuses shares that break Work's rules")
-  Entry { component_id, stage, unit_value: row.unit_value, work: loaded }
+  LoadedStage { component_id, stage, unit_value: row.unit_value, work }
 }
 
 data PledgeRow is Row { institute_id: Int, pledged: Size }
@@ -72,29 +72,41 @@ pub fn as_pledged(edit tx: Tx, component_id: Int, stage: Stage) -> Work {
   Work.of(quantity, quantity, shares) else panic("pledges keep Work's rules")
 }
 
-pub fn accept(edit tx: Tx, entry: Entry, institute_id: Int, units: Size, acceptance_id: Int) {
-  claim before save(_, loaded, saved) {
-    identical(loaded, entry) and only_moves_good(entry.work, saved, institute_id, units)
+pub fn accept(
+  edit tx: Tx,
+  loaded: LoadedStage,
+  institute_id: Int,
+  units: Size,
+  acceptance_id: Int,
+) {
+  claim before save(_, base, saved) {
+    identical(base, loaded) and only_moves_good(loaded.work, saved, institute_id, units)
   }
 
   claim if succeeds { save returned _ }
 
-  var after = copy entry.work
+  var after = copy loaded.work
   after.accept(institute_id, units)
-  save(edit tx, entry, after)
-  record_movement(edit tx, entry, institute_id, units, acceptance_id)
-  record_credit(edit tx, entry, after, acceptance_id: acceptance_id)
+  save(edit tx, loaded, after)
+  record_movement(edit tx, loaded, institute_id, units, acceptance_id)
+  record_credit(edit tx, loaded, after, acceptance_id: acceptance_id)
 }
 
-pub fn write_off(edit tx: Tx, entry: Entry, institute_id: Int, units: Size, acceptance_id: Int) {
-  claim before save(_, loaded, saved) {
-    identical(loaded, entry) and only_moves_good(entry.work, saved, institute_id, -units)
+pub fn write_off(
+  edit tx: Tx,
+  loaded: LoadedStage,
+  institute_id: Int,
+  units: Size,
+  acceptance_id: Int,
+) {
+  claim before save(_, base, saved) {
+    identical(base, loaded) and only_moves_good(loaded.work, saved, institute_id, -units)
   }
 
-  var after = copy entry.work
+  var after = copy loaded.work
   after.write_off(institute_id, units)
-  save(edit tx, entry, after)
-  record_movement(edit tx, entry, institute_id, -units, acceptance_id)
+  save(edit tx, loaded, after)
+  record_movement(edit tx, loaded, institute_id, -units, acceptance_id)
 }
 
 // One institute's good units move by that much, and credit only rises as far as they do. Nothing is
@@ -157,7 +169,7 @@ pub fn Change.apply(self, edit work: Work, units: Size) -> Bool {
 }
 
 // Returns the work as the change would leave it, and saves nothing.
-pub fn Entry.amended(self, change: Change, units: Size) -> Work {
+pub fn LoadedStage.amended(self, change: Change, units: Size) -> Work {
   // It's refused exactly when it would take away finished units, or ones that the assembly needs.
   claim fails == match change {
     :transfer(giver, _) | :cash(giver) =>
@@ -194,19 +206,25 @@ pub fn Entry.amended(self, change: Change, units: Size) -> Work {
   after
 }
 
-pub fn amend(edit tx: Tx, entry: Entry, change: Change, units: Size, amendment_id: Int) -> Work {
-  claim before save(_, loaded, saved) {
-    identical(loaded, entry)
-      and any Entry.amended(from, made, count) returned work {
-        identical(from, entry) and made == change and count == units and identical(work, saved)
+pub fn amend(
+  edit tx: Tx,
+  loaded: LoadedStage,
+  change: Change,
+  units: Size,
+  amendment_id: Int,
+) -> Work {
+  claim before save(_, base, saved) {
+    identical(base, loaded)
+      and any LoadedStage.amended(from, made, count) returned work {
+        identical(from, loaded) and made == change and count == units and identical(work, saved)
       }
   }
 
   claim if succeeds { save returned _ }
 
-  after = entry.amended(change, units)
-  save(edit tx, entry, after)
-  record_credit(edit tx, entry, after, amendment_id: amendment_id)
+  after = loaded.amended(change, units)
+  save(edit tx, loaded, after)
+  record_credit(edit tx, loaded, after, amendment_id: amendment_id)
   after
 }
 
@@ -214,7 +232,7 @@ pub data CreditChange { institute_id: Int, stage: Stage, units: Int, amount: Mon
 pub CreditChange is Json { is_saved = true }
 
 // Who would gain or lose credit if the work became `after`, by institute id.
-pub fn Entry.credit_changes(self, after: Work) -> List<CreditChange> {
+pub fn LoadedStage.credit_changes(self, after: Work) -> List<CreditChange> {
   // Each line is a real change, at the stage's value.
   claim every change in result {
     change.stage == @stage and change.units != 0 and change.amount == @unit_value * change.units
@@ -240,79 +258,85 @@ pub fn Entry.credit_changes(self, after: Work) -> List<CreditChange> {
 
 // Makes the stage what a replay found, after a correction to one of this batch's reports. It's the
 // only way for credit to fall.
-pub fn restate(edit tx: Tx, entry: Entry, after: Work, batch_id: Int, correction_id: Int) {
-  claim before save(_, loaded, saved) { identical(loaded, entry) and identical(saved, after) }
+pub fn restate(edit tx: Tx, loaded: LoadedStage, after: Work, batch_id: Int, correction_id: Int) {
+  claim before save(_, base, saved) { identical(base, loaded) and identical(saved, after) }
   claim if succeeds { save returned _ }
 
   // The replay can't have seen a report or an approval that overlaps this transaction. So change
   // the row that they wait for, and then one of the two has to run again.
-  if entry.stage == :delivery {
+  if loaded.stage == :delivery {
     tx.must_change("""
       update {access.work_for_ledger()} set agreed = agreed
-      where component_id = {entry.component_id} and stage = {entry.stage}
+      where component_id = {loaded.component_id} and stage = {loaded.stage}
       """)
   }
 
-  save(edit tx, entry, after)
+  save(edit tx, loaded, after)
   for institute_id, share in after.shares {
-    units = share.good - entry.work.share_of(institute_id).good
+    units = share.good - loaded.work.share_of(institute_id).good
     if units == 0 { continue }
     tx.execute("""
       insert into {access.movements_for_ledger()}
         (correction_id, batch_id, component_id, stage, institute_id, units)
-      values ({correction_id}, {batch_id}, {entry.component_id}, {entry.stage}, {institute_id}, {units})
+      values ({correction_id}, {batch_id}, {loaded.component_id}, {loaded.stage}, {institute_id}, {units})
       """)
   }
 
-  record_credit(edit tx, entry, after, correction_id: correction_id)
+  record_credit(edit tx, loaded, after, correction_id: correction_id)
 }
 
-fn record_movement(edit tx: Tx, entry: Entry, institute_id: Int, units: Int, acceptance_id: Int) {
+fn record_movement(
+  edit tx: Tx,
+  loaded: LoadedStage,
+  institute_id: Int,
+  units: Int,
+  acceptance_id: Int,
+) {
   if units == 0 { return }
   tx.execute("""
     insert into {access.movements_for_ledger()}
       (acceptance_id, batch_id, component_id, stage, institute_id, units)
     values ({acceptance_id}, (select batch_id from {access.acceptances()} where id = {acceptance_id}),
-      {entry.component_id}, {entry.stage}, {institute_id}, {units})
+      {loaded.component_id}, {loaded.stage}, {institute_id}, {units})
     """)
 }
 
 fn record_credit(
   edit tx: Tx,
-  entry: Entry,
+  loaded: LoadedStage,
   after: Work,
   acceptance_id: Int? = none,
   amendment_id: Int? = none,
   correction_id: Int? = none,
 ) {
-  for change in entry.credit_changes(after) {
+  for change in loaded.credit_changes(after) {
     tx.execute("""
       insert into {access.credits_for_ledger()}
         (component_id, stage, institute_id, units, amount, acceptance_id, amendment_id, correction_id)
-      values ({entry.component_id}, {change.stage}, {change.institute_id}, {change.units},
+      values ({loaded.component_id}, {change.stage}, {change.institute_id}, {change.units},
         {change.amount}, {acceptance_id}, {amendment_id}, {correction_id})
       """)
   }
 }
 
-fn save(edit tx: Tx, entry: Entry, after: Work) {
+fn save(edit tx: Tx, loaded: LoadedStage, after: Work) {
   // A transaction may save several stages, in any order. So all of a component's writers first wait
   // for this one row, or two of them could deadlock.
   tx.execute("""
     select 1 from {access.work_for_ledger()}
-    where component_id = {entry.component_id} and stage = {Stage.delivery} for no key update
+    where component_id = {loaded.component_id} and stage = {Stage.delivery} for no key update
     """)
 
-  if after.agreed != entry.work.agreed {
+  if after.agreed != loaded.work.agreed {
     tx.must_change("""
       update {access.work_for_ledger()} set agreed = {after.agreed}
-      where component_id = {entry.component_id} and stage = {entry.stage}
+      where component_id = {loaded.component_id} and stage = {loaded.stage}
       """)
   }
 
   for institute_id, share in after.shares {
-    if share != entry.work.share_of(institute_id) {
-      save_share(edit tx, entry.component_id, entry.stage, institute_id, share)
+    if share != loaded.work.share_of(institute_id) {
+      save_share(edit tx, loaded.component_id, loaded.stage, institute_id, share)
     }
   }
 }

@@ -20,10 +20,10 @@ pub data Approval { amendment_id: Int, change: Change, units: StageUnits }
 pub type Event = report(Report) | approval(Approval)
 
 // `tested` has the units that await installation, in the order that they were tested.
-pub data Shipment { shipper_id: Int, stock: Stock, tested: Deque<Lot> = Deque() }
+pub data BatchState { shipper_id: Int, stock: Stock, tested: Deque<Lot> = Deque() }
 
-// `works` is by stage, and `shipments` is by batch id.
-pub data Replay { works: [Work; 3], shipments: Map<Int, Shipment> }
+// `works` is by stage, and `batches` is by batch id.
+pub data Replay { works: [Work; 3], batches: Map<Int, BatchState> }
 
 // What an event adds to a stage's agreed units, and to an institute's promise and sum in cash
 // there.
@@ -92,22 +92,20 @@ fn Replay.inspect(edit self, report: Report) -> Bool {
   }
 
   Report { stage, institute_id, passed, rejected, .. } = report
-  edit shipment = @shipments.get(report.batch_id) else panic("a report refers to its batch")
-  if not may_work(@works[Int(stage)], stage, shipment.shipper_id, institute_id) { return false }
-  shipment.stock = shipment.stock.inspected(stage, passed, rejected) else return false
+  edit batch = @batches.get(report.batch_id) else panic("a report refers to its batch")
+  if not may_work(@works[Int(stage)], stage, batch.shipper_id, institute_id) { return false }
+  batch.stock = batch.stock.inspected(stage, passed, rejected) else return false
 
   @works[Int(stage)].accept(institute_id, passed)
   if stage != :delivery {
-    @works[Int(Stage.delivery)].write_off(shipment.shipper_id, rejected)
+    @works[Int(Stage.delivery)].write_off(batch.shipper_id, rejected)
   }
 
-  if stage == :testing {
-    shipment.tested.push_back(Lot { institute_id, units: passed })
-  }
+  if stage == :testing { batch.tested.push_back(Lot { institute_id, units: passed }) }
 
   if stage == :installation {
-    _ = take_first(edit shipment.tested, passed)
-    for lot in take_first(edit shipment.tested, rejected) {
+    _ = take_first(edit batch.tested, passed)
+    for lot in take_first(edit batch.tested, rejected) {
       @works[Int(Stage.testing)].write_off(lot.institute_id, lot.units)
     }
   }

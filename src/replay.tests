@@ -11,7 +11,7 @@ fn pledged_by(institute_id: Int) -> Work {
 fn start() -> Replay {
   Replay {
     works: [pledged_by(pisa), pledged_by(bonn), pledged_by(bonn)],
-    shipments: Map.of_pairs([(1, Shipment { shipper_id: pisa, stock: Stock { in_transit: 20 } })]),
+    batches: Map.of_pairs([(1, BatchState { shipper_id: pisa, stock: Stock { in_transit: 20 } })]),
   }
 }
 
@@ -35,7 +35,7 @@ test "credit depends on whether a rejection came before a delivery or after it" 
   failed = report(:testing, bonn, 4, rejected: 2)
   expect replayed([six, failed, four]).works[0].share_of(pisa).credited == 8
   expect replayed([six, four, failed]).works[0].share_of(pisa).credited == 10
-  expect replayed([six, four, failed]).shipments[1].stock
+  expect replayed([six, four, failed]).batches[1].stock
     == Stock { in_transit: 10, awaiting_test: 4, awaiting_installation: 4, rejected: 2 }
 }
 
