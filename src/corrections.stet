@@ -10,10 +10,10 @@ import server/row_ids { Id }
 import server/verbs { Verbs }
 import ./access { Board, Corrections, Reader, Recorder }
 import ./amendments { Reason, Status }
-import ./balances
 import ./entries { Figures, Kind }
 import ./fields { Paging }
 import ./ledger { CreditChange }
+import ./payments
 
 pub fn add_routes(edit router: http.Router<Text>) {
   router.query("GET /corrections", list_corrections)
@@ -81,7 +81,7 @@ fn propose(proposer: Recorder, edit tx: Tx, new: Proposal) -> Created<Correction
 
   before = entry.figures()
   after = new.to.map(to => before.changed(to))
-  if new.to?.paid_on is some(date) { balances.check_has_happened("to.paid_on", date) }
+  if new.to?.paid_on is some(date) { payments.check_has_happened("to.paid_on", date) }
 
   rows = access.corrections_for(proposer)
   open = tx.one<Int>("""

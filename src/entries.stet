@@ -6,10 +6,11 @@ import time { Date }
 import server/db { Tx }
 import ./acceptances { Acceptance }
 import ./access { Board }
-import ./balances { Paid, Payment }
+import ./balances
 import ./batches { Batch }
 import ./history
 import ./ledger { CreditChange }
+import ./payments { Paid, Payment }
 import ./replay { Event, Replay, Report }
 import ./stages { Quantity, Stage, Units }
 import ./stock { Stock }

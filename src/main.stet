@@ -23,6 +23,7 @@ import ./database
 import ./entries
 import ./hold_ups
 import ./ledger
+import ./payments
 import ./queries
 
 // Only these handlers change the ledger, so their claims cover any route that's added later.
@@ -49,6 +50,7 @@ fn add_routes(edit router: http.Router<Text>) {
   acceptances.add_routes(edit router)
   amendments.add_routes(edit router)
   balances.add_routes(edit router)
+  payments.add_routes(edit router)
   corrections.add_routes(edit router)
   credits.add_routes(edit router)
   hold_ups.add_routes(edit router)
