@@ -10,6 +10,7 @@ import ./access { Acceptances, Inspector }
 import ./batches { Batch }
 import ./fields { Paging, Reference }
 import ./ledger
+import ./queries { ListRoute }
 import ./replay
 import ./stages { Stage, Units }
 import ./stock { Lot, Stock }
@@ -19,6 +20,8 @@ pub fn add_routes(edit router: http.Router<Text>) {
   router.query("GET /batches/:batch_id/acceptances", list_acceptances)
   router.change("POST /batches/:batch_id/acceptances", inspect)
 }
+
+pub const lists: List<ListRoute> = [queries.unfiltered("/batches/:batch_id/acceptances")]
 
 // `institute_id` is who did the stage's work, and `reference` names the laboratory's report.
 pub data Acceptance is Json, Row {

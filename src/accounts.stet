@@ -11,6 +11,7 @@ import server/verbs { Verbs }
 import ./access { Accounts, Admin, Role }
 import ./collaboration
 import ./fields { Name, Paging }
+import ./queries { ListRoute }
 
 pub fn add_routes(edit router: http.Router<Text>) {
   router.query("GET /accounts", list_accounts)
@@ -20,6 +21,8 @@ pub fn add_routes(edit router: http.Router<Text>) {
   router.change("POST /accounts/:id/token", replace_token, key: :ignored)
   router.change("DELETE /accounts/:id/token", revoke_token, key: :ignored)
 }
+
+pub const lists: List<ListRoute> = [queries.unfiltered("/accounts")]
 
 data NewAccount is Json { name: Name, role: Role, institute_id: Int? = none }
 data Account is Json, Row { id: Id<Accounts>, name: Text, role: Role, institute_id: Int? }

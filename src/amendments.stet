@@ -14,6 +14,7 @@ import ./components { Component }
 import ./fields { Paging }
 import ./ledger { Change }
 import ./money { Money }
+import ./queries { ListRoute }
 import ./stages { Stage, StageUnits, max_units }
 import ./work { Share }
 
@@ -25,6 +26,8 @@ pub fn add_routes(edit router: http.Router<Text>) {
   router.change("POST /amendments/:id/reject", reject)
   router.change("POST /amendments/:id/withdraw", withdraw)
 }
+
+pub const lists: List<ListRoute> = [queries.filtered_by<Filter>("/amendments")]
 
 pub type Kind = transfer | cash | spares | cancel_spares
 pub Kind is Json

@@ -11,11 +11,14 @@ import ./access { Payments, Stakeholder }
 import ./fields { Paging }
 import ./hold_ups
 import ./money { Money }
+import ./queries { ListRoute }
 
 pub fn add_routes(edit router: http.Router<Text>) {
   router.query("GET /balances", list_balances)
   router.query("GET /balances/total", show_total)
 }
+
+pub const lists: List<ListRoute> = [queries.unfiltered("/balances")]
 
 // `promised` and `credited` are in kind, and `in_cash` is the work that cash has replaced.
 data Sums is Row {

@@ -11,6 +11,7 @@ import ./collaboration { laboratory_id }
 import ./components
 import ./fields { Paging, Reference }
 import ./ledger
+import ./queries { ListRoute }
 import ./stages { Quantity, Stage }
 import ./stock { Stock }
 
@@ -19,6 +20,8 @@ pub fn add_routes(edit router: http.Router<Text>) {
   router.query("GET /batches/:id", show_batch)
   router.change("POST /batches", ship)
 }
+
+pub const lists: List<ListRoute> = [queries.filtered_by<Filter>("/batches")]
 
 // `institute_id` is who shipped it, and `reference` is their own name for it. A void one has no
 // stock.

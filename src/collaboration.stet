@@ -9,6 +9,7 @@ import server/verbs { Verbs }
 import ./access { Agencies, Coordinator, Institutes }
 import ./fields { Name, Paging }
 import ./money { Amount }
+import ./queries { ListRoute }
 
 // The host laboratory is listed as an institute, so that it can ship and work on the units that
 // cash pays for. It has no agency, promises nothing and earns nothing.
@@ -20,6 +21,11 @@ pub fn add_routes(edit router: http.Router<Text>) {
   router.query("GET /institutes", list_institutes)
   router.change("POST /institutes", add_institute)
 }
+
+pub const lists: List<ListRoute> = [
+  queries.unfiltered("/agencies"),
+  queries.unfiltered("/institutes"),
+]
 
 // `cash_pledge` is the part of the agency's share that it agreed to pay in cash from the start.
 data NewAgency is Json { name: Name, cash_pledge: Amount = 0 }

@@ -14,6 +14,7 @@ import ./collaboration
 import ./fields { Name, Paging }
 import ./ledger
 import ./money { Amount }
+import ./queries { ListRoute }
 import ./stages { Percentages, Quantity, Stage, StageUnits }
 import ./work { Share, Work }
 
@@ -25,6 +26,11 @@ pub fn add_routes(edit router: http.Router<Text>) {
   router.change("POST /components", add_component)
   router.change("PUT /components/:id/due-date", reschedule)
 }
+
+pub const lists: List<ListRoute> = [
+  queries.unfiltered("/assemblies"),
+  queries.filtered_by<Filter>("/components"),
+]
 
 data NewAssembly is Json { name: Name }
 pub data Assembly is Json, Row { id: Id<Assemblies>, name: Text }

@@ -14,6 +14,7 @@ import ./entries { Figures, Kind }
 import ./fields { Paging }
 import ./ledger { CreditChange }
 import ./payments
+import ./queries { ListRoute }
 
 pub fn add_routes(edit router: http.Router<Text>) {
   router.query("GET /corrections", list_corrections)
@@ -23,6 +24,8 @@ pub fn add_routes(edit router: http.Router<Text>) {
   router.change("POST /corrections/:id/reject", reject)
   router.change("POST /corrections/:id/withdraw", withdraw)
 }
+
+pub const lists: List<ListRoute> = [queries.filtered_by<Filter>("/corrections")]
 
 data Proposal is Json {
   kind: Kind,

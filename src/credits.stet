@@ -7,9 +7,12 @@ import server/verbs { Verbs }
 import ./access
 import ./fields { Paging }
 import ./money { Money }
+import ./queries { ListRoute }
 import ./stages { Stage }
 
 pub fn add_routes(edit router: http.Router<Text>) { router.query("GET /credits", list_credits) }
+
+pub const lists: List<ListRoute> = [queries.filtered_by<Filter>("/credits")]
 
 // It comes from an acceptance, an amendment that let accepted spares count, or a correction. Only a
 // correction's can be negative.

@@ -15,6 +15,7 @@ import ./components { Assembly, Component }
 import ./fields { Paging }
 import ./ledger
 import ./money { Money }
+import ./queries { ListRoute }
 import ./stages { Stage }
 import ./stock { Stock }
 import ./work { Work }
@@ -22,6 +23,8 @@ import ./work { Work }
 pub fn add_routes(edit router: http.Router<Text>) {
   router.query("GET /assemblies/:id/hold-ups", list_hold_ups)
 }
+
+pub const lists: List<ListRoute> = [queries.filtered_by<Filter>("/assemblies/:id/hold-ups")]
 
 // `unfinished` units have still to earn the stage's value. `replacements` have earned it, and were
 // rejected later.

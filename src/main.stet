@@ -57,6 +57,18 @@ fn add_routes(edit router: http.Router<Text>) {
   router.health("/healthz", can_reach_database)
 }
 
+const lists = accounts.lists
+  + collaboration.lists
+  + components.lists
+  + batches.lists
+  + acceptances.lists
+  + amendments.lists
+  + balances.lists
+  + payments.lists
+  + corrections.lists
+  + credits.lists
+  + hold_ups.lists
+
 // A database that has gone silent would otherwise keep the check waiting.
 fn can_reach_database() -> Bool {
   _ = tasks.limit_waits(3s, () => db.one<Int>("select 1")) catch _ { return false }
@@ -95,7 +107,7 @@ pub fn main() {
         request => access.sign_in(request, admin_token),
         http.json_errors,
         add_routes,
-        order: queries.Strict {},
+        order: queries.Strict { lists },
       )
     }
   })

@@ -11,11 +11,14 @@ import ./access { Coordinator, Payments, Stakeholder }
 import ./balances
 import ./fields { Paging, Reference }
 import ./money { Amount }
+import ./queries { ListRoute }
 
 pub fn add_routes(edit router: http.Router<Text>) {
   router.query("GET /agencies/:agency_id/payments", list_payments)
   router.change("POST /agencies/:agency_id/payments", add_payment)
 }
+
+pub const lists: List<ListRoute> = [queries.unfiltered("/agencies/:agency_id/payments")]
 
 pub type Paid = Amount where it > 0
 
