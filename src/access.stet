@@ -44,6 +44,10 @@ pub fn sign_in(request: http.SignInRequest, admin_token: keys.Key) -> auth.SignI
 // An account has an `institute_id` exactly when its role is :institute.
 pub data Person is Row { id: Int, role: Role, institute_id: Int? }
 
+pub fn Person.may_withdraw(self, proposed_by: Int) -> Bool {
+  @id == proposed_by or @role == :coordinator
+}
+
 fn admit_one_of(allowed: [Role], by: SignedIn<Text>, edit tx: Tx) -> Person {
   id = by.id.to_int() else panic("sign_in returns an account's id")
   person = tx.find<Person>(Accounts.rows(), id) else panic("accounts are never deleted")

@@ -11,6 +11,7 @@ import server/verbs { Verbs }
 import ./access { Amendments, Board, Contributor }
 import ./collaboration
 import ./components { Component }
+import ./decisions { Decidable, Open, Progress, Reason, Status }
 import ./fields { Paging }
 import ./ledger { Change }
 import ./money { Money }
@@ -32,12 +33,6 @@ pub const lists: List<ListRoute> = [queries.filtered_by<Filter>("/amendments")]
 pub type Kind = transfer | cash | spares | cancel_spares
 pub Kind is Json
 pub Kind is Row
-
-pub type Status = proposed | approved | rejected | withdrawn
-pub Status is Json
-pub Status is Row
-
-pub type Reason = Text where 1 <= it.char_count() <= 2000
 
 // `institute_id` is the one that gives up the units, or for new spares, their supplier.
 // `in_addition_to` asks for a second lot, by naming the latest approved amendment with these terms.
@@ -66,11 +61,14 @@ data Amendment is Json, Row {
   value: Money,
   reason: Text,
   addition: format.Flat<Addition>,
-  status: Status,
-  proposed_by: Int,
-  proposed_at: Moment,
-  closed_by: Int?,
-  closed_at: Moment?,
+  progress: format.Flat<Progress>,
+}
+
+Amendment is Decidable {
+  Table = Amendments
+  noun = "amendment"
+  noun_with_article = "an amendment"
+  fn progress(self) -> Progress { @progress.value }
 }
 
 data Filter is http.Query { component_id: Int? = none, status: Status? = none }
@@ -262,14 +260,15 @@ fn check_promise(share: Share, given_up: Size, in_transit: Size) {
 fn approve(member: Board, edit tx: Tx, id: Int) -> Amendment {
   // The ledger is only changed as the amendment says, and once this member has approved it.
   claim before ledger.amend(_, loaded, change, units, cause) {
-    cause == id and any close(_, _, closed, status, by) returned approved {
-      closed == id
-        and status == :approved
-        and by == member.person.id
-        and approved.describes(change)
-        and loaded.component_id == approved.component_id
-        and units == approved.units.at(loaded.stage)
-    }
+    cause == id
+      and any Open<Amendment>.close(closed, _, status, by, _) returned approved {
+        closed.id == id
+          and status == :approved
+          and by == member.person.id
+          and approved.describes(change)
+          and loaded.component_id == approved.component_id
+          and units == approved.units.at(loaded.stage)
+      }
   }
 
   // No stage is left out, or changed twice.
@@ -291,7 +290,8 @@ fn approve(member: Board, edit tx: Tx, id: Int) -> Amendment {
     }
   }
 
-  amendment = close(edit tx, access.amendments_to_decide(member), id, :approved, member.person.id)
+  open = Open<Amendment>.find(edit tx, access.amendments_to_decide(member), id)
+  amendment = open.close(edit tx, :approved, member.person.id, also: "turn = nextval('turns')")
   component = tx.find<Component>(access.components(), amendment.component_id)
     else panic("an amendment refers to its component")
   change = change_of(amendment.kind, amendment.institute_id, amendment.to_institute_id)
@@ -313,38 +313,10 @@ fn approve(member: Board, edit tx: Tx, id: Int) -> Amendment {
 }
 
 fn reject(member: Board, edit tx: Tx, id: Int) -> Amendment {
-  close(edit tx, access.amendments_to_decide(member), id, :rejected, member.person.id)
+  open = Open<Amendment>.find(edit tx, access.amendments_to_decide(member), id)
+  open.close(edit tx, :rejected, member.person.id)
 }
 
 fn withdraw(proposer: Contributor, edit tx: Tx, id: Int) -> Amendment {
-  rows = access.amendments_for(proposer)
-  amendment = error.found(tx.find<Amendment>(rows, id))
-  if amendment.proposed_by != proposer.person.id and proposer.person.role != :coordinator {
-    fail error.forbidden("Only its proposer or the coordinator may withdraw an amendment.")
-  }
-
-  close(edit tx, rows, id, :withdrawn, proposer.person.id)
-}
-
-fn close(
-  edit tx: Tx,
-  rows: sql.Writable<Amendments, sql.Everyone>,
-  id: Int,
-  status: Status,
-  account_id: Int,
-) -> Amendment {
-  claim if succeeds {
-    any Tx.find_for_update<Amendment>(_, _, _) returned some(locked) { locked.status == :proposed }
-  }
-
-  amendment = error.found(tx.find_for_update<Amendment>(rows, id))
-  if amendment.status != :proposed {
-    fail error.conflict("That amendment is already {amendment.status}.", code: "already_closed")
-  }
-
-  row.required(tx.execute_one<Amendment>("""
-    update {rows} set status = {status}, closed_by = {account_id}, closed_at = now(),
-      turn = nextval('turns')
-    where id = {id} returning *
-    """))
+  decisions.withdraw<Amendment>(edit tx, access.amendments_for(proposer), id, proposer.person)
 }

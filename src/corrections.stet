@@ -9,7 +9,7 @@ import server/row
 import server/row_ids { Id }
 import server/verbs { Verbs }
 import ./access { Board, Corrections, Reader, Recorder }
-import ./amendments { Reason, Status }
+import ./decisions { Decidable, Open, Progress, Reason, Status }
 import ./entries { Figures, Kind }
 import ./fields { Paging }
 import ./ledger { CreditChange }
@@ -48,11 +48,14 @@ data Correction is Json, Row {
   void: Bool,
   revision: format.Flat<Revision>,
   credit_changes: json.AsText<List<CreditChange>>,
-  status: Status,
-  proposed_by: Int,
-  proposed_at: Moment,
-  closed_by: Int?,
-  closed_at: Moment?,
+  progress: format.Flat<Progress>,
+}
+
+Correction is Decidable {
+  Table = Corrections
+  noun = "correction"
+  noun_with_article = "a correction"
+  fn progress(self) -> Progress { @progress.value }
 }
 
 data Filter is http.Query { status: Status? = none }
@@ -117,63 +120,40 @@ fn propose(proposer: Recorder, edit tx: Tx, new: Proposal) -> Created<Correction
 fn approve(member: Board, edit tx: Tx, id: Int) -> Correction {
   // The entry that an open correction names gets that correction's figures, once.
   claim before entries.Entry.correct(entry, _, _, after, cause) {
-    cause == id and any find_open(_, _, found) returned correction {
-      found == id
-        and after == correction.revision.value.after?.value
-        and any entries.find(_, kind, entry_id) returned some(named) {
-          kind == correction.kind and entry_id == correction.entry_id and identical(named, entry)
-        }
-    }
+    cause == id
+      and any Open<Correction>.find(_, _, _) returned pending {
+        pending.id == id
+          and after == pending.row.revision.value.after?.value
+          and any entries.find(_, kind, entry_id) returned some(named) {
+            kind == pending.row.kind
+              and entry_id == pending.row.entry_id
+              and identical(named, entry)
+          }
+      }
   }
 
   claim entries.Entry.correct.calls.size <= 1
 
   // It only succeeds if the entry is corrected, and the correction is closed in this member's name.
   claim if succeeds {
-    entries.Entry.correct returned _ and any close(_, _, _, status, by) returned _ {
-      status == :approved and by == member.person.id
-    }
+    entries.Entry.correct returned _
+      and any Open<Correction>.close(_, _, status, by, _) returned _ {
+        status == :approved and by == member.person.id
+      }
   }
 
-  rows = access.corrections_to_decide(member)
-  open = find_open(edit tx, rows, id)
-  entry = entries.find(edit tx, open.kind, open.entry_id) else panic("entries are never deleted")
-  changes = entry.correct(edit tx, member, open.revision.value.after?.value, id)
-  tx.save(rows, open, Correction { ..copy open, credit_changes: json.AsText(changes) })
-  close(edit tx, rows, open, :approved, member.person.id)
+  open = Open<Correction>.find(edit tx, access.corrections_to_decide(member), id)
+  entry =
+    entries.find(edit tx, open.row.kind, open.row.entry_id) else panic("entries are never deleted")
+  changes = entry.correct(edit tx, member, open.row.revision.value.after?.value, id)
+  open.close(edit tx, :approved, member.person.id, also: "credit_changes = {json.AsText(changes)}")
 }
 
 fn reject(member: Board, edit tx: Tx, id: Int) -> Correction {
-  rows = access.corrections_to_decide(member)
-  close(edit tx, rows, find_open(edit tx, rows, id), :rejected, member.person.id)
+  open = Open<Correction>.find(edit tx, access.corrections_to_decide(member), id)
+  open.close(edit tx, :rejected, member.person.id)
 }
 
 fn withdraw(proposer: Recorder, edit tx: Tx, id: Int) -> Correction {
-  rows = access.corrections_for(proposer)
-  correction = error.found(tx.find<Correction>(rows, id))
-  if correction.proposed_by != proposer.person.id and proposer.person.role != :coordinator {
-    fail error.forbidden("Only its proposer or the coordinator may withdraw a correction.")
-  }
-
-  close(edit tx, rows, find_open(edit tx, rows, id), :withdrawn, proposer.person.id)
-}
-
-type Rows = sql.Writable<Corrections, sql.Everyone>
-
-fn find_open(edit tx: Tx, rows: Rows, id: Int) -> Correction {
-  claim if succeeds { result.status == :proposed }
-
-  correction = error.found(tx.find_for_update<Correction>(rows, id))
-  if correction.status != :proposed {
-    fail error.conflict("That correction is already {correction.status}.", code: "already_closed")
-  }
-
-  correction
-}
-
-fn close(edit tx: Tx, rows: Rows, open: Correction, status: Status, account_id: Int) -> Correction {
-  row.required(tx.execute_one<Correction>("""
-    update {rows} set status = {status}, closed_by = {account_id}, closed_at = now()
-    where id = {open.id} returning *
-    """))
+  decisions.withdraw<Correction>(edit tx, access.corrections_for(proposer), id, proposer.person)
 }

@@ -703,7 +703,7 @@ pub Migrations is db.Schema {
         """,
     ),
     db_rules.drop("payment_counts_once"),
-    // Reports and decisions on amendments are numbered from one series, since the clock may not
+    // Reports and approvals of amendments are numbered from one series, since the clock may not
     // give their order. Those that are already stored get 0.
     db.step(
       "add_turns",
