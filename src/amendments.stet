@@ -1,4 +1,5 @@
-// Changes to who owes what. An amendment has no effect until the board approves it.
+// Changes to who owes what. An amendment has no effect until the board approves it, and
+// amendment_checks.stet says when one is refused.
 import error
 import format
 import json { Json }
@@ -9,15 +10,14 @@ import server/row
 import server/row_ids { Id }
 import server/verbs { Verbs }
 import ./access { Amendments, Board, Contributor }
-import ./collaboration
+import ./amendment_checks
 import ./components { Component }
 import ./decisions { Decidable, Open, Progress, Reason, Status }
 import ./fields { Paging }
 import ./ledger { Change }
 import ./money { Money }
 import ./queries { ListRoute }
-import ./stages { Stage, StageUnits, max_units }
-import ./work { Share }
+import ./stages { Stage, StageUnits }
 
 pub fn add_routes(edit router: http.Router<Text>) {
   router.query("GET /amendments", list_amendments)
@@ -34,7 +34,40 @@ pub type Kind = transfer | cash | spares | cancel_spares
 pub Kind is Json
 pub Kind is Row
 
+// An amendment has no reference, so it's known by these, whoever sends it and for whatever reason.
 // `institute_id` is the one that gives up the units, or for new spares, their supplier.
+pub data Terms is Json, Row {
+  component_id: Int,
+  kind: Kind,
+  institute_id: Int,
+  to_institute_id: Int?,
+  units: StageUnits,
+}
+
+// Returns none if the kind doesn't go with those institutes.
+pub fn Terms.as_change(self) -> Change? {
+  match (@kind, @to_institute_id) {
+    (:transfer, some(to)) if to != @institute_id => :transfer(@institute_id, to)
+    (:cash, none) => :cash(@institute_id)
+    (:spares, none) => :spares(@institute_id)
+    (:cancel_spares, none) => :cancel_spares(@institute_id)
+    else => none
+  }
+}
+
+pub fn Terms.change(self) -> Change {
+  @as_change() else panic("a proposal whose kind and institutes don't agree is refused")
+}
+
+spec fn Terms.describes(self, change: Change) -> Bool {
+  match change {
+    :transfer(from, to) => @kind == :transfer and @institute_id == from and @to_institute_id == to
+    :cash(giver) => @kind == :cash and @institute_id == giver
+    :spares(supplier) => @kind == :spares and @institute_id == supplier
+    :cancel_spares(giver) => @kind == :cancel_spares and @institute_id == giver
+  }
+}
+
 // `in_addition_to` asks for a second lot, by naming the latest approved amendment with these terms.
 data Proposal is Json {
   component_id: Int,
@@ -53,11 +86,7 @@ Addition is Json { writes_null = true }
 // `value` is what the units are worth at their stages.
 data Amendment is Json, Row {
   id: Id<Amendments>,
-  component_id: Int,
-  kind: Kind,
-  institute_id: Int,
-  to_institute_id: Int?,
-  units: StageUnits,
+  terms: format.Flat<Terms>,
   value: Money,
   reason: Text,
   addition: format.Flat<Addition>,
@@ -90,170 +119,22 @@ fn show_amendment(_: SignedIn<Text>, edit tx: Tx, id: Int) -> Amendment {
 }
 
 fn propose(proposer: Contributor, edit tx: Tx, new: Proposal) -> Created<Amendment> {
-  change = change_of(new.kind, new.institute_id, new.to_institute_id)
-  is_party = proposer.acts_for(new.institute_id)
-    or (new.to_institute_id is some(to) and proposer.acts_for(to))
-  if not is_party {
-    fail error.forbidden("Your institute has no part in that amendment.")
-  }
+  Proposal { component_id, kind, institute_id, to_institute_id, units, .. } = new
+  terms = Terms { component_id, kind, institute_id, to_institute_id, units }
+  component = amendment_checks.check_request(edit tx, proposer, terms)
+  by_stage = amendment_checks.check_terms(edit tx, component, terms, new.in_addition_to, :proposal)
 
-  error.check(new.units != StageUnits {}, "An amendment needs at least one unit.")
-  component = components.named_in_body(edit tx, new.component_id)
-  collaboration.check_member(edit tx, new.institute_id)
-  if new.to_institute_id is some(to) { collaboration.check_member(edit tx, to) }
-
-  // This comes first, so that a repeat is told that it's one, and not that its units have gone.
-  check_is_no_repeat(twins_of(edit tx, new), new.in_addition_to)
-
-  // Trying it out keeps an impossible amendment from reaching the board.
-  if new.kind == :cancel_spares { check_spares(edit tx, new.component_id, new.units) }
   var value: Money = 0
-  for stage in Stage.all {
-    loaded = ledger.load(edit tx, new.component_id, stage)
-    after = loaded.amended(change, new.units.at(stage))
-    check_size(component, after.agreed)
-    value += loaded.unit_value * new.units.at(stage)
-  }
-
-  deliveries = ledger.load(edit tx, new.component_id, :delivery)
-  check_shipments(edit tx, deliveries, change, new.units.delivery)
+  for loaded in by_stage { value += loaded.unit_value * units.at(loaded.stage) }
 
   Created(row.required(tx.execute_one<Amendment>("""
     insert into {access.amendments_for(proposer)} (component_id, kind, institute_id,
       to_institute_id, delivery, testing, installation, value, reason, in_addition_to, proposed_by)
-    values ({new.component_id}, {new.kind}, {new.institute_id}, {new.to_institute_id},
-      {new.units.delivery}, {new.units.testing}, {new.units.installation}, {value}, {new.reason},
+    values ({component_id}, {kind}, {institute_id}, {to_institute_id},
+      {units.delivery}, {units.testing}, {units.installation}, {value}, {new.reason},
       {new.in_addition_to}, {proposer.person.id})
     returning *
     """)))
-}
-
-// The open and the approved amendments with a proposal's terms. Only an earlier build could store
-// several open ones.
-data Twins is Row { first_open: Int?, latest_approved: Int? }
-
-// An amendment has no reference, so it's known by its terms, whoever sends it and for whatever
-// reason.
-fn twins_of(edit tx: Tx, new: Proposal) -> Twins {
-  row.required(tx.one<Twins>("""
-    select min(id) filter (where status = 'proposed') as first_open,
-      max(id) filter (where status = 'approved') as latest_approved
-    from {access.amendments()}
-    where component_id = {new.component_id} and kind = {new.kind}
-      and institute_id = {new.institute_id}
-      and to_institute_id is not distinct from {new.to_institute_id}
-      and delivery = {new.units.delivery} and testing = {new.units.testing}
-      and installation = {new.units.installation}
-    """))
-}
-
-fn check_is_no_repeat(twins: Twins, in_addition_to: Int?) {
-  claim succeeds == (twins.first_open is none and in_addition_to == twins.latest_approved)
-
-  if twins.first_open is some(id) {
-    fail error.conflict(
-      "That repeats amendment {id}. The board has yet to decide on it.",
-      code: "already_proposed",
-    )
-  }
-
-  if in_addition_to == twins.latest_approved { return }
-  id = twins.latest_approved else fail error.bad_request(
-    "No approved amendment has those terms, so leave out in_addition_to."
-  )
-  fail error.conflict(
-    "That repeats amendment {id}. To ask for a second lot, set in_addition_to to {id}.",
-    code: "already_proposed",
-  )
-}
-
-pub fn change_of(kind: Kind, institute: Int, receiver: Int?) -> Change {
-  match (kind, receiver) {
-    (:transfer, some(to)) if to != institute => :transfer(institute, to)
-    (:cash, none) => :cash(institute)
-    (:spares, none) => :spares(institute)
-    (:cancel_spares, none) => :cancel_spares(institute)
-    else => fail error.bad_request(
-      "A transfer needs another institute as its to_institute_id, and no other kind may have one."
-    )
-  }
-}
-
-spec fn Amendment.describes(self, change: Change) -> Bool {
-  match change {
-    :transfer(from, to) => @kind == :transfer and @institute_id == from and @to_institute_id == to
-    :cash(giver) => @kind == :cash and @institute_id == giver
-    :spares(supplier) => @kind == :spares and @institute_id == supplier
-    :cancel_spares(giver) => @kind == :cancel_spares and @institute_id == giver
-  }
-}
-
-// The ledger would refuse these too, but a stage at a time, and as too few unfinished units.
-fn check_spares(edit tx: Tx, component_id: Int, cancelled: StageUnits) {
-  for stage in Stage.all {
-    spares = ledger.load(edit tx, component_id, stage).work.spares()
-    if cancelled.at(stage) > spares {
-      fail error.conflict(
-        "The component has fewer than {cancelled.at(stage)} spares at {stage}.",
-        code: "too_few_spares",
-      )
-    }
-  }
-}
-
-// Spares can't take a component past the limits that it had when it was added.
-fn check_size(component: Component, agreed: Size) {
-  if agreed > max_units or not money.is_affordable(component.unit_value, agreed) {
-    fail error.conflict("That many spares would make the component too large.", code: "too_large")
-  }
-}
-
-// This is no part of the ledger's rules, because a correction replays those, and an approved
-// amendment has to stand whatever turns out to have been shipped.
-fn check_shipments(edit tx: Tx, deliveries: ledger.LoadedStage, change: Change, units: Size) {
-  // Whoever gives up deliveries is checked, against its own shipments of this component.
-  claim every id: Int {
-    if succeeds and change.direction_for(id) * units < 0 {
-      any units_in_transit(_, component_id, shipper) returned shipped {
-        component_id == deliveries.component_id
-          and shipper == id
-          and any check_promise(share, given_up, in_transit) returned _ {
-            share == deliveries.work.share_of(id) and given_up == units and in_transit == shipped
-          }
-      }
-    }
-  }
-
-  (:transfer(giver, _) | :cash(giver) | :cancel_spares(giver)) = change else return
-  if units == 0 { return }
-  in_transit = units_in_transit(edit tx, deliveries.component_id, giver)
-  check_promise(deliveries.work.share_of(giver), units, in_transit)
-}
-
-fn units_in_transit(edit tx: Tx, component_id: Int, institute_id: Int) -> Size {
-  row.required(tx.one<Size>("""
-    select coalesce(sum(in_transit), 0)::bigint from {access.batches()}
-    where component_id = {component_id} and institute_id = {institute_id}
-    """))
-}
-
-fn check_promise(share: Share, given_up: Size, in_transit: Size) {
-  claim fails == (share.promised - given_up < share.good + in_transit)
-
-  // However many of those in transit pass, they earn all that they would have.
-  claim every passed in 0..=in_transit {
-    if succeeds {
-      Share { ..share, promised: share.promised - given_up }.credited_with(passed)
-        == share.credited_with(passed)
-    }
-  }
-
-  if in_transit > share.promised - given_up - share.good {
-    fail error.conflict(
-      "The institute has {in_transit} in transit, and not all would then earn credit.",
-      code: "units_in_transit",
-    )
-  }
 }
 
 // The work may have gone on since the proposal, so this applies all of it or fails.
@@ -265,9 +146,9 @@ fn approve(member: Board, edit tx: Tx, id: Int) -> Amendment {
         closed.id == id
           and status == :approved
           and by == member.person.id
-          and approved.describes(change)
-          and loaded.component_id == approved.component_id
-          and units == approved.units.at(loaded.stage)
+          and approved.terms.value.describes(change)
+          and loaded.component_id == approved.terms.value.component_id
+          and units == approved.terms.value.units.at(loaded.stage)
       }
   }
 
@@ -282,33 +163,25 @@ fn approve(member: Board, edit tx: Tx, id: Int) -> Amendment {
 
   // No approval skips the check of what's in transit.
   claim if succeeds {
-    any check_shipments(_, loaded, change, units) returned _ {
-      loaded.component_id == result.component_id
+    any amendment_checks.check_units_in_transit(_, loaded, change, units) returned _ {
+      loaded.component_id == result.terms.value.component_id
         and loaded.stage == :delivery
-        and result.describes(change)
-        and units == result.units.delivery
+        and result.terms.value.describes(change)
+        and units == result.terms.value.units.delivery
     }
   }
 
   open = Open<Amendment>.find(edit tx, access.amendments_to_decide(member), id)
   amendment = open.close(edit tx, :approved, member.person.id, also: "turn = nextval('turns')")
-  component = tx.find<Component>(access.components(), amendment.component_id)
+  terms = amendment.terms.value
+  component = tx.find<Component>(access.components(), terms.component_id)
     else panic("an amendment refers to its component")
-  change = change_of(amendment.kind, amendment.institute_id, amendment.to_institute_id)
-  if amendment.kind == :cancel_spares {
-    check_spares(edit tx, amendment.component_id, amendment.units)
-  }
-
-  deliveries = ledger.load(edit tx, amendment.component_id, :delivery)
+  in_addition_to = amendment.addition.value.in_addition_to
+  by_stage = amendment_checks.check_terms(edit tx, component, terms, in_addition_to, :approval(id))
   for stage in Stage.all {
-    loaded = ledger.load(edit tx, amendment.component_id, stage)
-    after = ledger.amend(edit tx, loaded, change, amendment.units.at(stage), id)
-    check_size(component, after.agreed)
+    ledger.amend(edit tx, by_stage[Int(stage)], terms.change(), terms.units.at(stage), id)
   }
 
-  // The database would only refuse an earlier build's repeat at the commit, and that comes first.
-  tx.execute("set constraints all immediate")
-  check_shipments(edit tx, deliveries, change, amendment.units.delivery)
   amendment
 }
 

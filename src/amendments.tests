@@ -95,7 +95,7 @@ test "spares can't take a component past the limit on units, even in two amendme
   with_server(() => {
     team = set_up_team()
     _ = add_modules(team)
-    most = [0, 1, 2].map(tests => proposal("spares", pisa, [max_units - 10, tests, 0]))
+    most = [0, 1, 2].map(tests => proposal("spares", pisa, [stages.max_units - 10, tests, 0]))
     ids = most[..2].map(body => created(team.pisa.post("/amendments", body)))
     expect decide(team, ids[0], "approve").status() == 200
     expect decide(team, ids[1], "approve").text_at("code") == "too_large"

@@ -287,7 +287,16 @@ test "a promise or a sum in cash moves only by an amendment that the board appro
   })
 }
 
+// Approves amendment 4, which is for one spare delivery of Pisa's.
+const approval_by_hand: Sql = """
+  with closed as (
+      update amendment set status = 'approved', closed_by = 4, turn = nextval('turns') where id = 4),
+    raised as (update work set agreed = agreed + 1 where stage = 'delivery')
+  update share set promised = promised + 1 where stage = 'delivery'
+  """
+
 test "the database approves a repeat only in addition to the latest amendment with its terms" {
+  is_by_hand = each(true, false)  // The server has a check of its own, which has to agree.
   in_addition_to: Int? = each(none, 1, 2, 3)
   with_server(() => {
     team = set_up_team()
@@ -305,7 +314,21 @@ test "the database approves a repeat only in addition to the latest amendment wi
         value, reason, in_addition_to, proposed_by)
       values (1, 'spares', 1, 1, 0, 0, 30, 'by hand', {in_addition_to}, 2)
       """)
-    expect decide(team, 4, "approve").status() == if in_addition_to == 2 { 200 } else { 409 }
+
+    is_allowed = in_addition_to == 2
+    if not is_by_hand {
+      expect decide(team, 4, "approve").status() == if is_allowed { 200 } else { 409 }
+      return
+    }
+
+    // A rule that has a message is known by that, and not by its name.
+    scene.send_sql(approval_by_hand) catch e {
+      expect not is_allowed
+      expect e.public_message() == "That repeats an amendment that's already approved."
+      return
+    }
+
+    expect is_allowed
   })
 }
 

@@ -2,10 +2,9 @@
 import sql { Row }
 import server/db { Tx }
 import ./access
-import ./amendments { Kind }
+import ./amendments { Terms }
 import ./ledger
 import ./replay { Approval, Event, Replay, Report, BatchState }
-import ./stages { Stage, StageUnits }
 import ./stock { Stock }
 
 data BatchRow is Row { id: Int, institute_id: Int, in_transit: Size }
@@ -34,14 +33,7 @@ data Place is Row { turn: Int, at: Moment }
 
 data ReportRow is Row { place: Place, report: Report }
 
-data ApprovalRow is Row {
-  place: Place,
-  id: Int,
-  kind: Kind,
-  institute_id: Int,
-  to_institute_id: Int?,
-  units: StageUnits,
-}
+data ApprovalRow is Row { place: Place, id: Int, terms: Terms }
 
 // The component's reports and approvals of amendments, in the order that they were saved.
 pub fn events(edit tx: Tx, component_id: Int) -> List<Event> {
@@ -55,16 +47,16 @@ pub fn events(edit tx: Tx, component_id: Int) -> List<Event> {
     order by id
     """)
   approvals = tx.all<ApprovalRow>("""
-    select id, kind, institute_id, to_institute_id, delivery, testing, installation, turn,
-      coalesce(closed_at, proposed_at) as at
+    select id, component_id, kind, institute_id, to_institute_id, delivery, testing, installation,
+      turn, coalesce(closed_at, proposed_at) as at
     from {access.amendments()} where component_id = {component_id} and status = 'approved'
     order by id
     """)
 
   var placed = reports.map(row => (row.place, Event.report(row.report)))
   for row in approvals {
-    change = amendments.change_of(row.kind, row.institute_id, row.to_institute_id)
-    placed.push((row.place, :approval(Approval { amendment_id: row.id, change, units: row.units })))
+    approval = Approval { amendment_id: row.id, change: row.terms.change(), units: row.terms.units }
+    placed.push((row.place, :approval(approval)))
   }
 
   placed.sort_by(((place, _)) => (place.turn, place.at))

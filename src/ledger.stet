@@ -1,6 +1,5 @@
 // Keeps each stage's Work in the database, with a statement of the credit that it has granted and
 // of each movement in its good units. No other module may write those tables.
-import error
 import json { Json }
 import sql { Row }
 import server/db { Tx }
@@ -57,6 +56,21 @@ pub fn load(edit tx: Tx, component_id: Int, stage: Stage) -> LoadedStage {
   work = Work.of(row.quantity, row.agreed, by_institute)
     else panic("the database refuses shares that break Work's rules")
   LoadedStage { component_id, stage, unit_value: row.unit_value, work }
+}
+
+// By stage.
+pub fn load_all(edit tx: Tx, component_id: Int) -> [LoadedStage; 3] {
+  claim every stage: Stage {
+    if succeeds {
+      result[Int(stage)].component_id == component_id and result[Int(stage)].stage == stage
+    }
+  }
+
+  [
+    load(edit tx, component_id, :delivery),
+    load(edit tx, component_id, :testing),
+    load(edit tx, component_id, :installation),
+  ]
 }
 
 data PledgeRow is Row { institute_id: Int, pledged: Size }
@@ -168,10 +182,10 @@ pub fn Change.apply(self, edit work: Work, units: Size) -> Bool {
   }
 }
 
-// Returns the work as the change would leave it, and saves nothing.
-pub fn LoadedStage.amended(self, change: Change, units: Size) -> Work {
+// Returns the work as the change would leave it, or none if it can't be made. It saves nothing.
+pub fn LoadedStage.amended(self, change: Change, units: Size) -> Work? {
   // It's refused exactly when it would take away finished units, or ones that the assembly needs.
-  claim fails == match change {
+  claim (result is none) == match change {
     :transfer(giver, _) | :cash(giver) =>
       units > @work.share_of(giver).promised - @work.share_of(giver).credited
     :spares(_) => false
@@ -180,52 +194,39 @@ pub fn LoadedStage.amended(self, change: Change, units: Size) -> Work {
   }
 
   // Only adding or cancelling spares changes the total.
-  claim if succeeds {
-    result.agreed == @work.agreed + change.direction_of_total() * units
+  claim if result is some(after) {
+    after.agreed == @work.agreed + change.direction_of_total() * units
   }
 
   // Each institute's promise and cash move by just what the change says, and nobody loses credit.
   claim every id: Int {
-    if succeeds {
-      result.share_of(id).promised == @work.share_of(id).promised + change.direction_for(id) * units
-        and result.share_of(id).in_cash
+    if result is some(after) {
+      after.share_of(id).promised == @work.share_of(id).promised + change.direction_for(id) * units
+        and after.share_of(id).in_cash
           == @work.share_of(id).in_cash + (if change == :cash(id) { units } else { 0 })
-        and result.share_of(id).good == @work.share_of(id).good
-        and result.share_of(id).credited >= @work.share_of(id).credited
+        and after.share_of(id).good == @work.share_of(id).good
+        and after.share_of(id).credited >= @work.share_of(id).credited
     }
   }
 
-  var after = copy @work
-  if not change.apply(edit after, units) {
-    fail error.conflict(
-      "The institute has fewer than {units} unfinished units at {@stage}.",
-      code: "not_unfinished",
-    )
-  }
-
-  after
+  var changed = copy @work
+  if change.apply(edit changed, units) { changed } else { none }
 }
 
-pub fn amend(
-  edit tx: Tx,
-  loaded: LoadedStage,
-  change: Change,
-  units: Size,
-  amendment_id: Int,
-) -> Work {
+// The change has to be one that can be made.
+pub fn amend(edit tx: Tx, loaded: LoadedStage, change: Change, units: Size, amendment_id: Int) {
   claim before save(_, base, saved) {
     identical(base, loaded)
-      and any LoadedStage.amended(from, made, count) returned work {
+      and any LoadedStage.amended(from, made, count) returned some(work) {
         identical(from, loaded) and made == change and count == units and identical(work, saved)
       }
   }
 
   claim if succeeds { save returned _ }
 
-  after = loaded.amended(change, units)
+  after = loaded.amended(change, units) else panic("an amendment is checked before it's made")
   save(edit tx, loaded, after)
   record_credit(edit tx, loaded, after, amendment_id: amendment_id)
-  after
 }
 
 pub data CreditChange { institute_id: Int, stage: Stage, units: Int, amount: Money }
