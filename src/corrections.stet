@@ -105,7 +105,7 @@ fn propose(proposer: Recorder, edit tx: Tx, new: Proposal) -> Created<Correction
     fail error.conflict("That entry is void, or has those figures.", code: "nothing_to_correct")
   }
 
-  changes = entry.try_out(edit tx, after)
+  changes = entry.try_out(edit tx, after).credit_changes()
   Created(row.required(tx.execute_one<Correction>("""
     insert into {rows}
       (kind, entry_id, batch_id, reason, void, before, after, credit_changes, proposed_by)
@@ -143,9 +143,9 @@ fn approve(member: Board, edit tx: Tx, id: Int) -> Correction {
   }
 
   open = Open<Correction>.find(edit tx, access.corrections_to_decide(member), id)
-  entry =
-    entries.find(edit tx, open.row.kind, open.row.entry_id) else panic("entries are never deleted")
-  changes = entry.correct(edit tx, member, open.row.revision.value.after?.value, id)
+  Correction { kind, entry_id, revision, .. } = open.row
+  entry = entries.find(edit tx, kind, entry_id) else panic("entries are never deleted")
+  changes = entry.correct(edit tx, member, revision.value.after?.value, id).credit_changes()
   open.close(edit tx, :approved, member.person.id, also: "credit_changes = {json.AsText(changes)}")
 }
 

@@ -8,12 +8,12 @@ import ./acceptances { Acceptance }
 import ./access { Board }
 import ./balances
 import ./batches { Batch }
-import ./history
-import ./ledger { CreditChange }
+import ./history { History }
+import ./ledger { CreditChange, LoadedStage }
 import ./payments { Paid, Payment }
-import ./replay { Event, Replay, Report }
-import ./stages { Quantity, Stage, Units }
-import ./stock { Stock }
+import ./replay { Replay }
+import ./stages { Quantity, Units }
+import ./work { Work }
 
 pub type Kind = shipment | report | payment
 pub Kind is Json
@@ -95,99 +95,98 @@ pub fn Entry.reported_batch(self) -> Int? {
   if self is :report(report) { report.batch_id } else { none }
 }
 
-// Returns who would gain or lose credit if the entry had these figures, or with none, if it were
-// void. Fails with 409 unless everything else would still fit. It saves nothing.
-pub fn Entry.try_out(self, edit tx: Tx, after: Figures?) -> List<CreditChange> {
-  var changes = List<CreditChange>()
-  match self {
-    :shipment(batch) => _ = corrected_shipment(edit tx, batch, after)
-    :report(report) => {
-      batch = tx.find<Batch>(access.batches(), report.batch_id) else panic("batches are kept")
-      replay = replay_with(edit tx, batch.component_id, corrected_report(report, after))
-      for stage in Stage.all {
-        stored = ledger.load(edit tx, batch.component_id, stage)
-        changes += stored.credit_changes(replay.works[Int(stage)])
-      }
-    }
-    :payment(payment) => _ = corrected_payment(edit tx, payment, after)
-  }
+// A row as it's stored, and as a correction would leave it.
+pub data Revised<T> { before: T, after: T }
 
-  changes
+// All that a correction would change. A report's has each stage, with the work that it would have.
+pub type Outcome =
+  | shipment(Revised<Batch>)
+  | report(Revised<Acceptance>, Revised<Batch>, List<(LoadedStage, Work)>)
+  | payment(Revised<Payment>)
+
+// Works out what would change if the entry had these figures, or with none, if it were void. Fails
+// with 409 unless everything else would still fit. It saves nothing.
+pub fn Entry.try_out(self, edit tx: Tx, after: Figures?) -> Outcome {
+  match self {
+    :shipment(batch) => shipment_outcome(edit tx, batch, after)
+    :report(report) => report_outcome(edit tx, report, after)
+    :payment(payment) => payment_outcome(edit tx, payment, after)
+  }
 }
 
-// Does what `try_out` tries, and returns or fails as that does.
+// Who would gain or lose credit.
+pub fn Outcome.credit_changes(self) -> List<CreditChange> {
+  :report(_, _, by_stage) = self else return []
+  by_stage.flat_map(((loaded, work)) => loaded.credit_changes(work))
+}
+
+// Saves what `try_out` finds, and returns that.
 pub fn Entry.correct(
   self,
   edit tx: Tx,
   member: Board,
   after: Figures?,
   correction_id: Int,
-) -> List<CreditChange> {
-  var changes = List<CreditChange>()
-  match self {
-    :shipment(batch) => {
-      corrected = corrected_shipment(edit tx, batch, after)
-      tx.save(access.batches_to_correct(member), batch, corrected)
-    }
-    :report(report) => {
-      // A new report locks its batch before the ledger, so this has to as well.
-      batches = access.batches_to_correct(member)
-      batch = tx.find_for_update<Batch>(batches, report.batch_id) else panic("batches are kept")
-      corrected = corrected_report(report, after)
-      replay = replay_with(edit tx, batch.component_id, corrected)
-      tx.save(access.acceptances_to_correct(member), report, corrected)
-      tx.save(batches, batch, Batch { ..batch, stock: replay.batches[report.batch_id].stock })
-      for stage in Stage.all {
-        stored = ledger.load(edit tx, batch.component_id, stage)
-        changes += stored.credit_changes(replay.works[Int(stage)])
-        ledger.restate(edit tx, stored, replay.works[Int(stage)], report.batch_id, correction_id)
-      }
-    }
-    :payment(payment) => {
-      corrected = corrected_payment(edit tx, payment, after)
-      tx.save(access.payments_to_correct(member), payment, corrected)
-    }
+) -> Outcome {
+  // A new report locks its batch before the ledger, so this has to as well.
+  batches = access.batches_to_correct(member)
+  if @reported_batch() is some(id) {
+    tx.execute("select 1 from {batches} where id = {id} for no key update")
   }
 
-  changes
+  outcome = @try_out(edit tx, after)
+  match outcome {
+    :shipment(batch) => tx.save(batches, batch.before, batch.after)
+    :report(report, batch, by_stage) => {
+      tx.save(access.acceptances_to_correct(member), report.before, report.after)
+      tx.save(batches, batch.before, batch.after)
+      for (loaded, work) in by_stage {
+        ledger.restate(edit tx, loaded, work, report.before.batch_id, correction_id)
+      }
+    }
+    :payment(payment) => tx.save(access.payments_to_correct(member), payment.before, payment.after)
+  }
+
+  outcome
 }
 
 // A shipment earns nothing itself, so if its reports still fit, only its own stock changes.
-fn corrected_shipment(edit tx: Tx, batch: Batch, after: Figures?) -> Batch {
+fn shipment_outcome(edit tx: Tx, batch: Batch, after: Figures?) -> Outcome {
   units = after?.units else batch.units
-  var replay = history.start(edit tx, batch.component_id)
-  replay.batches[batch.id.value].stock = Stock { in_transit: if after is none { 0 } else { units } }
-
-  run(edit replay, history.events(edit tx, batch.component_id))
-  Batch { ..copy batch, units, stock: replay.batches[batch.id.value].stock, is_void: after is none }
+  is_void = after is none
+  var past = history.load(edit tx, batch.component_id)
+  past.set_shipped(batch.id.value, if is_void { 0 } else { units })
+  stock = replayed(past).batches[batch.id.value].stock
+  :shipment(Revised { before: batch, after: Batch { ..copy batch, units, stock, is_void } })
 }
 
-fn corrected_report(report: Acceptance, after: Figures?) -> Acceptance {
-  Acceptance {
+fn report_outcome(edit tx: Tx, report: Acceptance, after: Figures?) -> Outcome {
+  right = Acceptance {
     ..copy report,
     passed: after?.passed else report.passed,
     rejected: after?.rejected else report.rejected,
     institute_id: after?.institute_id else report.institute_id,
     is_void: after is none,
   }
+
+  batch = tx.find<Batch>(access.batches(), report.batch_id) else panic("batches are kept")
+  var past = history.load(edit tx, batch.component_id)
+  past.set_report(right)
+  replay = replayed(past)
+
+  stock = replay.batches[report.batch_id].stock
+  :report(
+    Revised { before: report, after: right },
+    Revised { before: batch, after: Batch { ..copy batch, stock } },
+    ledger.load_all(edit tx, batch.component_id)
+      .map(loaded => (loaded, replay.works[Int(loaded.stage)])),
+  )
 }
 
-// The component as it would be if this report had been right from the start.
-fn replay_with(edit tx: Tx, component_id: Int, right: Acceptance) -> Replay {
-  Acceptance { id, batch_id, stage, institute_id, passed, rejected, .. } = right
-  var events = history.events(edit tx, component_id)
-  at = events.find_where(event => event is :report(report) and report.id == id.value)
-    else panic("a void report is never corrected")
-  events[at] = :report(Report { id: id.value, batch_id, stage, institute_id, passed, rejected })
-  if right.is_void { _ = events.remove(at) }
-
-  var replay = history.start(edit tx, component_id)
-  run(edit replay, events)
-  replay
-}
-
-fn run(edit replay: Replay, events: [Event]) {
-  refused = replay.run(events) else return
+// The component as that history would have left it.
+fn replayed(take past: History) -> Replay {
+  var replay = take past.start
+  refused = replay.run(past.events) else return replay
   reason: error.Sentence = match refused {
     :report(report) => "With that correction, report {report.id} would have been refused."
     :approval(approval) =>
@@ -197,7 +196,7 @@ fn run(edit replay: Replay, events: [Event]) {
   fail error.conflict(reason, code: "does_not_fit")
 }
 
-fn corrected_payment(edit tx: Tx, payment: Payment, after: Figures?) -> Payment {
+fn payment_outcome(edit tx: Tx, payment: Payment, after: Figures?) -> Outcome {
   amount = after?.amount else payment.amount
   owed = balances.cash_owed(edit tx, access.payments_for_entries(), payment.agency_id)
   if amount - payment.amount > owed {
@@ -205,5 +204,6 @@ fn corrected_payment(edit tx: Tx, payment: Payment, after: Figures?) -> Payment 
   }
 
   paid_on = after?.paid_on else payment.paid_on
-  Payment { ..copy payment, amount, paid_on, is_void: after is none }
+  right = Payment { ..copy payment, amount, paid_on, is_void: after is none }
+  :payment(Revised { before: payment, after: right })
 }

@@ -263,7 +263,7 @@ pub fn credit_changes(shown: Reply) -> List<Text> {
 // Component 1's reports and approvals, in the order that a correction would replay them.
 pub fn order_of_events() -> List<Text> {
   with db.Pool = db.new_pool(), Db = test_db.of_scene() {
-    db.snapshot(tx => history.events(edit tx, 1)).map(event => match event {
+    db.snapshot(tx => history.load(edit tx, 1).events).map(event => match event {
       :report(report) => "report {report.id}"
       :approval(approval) => "amendment {approval.amendment_id}"
     })
