@@ -9,11 +9,10 @@ import server/verbs { Verbs }
 import ./access { Acceptances, Inspector }
 import ./batches { Batch }
 import ./fields { Paging, Reference }
+import ./inspection { BatchState, Lot, Tested }
 import ./ledger
 import ./queries { ListRoute }
-import ./replay
 import ./stages { Stage, Units }
-import ./stock { Lot, Stock }
 import ./work { Work }
 
 pub fn add_routes(edit router: http.Router<Text>) {
@@ -103,17 +102,18 @@ fn inspect(
       "Only {batch.stock.awaiting(verdict.stage)} of the batch's units await {verdict.stage}.",
       code: "too_few_units",
     )
-  tx.save(batch_rows, batch, Batch { ..batch, stock: after })
+  inspected = Batch { ..copy batch, stock: after }
+  tx.save(batch_rows, batch, inspected)
 
   ledger.accept(edit tx, loaded, verdict.institute_id, verdict.passed, acceptance.id.value)
-  if verdict.rejected > 0 { write_off(edit tx, batch, verdict, acceptance.id.value) }
+  if verdict.rejected > 0 { write_off(edit tx, inspected, acceptance) }
   Created(acceptance)
 }
 
 // A batch's units can only pass a stage once, so naming the wrong institute would cost the right
 // one its credit.
 fn check_worker(work: Work, batch: Batch, verdict: Verdict) {
-  if replay.may_work(work, verdict.stage, batch.institute_id, verdict.institute_id) { return }
+  if inspection.may_work(work, verdict.stage, batch.institute_id, verdict.institute_id) { return }
   if verdict.stage == :delivery {
     fail error.conflict("A delivery is the work of the batch's shipper.", code: "not_the_shipper")
   }
@@ -121,28 +121,26 @@ fn check_worker(work: Work, batch: Batch, verdict: Verdict) {
   fail error.conflict("That institute has no pledge for {verdict.stage}.", code: "no_pledge")
 }
 
-// Rejected units stop counting as good at the stages that they had passed. `batch` is as it was
-// before the verdict.
-fn write_off(edit tx: Tx, batch: Batch, verdict: Verdict, acceptance_id: Int) {
-  if verdict.stage != :delivery {
-    delivery = ledger.load(edit tx, batch.component_id, :delivery)
-    ledger.write_off(edit tx, delivery, batch.institute_id, verdict.rejected, acceptance_id)
+// Rejected units stop counting as good at the stages that they had passed. `batch` is as the report
+// has left it.
+fn write_off(edit tx: Tx, batch: Batch, report: Acceptance) {
+  // Only a rejection at installation reaches the testers, so no other has to read them.
+  lots = if report.stage == :installation { tested_lots(edit tx, report.batch_id) } else { [] }
+  var state = BatchState {
+    shipper_id: batch.institute_id,
+    stock: batch.stock,
+    tested: Tested.of(lots),
   }
 
-  if verdict.stage == :installation {
-    tested = tx.all<Lot>("""
-      select institute_id, passed as units from {access.acceptances()}
-      where batch_id = {batch.id} and stage = {Stage.testing} and not is_void order by id
-      """)
-    from = tested.sum(lot => lot.units) - batch.stock.awaiting_installation + verdict.passed
-    var lost = Map<Int, Size>()
-    for lot in stock.lots_between(tested, from, from + verdict.rejected) {
-      lost.get_or_insert(lot.institute_id, 0) += lot.units
-    }
-
-    for tester, units in lost {
-      testing = ledger.load(edit tx, batch.component_id, :testing)
-      ledger.write_off(edit tx, testing, tester, units, acceptance_id)
-    }
+  for loss in state.take_rejected(report.stage, report.rejected) {
+    loaded = ledger.load(edit tx, batch.component_id, loss.stage)
+    ledger.write_off(edit tx, loaded, loss.institute_id, loss.units, report.id.value)
   }
+}
+
+fn tested_lots(edit tx: Tx, batch_id: Int) -> List<Lot> {
+  tx.all<Lot>("""
+    select institute_id, passed as units from {access.acceptances()}
+    where batch_id = {batch_id} and stage = {Stage.testing} and not is_void order by id
+    """)
 }

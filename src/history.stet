@@ -4,8 +4,9 @@ import server/db { Tx }
 import ./acceptances { Acceptance }
 import ./access
 import ./amendments { Terms }
+import ./inspection { BatchState, Tested }
 import ./ledger
-import ./replay { Approval, Event, Replay, Report, BatchState }
+import ./replay { Approval, Event, Replay, Report }
 import ./stock { Stock }
 
 // `start` is the component as it was pledged, with all of its batches in transit. `events` are its
@@ -48,7 +49,7 @@ fn load_start(edit tx: Tx, component_id: Int) -> Replay {
     ],
     batches: Map.of(batches, batch => {
       stock = Stock { in_transit: batch.in_transit }
-      (batch.id, BatchState { shipper_id: batch.institute_id, stock })
+      (batch.id, BatchState { shipper_id: batch.institute_id, stock, tested: Tested.of([]) })
     }),
   }
 }

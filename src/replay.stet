@@ -1,9 +1,8 @@
 // Works out a component's credit and stock afresh from its history, and uses no database.
 import sql { Row }
-import ./collaboration { laboratory_id }
+import ./inspection { BatchState, Lot }
 import ./ledger { Change }
 import ./stages { Stage, StageUnits, Units }
-import ./stock { Lot, Stock }
 import ./work { Work }
 
 pub data Report is Row {
@@ -18,9 +17,6 @@ pub data Report is Row {
 pub data Approval { amendment_id: Int, change: Change, units: StageUnits }
 
 pub type Event = report(Report) | approval(Approval)
-
-// `tested` has the units that await installation, in the order that they were tested.
-pub data BatchState { shipper_id: Int, stock: Stock, tested: Deque<Lot> = Deque() }
 
 // `works` is by stage, and `batches` is by batch id.
 pub data Replay { works: [Work; 3], batches: Map<Int, BatchState> }
@@ -93,44 +89,19 @@ fn Replay.inspect(edit self, report: Report) -> Bool {
 
   Report { stage, institute_id, passed, rejected, .. } = report
   edit batch = @batches.get(report.batch_id) else panic("a report refers to its batch")
-  if not may_work(@works[Int(stage)], stage, batch.shipper_id, institute_id) { return false }
+  if not inspection.may_work(@works[Int(stage)], stage, batch.shipper_id, institute_id) {
+    return false
+  }
+
   batch.stock = batch.stock.inspected(stage, passed, rejected) else return false
 
   @works[Int(stage)].accept(institute_id, passed)
-  if stage != :delivery {
-    @works[Int(Stage.delivery)].write_off(batch.shipper_id, rejected)
-  }
-
-  if stage == :testing { batch.tested.push_back(Lot { institute_id, units: passed }) }
-
-  if stage == :installation {
-    _ = take_first(edit batch.tested, passed)
-    for lot in take_first(edit batch.tested, rejected) {
-      @works[Int(Stage.testing)].write_off(lot.institute_id, lot.units)
-    }
+  if stage == :testing { batch.tested.add(Lot { institute_id, units: passed }) }
+  for loss in batch.take_rejected(stage, rejected) {
+    @works[Int(loss.stage)].write_off(loss.institute_id, loss.units)
   }
 
   true
-}
-
-// A delivery is the shipper's work. Anything else is the laboratory's, or needs a pledge.
-pub fn may_work(work: Work, stage: Stage, shipper_id: Int, institute_id: Int) -> Bool {
-  if stage == :delivery { return institute_id == shipper_id }
-  institute_id == laboratory_id or work.share_of(institute_id).promised > 0
-}
-
-// Unlike stock.lots_between, this doesn't read a batch's earlier lots again for each report.
-fn take_first(edit lots: Deque<Lot>, units: Size) -> List<Lot> {
-  var taken = List<Lot>(), left = units
-  while left > 0 {
-    lot = lots.pop_front() else panic("the lots hold every unit that awaits installation")
-    part = min(lot.units, left)
-    if part < lot.units { lots.push_front(Lot { ..lot, units: lot.units - part }) }
-    taken.push(Lot { ..lot, units: part })
-    left -= part
-  }
-
-  taken
 }
 
 fn Replay.amend(edit self, approval: Approval) -> Bool {

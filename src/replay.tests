@@ -1,3 +1,5 @@
+import ./inspection { Tested }
+import ./stock { Stock }
 import ./work { Share }
 
 const pisa = 1
@@ -11,7 +13,9 @@ fn pledged_by(institute_id: Int) -> Work {
 fn start() -> Replay {
   Replay {
     works: [pledged_by(pisa), pledged_by(bonn), pledged_by(bonn)],
-    batches: Map.of_pairs([(1, BatchState { shipper_id: pisa, stock: Stock { in_transit: 20 } })]),
+    batches: Map.of_pairs([
+      (1, BatchState { shipper_id: pisa, stock: Stock { in_transit: 20 }, tested: Tested.of([]) }),
+    ]),
   }
 }
 

@@ -74,26 +74,3 @@ pub fn Stock.inspected(self, stage: Stage, passed: Size, rejected: Size) -> Stoc
     }
   }
 }
-
-// Some of a batch's units, and the institute that tested them.
-pub data Lot is Row { institute_id: Int, units: Size }
-
-// Units have no serial numbers, so they're taken to be installed in the order that they were
-// tested. Returns the parts of `lots` that hold the units from position `from` up to `to`.
-pub fn lots_between(lots: [Lot], from: Int, to: Int) -> List<Lot> {
-  require 0 <= from <= to
-  claim if to <= lots.sum(lot => lot.units) { result.sum(lot => lot.units) == to - from }
-
-  var parts = List<Lot>(), start = 0
-  for at, lot in lots {
-    invariant start == lots[..at].sum(each => each.units)
-    invariant parts.sum(each => each.units) == max(min(start, to) - from, 0)
-
-    end = start + lot.units
-    units = min(end, to) - max(start, from)
-    if units > 0 { parts.push(Lot { ..lot, units }) }
-    start = end
-  }
-
-  parts
-}
