@@ -1,13 +1,17 @@
-// The tables. `stet test` checks every statement in the program against them.
+// The tables, and the rules that the database enforces. `stet test` checks every statement in the
+// program against them. Each rule that's written out here is in force. One that a later step drops
+// is in retired_rules.stet, which says what replaced it.
 import server/db
 import server/db_rules
 import server/idempotency_sql
+import ./retired_rules
 
 pub type Migrations {}
 
 // At startup the server runs any of these that it hasn't run before. To change a table, add a step
 // at the end, and never edit one that has run. For a rule that spans rows, such as a total, add a
-// step from server/db_rules (`stet doc SQL-RULES.checked`).
+// step from server/db_rules (`stet doc SQL-RULES.checked`). When you drop a rule, move its step to
+// retired_rules.stet unchanged, and leave its name in the same place here.
 pub Migrations is db.Schema {
   steps = [
     // Another app has another id, so neither starts on the other's database. Only change it if you
@@ -97,7 +101,8 @@ pub Migrations is db.Schema {
         """,
     ),
     db_rules.on_update("value_is_final", "work", "new.unit_value = old.unit_value"),
-    db_rules.on_update("credit_never_falls", "share", "new.credited >= old.credited"),
+    retired_rules.credit_never_falls,
+    // add_batch_is_void replaces its unique key and every_unit_is_somewhere.
     db.step(
       "create_batch",
       """
@@ -120,6 +125,7 @@ pub Migrations is db.Schema {
         create index batch_by_institute on batch (institute_id, id)
         """,
     ),
+    // free_void_report_references replaces its unique key.
     db.step(
       "create_acceptance",
       """
@@ -136,7 +142,7 @@ pub Migrations is db.Schema {
           unique (batch_id, stage, reference))
         """,
     ),
-    db_rules.on_update("acceptance_is_final", "acceptance", "false"),
+    retired_rules.acceptance_is_final,
     db_rules.on_delete("acceptance_is_kept", "acceptance", "false"),
     db.step(
       "create_amendment",
@@ -163,17 +169,8 @@ pub Migrations is db.Schema {
         """,
     ),
     db_rules.on_update("decision_is_final", "amendment", "old.status = 'proposed'"),
-    db_rules.always(
-      "spares_are_approved",
-      "work",
-      """
-        agreed = (select quantity from component where component.id = work.component_id) + (
-          select coalesce(sum(case work.stage
-            when 'delivery' then delivery when 'testing' then testing else installation end), 0)
-          from amendment
-          where amendment.component_id = work.component_id and kind = 'spares' and status = 'approved')
-        """,
-    ),
+    retired_rules.spares_are_approved,
+    // add_payment_is_void replaces its unique key.
     db.step(
       "create_payment",
       """
@@ -187,6 +184,7 @@ pub Migrations is db.Schema {
           unique (agency_id, reference))
         """,
     ),
+    // add_report_corrections replaces has_one_cause and the check on `units`.
     db.step(
       "create_credit",
       """
@@ -217,21 +215,7 @@ pub Migrations is db.Schema {
     ),
     db_rules.on_update("credit_is_final", "credit", "false"),
     db_rules.on_delete("credit_is_kept", "credit", "false"),
-    // repeat_is_in_addition has replaced this.
-    db_rules.on_update(
-      "amendment_counts_once",
-      "amendment",
-      """
-        new.status <> 'approved' or not exists (select 1 from amendment twin
-          where twin.component_id = new.component_id and twin.id <> new.id
-            and twin.status = 'approved' and twin.kind = new.kind
-            and twin.institute_id = new.institute_id
-            and twin.to_institute_id is not distinct from new.to_institute_id
-            and twin.delivery = new.delivery and twin.testing = new.testing
-            and twin.installation = new.installation and twin.reason = new.reason)
-        """,
-      message: "That repeats an amendment that's already approved.",
-    ),
+    retired_rules.amendment_counts_once,
     db.step(
       "check_acceptance",
       """
@@ -239,34 +223,13 @@ pub Migrations is db.Schema {
           add constraint acceptance_has_a_stage check (stage in ('delivery', 'testing', 'installation'))
         """,
     ),
-    db_rules.on_update(
-      "shipment_is_final",
-      "batch",
-      """
-        (new.id, new.component_id, new.institute_id, new.reference, new.units)
-          = (old.id, old.component_id, old.institute_id, old.reference, old.units)
-        """,
-    ),
+    retired_rules.shipment_is_final,
     db_rules.on_delete("shipment_is_kept", "batch", "false"),
-    // None of a batch's counts can be negative, so this also keeps the stages in order. `rejected`
-    // follows from the other four.
-    db_rules.always(
-      "stock_follows_acceptances",
-      "batch",
-      """
-        (select batch.in_transit
-            = batch.units - coalesce(sum(case stage when 'delivery' then passed + rejected end), 0)
-          and batch.awaiting_test = coalesce(sum(case stage
-            when 'delivery' then passed when 'testing' then -passed - rejected end), 0)
-          and batch.awaiting_installation = coalesce(sum(case stage
-            when 'testing' then passed when 'installation' then -passed - rejected end), 0)
-          and batch.installed = coalesce(sum(case stage when 'installation' then passed end), 0)
-        from acceptance where acceptance.batch_id = batch.id)
-        """,
-    ),
+    retired_rules.stock_follows_acceptances,
     // A movement is what one acceptance did to one share's good units: it adds those that passed,
     // and takes those that it rejected from whoever did their earlier stages. With these rows, a
-    // commit only has to add up the shares that it changed.
+    // commit only has to add up the shares that it changed. add_report_corrections replaces the
+    // primary key, so that a correction can have movements too.
     db.step(
       "create_movement",
       """
@@ -315,30 +278,7 @@ pub Migrations is db.Schema {
             and movement.institute_id = share.institute_id)
         """,
     ),
-    // movement_follows_acceptance has replaced this.
-    db_rules.on_insert(
-      "movement_matches_acceptance",
-      "movement",
-      """
-        exists (select 1 from acceptance cause, batch
-          where cause.id = new.acceptance_id and cause.batch_id = new.batch_id
-            and batch.id = new.batch_id and batch.component_id = new.component_id
-            and (new.stage <> 'delivery' or new.institute_id = batch.institute_id)
-            and case
-              when new.stage = cause.stage
-                then new.institute_id = cause.institute_id and new.units = cause.passed
-              when new.stage = 'delivery' then new.units = -cause.rejected
-              when new.stage = 'testing' and cause.stage = 'installation' then new.units = (
-                select -sum(greatest(0, least(lot.last_unit, judged.last_unit)
-                  - greatest(lot.last_unit - lot.passed, judged.last_unit - cause.rejected)))
-                from (select institute_id, passed, sum(passed) over (order by id) as last_unit
-                    from acceptance where batch_id = new.batch_id and stage = 'testing') lot,
-                  (select sum(passed + rejected) as last_unit from acceptance
-                    where batch_id = new.batch_id and stage = 'installation' and id <= cause.id) judged
-                where lot.institute_id = new.institute_id)
-            end)
-        """,
-    ),
+    retired_rules.movement_matches_acceptance,
     db_rules.on_insert(
       "acceptance_has_its_movements",
       "acceptance",
@@ -397,6 +337,7 @@ pub Migrations is db.Schema {
             and share.institute_id in (amendment.institute_id, amendment.to_institute_id)) moved)
         """,
     ),
+    // allow_cancellations replaces this constraint.
     db.step(
       "check_amendment",
       """
@@ -433,11 +374,7 @@ pub Migrations is db.Schema {
       "share",
       "new.credited = least(new.promised, new.good)",
     ),
-    db_rules.on_update(
-      "credit_rises_as_earned",
-      "share",
-      "new.credited <= greatest(old.credited, least(new.promised, new.good))",
-    ),
+    retired_rules.credit_rises_as_earned,
     db_rules.always(
       "credit_has_its_stages_value",
       "credit",
@@ -446,6 +383,7 @@ pub Migrations is db.Schema {
           where work.component_id = credit.component_id and work.stage = credit.stage)
         """,
     ),
+    // add_report_corrections replaces this constraint.
     db.step(
       "check_credit",
       """
@@ -453,31 +391,10 @@ pub Migrations is db.Schema {
           foreign key (acceptance_id, component_id, stage, institute_id) references movement
         """,
     ),
-    db_rules.on_insert(
-      "credit_names_its_amendment",
-      "credit",
-      """
-        new.amendment_id is null or exists (select 1 from amendment
-          where amendment.id = new.amendment_id and status = 'approved' and kind <> 'cash'
-            and amendment.component_id = new.component_id
-            and coalesce(to_institute_id, amendment.institute_id) = new.institute_id)
-        """,
-    ),
-    db_rules.on_update("payment_is_final", "payment", "false"),
+    retired_rules.credit_names_its_amendment,
+    retired_rules.payment_is_final,
     db_rules.on_delete("payment_is_kept", "payment", "false"),
-    // What an agency has to pay never falls, so only a new payment could take it past that.
-    db_rules.on_insert(
-      "payment_is_owed",
-      "payment",
-      """
-        (select sum(amount) from payment where payment.agency_id = new.agency_id)
-          <= (select cash_pledge from agency where agency.id = new.agency_id) + (
-            select coalesce(sum(share.in_cash * work.unit_value), 0) from institute
-            join share on share.institute_id = institute.id
-            join work on work.component_id = share.component_id and work.stage = share.stage
-            where institute.agency_id = new.agency_id)
-        """,
-    ),
+    retired_rules.payment_is_owed,
     db_rules.on_update("cash_pledge_is_final", "agency", "new.cash_pledge = old.cash_pledge"),
     db_rules.on_delete("agency_is_kept", "agency", "false"),
     db_rules.on_update(
@@ -486,34 +403,7 @@ pub Migrations is db.Schema {
       "new.agency_id is not distinct from old.agency_id",
     ),
     db_rules.on_update("quantity_is_final", "component", "new.quantity = old.quantity"),
-    // Units are installed in the order that they were tested. So a tester loses the units where its
-    // own positions in that order overlap those of the rejected ones. Each table is tied to
-    // `new.batch_id`, or all writers would take turns. The positions come from one pass over the
-    // batch's reports, since Postgres may repeat one side of a join for each row of the other.
-    db_rules.on_insert(
-      "movement_follows_acceptance",
-      "movement",
-      """
-        exists (select 1 from acceptance cause, batch
-          where cause.id = new.acceptance_id and cause.batch_id = new.batch_id
-            and batch.id = new.batch_id and batch.component_id = new.component_id
-            and (new.stage <> 'delivery' or new.institute_id = batch.institute_id)
-            and case
-              when new.stage = cause.stage
-                then new.institute_id = cause.institute_id and new.units = cause.passed
-              when new.stage = 'delivery' then new.units = -cause.rejected
-              when new.stage = 'testing' and cause.stage = 'installation' then new.units = (
-                select -sum(greatest(0, least(lot.last_tested, lot.last_judged)
-                  - greatest(lot.last_tested - lot.passed, lot.last_judged - cause.rejected)))
-                from (select stage, institute_id, passed,
-                    sum(case stage when 'testing' then passed end) over (order by id) as last_tested,
-                    sum(case when stage = 'installation' and id <= cause.id then passed + rejected end)
-                      over () as last_judged
-                  from acceptance where batch_id = new.batch_id) lot
-                where lot.stage = 'testing' and lot.institute_id = new.institute_id)
-            end)
-        """,
-    ).ignorable(),
+    retired_rules.movement_follows_acceptance,
     db_rules.drop("movement_matches_acceptance").ignorable(),
     // promise_follows_amendments reads these for each of a component's shares.
     db.step(
@@ -523,17 +413,7 @@ pub Migrations is db.Schema {
         where status = 'approved'
         """,
     ),
-    // credit_rises_as_earned sees a share as each statement left it. This sees it at the commit,
-    // when its good units have to match the acceptances.
-    db_rules.on_insert(
-      "credit_has_its_good_units",
-      "credit",
-      """
-        (select credited <= good from share
-          where share.component_id = new.component_id and share.stage = new.stage
-            and share.institute_id = new.institute_id)
-        """,
-    ).ignorable(),
+    retired_rules.credit_has_its_good_units,
     db.step(
       "add_amendment_in_addition_to",
       "alter table amendment add in_addition_to bigint references amendment",
@@ -562,7 +442,8 @@ pub Migrations is db.Schema {
     ),
     db_rules.drop("amendment_counts_once"),
     // References that differ only in the case of A to Z are the same. Earlier builds stored such
-    // pairs, and both still count, so these indexes can't be unique. The rules test only new rows.
+    // pairs, and both still count, so these three indexes can't be unique. The rules whose names
+    // end in _reference_is_free use them, and test only new rows.
     db.step(
       "index_shipment_references",
       """
@@ -570,16 +451,7 @@ pub Migrations is db.Schema {
         on batch (component_id, institute_id, lower(reference collate "C"))
         """,
     ),
-    db_rules.on_insert(
-      "shipment_counts_once",
-      "batch",
-      """
-        not exists (select 1 from batch twin
-          where twin.component_id = new.component_id and twin.institute_id = new.institute_id
-            and lower(twin.reference collate "C") = lower(new.reference collate "C")
-            and twin.id <> new.id)
-        """,
-    ),
+    retired_rules.shipment_counts_once,
     db.step(
       "index_report_references",
       """
@@ -587,16 +459,7 @@ pub Migrations is db.Schema {
         on acceptance (batch_id, stage, lower(reference collate "C"))
         """,
     ),
-    db_rules.on_insert(
-      "report_counts_once",
-      "acceptance",
-      """
-        not exists (select 1 from acceptance twin
-          where twin.batch_id = new.batch_id and twin.stage = new.stage
-            and lower(twin.reference collate "C") = lower(new.reference collate "C")
-            and twin.id <> new.id)
-        """,
-    ),
+    retired_rules.report_counts_once,
     db.step(
       "index_payment_references",
       """
@@ -604,16 +467,7 @@ pub Migrations is db.Schema {
         on payment (agency_id, lower(reference collate "C"))
         """,
     ),
-    db_rules.on_insert(
-      "payment_counts_once",
-      "payment",
-      """
-        not exists (select 1 from payment twin
-          where twin.agency_id = new.agency_id
-            and lower(twin.reference collate "C") = lower(new.reference collate "C")
-            and twin.id <> new.id)
-        """,
-    ),
+    retired_rules.payment_counts_once,
     // `before` and `after` are the entry's figures, by the names of their columns.
     db.step(
       "create_correction",
@@ -689,6 +543,8 @@ pub Migrations is db.Schema {
         """,
     ),
     db_rules.drop("payment_is_final"),
+    // What an agency has to pay never falls, so only a new or a corrected payment could take it
+    // past that.
     db_rules.on_insert("new_payment_is_owed", "payment", agency_is_not_overpaid),
     db_rules.on_update("corrected_payment_is_owed", "payment", agency_is_not_overpaid),
     db_rules.drop("payment_is_owed"),
@@ -754,6 +610,8 @@ pub Migrations is db.Schema {
         """,
     ),
     db_rules.drop("shipment_is_final"),
+    // None of a batch's counts can be negative, so this also keeps the stages in order. `rejected`
+    // follows from the other four.
     db_rules.always(
       "stock_follows_reports",
       "batch",
@@ -849,8 +707,12 @@ pub Migrations is db.Schema {
     ),
     db_rules.drop("acceptance_is_final"),
     // A correction leaves the old movements alone, and adds the difference for each share. A
-    // movement has to be saved along with its cause, which is what `now()` tests. The positions are
-    // as in movement_follows_acceptance.
+    // movement has to be saved along with its cause, which is what `now()` tests.
+    //
+    // Units are installed in the order that they were tested. So a tester loses the units where its
+    // own positions in that order overlap those of the rejected ones. Each table is tied to
+    // `new.batch_id`, or all writers would take turns. The positions come from one pass over the
+    // batch's reports, since Postgres may repeat one side of a join for each row of the other.
     db_rules.on_insert(
       "movement_follows_its_cause",
       "movement",
@@ -881,8 +743,9 @@ pub Migrations is db.Schema {
         """,
     ),
     db_rules.drop("movement_follows_acceptance"),
-    // A share's credit is the sum of its lines. So these two rules on the lines say how it may rise
-    // and fall, in place of the two on the share.
+    // A share's credit is the sum of its lines, so this rule and the next say how it may rise and
+    // fall. This one sees the share at the commit, when its good units have to match the
+    // acceptances.
     db_rules.on_insert(
       "credit_is_earned",
       "credit",
