@@ -132,6 +132,8 @@ fn check_enough_spares(loaded: LoadedStage, cancelled: Size) {
 
 // Returns the stage's agreed number after the change.
 fn check_enough_unfinished(loaded: LoadedStage, change: Change, units: Size) -> Size {
+  claim fails == (loaded.amended(change, units) is none)
+
   after = loaded.amended(change, units) else fail error.conflict(
     "The institute has fewer than {units} unfinished units at {loaded.stage}.",
     code: "not_unfinished",
