@@ -1,5 +1,5 @@
-// A plain model of the service, which follows each unit by itself. It's written from NOTES.md, and
-// shares no code with the server. Money is in cents, and a stage is its position.
+// A plain model of the service, which follows each unit by itself. It's written from README.md and
+// NOTES.md, and shares no code with the server. Money is in cents, and a stage is its position.
 
 // Party 0 is the laboratory. Agency 1 funds institutes 1 and 3, and agency 2 funds institute 2.
 pub const agency_of = [0, 1, 2, 1]
