@@ -109,8 +109,8 @@ fn check_is_no_repeat(twins: Twins, in_addition_to: Int?) {
   )
 }
 
-// Of the repeats that an earlier build left open, only one can be approved. This reads no open
-// amendments, so that an approval doesn't conflict with the proposals that arrive during it.
+// Of the repeats that an earlier build left open, only one can be approved. Unlike `twins_of`, this
+// asks only for approved amendments, which have an index of their own.
 fn check_no_twin_came_first(edit tx: Tx, id: Int, terms: Terms, in_addition_to: Int?) {
   latest_approved =
     tx.one<Int?>("select max(id) from {with_terms(terms)} where status = 'approved' and id <> {id}")

@@ -29,7 +29,7 @@ pub trait Decidable: Row + Owned {
   progress(self) -> Progress
 }
 
-// A row that's still proposed, and is locked until the commit. Only one of these can be closed.
+// A row that's still proposed, and is locked until the commit. No other row can be closed.
 pub type Open<R: Decidable> {
   pub readonly id: Int,
   pub readonly row: R,
